@@ -1,0 +1,16 @@
+# Notes
+
+## Open questions about the spec
+- **May a stored row have gaps?** Taken as no. A partial row is filled in from what the table knows, and is refused if a cell is still missing. So a later row never rewrites an earlier one.
+- **May a row be stored twice?** Taken as no, or else no set of columns could identify a row. Inserting a row that's already there contradicts nothing, so it returns that row's id.
+- **Does a change spread to the columns further down?** Taken as no. If a postal code moves to a town that's known to be in another country, the change is refused unless it names that country too.
+- **What's a "comparable" cell?** Taken as any type that can be the key of a Map, since the rules are indexed. That leaves out floats, where NaN isn't equal to itself.
+
+## Rules that must always hold
+1. Rows that agree on a rule's determining columns agree on its determined ones.
+2. A refused edit changes nothing. If it breaks a rule, it names that rule and an existing row that it really contradicts.
+3. A fact is known for as long as some row supports it, and no longer.
+4. A row reads back as it went in, until I change one of its facts or remove it.
+5. A partial row gets every cell that the rules and rows imply, and never a guess.
+6. Changing a fact changes it in all of its rows, and touches no other cell.
+7. Columns are said to identify a row exactly when the rules leave no way for two rows to share them.
