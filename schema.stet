@@ -1,0 +1,58 @@
+// A table's columns and rules, and the translation from their names to positions.
+
+import ./dependencies { Dependency }
+
+// Rows that agree on all of the `determining` columns have to agree on the `determined` ones.
+pub data Rule { determining: List<Text>, determined: List<Text> }
+
+pub fn Rule.new(take determining: List<Text>, take determined: List<Text>) -> Rule {
+  Rule { determining, determined }
+}
+
+pub Rule is Shown {
+  fn text(self) -> Text { "({@determining.join(", ")}) -> ({@determined.join(", ")})" }
+}
+
+pub data UnknownColumn { column: Text }
+
+pub UnknownColumn is Shown {
+  fn text(self) -> Text { "the table has no column named {@column}" }
+}
+
+pub data RepeatedColumn { column: Text }
+
+pub RepeatedColumn is Shown {
+  fn text(self) -> Text { "the column {@column} is given twice" }
+}
+
+// `dependencies` has each of `rules` again, with positions in place of names.
+pub type Schema {
+  pub readonly columns: Set<Text>,
+  pub readonly rules: List<Rule>,
+  pub readonly dependencies: List<Dependency>,
+}
+
+pub fn Schema.new(names: [Text], take rules: List<Rule>) -> Schema {
+  var columns = Set<Text>()
+  for column in names {
+    if not columns.add(column) { fail RepeatedColumn { column } }
+  }
+
+  resolved = rules.map(rule => Dependency {
+    determining: rule.determining.map(name => position_in(columns, name)),
+    determined: rule.determined.map(name => position_in(columns, name)),
+  })
+
+  Schema { columns, rules, dependencies: resolved }
+}
+
+fn position_in(columns: Set<Text>, column: Str) -> Size {
+  columns.position(column) else fail UnknownColumn { column }
+}
+
+// Says, for each column, whether it's one of these.
+pub fn Schema.mark(self, names: [Text]) -> List<Bool> {
+  var marked = List.filled(@columns.size, false)
+  for name in names { marked[position_in(@columns, name)] = true }
+  marked
+}
