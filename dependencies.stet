@@ -22,3 +22,19 @@ fn adds_to(dependency: Dependency, known: [Bool]) -> Bool {
 pub fn determines_all(dependencies: [Dependency], given: [Bool]) -> Bool {
   closure(dependencies, given).all(is_known => is_known)
 }
+
+// Returns columns that determine all the others, and of which none can be spared.
+pub fn minimal_key(dependencies: [Dependency], width: Size) -> List<Size> {
+  var kept = List.filled(width, true)
+  for column in reverse 0..width {
+    kept[column] = false
+    if not determines_all(dependencies, kept) { kept[column] = true }
+  }
+
+  var key = List<Size>()
+  for column in 0..width {
+    if kept[column] { key.push(column) }
+  }
+
+  key
+}

@@ -3,18 +3,40 @@
 pub module
 
 import ./dependencies
+import ./facts { Clash }
+import ./row_keys
 import ./schema { Schema }
+import ./store { Gaps, Store }
 
 pub type Rule = schema.Rule
+pub type RowId = row_keys.RowId
 pub type UnknownColumn = schema.UnknownColumn
 pub type RepeatedColumn = schema.RepeatedColumn
 
-pub type Table<Cell: Key + Copy + Owned> { schema: Schema }
+// The cells that were offered agree with `row` on the determining columns of `rule`, but not on
+// `column`, which is one that it determines.
+pub data Conflict { rule: Rule, row: RowId, column: Text }
+
+pub Conflict is Shown {
+  fn text(self) -> Text {
+    "the rule {@rule} is broken, since {@row} has another {@column}"
+  }
+}
+
+// These columns were neither given nor implied by what the table knows.
+pub data Incomplete { columns: List<Text> }
+
+pub Incomplete is Shown {
+  fn text(self) -> Text { "nothing is known for {@columns.join(", ")}" }
+}
+
+pub type Table<Cell: Key + Copy + Owned> { schema: Schema, store: Store<Cell> }
 
 // Returns an empty table. Its columns and rules never change.
 pub fn Table.new(columns: [Text], take rules: List<Rule>) -> Table<Cell>
     fails RepeatedColumn | UnknownColumn {
-  Table { schema: Schema(columns, rules) }
+  declared = Schema(columns, rules)
+  Table { store: Store.new(declared.columns.size, declared.dependencies), schema: declared }
 }
 
 pub fn Table.columns(self) -> List<Text> { @schema.columns.keys() }
@@ -25,4 +47,35 @@ pub fn Table.rules(self) -> [Rule] { @schema.rules }
 // the table happens to have make no difference.
 pub fn Table.identifies(self, columns: [Text]) -> Bool fails UnknownColumn {
   dependencies.determines_all(@schema.dependencies, @schema.mark(columns))
+}
+
+// Returns the number of rows.
+pub fn Table.size(self) -> Size { @store.size() }
+
+// Returns a copy of a row's cells, in the order of the columns.
+pub fn Table.get(self, id: RowId) -> Map<Text, Cell>? {
+  var named = Map<Text, Cell>()
+  for column, cell in take try @store.get(id) { named.put(@schema.name_of(column), cell) }
+  named
+}
+
+// Adds a row, and returns its id. Cells that the table can work out may be left out. If the table
+// already has the same row, this adds nothing, and returns that row's id.
+pub fn Table.insert(edit self, cells: [(Text, Cell)]) -> RowId
+    fails Conflict | Incomplete | RepeatedColumn | UnknownColumn {
+  partial = @schema.arrange(cells)
+  @store.insert(partial) catch e {
+    match e {
+      Clash(clash) => fail @conflict(clash)
+      Gaps(gaps) => fail Incomplete { columns: gaps.columns.map(column => @schema.name_of(column)) }
+    }
+  }
+}
+
+fn Table.conflict(self, clash: Clash) -> Conflict {
+  Conflict {
+    rule: @schema.rules[clash.rule],
+    row: clash.row,
+    column: @schema.name_of(clash.column),
+  }
 }

@@ -56,3 +56,17 @@ pub fn Schema.mark(self, names: [Text]) -> List<Bool> {
   for name in names { marked[position_in(@columns, name)] = true }
   marked
 }
+
+// Puts each cell at its column's position, and leaves gaps at the others.
+pub fn Schema.arrange<Cell: Copy>(self, cells: [(Text, Cell)]) -> List<Cell?> {
+  var partial = List<Cell?>.filled(@columns.size, none)
+  for (column, cell) in cells {
+    position = position_in(@columns, column)
+    if partial[position] is not none { fail RepeatedColumn { column } }
+    partial[position] = some(cell)
+  }
+
+  partial
+}
+
+pub fn Schema.name_of(self, column: Size) -> Text { @columns.key_at(column) }
