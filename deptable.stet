@@ -59,6 +59,20 @@ pub fn Table.get(self, id: RowId) -> Map<Text, Cell>? {
   named
 }
 
+// Returns these cells along with all that they imply, in the order of the columns. A column that
+// they don't settle is left out.
+pub fn Table.complete(self, cells: [(Text, Cell)]) -> Map<Text, Cell>
+    fails Conflict | RepeatedColumn | UnknownColumn {
+  partial = @schema.arrange(cells)
+  filled = @store.complete(partial) catch clash { fail @conflict(clash) }
+  var named = Map<Text, Cell>()
+  for column, cell in take filled {
+    if take cell is some(known) { named.put(@schema.name_of(column), known) }
+  }
+
+  named
+}
+
 // Adds a row, and returns its id. Cells that the table can work out may be left out. If the table
 // already has the same row, this adds nothing, and returns that row's id.
 pub fn Table.insert(edit self, cells: [(Text, Cell)]) -> RowId

@@ -120,3 +120,31 @@ test "a cell can be of any type that a Map takes as a key, even an optional" {
   expect log.get(id)?.values() == [:count(2), :label("a"), none]
   expect log.insert([("sensor", :label("a")), ("unit", :label("kg"))]) fails Conflict { .. }
 }
+
+fn completed(book: Table<Text>, text: Str) -> Text {
+  book.complete(cells(text)).map((column, cell) => "{column}={cell}").join(" ")
+}
+
+test "complete gives what some cells imply, and doesn't guess the rest" {
+  var book = addresses()
+  row = book.insert(cells("street=Kouter zip=9000 town=Ghent country=BE"))
+  expect completed(book, "zip=9000") == "zip=9000 town=Ghent country=BE"
+  expect completed(book, "town=Ghent zip=9030") == "zip=9030 town=Ghent country=BE"
+
+  // Only one row has these, but no rule says that another couldn't.
+  expect completed(book, "street=Kouter country=BE") == "street=Kouter country=BE"
+  expect completed(book, "zip=2000") == "zip=2000" and completed(book, "") == ""
+  expect completed(book, "zip=9000 country=FR") fails Conflict {
+    rule: Rule { determining: ["town"], .. },
+    row,
+    column: "country",
+  }
+}
+
+test "a rule with no determining columns keeps a column the same in every row" {
+  var prices = Table<Text>.new(["item", "currency"], [Rule([], ["currency"])])
+  expect completed(prices, "") == ""
+  row = prices.insert(cells("item=tea currency=EUR"))
+  expect completed(prices, "") == "currency=EUR" and prices.identifies(["item"])
+  expect prices.insert(cells("item=jam currency=USD")) fails Conflict { row, .. }
+}

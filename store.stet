@@ -35,6 +35,10 @@ pub fn Store.get(self, id: RowId) -> List<Cell>? {
   without_gaps(fill(@indexes, partial)) catch _ { panic("the facts settle each stored row") }
 }
 
+pub fn Store.complete(self, take partial: List<Cell?>) -> List<Cell?> fails Clash {
+  fill(@indexes, partial)
+}
+
 pub fn Store.insert(edit self, take partial: List<Cell?>) -> RowId fails Clash | Gaps {
   row = without_gaps(fill(@indexes, partial))
 
