@@ -52,6 +52,9 @@ pub fn Table.identifies(self, columns: [Text]) -> Bool fails UnknownColumn {
 // Returns the number of rows.
 pub fn Table.size(self) -> Size { @store.size() }
 
+// Returns every row's id, oldest first.
+pub fn Table.ids(self) -> List<RowId> { @store.ids().sorted() }
+
 // Returns a copy of a row's cells, in the order of the columns.
 pub fn Table.get(self, id: RowId) -> Map<Text, Cell>? {
   var named = Map<Text, Cell>()
@@ -85,6 +88,10 @@ pub fn Table.insert(edit self, cells: [(Text, Cell)]) -> RowId
     }
   }
 }
+
+// Removes a row, and forgets each fact that no other row supports. Returns false if the table
+// doesn't have the row.
+pub fn Table.remove(edit self, id: RowId) -> ignorable Bool { @store.remove(id) }
 
 fn Table.conflict(self, clash: Clash) -> Conflict {
   Conflict {

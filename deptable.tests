@@ -148,3 +148,34 @@ test "a rule with no determining columns keeps a column the same in every row" {
   expect completed(prices, "") == "currency=EUR" and prices.identifies(["item"])
   expect prices.insert(cells("item=jam currency=USD")) fails Conflict { row, .. }
 }
+
+test "a fact is forgotten when its last row is removed, and not before" {
+  var book = addresses()
+  kouter = book.insert(cells("street=Kouter zip=9000 town=Ghent country=BE"))
+  graslei = book.insert(cells("street=Graslei zip=9000"))
+  dorp = book.insert(cells("street=Dorp zip=9030 town=Ghent"))
+
+  // The row that brought the fact in has no special part in keeping it.
+  expect book.remove(kouter)
+  expect completed(book, "zip=9000") == "zip=9000 town=Ghent country=BE"
+  expect book.complete(cells("zip=9000 town=Lille")) fails Conflict { row: graslei, .. }
+
+  expect book.remove(graslei)
+  expect completed(book, "zip=9000") == "zip=9000"
+  expect completed(book, "town=Ghent") == "town=Ghent country=BE"
+
+  expect book.remove(dorp)
+  expect book.size() == 0 and book.store.indexes.all(index => index.facts.is_empty())
+  expect book.insert(cells("street=Rue zip=9000 town=Ghent country=FR")) succeeds
+}
+
+test "a removed row's id finds nothing, even once the same row is back" {
+  var book = addresses()
+  first = book.insert(cells("street=Kouter zip=9000 town=Ghent country=BE"))
+  second = book.insert(cells("street=Graslei zip=9000"))
+  third = book.insert(cells("street=Korenlei zip=9000"))
+  book.remove(first)
+  again = book.insert(cells("street=Kouter zip=9000"))
+  expect book.get(first) is none and not book.remove(first)
+  expect book.ids() == [second, third, again] and line(book, third) == "Korenlei 9000 Ghent BE"
+}

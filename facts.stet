@@ -35,6 +35,14 @@ pub fn Index.attach(edit self, id: RowId, row: [Cell]) {
   fact.rows.put(id)
 }
 
+// Withdraws a row's support for its fact, and forgets the fact if no other row supports it.
+pub fn Index.detach(edit self, id: RowId, row: [Cell]) {
+  determining = cells_at(row, @rule.determining)
+  edit fact = @facts[determining]
+  fact.rows.swap_remove(id)
+  if fact.rows.is_empty() { @facts.swap_remove(determining) }
+}
+
 // Fills each gap that the facts settle, and fails if they contradict any cell, given or filled.
 pub fn fill<Cell: Key + Copy + Owned>(
   indexes: [Index<Cell>],

@@ -32,3 +32,11 @@ pub fn RowKeys.add(edit self, take key: List<Cell>) -> RowId {
   @keys.put(key)
   id
 }
+
+pub fn RowKeys.remove(edit self, id: RowId) {
+  key = copy @keys.key_at(@ids.position(id) else return)
+
+  // Each set moves its last item into the gap, so they stay in step.
+  @keys.swap_remove(key)
+  @ids.swap_remove(id)
+}

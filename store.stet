@@ -28,6 +28,8 @@ pub fn Store.new(width: Size, rules: [Dependency]) -> Store<Cell> {
 
 pub fn Store.size(self) -> Size { @rows.ids.size }
 
+pub fn Store.ids(self) -> List<RowId> { @rows.ids.keys() }
+
 pub fn Store.get(self, id: RowId) -> List<Cell>? {
   key = try @rows.key_of(id)
   var partial = List<Cell?>.filled(@width, none)
@@ -49,6 +51,13 @@ pub fn Store.insert(edit self, take partial: List<Cell?>) -> RowId fails Clash |
   id = @rows.add(key)
   for edit index in @indexes { index.attach(id, row) }
   id
+}
+
+pub fn Store.remove(edit self, id: RowId) -> Bool {
+  row = @get(id) else return false
+  for edit index in @indexes { index.detach(id, row) }
+  @rows.remove(id)
+  true
 }
 
 fn without_gaps<Cell: Owned>(take partial: List<Cell?>) -> List<Cell> fails Gaps {
