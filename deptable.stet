@@ -62,6 +62,12 @@ pub fn Table.get(self, id: RowId) -> Map<Text, Cell>? {
   named
 }
 
+// Returns the rows that have all of these cells, oldest first. If the cells include the determining
+// columns of a rule, it only looks at the rows of that fact.
+pub fn Table.find(self, cells: [(Text, Cell)]) -> List<RowId> fails RepeatedColumn | UnknownColumn {
+  @store.find(@schema.arrange(cells)).sorted()
+}
+
 // Returns these cells along with all that they imply, in the order of the columns. A column that
 // they don't settle is left out.
 pub fn Table.complete(self, cells: [(Text, Cell)]) -> Map<Text, Cell>

@@ -179,3 +179,30 @@ test "a removed row's id finds nothing, even once the same row is back" {
   expect book.get(first) is none and not book.remove(first)
   expect book.ids() == [second, third, again] and line(book, third) == "Korenlei 9000 Ghent BE"
 }
+
+// Kouter and Graslei share a postal code, Dorp shares their town, and Meir shares only the country.
+fn four_streets() -> Table<Text> {
+  var book = addresses()
+  _ = book.insert(cells("street=Kouter zip=9000 town=Ghent country=BE"))
+  _ = book.insert(cells("street=Graslei zip=9000"))
+  _ = book.insert(cells("street=Dorp zip=9030 town=Ghent"))
+  _ = book.insert(cells("street=Meir zip=2000 town=Antwerp country=BE"))
+  book
+}
+
+fn streets_with(text: Str) -> Text {
+  book = four_streets()
+  book.find(cells(text)).filter_map(id => (try book.get(id))["street"]).join(" ")
+}
+
+test streets_with {
+  "zip=9000"                => "Kouter Graslei"
+  "town=Ghent"              => "Kouter Graslei Dorp"
+  "town=Ghent street=Dorp"  => "Dorp"
+  "zip=9000 street=Graslei" => "Graslei"
+  "street=Meir"             => "Meir"
+  ""                        => "Kouter Graslei Dorp Meir"
+  "zip=9000 street=Meir"    => ""
+  "zip=9000 country=FR"     => ""
+  "zip=1000"                => ""
+}

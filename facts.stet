@@ -20,7 +20,7 @@ pub fn cells_at<Cell: Copy>(row: [Cell], columns: [Size]) -> List<Cell> {
 }
 
 // Returns none if any of these columns is still a gap.
-fn known_cells_at<Cell: Copy>(partial: [Cell?], columns: [Size]) -> List<Cell>? {
+pub fn known_cells_at<Cell: Copy>(partial: [Cell?], columns: [Size]) -> List<Cell>? {
   if columns.any(column => partial[column] is none) { return none }
   columns.map(column => partial[column] else panic("the gaps were ruled out"))
 }

@@ -4,7 +4,7 @@
 // Its other cells are stored once for each fact, and are looked up when the row is read.
 
 import ./dependencies { Dependency, minimal_key }
-import ./facts { Clash, Index, cells_at, fill }
+import ./facts { Clash, Index, cells_at, fill, known_cells_at }
 import ./row_keys { RowId, RowKeys }
 
 pub type Store<Cell: Key + Copy + Owned> {
@@ -30,11 +30,42 @@ pub fn Store.size(self) -> Size { @rows.ids.size }
 
 pub fn Store.ids(self) -> List<RowId> { @rows.ids.keys() }
 
-pub fn Store.get(self, id: RowId) -> List<Cell>? {
-  key = try @rows.key_of(id)
+pub fn Store.get(self, id: RowId) -> List<Cell>? { @expand(try @rows.key_of(id)) }
+
+// Returns all the cells of the stored row that has this key.
+fn Store.expand(self, key: [Cell]) -> List<Cell> {
   var partial = List<Cell?>.filled(@width, none)
   for at, column in @key_columns { partial[column] = some(key[at]) }
   without_gaps(fill(@indexes, partial)) catch _ { panic("the facts settle each stored row") }
+}
+
+// Returns the rows that have all of these cells.
+pub fn Store.find(self, wanted: [Cell?]) -> List<RowId> {
+  @candidates(wanted).filter(id => @get(id) is some(row) and has_cells(row, wanted))
+}
+
+// Returns as few rows as the indexes allow, among which are all that have these cells.
+fn Store.candidates(self, wanted: [Cell?]) -> List<RowId> {
+  if known_cells_at(wanted, @key_columns) is some(key) {
+    return if @rows.id_of(key) is some(id) { [id] } else { [] }
+  }
+
+  var fewest: read Set<RowId> = @rows.ids
+  for index in @indexes {
+    determining = known_cells_at(wanted, index.rule.determining) else continue
+    fact = index.facts.get(determining) else return []
+    if fact.rows.size < fewest.size { fewest = fact.rows }
+  }
+
+  fewest.keys()
+}
+
+fn has_cells<Cell: Key>(row: [Cell], wanted: [Cell?]) -> Bool {
+  for column, cell in wanted {
+    if cell is some(known) and row[column] != known { return false }
+  }
+
+  true
 }
 
 pub fn Store.complete(self, take partial: List<Cell?>) -> List<Cell?> fails Clash {
