@@ -6,7 +6,7 @@ import ./dependencies
 import ./facts { Clash }
 import ./row_keys
 import ./schema { Schema }
-import ./store { Gaps, Store }
+import ./store { Gaps, NotAChange, Store }
 
 pub type Rule = schema.Rule
 pub type RowId = row_keys.RowId
@@ -28,6 +28,20 @@ pub data Incomplete { columns: List<Text> }
 
 pub Incomplete is Shown {
   fn text(self) -> Text { "nothing is known for {@columns.join(", ")}" }
+}
+
+// The rules don't say that the cells which pick the rows determine this column.
+pub data NotDetermined { column: Text }
+
+pub NotDetermined is Shown {
+  fn text(self) -> Text { "the given columns don't determine {@column}" }
+}
+
+// No row has the cells whose fact was to be changed.
+pub data UnknownFact {}
+
+pub UnknownFact is Shown {
+  fn text(self) -> Text { "no row has the given cells" }
 }
 
 pub type Table<Cell: Key + Copy + Owned> { schema: Schema, store: Store<Cell> }
@@ -98,6 +112,23 @@ pub fn Table.insert(edit self, cells: [(Text, Cell)]) -> RowId
 // Removes a row, and forgets each fact that no other row supports. Returns false if the table
 // doesn't have the row.
 pub fn Table.remove(edit self, id: RowId) -> ignorable Bool { @store.remove(id) }
+
+// Changes a fact: each row that has the `given` cells gets the `new` ones, and keeps its id and its
+// other cells. Returns how many rows that is. The given columns have to determine the new ones,
+// directly or through other columns.
+pub fn Table.change(edit self, given: [(Text, Cell)], new: [(Text, Cell)]) -> ignorable Size
+    fails Conflict | NotDetermined | UnknownFact | RepeatedColumn | UnknownColumn {
+  wanted = @schema.arrange(given)
+  replacements = @schema.arrange(new)
+  @store.change(wanted, replacements) catch e {
+    match e {
+      Clash(clash) => fail @conflict(clash)
+      NotAChange(:on_both_sides(column)) => fail RepeatedColumn { column: @schema.name_of(column) }
+      NotAChange(:not_determined(column)) => fail NotDetermined { column: @schema.name_of(column) }
+      NotAChange(:unknown_fact) => fail UnknownFact {}
+    }
+  }
+}
 
 fn Table.conflict(self, clash: Clash) -> Conflict {
   Conflict {

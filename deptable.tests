@@ -206,3 +206,68 @@ test streets_with {
   "zip=9000 country=FR"     => ""
   "zip=1000"                => ""
 }
+
+fn lines(book: Table<Text>) -> Text { book.ids().filter_map(id => line(book, id)).join(", ") }
+
+test "a fact changes in all of its rows, and in no others" {
+  var book = four_streets()
+  expect book.change(cells("town=Ghent"), cells("country=NL")) == 3
+  expect lines(book)
+    == "Kouter 9000 Ghent NL, Graslei 9000 Ghent NL, Dorp 9030 Ghent NL, Meir 2000 Antwerp BE"
+}
+
+test "the facts further down move with a changed cell" {
+  var book = four_streets()
+  expect book.change(cells("zip=9000"), cells("town=Gent")) == 2
+  expect completed(book, "zip=9000") == "zip=9000 town=Gent country=BE"
+  expect completed(book, "town=Ghent") == "town=Ghent country=BE"
+
+  // This was the last row to spell it the old way.
+  expect book.change(cells("zip=9030"), cells("town=Gent")) == 1
+  expect completed(book, "town=Ghent") == "town=Ghent"
+  expect book.find(cells("town=Gent")).size == 3
+}
+
+test "a change that contradicts another row names that row, and changes nothing" {
+  var book = four_streets()
+  dorp = book.ids()[2]
+  lille = book.insert(cells("street=Rue zip=59000 town=Lille country=FR"))
+  before = copy book
+
+  // Ghent's first two rows are changing, so it's the third that objects.
+  expect book.change(cells("zip=9000"), cells("country=NL")) fails Conflict {
+    rule: Rule { determining: ["town"], .. },
+    row: dorp,
+    column: "country",
+  }
+
+  expect book.change(cells("zip=9000"), cells("town=Lille")) fails Conflict {
+    rule: Rule { determining: ["town"], .. },
+    row: lille,
+    column: "country",
+  }
+
+  expect book == before
+  expect book.change(cells("zip=9000"), cells("town=Lille country=FR")) == 2
+}
+
+test "only a fact that's determined and known can be changed" {
+  var book = four_streets()
+  expect book.change(cells("town=Ghent"), cells("zip=1")) fails NotDetermined { column: "zip" }
+  expect book.change(cells("zip=9000"), cells("zip=1")) fails RepeatedColumn { column: "zip" }
+  expect book.change(cells("zip=9000"), cells("city=A")) fails UnknownColumn { column: "city" }
+  expect book.change(cells("zip=1000"), cells("town=Brussels")) fails UnknownFact {}
+  expect book == four_streets()
+}
+
+test "a change can reach the cells that a row is stored under" {
+  var codes =
+    Table<Text>.new(["code", "name"], [Rule(["code"], ["name"]), Rule(["name"], ["code"])])
+  burma = codes.insert(cells("code=BU name=Myanmar"))
+  laos = codes.insert(cells("code=LA name=Laos"))
+  expect codes.store.key_columns == [0]
+  expect codes.change(cells("name=Myanmar"), cells("code=LA")) fails Conflict { row: laos, .. }
+  expect codes.change(cells("name=Myanmar"), cells("code=MM")) == 1
+  expect codes.find(cells("code=MM")) == [burma] and codes.find(cells("code=BU")) == []
+  expect lines(codes) == "MM Myanmar, LA Laos"
+}

@@ -43,6 +43,32 @@ pub fn Index.detach(edit self, id: RowId, row: [Cell]) {
   if fact.rows.is_empty() { @facts.swap_remove(determining) }
 }
 
+// Looks for a row that isn't changing, and that one of the rows in `changed` would contradict under
+// this rule. Returns it with the column where they differ.
+pub fn Index.objection(self, changed: Map<RowId, List<Cell>>) -> (RowId, Size)? {
+  // A fact that only changing rows support is noted, so that its rows are searched just once.
+  var outgoing = Set<List<Cell>>()
+  for _, row in changed {
+    determining = cells_at(row, @rule.determining)
+    fact = @facts.get(determining) else continue
+    column = fact.first_difference(row, @rule.determined) else continue
+    if not outgoing.put(determining) { continue }
+    for id in fact.rows {
+      if not changed.has(id) { return (id, column) }
+    }
+  }
+
+  none
+}
+
+fn Fact.first_difference(self, row: [Cell], columns: [Size]) -> Size? {
+  for at, column in columns {
+    if row[column] != @cells[at] { return column }
+  }
+
+  none
+}
+
 // Fills each gap that the facts settle, and fails if they contradict any cell, given or filled.
 pub fn fill<Cell: Key + Copy + Owned>(
   indexes: [Index<Cell>],

@@ -40,3 +40,10 @@ pub fn RowKeys.remove(edit self, id: RowId) {
   @keys.swap_remove(key)
   @ids.swap_remove(id)
 }
+
+// Gives a row a key that no other row has.
+pub fn RowKeys.replace_key(edit self, id: RowId, take key: List<Cell>) {
+  @remove(id)
+  @ids.put(id)
+  @keys.put(key)
+}

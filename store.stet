@@ -3,7 +3,7 @@
 // Only a row's key is stored for it: the cells of a minimal set of columns that determine the rest.
 // Its other cells are stored once for each fact, and are looked up when the row is read.
 
-import ./dependencies { Dependency, minimal_key }
+import ./dependencies { Dependency, closure, minimal_key }
 import ./facts { Clash, Index, cells_at, fill, known_cells_at }
 import ./row_keys { RowId, RowKeys }
 
@@ -16,6 +16,9 @@ pub type Store<Cell: Key + Copy + Owned> {
 
 // Nothing gives these columns a value.
 pub data Gaps { columns: List<Size> }
+
+// The ways that some cells can fail to describe a change to a fact.
+pub type NotAChange = on_both_sides(Size) | not_determined(Size) | unknown_fact
 
 pub fn Store.new(width: Size, rules: [Dependency]) -> Store<Cell> {
   Store {
@@ -89,6 +92,58 @@ pub fn Store.remove(edit self, id: RowId) -> Bool {
   for edit index in @indexes { index.detach(id, row) }
   @rows.remove(id)
   true
+}
+
+// Puts the cells of `new` in each row that has those of `wanted`, and returns how many rows that
+// is.
+pub fn Store.change(edit self, wanted: [Cell?], new: [Cell?]) -> Size fails Clash | NotAChange {
+  @check_determined(wanted, new)
+  before = Map.of(@find(wanted), id => (id, @get(id) else panic("a row that was found is there")))
+  if before.is_empty() { fail NotAChange.unknown_fact }
+  var after = Map<RowId, List<Cell>>()
+  for id, row in before { after[id] = overwritten(row, new) }
+
+  // These rows all had the same cells in the changed columns, since `wanted` determines those. So
+  // they can't come to contradict or equal each other, and only the other rows can object.
+  for rule, index in @indexes {
+    if not affects(new, index.rule) { continue }
+    if index.objection(after) is some((row, column)) { fail Clash { rule, row, column } }
+  }
+
+  for edit index in @indexes {
+    if not affects(new, index.rule) { continue }
+
+    // The old facts have to be gone before the new ones can take their place.
+    for id, row in before { index.detach(id, row) }
+    for id, row in after { index.attach(id, row) }
+  }
+
+  if has_any(new, @key_columns) {
+    for id, row in after { @rows.replace_key(id, cells_at(row, @key_columns)) }
+  }
+
+  after.size
+}
+
+fn Store.check_determined(self, wanted: [Cell?], new: [Cell?]) fails NotAChange {
+  determined = closure(@indexes.map(index => index.rule), wanted.map(cell => cell is not none))
+  for column, cell in new {
+    if cell is none { continue }
+    if wanted[column] is not none { fail :on_both_sides(column) }
+    if not determined[column] { fail :not_determined(column) }
+  }
+}
+
+fn has_any<Cell>(partial: [Cell?], columns: [Size]) -> Bool {
+  columns.any(column => partial[column] is not none)
+}
+
+fn affects<Cell>(new: [Cell?], rule: Dependency) -> Bool {
+  has_any(new, rule.determining) or has_any(new, rule.determined)
+}
+
+fn overwritten<Cell: Copy + Owned>(row: [Cell], new: [Cell?]) -> List<Cell> {
+  List.filled_by(row.size, column => new[column] else row[column])
 }
 
 fn without_gaps<Cell: Owned>(take partial: List<Cell?>) -> List<Cell> fails Gaps {
