@@ -1,0 +1,219 @@
+// Compares the package with a plain list of whole rows, which has no index and is searched from the
+// start. Each run has random rules, which may be cyclic, repeated, trivial or empty on either side.
+
+import deptable { Conflict, Incomplete, NotDetermined, RowId, Rule, Table, UnknownFact }
+import random
+
+type Cells = Map<Text, Int>
+
+type Model { columns: List<Text>, rules: List<Rule>, rows: List<(RowId, Cells)> = [] }
+
+fn agree(a: Cells, b: Cells, columns: [Text]) -> Bool {
+  columns.all(column => a.has(column) and a.get(column) == b.get(column))
+}
+
+fn differ(a: Cells, b: Cells, column: Str) -> Bool {
+  a.has(column) and b.has(column) and a[column] != b[column]
+}
+
+fn breaks(a: Cells, b: Cells, rule: Rule) -> Bool {
+  agree(a, b, rule.determining) and rule.determined.any(column => differ(a, b, column))
+}
+
+fn Model.can_coexist(self, a: Cells, b: Cells) -> Bool {
+  not @rules.any(rule => breaks(a, b, rule))
+}
+
+fn Model.row(self, id: RowId) -> Cells? { (try @rows.first_where(entry => entry.0 == id)).1 }
+
+fn Model.having(self, cells: Cells) -> List<RowId> {
+  @rows.filter(entry => agree(cells, entry.1, cells.keys())).map(entry => entry.0)
+}
+
+// Whether no two rows that keep the rules could agree on `given` and differ in `column`. It's
+// enough to try a row of zeros against each row of zeros and ones.
+fn Model.determines(self, given: [Text], column: Str) -> Bool {
+  zeros = Map.of(@columns, name => (name, 0))
+  for bits in 0..(1 << @columns.size) {
+    var other = Cells()
+    for at, name in @columns { other[name] = (bits >> at) & 1 }
+    if @can_coexist(zeros, other) and agree(zeros, other, given) and differ(zeros, other, column) {
+      return false
+    }
+  }
+
+  true
+}
+
+// Copies into each gap from any row that a rule says it has to agree with.
+fn Model.filled(self, cells: Cells) -> Cells {
+  var known = copy cells
+  for _ in @columns {
+    for rule in @rules {
+      for (_, row) in @rows {
+        if not agree(known, row, rule.determining) { continue }
+        for column in rule.determined { _ = known.get_or_insert(column, row[column]) }
+      }
+    }
+  }
+
+  known
+}
+
+fn Model.admits(self, cells: Cells) -> Bool { @rows.all(entry => @can_coexist(cells, entry.1)) }
+
+// Whether the rules force a row that has these cells to have `cell` in `column`. If the cells are
+// contradictory, a column may be forced to several values.
+fn Model.forces(self, cells: Cells, column: Str, cell: Int) -> Bool {
+  var forced = Set.of(cells.into_list())
+  for _ in 0..@columns.size * cell_count {
+    for rule in @rules {
+      for (_, row) in @rows {
+        if not rule.determining.all(name => forced.has((name, row[name]))) { continue }
+        for name in rule.determined { forced.add((name, row[name])) }
+      }
+    }
+  }
+
+  forced.has((Text(column), cell))
+}
+
+fn Model.is_fair(self, conflict: Conflict, cells: Cells) -> Bool {
+  row = @row(conflict.row) else return false
+  @rules.has(conflict.rule)
+    and conflict.rule.determined.has(conflict.column)
+    and conflict.rule.determining.all(column => @forces(cells, column, row[column]))
+    and List.filled_by(cell_count, cell => cell).any(cell => {
+      cell != row[conflict.column] and @forces(cells, conflict.column, cell)
+    })
+}
+
+fn check_complete(table: Table<Int>, model: Model, cells: Cells) {
+  filled = model.filled(cells)
+  answer = table.complete(cells.into_list()) catch Conflict(conflict) {
+    expect not model.admits(filled) and model.is_fair(conflict, cells)
+    return
+  }
+
+  expect model.admits(filled) and answer == filled
+}
+
+fn check_insert(edit table: Table<Int>, edit model: Model, cells: Cells) {
+  filled = model.filled(cells)
+  missing = model.columns.filter(column => not filled.has(column))
+  id = table.insert(cells.into_list()) catch e {
+    match e {
+      Conflict(conflict) => expect not model.admits(filled) and model.is_fair(conflict, cells)
+      Incomplete(gaps) => expect model.admits(filled) and gaps.columns == missing and missing != []
+      else => panic("the columns were all declared")
+    }
+
+    return
+  }
+
+  expect model.admits(filled) and missing == []
+  if model.having(filled).first() is some(same) {
+    expect id == same
+  } else {
+    expect model.row(id) is none
+    model.rows.push((id, filled))
+  }
+}
+
+fn check_change(edit table: Table<Int>, edit model: Model, given: Cells, new: Cells) {
+  ids = model.having(given)
+  is_determined = new.all((column, _) => model.determines(given.keys(), column))
+  var changed = copy model
+  for edit entry in changed.rows {
+    if ids.has(entry.0) {
+      for column, cell in new { entry.1[column] = cell }
+    }
+  }
+
+  count = table.change(given.into_list(), new.into_list()) catch e {
+    match e {
+      NotDetermined(which) => {
+        expect new.has(which.column) and not model.determines(given.keys(), which.column)
+      }
+      UnknownFact(_) => expect is_determined and ids == []
+      Conflict(conflict) => {
+        other = model.row(conflict.row) else panic("a conflict names an existing row")
+        expect is_determined and model.rules.has(conflict.rule) and not ids.has(conflict.row)
+        expect conflict.rule.determined.has(conflict.column)
+        narrowed = Rule(conflict.rule.determining, [conflict.column])
+        expect changed.rows.any(entry => ids.has(entry.0) and breaks(entry.1, other, narrowed))
+      }
+      else => panic("the columns were all declared, and none is repeated")
+    }
+
+    return
+  }
+
+  expect is_determined and count == ids.size and count > 0
+  model = changed
+}
+
+fn check_state(table: Table<Int>, model: Model) {
+  expect table.size() == model.rows.size and table.ids() == model.rows.map(entry => entry.0)
+  for (id, row) in model.rows {
+    expect table.get(id) == row and model.admits(row) and model.having(row) == [id]
+  }
+}
+
+// With so few different cells, rows often agree.
+const cell_count = 3
+
+fn some_columns(edit rng: random.Rng, columns: [Text], percent: Int) -> List<Text> {
+  var chosen = columns.filter(_ => rng.below(100) < percent)
+  rng.shuffle(edit chosen)
+  chosen
+}
+
+fn some_cells(edit rng: random.Rng, columns: [Text], percent: Int) -> Cells {
+  Map.of(some_columns(edit rng, columns, percent), column => (column, rng.below(cell_count)))
+}
+
+fn random_model(edit rng: random.Rng) -> Model {
+  columns = List.filled_by(rng.below(6), at => "c{at}")
+  rules = List.filled_by(rng.below(5), _ => {
+    Rule(some_columns(edit rng, columns, 40), some_columns(edit rng, columns, 30))
+  })
+
+  Model { columns, rules }
+}
+
+test "a table agrees with a plain list of rows" (seed: u64) {
+  var rng = random.new(seed), model = random_model(edit rng), removed = List<RowId>()
+  var table = Table<Int>.new(model.columns, model.rules)
+  for _ in 0..80 {
+    match rng.below(10) {
+      0..=4 => check_insert(edit table, edit model, some_cells(edit rng, model.columns, 85))
+      5..=8 => {
+        given = some_cells(edit rng, model.columns, 40)
+        new = some_cells(edit rng, model.columns.filter(column => not given.has(column)), 40)
+        check_change(edit table, edit model, given, new)
+      }
+      else => if not model.rows.is_empty() {
+        (id, _) = model.rows.remove(rng.below(model.rows.size))
+        expect table.remove(id)
+        removed.push(id)
+      }
+    }
+
+    check_state(table, model)
+    expect removed.all(id => table.get(id) is none)
+    cells = some_cells(edit rng, model.columns, 50)
+    check_complete(table, model, cells)
+    expect table.find(cells.into_list()) == model.having(cells)
+  }
+}
+
+test "columns identify a row exactly when no two rows could share them" (seed: u64) {
+  var rng = random.new(seed)
+  model = random_model(edit rng)
+  table = Table<Int>.new(model.columns, model.rules)
+  for _ in 0..10 {
+    given = some_columns(edit rng, model.columns, 60)
+    expect table.identifies(given) == model.columns.all(column => model.determines(given, column))
+  }
+}
