@@ -271,3 +271,11 @@ test "a change can reach the cells that a row is stored under" {
   expect codes.find(cells("code=MM")) == [burma] and codes.find(cells("code=BU")) == []
   expect lines(codes) == "MM Myanmar, LA Laos"
 }
+
+test "each refusal can be shown to a person" {
+  expect "{Incomplete { columns: ["zip", "town"] }}" == "nothing is known for zip, town"
+  expect "{NotDetermined { column: "zip" }}" == "the given columns don't determine zip"
+  expect "{UnknownFact {}}" == "no row has the given cells"
+  expect "{UnknownColumn { column: "city" }}" == "the table has no column named city"
+  expect "{RepeatedColumn { column: "zip" }}" == "the column zip is given twice"
+}
