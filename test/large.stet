@@ -1,0 +1,94 @@
+// Takes a large table through each call, checks the answers, and prints how long each stage took.
+// The number of rows may be given as an argument.
+
+import deptable { Conflict, Rule, Table }
+
+const zip_count = 1000
+const town_count = 100
+
+data Wrong { what: Text }
+
+fn ensure(is_right: Bool, what: Str) {
+  if not is_right { fail Wrong { what } }
+}
+
+fn timed<E>(stage: Str, work: fn() fails E) fails E {
+  start = Clock.monotonic()
+  work()
+  Console.print("{stage}: {Clock.monotonic() - start}")
+}
+
+fn main() {
+  size = if Env.args().first() is some(arg) {
+    arg.to_int() else fail Wrong { what: "the number of rows" }
+  } else {
+    100_000
+  }
+
+  many_rows(size)
+  many_columns(1000)
+}
+
+// Each column determines the next, and the rules are declared in the least helpful order.
+fn many_columns(width: Size) {
+  columns = List.filled_by(width, at => "c{at}")
+  rules = List.filled_by(width - 1, at => Rule([columns[at]], [columns[at + 1]])).reversed()
+  timed("declare and use a chain of {width} columns", () => {
+    var chain = Table<Int>.new(columns, rules)
+    id = chain.insert(columns.map(column => (column, 7)))
+    ensure(chain.identifies(["c0"]) and not chain.identifies(["c1"]), "the chain's key")
+    ensure(chain.get(id) == chain.complete([("c0", 7)]), "the chain's row")
+  })
+}
+
+fn many_rows(size: Int) {
+  var book = Table<Int>.new(
+    ["house", "zip", "town", "country"],
+    [Rule(["town"], ["country"]), Rule(["zip"], ["town"])],
+  )
+
+  // Every row is in country 0, and the first rows bring in the facts that the rest rely on.
+  timed("insert each row", () => {
+    for zip in 0..zip_count {
+      _ = book.insert([("house", zip), ("zip", zip), ("town", zip % town_count), ("country", 0)])
+    }
+
+    for house in zip_count..size {
+      _ = book.insert([("house", house), ("zip", house % zip_count)])
+    }
+  })
+
+  timed("read each row", () => {
+    for house, id in book.ids() {
+      ensure(book.get(id)?.values() == [house, house % zip_count, house % town_count, 0], "a row")
+    }
+  })
+
+  timed("change each town's country", () => {
+    var changed = 0
+    for town in 0..town_count { changed += book.change([("town", town)], [("country", 1)]) }
+    ensure(changed == size, "the rows in all towns")
+  })
+
+  timed("move each zip to one town", () => {
+    for zip in 0..zip_count { book.change([("zip", zip)], [("town", -1)]) }
+    ensure(book.complete([("town", 0)]).size == 1, "a town that has no rows left")
+  })
+
+  timed("find every row", () => ensure(book.find([("town", -1)]).size == size, "the town's rows"))
+  timed("change a fact that every row supports", () => {
+    ensure(book.change([("town", -1)], [("country", 2)]) == size, "the changed rows")
+  })
+
+  timed("refuse a change for each zip", () => {
+    for zip in 0..zip_count {
+      book.change([("zip", zip)], [("country", 3)]) catch Conflict(_) { continue }
+      fail Wrong { what: "a town in two countries" }
+    }
+  })
+
+  timed("remove each row", () => {
+    for id in book.ids() { ensure(book.remove(id), "a removal") }
+    ensure(book.size() == 0 and book.complete([("zip", 0)]).size == 1, "the emptied table")
+  })
+}
