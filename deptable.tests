@@ -257,6 +257,7 @@ test "only a fact that's determined and known can be changed" {
   expect book.change(cells("zip=9000"), cells("zip=1")) fails RepeatedColumn { column: "zip" }
   expect book.change(cells("zip=9000"), cells("city=A")) fails UnknownColumn { column: "city" }
   expect book.change(cells("zip=1000"), cells("town=Brussels")) fails UnknownFact {}
+  expect book.change(cells("town=Lille"), cells("country=FR")) fails UnknownFact {}
   expect book == four_streets()
 }
 
@@ -278,4 +279,15 @@ test "each refusal can be shown to a person" {
   expect "{UnknownFact {}}" == "no row has the given cells"
   expect "{UnknownColumn { column: "city" }}" == "the table has no column named city"
   expect "{RepeatedColumn { column: "zip" }}" == "the column zip is given twice"
+}
+
+test "a fact can't be changed for only some of its rows" {
+  var book = four_streets()
+  graslei = book.ids()[1]
+  expect book.change(cells("town=Ghent street=Kouter"), cells("country=NL")) fails Conflict {
+    row: graslei,
+    ..,
+  }
+
+  expect book.change(cells("town=Antwerp street=Meir"), cells("country=NL")) == 1
 }

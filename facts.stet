@@ -43,6 +43,16 @@ pub fn Index.detach(edit self, id: RowId, row: [Cell]) {
   if fact.rows.is_empty() { @facts.swap_remove(determining) }
 }
 
+// Puts the cells of `new` in a fact, and returns how many rows support it, if it's known.
+pub fn Index.rewrite(edit self, determining: [Cell], new: [Cell?]) -> Size? {
+  edit fact = try @facts.get(determining)
+  for at, column in @rule.determined {
+    if new[column] is some(cell) { fact.cells[at] = cell }
+  }
+
+  fact.rows.size
+}
+
 // Looks for a row that isn't changing, and that one of the rows in `changed` would contradict under
 // this rule. Returns it with the column where they differ.
 pub fn Index.objection(self, changed: Map<RowId, List<Cell>>) -> (RowId, Size)? {

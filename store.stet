@@ -98,6 +98,27 @@ pub fn Store.remove(edit self, id: RowId) -> Bool {
 // is.
 pub fn Store.change(edit self, wanted: [Cell?], new: [Cell?]) -> Size fails Clash | NotAChange {
   @check_determined(wanted, new)
+  (rule, determining) = @sole_fact(wanted, new) else return @change_rows(wanted, new)
+  @indexes[rule].rewrite(determining, new) else fail NotAChange.unknown_fact
+}
+
+// If a change is to just one fact, and its columns are stored nowhere else, no row has to be
+// visited and none can object. Returns that fact's rule and its determining cells.
+fn Store.sole_fact(self, wanted: [Cell?], new: [Cell?]) -> (Size, List<Cell>)? {
+  if has_any(new, @key_columns) { return none }
+  rule = try @indexes.find_where(index => affects(new, index.rule))
+  if @indexes[rule + 1..].any(index => affects(new, index.rule)) { return none }
+
+  // Any other wanted cell might pick only some of the fact's rows.
+  columns = @indexes[rule].rule.determining
+  for column, cell in wanted {
+    if cell is not none and not columns.has(column) { return none }
+  }
+
+  (rule, try known_cells_at(wanted, columns))
+}
+
+fn Store.change_rows(edit self, wanted: [Cell?], new: [Cell?]) -> Size fails Clash | NotAChange {
   before = Map.of(@find(wanted), id => (id, @get(id) else panic("a row that was found is there")))
   if before.is_empty() { fail NotAChange.unknown_fact }
   var after = Map<RowId, List<Cell>>()
