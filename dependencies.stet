@@ -6,8 +6,21 @@ pub data Dependency { determining: List<Size>, determined: List<Size> }
 
 // Returns the given columns, along with all that they determine, directly or through other columns.
 pub fn closure(dependencies: [Dependency], given: [Bool]) -> List<Bool> {
+  proved require every dependency in dependencies { dependency.fits(given.size) }
+
+  // The result is the smallest closed set that includes the given columns.
+  claim includes(result, given) and is_closed(dependencies, result)
+  claim every other: List<Bool> {
+    if includes(other, given) and is_closed(dependencies, other) { includes(other, result) }
+  }
+
   var known = copy given
   while dependencies.first_where(dependency => adds_to(dependency, known)) is some(dependency) {
+    invariant includes(known, given)
+    invariant every other: List<Bool> {
+      if includes(other, given) and is_closed(dependencies, other) { includes(other, known) }
+    }
+
     for column in dependency.determined { known[column] = true }
   }
 
@@ -20,21 +33,79 @@ fn adds_to(dependency: Dependency, known: [Bool]) -> Bool {
 }
 
 pub fn determines_all(dependencies: [Dependency], given: [Bool]) -> Bool {
+  proved require every dependency in dependencies { dependency.fits(given.size) }
+  claim result == is_superkey(dependencies, given)
+
   closure(dependencies, given).all(is_known => is_known)
 }
 
 // Returns columns that determine all the others, and of which none can be spared.
 pub fn minimal_key(dependencies: [Dependency], width: Size) -> List<Size> {
+  proved require every dependency in dependencies { dependency.fits(width) }
+  claim is_key_list(dependencies, result, width)
+
   var kept = List.filled(width, true)
   for column in reverse 0..width {
+    invariant kept.size == width and is_superkey(dependencies, kept)
+
     kept[column] = false
     if not determines_all(dependencies, kept) { kept[column] = true }
   }
 
   var key = List<Size>()
   for column in 0..width {
+    invariant are_within(key, width)
+    invariant every earlier in 0..column { key.has(earlier) or not kept[earlier] }
+
     if kept[column] { key.push(column) }
   }
 
+  prove every agreed: List<Bool> {
+    if agreed.size == width and covers(agreed, key) { includes(agreed, kept) }
+  }
+
   key
+}
+
+// The claims are written in these terms.
+
+pub spec fn are_within(columns: [Size], width: Int) -> Bool {
+  every column in columns { column < width }
+}
+
+pub spec fn Dependency.fits(self, width: Int) -> Bool {
+  are_within(@determining, width) and are_within(@determined, width)
+}
+
+pub spec fn covers(set: [Bool], columns: [Size]) -> Bool {
+  every column in columns { column < set.size and set[column] }
+}
+
+pub spec fn includes(set: [Bool], subset: [Bool]) -> Bool {
+  set.size == subset.size and every column in 0..set.size { set[column] or not subset[column] }
+}
+
+// Whether two rows could agree on just these columns, without breaking a rule.
+pub spec fn is_closed(dependencies: [Dependency], set: [Bool]) -> Bool {
+  every dependency in dependencies {
+    if covers(set, dependency.determining) { covers(set, dependency.determined) }
+  }
+}
+
+// Whether two rows that keep the rules, and agree on the given columns, have to agree on them all.
+pub spec fn is_superkey(dependencies: [Dependency], given: [Bool]) -> Bool {
+  every agreed: List<Bool> {
+    if includes(agreed, given) and is_closed(dependencies, agreed) {
+      every is_agreed in agreed { is_agreed }
+    }
+  }
+}
+
+// The same, for a list of columns.
+pub spec fn is_key_list(dependencies: [Dependency], key: [Size], width: Int) -> Bool {
+  are_within(key, width) and every agreed: List<Bool> {
+    if agreed.size == width and covers(agreed, key) and is_closed(dependencies, agreed) {
+      every is_agreed in agreed { is_agreed }
+    }
+  }
 }

@@ -60,6 +60,11 @@ pub fn Table.rules(self) -> [Rule] { @schema.rules }
 // Says whether the rules guarantee that no two rows agree on all of these columns. The rows that
 // the table happens to have make no difference.
 pub fn Table.identifies(self, columns: [Text]) -> Bool fails UnknownColumn {
+  claim fails == columns.any(column => not @schema.columns.has(column))
+  claim if succeeds {
+    result == dependencies.is_superkey(@schema.dependencies, @schema.mark(columns))
+  }
+
   dependencies.determines_all(@schema.dependencies, @schema.mark(columns))
 }
 

@@ -31,6 +31,7 @@ pub type Schema {
   pub readonly rules: List<Rule>,
   pub readonly dependencies: List<Dependency>,
 }
+  claim every dependency in @dependencies { dependency.fits(@columns.size) }
 
 pub fn Schema.new(names: [Text], take rules: List<Rule>) -> Schema {
   var columns = Set<Text>()
@@ -52,6 +53,12 @@ fn position_in(columns: Set<Text>, column: Str) -> Size {
 
 // Says, for each column, whether it's one of these.
 pub fn Schema.mark(self, names: [Text]) -> List<Bool> {
+  claim fails == names.any(name => not @columns.has(name))
+  claim if succeeds {
+    result.size == @columns.size
+      and every column, is_marked in result { is_marked == names.has(@columns.key_at(column)) }
+  }
+
   var marked = List.filled(@columns.size, false)
   for name in names { marked[position_in(@columns, name)] = true }
   marked

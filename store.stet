@@ -8,11 +8,12 @@ import ./facts { Clash, Index, cells_at, fill, known_cells_at }
 import ./row_keys { RowId, RowKeys }
 
 pub type Store<Cell: Key + Copy + Owned> {
-  width: Size,
+  pub readonly width: Size,
   key_columns: List<Size>,
   rows: RowKeys<Cell>,
   indexes: List<Index<Cell>>,
 }
+  claim every index in @indexes { index.rule.fits(@width) }
 
 // Nothing gives these columns a value.
 pub data Gaps { columns: List<Size> }
@@ -21,6 +22,9 @@ pub data Gaps { columns: List<Size> }
 pub type NotAChange = on_both_sides(Size) | not_determined(Size) | unknown_fact
 
 pub fn Store.new(width: Size, rules: [Dependency]) -> Store<Cell> {
+  proved require every rule in rules { rule.fits(width) }
+  claim result.width == width
+
   Store {
     width,
     key_columns: minimal_key(rules, width),
@@ -147,6 +151,8 @@ fn Store.change_rows(edit self, wanted: [Cell?], new: [Cell?]) -> Size fails Cla
 }
 
 fn Store.check_determined(self, wanted: [Cell?], new: [Cell?]) fails NotAChange {
+  require wanted.size == @width
+
   determined = closure(@indexes.map(index => index.rule), wanted.map(cell => cell is not none))
   for column, cell in new {
     if cell is none { continue }
