@@ -40,6 +40,11 @@ fn cells(text: Str) -> List<(Text, Text)> {
 
 fn line(book: Table<Text>, id: RowId) -> Text? { (try book.get(id)).values().join(" ") }
 
+// Compares all that an edit can change.
+fn is_same(a: Table<Text>, b: Table<Text>) -> Bool {
+  a.store.rows == b.store.rows and a.store.indexes == b.store.indexes
+}
+
 test "a row reads back in the order of the columns" {
   var book = addresses()
   id = book.insert(cells("country=BE zip=9000 street=Kouter town=Ghent"))
@@ -80,7 +85,7 @@ test "a refused row says why, and leaves no trace" {
 
   expect book.insert(cells("zip=9000 city=Ghent")) fails UnknownColumn { column: "city" }
   expect book.insert(cells("zip=9000 zip=9030")) fails RepeatedColumn { column: "zip" }
-  expect book == before
+  expect is_same(book, before)
 }
 
 test "two rules that would fill a gap differently are a conflict" {
@@ -247,7 +252,7 @@ test "a change that contradicts another row names that row, and changes nothing"
     column: "country",
   }
 
-  expect book == before
+  expect is_same(book, before)
   expect book.change(cells("zip=9000"), cells("town=Lille country=FR")) == 2
 }
 
@@ -258,7 +263,7 @@ test "only a fact that's determined and known can be changed" {
   expect book.change(cells("zip=9000"), cells("city=A")) fails UnknownColumn { column: "city" }
   expect book.change(cells("zip=1000"), cells("town=Brussels")) fails UnknownFact {}
   expect book.change(cells("town=Lille"), cells("country=FR")) fails UnknownFact {}
-  expect book == four_streets()
+  expect is_same(book, four_streets())
 }
 
 test "a change can reach the cells that a row is stored under" {

@@ -1,7 +1,11 @@
 // The facts that a table knows, with an index for each of its rules.
 
-import ./dependencies { Dependency }
+import ./dependencies { Dependency, are_within }
 import ./row_keys { RowId }
+import ./terms {
+  Rows, admits, agree, contradicts, grows_to, is_known, is_projection, is_settled, keep_rule,
+  matches, project, shares, is_changed, is_overwritten, leaves_alone, obey,
+}
 
 // The determined cells that go with some determining ones, and the rows that say so.
 pub data Fact<Cell: Key + Copy + Owned> { cells: List<Cell>, rows: Set<RowId> }
@@ -15,18 +19,28 @@ pub data Index<Cell: Key + Copy + Owned> {
 // Under the rule at this position, an existing row has something else in this column.
 pub data Clash { rule: Size, row: RowId, column: Size }
 
-pub fn cells_at<Cell: Copy>(row: [Cell], columns: [Size]) -> List<Cell> {
+pub fn cells_at<Cell: Key + Copy>(row: [Cell], columns: [Size]) -> List<Cell> {
+  claim if are_within(columns, row.size) { identical(result, project(row, columns)) }
+
   columns.map(column => row[column])
 }
 
 // Returns none if any of these columns is still a gap.
-pub fn known_cells_at<Cell: Copy>(partial: [Cell?], columns: [Size]) -> List<Cell>? {
+pub fn known_cells_at<Cell: Key + Copy>(partial: [Cell?], columns: [Size]) -> List<Cell>? {
+  proved require are_within(columns, partial.size)
+  claim (result is not none) == is_known(partial, columns)
+  claim if result is some(cells) { is_projection(cells, partial, columns) }
+
   if columns.any(column => partial[column] is none) { return none }
   columns.map(column => partial[column] else panic("the gaps were ruled out"))
 }
 
 // Records that a row supports its fact, which it mustn't contradict.
-pub fn Index.attach(edit self, id: RowId, row: [Cell]) {
+pub fn Index.attach(edit self, id: RowId, row: [Cell], rows: ProofOnly<Rows<Cell>>) {
+  proved require @describes(rows), not rows.has(id), @rule.fits(row.size)
+  proved require admits(@rule, rows, row)
+  claim @rule == old @rule and @describes(rows.with_entry(id, row))
+
   edit fact = @facts.get_or_insert_by(cells_at(row, @rule.determining), () => Fact {
     cells: cells_at(row, @rule.determined),
     rows: Set(),
@@ -36,17 +50,106 @@ pub fn Index.attach(edit self, id: RowId, row: [Cell]) {
 }
 
 // Withdraws a row's support for its fact, and forgets the fact if no other row supports it.
-pub fn Index.detach(edit self, id: RowId, row: [Cell]) {
+pub fn Index.detach(edit self, id: RowId, row: [Cell], rows: ProofOnly<Rows<Cell>>) {
+  proved require @describes(rows), rows.get(id) == row
+  claim @rule == old @rule and @describes(rows.without(id))
+
   determining = cells_at(row, @rule.determining)
   edit fact = @facts[determining]
   fact.rows.swap_remove(id)
   if fact.rows.is_empty() { @facts.swap_remove(determining) }
 }
 
+// Moves some rows from the facts that they supported to those that they support now.
+pub fn Index.reattach(
+  edit self,
+  before: Map<RowId, List<Cell>>,
+  after: Map<RowId, List<Cell>>,
+  rows: ProofOnly<Rows<Cell>>,
+  changed: ProofOnly<Rows<Cell>>,
+) {
+  proved require @describes(rows),
+    obey(changed, @rule),
+    every _, row in after { @rule.fits(row.size) }
+  proved require every id: RowId {
+    if before.has(id) {
+      after.has(id) and before.get(id) == rows.get(id) and after.get(id) == changed.get(id)
+    } else {
+      not after.has(id) and rows.get(id) == changed.get(id)
+    }
+  }
+
+  claim @rule == old @rule and @describes(changed)
+
+  // The old facts have to be gone before the new ones can take their place.
+  spec var attached: Rows<Cell> = rows
+  for id, row in before {
+    invariant @rule == old @rule and @describes(attached)
+    invariant every other: RowId {
+      if before.has(other) and not _rest.has(other) {
+        not attached.has(other)
+      } else {
+        attached.get(other) == rows.get(other)
+      }
+    }
+
+    @detach(id, row, proof_only(attached))
+    spec attached = attached.without(id)
+  }
+
+  for id, row in after {
+    invariant @rule == old @rule and @describes(attached)
+    invariant every other: RowId {
+      if _rest.has(other) {
+        not attached.has(other)
+      } else {
+        attached.get(other) == changed.get(other)
+      }
+    }
+
+    @attach(id, row, proof_only(attached))
+    spec attached = attached.with_entry(id, row)
+  }
+}
+
 // Puts the cells of `new` in a fact, and returns how many rows support it, if it's known.
-pub fn Index.rewrite(edit self, determining: [Cell], new: [Cell?]) -> Size? {
+pub fn Index.rewrite(
+  edit self,
+  determining: [Cell],
+  new: [Cell?],
+  rows: ProofOnly<Rows<Cell>>,
+  changed: ProofOnly<Rows<Cell>>,
+) -> Size? {
+  proved require @describes(rows), @rule.fits(new.size), leaves_alone(new, @rule.determining)
+  proved require every id: RowId {
+    if rows.get(id) is some(row) and project(row, @rule.determining) == determining {
+      changed.get(id) is some(after) and is_overwritten(row, after, new)
+    } else {
+      changed.get(id) == rows.get(id)
+    }
+  }
+
+  claim (result is none) == not (old @facts).has(determining)
+  claim if result is none {
+    identical(self, old self)
+  } else {
+    @rule == old @rule and @describes(changed)
+  }
+
+  prove every id, row in rows {
+    changed.get(id) is some(after)
+      and after.size == row.size
+      and project(after, @rule.determining) == project(row, @rule.determining)
+  }
+
   edit fact = try @facts.get(determining)
+  spec before = fact.cells
   for at, column in @rule.determined {
+    invariant fact.cells.size == before.size and every other in 0..before.size {
+      fact.cells[other]
+        == if other < at { new[@rule.determined[other]] else before[other] } else { before[other] }
+    }
+
     if new[column] is some(cell) { fact.cells[at] = cell }
   }
 
@@ -55,10 +158,39 @@ pub fn Index.rewrite(edit self, determining: [Cell], new: [Cell?]) -> Size? {
 
 // Looks for a row that isn't changing, and that one of the rows in `changed` would contradict under
 // this rule. Returns it with the column where they differ.
-pub fn Index.objection(self, changed: Map<RowId, List<Cell>>) -> (RowId, Size)? {
+pub fn Index.objection(
+  self,
+  changed: Map<RowId, List<Cell>>,
+  rows: ProofOnly<Rows<Cell>>,
+) -> (RowId, Size)? {
+  proved require @describes(rows), every _, row in changed { @rule.fits(row.size) }
+  claim if result is none {
+    every _, row in changed {
+      every id, other in rows { changed.has(id) or keep_rule(row, other, @rule) }
+    }
+  }
+
+  claim if result is some((id, column)) {
+    rows.get(id) is some(other)
+      and not changed.has(id)
+      and @rule.determined.has(column)
+      and any _, row in changed {
+        agree(row, other, @rule.determining) and row[column] != other[column]
+      }
+  }
+
   // A fact that only changing rows support is noted, so that its rows are searched just once.
   var outgoing = Set<List<Cell>>()
   for _, row in changed {
+    invariant every gone in outgoing {
+      @facts.get(gone) is some(fact) and every id in fact.rows { changed.has(id) }
+    }
+
+    invariant every done, earlier in changed {
+      _rest.has(done)
+        or every id, other in rows { changed.has(id) or keep_rule(earlier, other, @rule) }
+    }
+
     determining = cells_at(row, @rule.determining)
     fact = @facts.get(determining) else continue
     column = fact.first_difference(row, @rule.determined) else continue
@@ -72,6 +204,12 @@ pub fn Index.objection(self, changed: Map<RowId, List<Cell>>) -> (RowId, Size)? 
 }
 
 fn Fact.first_difference(self, row: [Cell], columns: [Size]) -> Size? {
+  proved require @cells.size == columns.size, are_within(columns, row.size)
+  claim (result is none) == (@cells == project(row, columns))
+  claim if result is some(found) {
+    any at, column in columns { column == found and row[column] != @cells[at] }
+  }
+
   for at, column in columns {
     if row[column] != @cells[at] { return column }
   }
@@ -83,39 +221,164 @@ fn Fact.first_difference(self, row: [Cell], columns: [Size]) -> Size? {
 pub fn fill<Cell: Key + Copy + Owned>(
   indexes: [Index<Cell>],
   take given: List<Cell?>,
+  rows: ProofOnly<Rows<Cell>>,
 ) -> List<Cell?> fails Clash {
+  proved require every index in indexes { index.rule.fits(given.size) and index.describes(rows) }
+
+  // Nothing that's implied is left out.
+  claim if succeeds {
+    grows_to(old given, result) and every index in indexes { is_settled(result, index.rule, rows) }
+  }
+
+  // Nothing is guessed, and nothing is refused that some row could have.
+  claim every row: List<Cell> {
+    if matches(row, old given) and admit(indexes, rows, row) { succeeds and matches(row, result) }
+  }
+
+  claim if fails Clash(clash) { clash.is_fair(indexes, rows, old given) }
+
   var partial = given, is_consulted = List.filled(indexes.size, false)
   loop {
+    invariant grows_to(old given, partial) and is_consulted.size == indexes.size
+    invariant every row: List<Cell> {
+      if matches(row, old given) and admit(indexes, rows, row) { matches(row, partial) }
+    }
+
+    invariant every at, index in indexes {
+      if is_consulted[at] {
+        is_known(partial, index.rule.determining) and is_settled(partial, index.rule, rows)
+      }
+    }
+
     // What one rule fills in may be what an earlier one was waiting for.
     var has_advanced = false
     for rule, index in indexes {
+      invariant grows_to(old given, partial) and is_consulted.size == indexes.size
+      invariant every row: List<Cell> {
+        if matches(row, old given) and admit(indexes, rows, row) { matches(row, partial) }
+      }
+
+      invariant every at, other in indexes {
+        if is_consulted[at] {
+          is_known(partial, other.rule.determining) and is_settled(partial, other.rule, rows)
+        }
+      }
+
+      invariant has_advanced or every at in 0..rule {
+        is_consulted[at] or not is_known(partial, indexes[at].rule.determining)
+      }
+
       if is_consulted[rule] { continue }
       determining = known_cells_at(partial, index.rule.determining) else continue
       is_consulted[rule] = true
-      fact = index.facts.get(determining) else continue
-      if apply(fact.cells, index.rule.determined, edit partial) is some(column) {
-        fail Clash { rule, row: fact.rows.key_at(0), column }
-      }
-
       has_advanced = true
+      if index.apply(determining, edit partial, rows) is some((row, column)) {
+        fail Clash { rule, row, column }
+      }
     }
 
     if not has_advanced { return partial }
   }
 }
 
-// Puts each cell in its column. If a column already has a different one, returns that column.
-fn apply<Cell: Key + Copy + Owned>(
-  cells: [Cell],
-  columns: [Size],
+// Copies a fact's cells into a partial row, if the fact is known. If a column already has a
+// different cell, returns one of the fact's rows and that column.
+fn Index.apply(
+  self,
+  determining: [Cell],
   edit partial: List<Cell?>,
-) -> Size? {
-  for at, column in columns {
+  rows: ProofOnly<Rows<Cell>>,
+) -> (RowId, Size)? {
+  proved require @rule.fits(partial.size), @describes(rows)
+  proved require is_projection(determining, partial, @rule.determining)
+  claim grows_to(old partial, partial)
+  claim if result is none { is_settled(partial, @rule, rows) }
+  claim every row: List<Cell> {
+    if matches(row, old partial) and admits(@rule, rows, row) {
+      result is none and matches(row, partial)
+    }
+  }
+
+  claim if result is some((id, column)) {
+    rows.get(id) is some(row) and contradicts(partial, row, @rule, column)
+  }
+
+  fact = try @facts.get(determining)
+  spec witness = rows[fact.rows.key_at(0)]
+  prove shares(partial, witness, @rule.determining)
+    and fact.cells == project(witness, @rule.determined)
+  for at, column in @rule.determined {
+    invariant grows_to(old partial, partial) and shares(partial, witness, @rule.determined[..at])
+    invariant every other in 0..partial.size {
+      partial[other] == old partial[other]
+        or (@rule.determined.has(other) and partial[other] == witness[other])
+    }
+
     match partial[column] {
-      none => partial[column] = some(cells[at])
-      some(cell) => if cell != cells[at] { return column }
+      none => partial[column] = some(fact.cells[at])
+      some(cell) => if cell != fact.cells[at] { return (fact.rows.key_at(0), column) }
     }
   }
 
   none
+}
+
+// Whether the index has just the facts that these rows support, each with just its rows.
+pub spec fn Index.describes(self, rows: Rows<Cell>) -> Bool {
+  (every id, row in rows {
+    @rule.fits(row.size)
+      and @facts.get(project(row, @rule.determining)) is some(fact)
+      and fact.rows.has(id)
+      and fact.cells == project(row, @rule.determined)
+  })
+    and every determining, fact in @facts {
+      fact.rows.size > 0 and every id in fact.rows {
+        rows.get(id) is some(row) and project(row, @rule.determining) == determining
+      }
+    }
+}
+
+// Whether a row keeps every rule with each of these rows.
+pub spec fn admit<Cell: Key + Copy + Owned>(
+  indexes: [Index<Cell>],
+  rows: Rows<Cell>,
+  row: [Cell],
+) -> Bool {
+  every index in indexes { admits(index.rule, rows, row) }
+}
+
+// Whether this names an existing row, which the given cells contradict once some gaps are filled.
+pub spec fn Clash.is_fair<Cell: Key + Copy + Owned>(
+  self,
+  indexes: [Index<Cell>],
+  rows: Rows<Cell>,
+  given: [Cell?],
+) -> Bool {
+  indexes.get(@rule) is some(index) and rows.get(@row) is some(row) and any filled: List<Cell?> {
+    grows_to(given, filled) and contradicts(filled, row, index.rule, @column)
+  }
+}
+
+pub proof fn described_rows_obey<Cell: Key + Copy + Owned>(index: Index<Cell>, rows: Rows<Cell>) {
+  require index.describes(rows)
+  claim obey(rows, index.rule)
+}
+
+pub proof fn unaffected_index_holds<Cell: Key + Copy + Owned>(
+  index: Index<Cell>,
+  before: Rows<Cell>,
+  after: Rows<Cell>,
+  wanted: [Cell?],
+  new: [Cell?],
+) {
+  require index.describes(before), is_changed(before, after, wanted, new)
+  require leaves_alone(new, index.rule.determining), leaves_alone(new, index.rule.determined)
+  claim index.describes(after)
+
+  prove every id, row in before {
+    after.get(id) is some(changed)
+      and changed.size == row.size
+      and agree(row, changed, index.rule.determining)
+      and agree(row, changed, index.rule.determined)
+  }
 }

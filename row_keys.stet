@@ -17,23 +17,48 @@ pub type RowKeys<Cell: Key + Copy + Owned> {
   keys: Set<List<Cell>> = Set(),
   last_number: Int = 0,
 }
+  claim @ids.size == @keys.size
+  claim every id in @ids { id.number <= @last_number }
 
-pub fn RowKeys.new() -> RowKeys<Cell> { RowKeys {} }
+pub fn RowKeys.new() -> RowKeys<Cell> {
+  claim every id: RowId { result.key_of(id) is none }
 
-pub fn RowKeys.key_of(self, id: RowId) -> [Cell]? { @keys.key_at(try @ids.position(id)) }
+  RowKeys {}
+}
 
-pub fn RowKeys.id_of(self, key: [Cell]) -> RowId? { @ids.key_at(try @keys.position(key)) }
+pub fn RowKeys.key_of(self, id: RowId) -> [Cell]? {
+  claim (result is not none) == @ids.has(id)
+
+  @keys.key_at(try @ids.position(id))
+}
+
+pub fn RowKeys.id_of(self, key: [Cell]) -> RowId? {
+  claim if result is some(id) { @key_of(id) == key }
+  claim every id: RowId {
+    if @key_of(id) == key { result == id }
+  }
+
+  @ids.key_at(try @keys.position(key))
+}
 
 // The key has to be one that no row has.
 pub fn RowKeys.add(edit self, take key: List<Cell>) -> RowId {
+  claim (old self).key_of(result) is none and @key_of(result) == old key
+  claim every other: RowId {
+    other == result or @key_of(other) == (old self).key_of(other)
+  }
+
   @last_number += 1
   id = RowId { number: @last_number }
+  if not @keys.put(key) { panic("no two rows have the same key") }
   @ids.put(id)
-  @keys.put(key)
   id
 }
 
 pub fn RowKeys.remove(edit self, id: RowId) {
+  claim @key_of(id) is none and @last_number == old @last_number
+  claim every other: RowId { other == id or @key_of(other) == (old self).key_of(other) }
+
   key = copy @keys.key_at(@ids.position(id) else return)
 
   // Each set moves its last item into the gap, so they stay in step.
@@ -43,7 +68,11 @@ pub fn RowKeys.remove(edit self, id: RowId) {
 
 // Gives a row a key that no other row has.
 pub fn RowKeys.replace_key(edit self, id: RowId, take key: List<Cell>) {
+  proved require @key_of(id) is not none
+  claim @key_of(id) == old key
+  claim every other: RowId { other == id or @key_of(other) == (old self).key_of(other) }
+
   @remove(id)
+  if not @keys.put(key) { panic("no two rows have the same key") }
   @ids.put(id)
-  @keys.put(key)
 }

@@ -3,17 +3,37 @@
 // Only a row's key is stored for it: the cells of a minimal set of columns that determine the rest.
 // Its other cells are stored once for each fact, and are looked up when the row is read.
 
-import ./dependencies { Dependency, closure, minimal_key }
-import ./facts { Clash, Index, cells_at, fill, known_cells_at }
+import ./dependencies { Dependency, closure, includes, is_key_list, minimal_key }
+import ./facts {
+  Clash, Index, admit, cells_at, described_rows_obey, fill, known_cells_at, unaffected_index_holds,
+}
 import ./row_keys { RowId, RowKeys }
+import ./terms {
+  Rows, admits, agree, agreement, change_keeps_rule, grows_to, is_changed, is_one_fact,
+  is_overwritten, is_projection, keep_rule, key_settles_row, leaves_alone, matches, obey, project,
+  shares, with_change,
+}
 
 pub type Store<Cell: Key + Copy + Owned> {
   pub readonly width: Size,
+  pub readonly rules: List<Dependency>,
   key_columns: List<Size>,
   rows: RowKeys<Cell>,
   indexes: List<Index<Cell>>,
+  pub readonly whole: ProofOnly<Rows<Cell>> = proof_only(SpecMap()),
 }
-  claim every index in @indexes { index.rule.fits(@width) }
+  claim @indexes.size == @rules.size and every at, index in @indexes {
+    index.rule == @rules[at] and index.rule.fits(@width) and index.describes(@whole)
+  }
+
+  claim is_key_list(@rules, @key_columns, @width)
+  claim every id: RowId {
+    if @whole.get(id) is some(row) {
+      row.size == @width and @rows.key_of(id) == project(row, @key_columns)
+    } else {
+      @rows.key_of(id) is none
+    }
+  }
 
 // Nothing gives these columns a value.
 pub data Gaps { columns: List<Size> }
@@ -23,10 +43,11 @@ pub type NotAChange = on_both_sides(Size) | not_determined(Size) | unknown_fact
 
 pub fn Store.new(width: Size, rules: [Dependency]) -> Store<Cell> {
   proved require every rule in rules { rule.fits(width) }
-  claim result.width == width
+  claim result.width == width and result.rules == rules and result.whole.is_empty()
 
   Store {
     width,
+    rules,
     key_columns: minimal_key(rules, width),
     rows: RowKeys.new(),
     indexes: rules.map(rule => Index<Cell> { rule }),
@@ -37,28 +58,50 @@ pub fn Store.size(self) -> Size { @rows.ids.size }
 
 pub fn Store.ids(self) -> List<RowId> { @rows.ids.keys() }
 
-pub fn Store.get(self, id: RowId) -> List<Cell>? { @expand(try @rows.key_of(id)) }
+pub fn Store.get(self, id: RowId) -> List<Cell>? {
+  claim result == @whole.get(id)
 
-// Returns all the cells of the stored row that has this key.
-fn Store.expand(self, key: [Cell]) -> List<Cell> {
+  key = try @rows.key_of(id)
   var partial = List<Cell?>.filled(@width, none)
-  for at, column in @key_columns { partial[column] = some(key[at]) }
-  without_gaps(fill(@indexes, partial)) catch _ { panic("the facts settle each stored row") }
+  for at, column in @key_columns {
+    invariant matches(@whole[id], partial)
+
+    partial[column] = some(key[at])
+  }
+
+  prove admit(@indexes, @whole, @whole[id])
+  without_gaps(fill(@indexes, partial, @whole)) catch _ {
+    panic("the facts settle each stored row")
+  }
 }
 
 // Returns the rows that have all of these cells.
 pub fn Store.find(self, wanted: [Cell?]) -> List<RowId> {
+  require wanted.size == @width
+  claim every id: RowId {
+    result.has(id) == (@whole.get(id) is some(row) and matches(row, wanted))
+  }
+
   @candidates(wanted).filter(id => @get(id) is some(row) and has_cells(row, wanted))
 }
 
 // Returns as few rows as the indexes allow, among which are all that have these cells.
 fn Store.candidates(self, wanted: [Cell?]) -> List<RowId> {
+  proved require wanted.size == @width
+  claim every id, row in @whole {
+    if matches(row, wanted) { result.has(id) }
+  }
+
   if known_cells_at(wanted, @key_columns) is some(key) {
     return if @rows.id_of(key) is some(id) { [id] } else { [] }
   }
 
   var fewest: read Set<RowId> = @rows.ids
   for index in @indexes {
+    invariant every id, row in @whole {
+      if matches(row, wanted) { fewest.has(id) }
+    }
+
     determining = known_cells_at(wanted, index.rule.determining) else continue
     fact = index.facts.get(determining) else return []
     if fact.rows.size < fewest.size { fewest = fact.rows }
@@ -68,6 +111,8 @@ fn Store.candidates(self, wanted: [Cell?]) -> List<RowId> {
 }
 
 fn has_cells<Cell: Key>(row: [Cell], wanted: [Cell?]) -> Bool {
+  claim if row.size == wanted.size { result == matches(row, wanted) }
+
   for column, cell in wanted {
     if cell is some(known) and row[column] != known { return false }
   }
@@ -76,39 +121,70 @@ fn has_cells<Cell: Key>(row: [Cell], wanted: [Cell?]) -> Bool {
 }
 
 pub fn Store.complete(self, take partial: List<Cell?>) -> List<Cell?> fails Clash {
-  fill(@indexes, partial)
+  require partial.size == @width
+
+  fill(@indexes, partial, @whole)
 }
 
 pub fn Store.insert(edit self, take partial: List<Cell?>) -> RowId fails Clash | Gaps {
-  row = without_gaps(fill(@indexes, partial))
+  require partial.size == @width
+
+  row = without_gaps(fill(@indexes, partial, @whole))
 
   // The row contradicts no fact, so a row that has the same key has the same cells throughout.
   key = cells_at(row, @key_columns)
   if @rows.id_of(key) is some(id) { return id }
 
   id = @rows.add(key)
-  for edit index in @indexes { index.attach(id, row) }
+  for edit index in @indexes { index.attach(id, row, @whole) }
+  @whole = proof_only(@whole.with_entry(id, row))
   id
 }
 
 pub fn Store.remove(edit self, id: RowId) -> Bool {
   row = @get(id) else return false
-  for edit index in @indexes { index.detach(id, row) }
+  for edit index in @indexes { index.detach(id, row, @whole) }
   @rows.remove(id)
+  @whole = proof_only(@whole.without(id))
   true
 }
 
 // Puts the cells of `new` in each row that has those of `wanted`, and returns how many rows that
 // is.
 pub fn Store.change(edit self, wanted: [Cell?], new: [Cell?]) -> Size fails Clash | NotAChange {
+  require wanted.size == @width, new.size == @width
+
   @check_determined(wanted, new)
   (rule, determining) = @sole_fact(wanted, new) else return @change_rows(wanted, new)
-  @indexes[rule].rewrite(determining, new) else fail NotAChange.unknown_fact
+  changed: ProofOnly<Rows<Cell>> = proof_only(with_change(@whole, wanted, new))
+  prove every at, index in @indexes { at == rule or index.describes(changed) } by {
+    if at != rule { unaffected_index_holds(index, @whole, changed, wanted, new) }
+  }
+
+  count =
+    @indexes[rule].rewrite(determining, new, @whole, changed) else fail NotAChange.unknown_fact
+  @whole = changed
+  count
 }
 
 // If a change is to just one fact, and its columns are stored nowhere else, no row has to be
 // visited and none can object. Returns that fact's rule and its determining cells.
 fn Store.sole_fact(self, wanted: [Cell?], new: [Cell?]) -> (Size, List<Cell>)? {
+  proved require wanted.size == @width, new.size == @width
+  claim if result is some((rule, determining)) {
+    rule < @indexes.size
+      and leaves_alone(new, @key_columns)
+      and (every at, index in @indexes {
+        at == rule
+          or (leaves_alone(new, index.rule.determining)
+            and leaves_alone(new, index.rule.determined))
+      })
+      and is_projection(determining, wanted, @indexes[rule].rule.determining)
+      and every column, cell in wanted {
+        cell is none or @indexes[rule].rule.determining.has(column)
+      }
+  }
+
   if has_any(new, @key_columns) { return none }
   rule = try @indexes.find_where(index => affects(new, index.rule))
   if @indexes[rule + 1..].any(index => affects(new, index.rule)) { return none }
@@ -123,41 +199,90 @@ fn Store.sole_fact(self, wanted: [Cell?], new: [Cell?]) -> (Size, List<Cell>)? {
 }
 
 fn Store.change_rows(edit self, wanted: [Cell?], new: [Cell?]) -> Size fails Clash | NotAChange {
-  before = Map.of(@find(wanted), id => (id, @get(id) else panic("a row that was found is there")))
-  if before.is_empty() { fail NotAChange.unknown_fact }
-  var after = Map<RowId, List<Cell>>()
-  for id, row in before { after[id] = overwritten(row, new) }
+  proved require wanted.size == @width, is_one_fact(@whole, wanted, new)
+  claim if fails { identical(self, old self) } else { is_changed(old @whole, @whole, wanted, new) }
+
+  ids = @find(wanted)
+  if ids.is_empty() { fail NotAChange.unknown_fact }
+  changed: ProofOnly<Rows<Cell>> = proof_only(with_change(@whole, wanted, new))
+  var before = Map<RowId, List<Cell>>(), after = Map<RowId, List<Cell>>()
+  for at, id in ids {
+    invariant every other: RowId {
+      if ids[..at].has(other) {
+        before.get(other) == @whole.get(other) and after.get(other) == changed.get(other)
+      } else {
+        not before.has(other) and not after.has(other)
+      }
+    }
+
+    row = @get(id) else panic("a row that was found is there")
+    after[id] = overwritten(row, new)
+    before[id] = row
+  }
 
   // These rows all had the same cells in the changed columns, since `wanted` determines those. So
   // they can't come to contradict or equal each other, and only the other rows can object.
   for rule, index in @indexes {
+    invariant every at in 0..rule { not affects(new, @rules[at]) or obey(changed, @rules[at]) }
+
     if not affects(new, index.rule) { continue }
-    if index.objection(after) is some((row, column)) { fail Clash { rule, row, column } }
+    if index.objection(after, @whole) is some((row, column)) { fail Clash { rule, row, column } }
+    proof described_rows_obey(index, @whole)
+    proof change_keeps_rule(@whole, changed, wanted, new, index.rule)
   }
 
-  for edit index in @indexes {
-    if not affects(new, index.rule) { continue }
+  for rule, edit index in @indexes {
+    invariant @indexes.size == @rules.size and every at, other in @indexes {
+      other.rule == @rules[at]
+        and if at < rule { other.describes(changed) } else { other.describes(@whole) }
+    }
 
-    // The old facts have to be gone before the new ones can take their place.
-    for id, row in before { index.detach(id, row) }
-    for id, row in after { index.attach(id, row) }
+    if affects(new, index.rule) {
+      index.reattach(before, after, @whole, changed)
+    } else {
+      proof unaffected_index_holds(index, @whole, changed, wanted, new)
+    }
   }
 
   if has_any(new, @key_columns) {
-    for id, row in after { @rows.replace_key(id, cells_at(row, @key_columns)) }
+    for id, row in after {
+      invariant every other: RowId {
+        if after.has(other) and not _rest.has(other) {
+          @rows.key_of(other) == project(after[other], @key_columns)
+        } else {
+          @rows.key_of(other) == (old @rows).key_of(other)
+        }
+      }
+
+      @rows.replace_key(id, cells_at(row, @key_columns))
+    }
   }
 
+  @whole = changed
   after.size
 }
 
 fn Store.check_determined(self, wanted: [Cell?], new: [Cell?]) fails NotAChange {
-  require wanted.size == @width
+  proved require wanted.size == @width, new.size == @width
+  claim if succeeds {
+    is_one_fact(@whole, wanted, new)
+      and every column in 0..@width { wanted[column] is none or new[column] is none }
+  }
 
-  determined = closure(@indexes.map(index => index.rule), wanted.map(cell => cell is not none))
+  given = wanted.map(cell => cell is not none)
+  determined = closure(@rules, given)
   for column, cell in new {
     if cell is none { continue }
     if wanted[column] is not none { fail :on_both_sides(column) }
     if not determined[column] { fail :not_determined(column) }
+  }
+
+  prove every _, a in @whole {
+    every _, b in @whole {
+      if matches(a, wanted) and matches(b, wanted) {
+        includes(agreement(a, b, @rules), given) and includes(agreement(a, b, @rules), determined)
+      }
+    }
   }
 }
 
@@ -169,14 +294,22 @@ fn affects<Cell>(new: [Cell?], rule: Dependency) -> Bool {
   has_any(new, rule.determining) or has_any(new, rule.determined)
 }
 
-fn overwritten<Cell: Copy + Owned>(row: [Cell], new: [Cell?]) -> List<Cell> {
+fn overwritten<Cell: Key + Copy + Owned>(row: [Cell], new: [Cell?]) -> List<Cell> {
+  claim if row.size == new.size { is_overwritten(row, result, new) }
+
   List.filled_by(row.size, column => new[column] else row[column])
 }
 
-fn without_gaps<Cell: Owned>(take partial: List<Cell?>) -> List<Cell> fails Gaps {
+fn without_gaps<Cell: Key + Owned>(take partial: List<Cell?>) -> List<Cell> fails Gaps {
+  claim fails == (old partial).any(cell => cell is none)
+  claim if succeeds { matches(result, old partial) }
+
   var row = List<Cell>(), gaps = List<Size>()
   row.reserve(partial.size)
   for column, cell in take partial {
+    invariant gaps.is_empty() == (old partial)[..column].all(each => each is not none)
+    invariant if gaps.is_empty() { matches(row, (old partial)[..column]) }
+
     if take cell is some(known) { row.push(known) } else { gaps.push(column) }
   }
 

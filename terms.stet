@@ -1,0 +1,224 @@
+// The terms that claims about rows are written in. None of this is compiled.
+
+import ./dependencies { Dependency, are_within, covers, is_closed, is_key_list }
+import ./row_keys { RowId }
+
+// A table as its user thinks of it, with every row written out in full.
+pub type Rows<Cell> = SpecMap<RowId, List<Cell>>
+
+pub spec fn project<Cell: Key>(row: [Cell], columns: [Size]) -> [Cell] {
+  require are_within(columns, row.size)
+  claim result.size == columns.size
+  claim every at in 0..columns.size { identical(result[at], row[columns[at]]) }
+
+  columns.map(column => row[column])
+}
+
+pub spec fn agree<Cell: Key>(a: [Cell], b: [Cell], columns: [Size]) -> Bool {
+  every column in columns {
+    column < a.size and column < b.size and a[column] == b[column]
+  }
+}
+
+// Whether two rows can be in the same table, as far as this rule goes.
+pub spec fn keep_rule<Cell: Key>(a: [Cell], b: [Cell], rule: Dependency) -> Bool {
+  if agree(a, b, rule.determining) { agree(a, b, rule.determined) } else { true }
+}
+
+// Whether a row keeps this rule with each of these rows.
+pub spec fn admits<Cell: Key>(rule: Dependency, rows: Rows<Cell>, row: [Cell]) -> Bool {
+  every _, other in rows { keep_rule(row, other, rule) }
+}
+
+// Whether a row has each cell of a partial one.
+pub spec fn matches<Cell: Key>(row: [Cell], partial: [Cell?]) -> Bool {
+  row.size == partial.size and every column in 0..row.size {
+    if partial[column] is some(cell) { row[column] == cell }
+  }
+}
+
+// Whether a partial row has these columns, and has the same in them as a whole row does.
+pub spec fn shares<Cell: Key>(partial: [Cell?], row: [Cell], columns: [Size]) -> Bool {
+  every column in columns {
+    column < partial.size and column < row.size and partial[column] == some(row[column])
+  }
+}
+
+// Whether a partial row and a whole one break a rule, by differing in this column.
+pub spec fn contradicts<Cell: Key>(
+  partial: [Cell?],
+  row: [Cell],
+  rule: Dependency,
+  column: Size,
+) -> Bool {
+  shares(partial, row, rule.determining)
+    and rule.determined.has(column)
+    and column < partial.size
+    and column < row.size
+    and partial[column] is some(cell)
+    and cell != row[column]
+}
+
+// Whether these are a partial row's cells in these columns.
+pub spec fn is_projection<Cell: Key>(cells: [Cell], partial: [Cell?], columns: [Size]) -> Bool {
+  cells.size == columns.size
+    and every at, column in columns { column < partial.size and partial[column] == some(cells[at]) }
+}
+
+// Whether the second partial row has each cell of the first.
+pub spec fn grows_to<Cell: Key>(partial: [Cell?], fuller: [Cell?]) -> Bool {
+  fuller.size == partial.size and every column in 0..partial.size {
+    partial[column] is none or fuller[column] == partial[column]
+  }
+}
+
+// Whether a partial row has all that a rule and these rows imply for it.
+pub spec fn is_settled<Cell: Key>(partial: [Cell?], rule: Dependency, rows: Rows<Cell>) -> Bool {
+  every _, row in rows {
+    if shares(partial, row, rule.determining) { shares(partial, row, rule.determined) }
+  }
+}
+
+pub spec fn is_known<Cell>(partial: [Cell?], columns: [Size]) -> Bool {
+  every column in columns { column < partial.size and partial[column] is not none }
+}
+
+pub proof fn projections_are_equal<Cell: Key>(a: [Cell], b: [Cell], columns: [Size]) {
+  about project(a, columns), project(b, columns)
+
+  require are_within(columns, a.size), are_within(columns, b.size)
+
+  claim (project(a, columns) == project(b, columns)) == agree(a, b, columns)
+}
+
+pub proof fn projection_is_shared<Cell: Key>(
+  cells: [Cell],
+  partial: [Cell?],
+  row: [Cell],
+  columns: [Size],
+) {
+  about is_projection(cells, partial, columns), project(row, columns)
+
+  require is_projection(cells, partial, columns), are_within(columns, row.size)
+
+  claim (project(row, columns) == cells) == shares(partial, row, columns)
+}
+
+pub spec fn obey<Cell: Key>(rows: Rows<Cell>, rule: Dependency) -> Bool {
+  every _, row in rows { admits(rule, rows, row) }
+}
+
+// Whether `after` is `before` with the cells of `new` put in.
+pub spec fn is_overwritten<Cell: Key>(before: [Cell], after: [Cell], new: [Cell?]) -> Bool {
+  after.size == before.size
+    and new.size == before.size
+    and every column in 0..new.size { after[column] == (new[column] else before[column]) }
+}
+
+// Whether each row that has the cells of `wanted` has been given those of `new`, and that's all.
+pub spec fn is_changed<Cell: Key>(
+  before: Rows<Cell>,
+  after: Rows<Cell>,
+  wanted: [Cell?],
+  new: [Cell?],
+) -> Bool {
+  every id: RowId {
+    if before.get(id) is some(row) and matches(row, wanted) {
+      after.get(id) is some(changed) and is_overwritten(row, changed, new)
+    } else {
+      after.get(id) == before.get(id)
+    }
+  }
+}
+
+// Whether the rows that have the cells of `wanted` all agree in the columns that `new` has.
+pub spec fn is_one_fact<Cell: Key>(rows: Rows<Cell>, wanted: [Cell?], new: [Cell?]) -> Bool {
+  wanted.size == new.size and every _, a in rows {
+    every _, b in rows {
+      if matches(a, wanted) and matches(b, wanted) {
+        every column in 0..new.size { new[column] is none or a[column] == b[column] }
+      }
+    }
+  }
+}
+
+pub spec fn leaves_alone<Cell>(new: [Cell?], columns: [Size]) -> Bool {
+  every column in columns { column < new.size and new[column] is none }
+}
+
+pub spec fn overwrite<Cell: Key>(row: List<Cell>, new: [Cell?]) -> List<Cell> {
+  require row.size == new.size
+  claim is_overwritten(row, result, new)
+
+  range_list(0, row.size).map(column => new[column] else row[column])
+}
+
+pub spec fn with_change<Cell: Key>(rows: Rows<Cell>, wanted: [Cell?], new: [Cell?]) -> Rows<Cell> {
+  opaque
+
+  require wanted.size == new.size
+  claim is_changed(rows, result, wanted, new)
+
+  var changed = rows
+  for at, id in rows.keys() {
+    invariant every other: RowId {
+      if rows.keys()[..at].has(other) and rows.get(other) is some(row) and matches(row, wanted) {
+        changed.get(other) is some(done) and is_overwritten(row, done, new)
+      } else {
+        changed.get(other) == rows.get(other)
+      }
+    }
+
+    if rows.get(id) is some(row) and matches(row, wanted) {
+      changed = changed.with_entry(id, overwrite(row, new))
+    }
+  }
+
+  changed
+}
+
+// Two rows that keep the rules agree on a closed set of columns, which this returns.
+pub spec fn agreement<Cell: Key>(a: List<Cell>, b: List<Cell>, rules: [Dependency]) -> List<Bool> {
+  require a.size == b.size
+  require every rule in rules { keep_rule(a, b, rule) }
+  claim result.size == a.size and is_closed(rules, result)
+  claim every column in 0..a.size { result[column] == (a[column] == b[column]) }
+
+  range_list(0, a.size).map(column => a[column] == b[column])
+}
+
+pub proof fn key_settles_row<Cell: Key>(
+  a: List<Cell>,
+  b: List<Cell>,
+  rules: [Dependency],
+  key: [Size],
+) {
+  require a.size == b.size, is_key_list(rules, key, a.size), agree(a, b, key)
+  require every rule in rules { keep_rule(a, b, rule) }
+  claim a == b
+
+  prove covers(agreement(a, b, rules), key)
+}
+
+// The changed rows can't come to contradict each other, so it's enough that no other row objects.
+pub proof fn change_keeps_rule<Cell: Key>(
+  before: Rows<Cell>,
+  after: Rows<Cell>,
+  wanted: [Cell?],
+  new: [Cell?],
+  rule: Dependency,
+) {
+  require obey(before, rule),
+    is_changed(before, after, wanted, new),
+    is_one_fact(before, wanted, new)
+  require rule.fits(new.size)
+  require every id, a in before {
+    every _, b in before {
+      if matches(a, wanted) and not matches(b, wanted) {
+        after.get(id) is some(changed) and keep_rule(changed, b, rule)
+      }
+    }
+  }
+
+  claim obey(after, rule)
+}
