@@ -45,6 +45,7 @@ pub UnknownFact is Shown {
 }
 
 pub type Table<Cell: Key + Copy + Owned> { schema: Schema, store: Store<Cell> }
+  claim @store.width == @schema.columns.size and @store.rules == @schema.dependencies
 
 // Returns an empty table. Its columns and rules never change.
 pub fn Table.new(columns: [Text], take rules: List<Rule>) -> Table<Cell>
@@ -105,6 +106,8 @@ pub fn Table.complete(self, cells: [(Text, Cell)]) -> Map<Text, Cell>
 // already has the same row, this adds nothing, and returns that row's id.
 pub fn Table.insert(edit self, cells: [(Text, Cell)]) -> RowId
     fails Conflict | Incomplete | RepeatedColumn | UnknownColumn {
+  claim if fails { identical(self, old self) }
+
   partial = @schema.arrange(cells)
   @store.insert(partial) catch e {
     match e {
@@ -123,6 +126,8 @@ pub fn Table.remove(edit self, id: RowId) -> ignorable Bool { @store.remove(id) 
 // directly or through other columns.
 pub fn Table.change(edit self, given: [(Text, Cell)], new: [(Text, Cell)]) -> ignorable Size
     fails Conflict | NotDetermined | UnknownFact | RepeatedColumn | UnknownColumn {
+  claim if fails { identical(self, old self) }
+
   wanted = @schema.arrange(given)
   replacements = @schema.arrange(new)
   @store.change(wanted, replacements) catch e {

@@ -3,15 +3,15 @@
 // Only a row's key is stored for it: the cells of a minimal set of columns that determine the rest.
 // Its other cells are stored once for each fact, and are looked up when the row is read.
 
-import ./dependencies { Dependency, closure, includes, is_key_list, minimal_key }
+import ./dependencies { Dependency, closure, covers, includes, is_closed, is_key_list, minimal_key }
 import ./facts {
   Clash, Index, admit, cells_at, described_rows_obey, fill, known_cells_at, unaffected_index_holds,
 }
 import ./row_keys { RowId, RowKeys }
 import ./terms {
-  Rows, admits, agree, agreement, change_keeps_rule, grows_to, is_changed, is_one_fact,
-  is_overwritten, is_projection, keep_rule, key_settles_row, leaves_alone, matches, obey, project,
-  shares, with_change,
+  Rows, admits, agree, agreement, change_keeps_rule, grows_to, is_changed, is_known, is_one_fact,
+  is_overwritten, is_projection, is_settled, keep_rule, key_settles_row, leaves_alone, matches,
+  obey, project, shares, with_change,
 }
 
 pub type Store<Cell: Key + Copy + Owned> {
@@ -64,15 +64,19 @@ pub fn Store.get(self, id: RowId) -> List<Cell>? {
   key = try @rows.key_of(id)
   var partial = List<Cell?>.filled(@width, none)
   for at, column in @key_columns {
-    invariant matches(@whole[id], partial)
+    invariant matches(@whole[id], partial) and is_known(partial, @key_columns[..at])
 
     partial[column] = some(key[at])
   }
 
   prove admit(@indexes, @whole, @whole[id])
-  without_gaps(fill(@indexes, partial, @whole)) catch _ {
-    panic("the facts settle each stored row")
-  }
+  filled = fill(@indexes, partial, @whole) catch _ { panic("a stored row contradicts no fact") }
+  spec known = filled.map(cell => cell is not none)
+  prove covers(known, @key_columns) and is_closed(@rules, known)
+
+  // So the panic below can't happen.
+  prove every cell in filled { cell is not none }
+  without_gaps(filled) catch _ { panic("the facts settle each stored row") }
 }
 
 // Returns the rows that have all of these cells.
@@ -123,17 +127,52 @@ fn has_cells<Cell: Key>(row: [Cell], wanted: [Cell?]) -> Bool {
 pub fn Store.complete(self, take partial: List<Cell?>) -> List<Cell?> fails Clash {
   require partial.size == @width
 
+  // A fact is known while a row supports it.
+  claim if succeeds {
+    grows_to(old partial, result) and every rule in @rules { is_settled(result, rule, @whole) }
+  }
+
+  // Only the rows that are there now can fill a gap or rule out a cell.
+  claim every row: List<Cell> {
+    if matches(row, old partial) and @allows(row) { succeeds and matches(row, result) }
+  }
+
+  claim if fails Clash(clash) { clash.is_fair(@indexes, @whole, old partial) }
+
   fill(@indexes, partial, @whole)
 }
 
 pub fn Store.insert(edit self, take partial: List<Cell?>) -> RowId fails Clash | Gaps {
   require partial.size == @width
+  claim if fails { identical(self, old self) }
+  claim if fails Clash(clash) { clash.is_fair(old @indexes, old @whole, old partial) }
+  claim if fails Gaps(_) { (old self).complete(old partial).any(cell => cell is none) }
+
+  // A row that keeps the rules is never said to break one, and is never filled in wrongly.
+  claim every row: List<Cell> {
+    if matches(row, old partial) and (old self).allows(row) {
+      fails Gaps(_) or (succeeds and @whole.get(result) == row)
+    }
+  }
+
+  claim if succeeds {
+    @whole.get(result) is some(row) and matches(row, old partial)
+  }
+
+  claim if succeeds {
+    every id: RowId {
+      @whole.get(id) == (old @whole).get(id) or (id == result and not (old @whole).has(id))
+    }
+  }
 
   row = without_gaps(fill(@indexes, partial, @whole))
 
   // The row contradicts no fact, so a row that has the same key has the same cells throughout.
   key = cells_at(row, @key_columns)
-  if @rows.id_of(key) is some(id) { return id }
+  if @rows.id_of(key) is some(id) {
+    proof key_settles_row(row, @whole[id], @rules, @key_columns)
+    return id
+  }
 
   id = @rows.add(key)
   for edit index in @indexes { index.attach(id, row, @whole) }
@@ -142,6 +181,9 @@ pub fn Store.insert(edit self, take partial: List<Cell?>) -> RowId fails Clash |
 }
 
 pub fn Store.remove(edit self, id: RowId) -> Bool {
+  claim result == (old @whole).has(id) and not @whole.has(id)
+  claim every other: RowId { other == id or @whole.get(other) == (old @whole).get(other) }
+
   row = @get(id) else return false
   for edit index in @indexes { index.detach(id, row, @whole) }
   @rows.remove(id)
@@ -153,6 +195,11 @@ pub fn Store.remove(edit self, id: RowId) -> Bool {
 // is.
 pub fn Store.change(edit self, wanted: [Cell?], new: [Cell?]) -> Size fails Clash | NotAChange {
   require wanted.size == @width, new.size == @width
+  claim if fails { identical(self, old self) } else { is_changed(old @whole, @whole, wanted, new) }
+
+  // A change is only refused for a reason that's true.
+  claim if fails Clash(clash) { (old self).objects(clash, wanted, new) }
+  claim if fails NotAChange(reason) { (old self).is_true(reason, wanted, new) }
 
   @check_determined(wanted, new)
   (rule, determining) = @sole_fact(wanted, new) else return @change_rows(wanted, new)
@@ -201,6 +248,8 @@ fn Store.sole_fact(self, wanted: [Cell?], new: [Cell?]) -> (Size, List<Cell>)? {
 fn Store.change_rows(edit self, wanted: [Cell?], new: [Cell?]) -> Size fails Clash | NotAChange {
   proved require wanted.size == @width, is_one_fact(@whole, wanted, new)
   claim if fails { identical(self, old self) } else { is_changed(old @whole, @whole, wanted, new) }
+  claim if fails Clash(clash) { (old self).objects(clash, wanted, new) }
+  claim if fails NotAChange(reason) { (old self).is_true(reason, wanted, new) }
 
   ids = @find(wanted)
   if ids.is_empty() { fail NotAChange.unknown_fact }
@@ -264,6 +313,7 @@ fn Store.change_rows(edit self, wanted: [Cell?], new: [Cell?]) -> Size fails Cla
 
 fn Store.check_determined(self, wanted: [Cell?], new: [Cell?]) fails NotAChange {
   proved require wanted.size == @width, new.size == @width
+  claim if fails NotAChange(reason) { @is_true(reason, wanted, new) }
   claim if succeeds {
     is_one_fact(@whole, wanted, new)
       and every column in 0..@width { wanted[column] is none or new[column] is none }
@@ -315,4 +365,48 @@ fn without_gaps<Cell: Key + Owned>(take partial: List<Cell?>) -> List<Cell> fail
 
   if not gaps.is_empty() { fail Gaps { columns: gaps } }
   row
+}
+
+// Rows that agree on a rule's determining columns agree on its determined ones.
+pub proof fn rows_keep_every_rule<Cell: Key + Copy + Owned>(
+  store: Store<Cell>,
+  a: RowId,
+  b: RowId,
+) {
+  claim if store.get(a) is some(first) and store.get(b) is some(second) {
+    every rule in store.rules { keep_rule(first, second, rule) }
+  }
+}
+
+// Whether a row could be added without breaking a rule.
+pub spec fn Store.allows(self, row: [Cell]) -> Bool {
+  every rule in @rules { admits(rule, @whole, row) }
+}
+
+// Whether the named row is one that a change leaves alone, and that a changed row would contradict.
+pub spec fn Store.objects(self, clash: Clash, wanted: [Cell?], new: [Cell?]) -> Bool {
+  @rules.get(clash.rule) is some(rule)
+    and rule.determined.has(clash.column)
+    and @whole.get(clash.row) is some(other)
+    and not matches(other, wanted)
+    and any id: RowId {
+      @whole.get(id) is some(row) and matches(row, wanted) and any changed: List<Cell> {
+        is_overwritten(row, changed, new)
+          and agree(changed, other, rule.determining)
+          and changed.get(clash.column) != other.get(clash.column)
+      }
+    }
+}
+
+pub spec fn Store.is_true(self, reason: NotAChange, wanted: [Cell?], new: [Cell?]) -> Bool {
+  match reason {
+    :on_both_sides(column) =>
+      wanted.get(column) is some(some(_)) and new.get(column) is some(some(_))
+    :not_determined(column) => new.get(column) is some(some(_)) and any agreed: List<Bool> {
+      includes(agreed, wanted.map(cell => cell is not none))
+        and is_closed(@rules, agreed)
+        and agreed.get(column) == false
+    }
+    :unknown_fact => every _, row in @whole { not matches(row, wanted) }
+  }
 }
