@@ -16,11 +16,6 @@ pub fn closure(dependencies: [Dependency], given: [Bool]) -> List<Bool> {
 
   var known = copy given
   while dependencies.first_where(dependency => adds_to(dependency, known)) is some(dependency) {
-    invariant includes(known, given)
-    invariant every other: List<Bool> {
-      if includes(other, given) and is_closed(dependencies, other) { includes(other, known) }
-    }
-
     for column in dependency.determined { known[column] = true }
   }
 
@@ -58,10 +53,6 @@ pub fn minimal_key(dependencies: [Dependency], width: Size) -> List<Size> {
     invariant every earlier in 0..column { key.has(earlier) or not kept[earlier] }
 
     if kept[column] { key.push(column) }
-  }
-
-  prove every agreed: List<Bool> {
-    if agreed.size == width and covers(agreed, key) { includes(agreed, kept) }
   }
 
   key

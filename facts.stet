@@ -240,9 +240,6 @@ pub fn fill<Cell: Key + Copy + Owned>(
   var partial = given, is_consulted = List.filled(indexes.size, false)
   loop {
     invariant grows_to(old given, partial) and is_consulted.size == indexes.size
-    invariant every row: List<Cell> {
-      if matches(row, old given) and admit(indexes, rows, row) { matches(row, partial) }
-    }
 
     invariant every at, index in indexes {
       if is_consulted[at] {
@@ -253,15 +250,8 @@ pub fn fill<Cell: Key + Copy + Owned>(
     // What one rule fills in may be what an earlier one was waiting for.
     var has_advanced = false
     for rule, index in indexes {
-      invariant grows_to(old given, partial) and is_consulted.size == indexes.size
       invariant every row: List<Cell> {
         if matches(row, old given) and admit(indexes, rows, row) { matches(row, partial) }
-      }
-
-      invariant every at, other in indexes {
-        if is_consulted[at] {
-          is_known(partial, other.rule.determining) and is_settled(partial, other.rule, rows)
-        }
       }
 
       invariant has_advanced or every at in 0..rule {
@@ -308,7 +298,6 @@ fn Index.apply(
   prove shares(partial, witness, @rule.determining)
     and fact.cells == project(witness, @rule.determined)
   for at, column in @rule.determined {
-    invariant grows_to(old partial, partial) and shares(partial, witness, @rule.determined[..at])
     invariant every other in 0..partial.size {
       partial[other] == old partial[other]
         or (@rule.determined.has(other) and partial[other] == witness[other])
@@ -374,11 +363,4 @@ pub proof fn unaffected_index_holds<Cell: Key + Copy + Owned>(
   require index.describes(before), is_changed(before, after, wanted, new)
   require leaves_alone(new, index.rule.determining), leaves_alone(new, index.rule.determined)
   claim index.describes(after)
-
-  prove every id, row in before {
-    after.get(id) is some(changed)
-      and changed.size == row.size
-      and agree(row, changed, index.rule.determining)
-      and agree(row, changed, index.rule.determined)
-  }
 }

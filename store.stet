@@ -357,9 +357,6 @@ fn without_gaps<Cell: Key + Owned>(take partial: List<Cell?>) -> List<Cell> fail
   var row = List<Cell>(), gaps = List<Size>()
   row.reserve(partial.size)
   for column, cell in take partial {
-    invariant gaps.is_empty() == (old partial)[..column].all(each => each is not none)
-    invariant if gaps.is_empty() { matches(row, (old partial)[..column]) }
-
     if take cell is some(known) { row.push(known) } else { gaps.push(column) }
   }
 
