@@ -16,6 +16,8 @@ pub fn closure(dependencies: [Dependency], given: [Bool]) -> List<Bool> {
 
   var known = copy given
   while dependencies.first_where(dependency => adds_to(dependency, known)) is some(dependency) {
+    decreases known.count(is_known => not is_known)
+
     for column in dependency.determined { known[column] = true }
   }
 

@@ -239,6 +239,7 @@ pub fn fill<Cell: Key + Copy + Owned>(
 
   var partial = given, is_consulted = List.filled(indexes.size, false)
   loop {
+    decreases is_consulted.count(is_done => not is_done)
     invariant grows_to(old given, partial) and is_consulted.size == indexes.size
 
     invariant every at, index in indexes {

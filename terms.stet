@@ -198,6 +198,7 @@ pub proof fn key_settles_row<Cell: Key>(
   claim a == b
 
   prove covers(agreement(a, b, rules), key)
+  prove every column in 0..a.size { agreement(a, b, rules)[column] }
 }
 
 // The changed rows can't come to contradict each other, so it's enough that no other row objects.

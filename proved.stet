@@ -1,0 +1,29 @@
+// This file is only here for its proofs, and the package's users can't import it.
+//
+// A claim is proved afresh for each type of cell, including a user's own. So a proof that only
+// works for some kinds of type should fail here, and not in their program.
+
+import ./deptable { Rule, Table }
+
+pub type Variant = number(Int) | word(Text) | blank
+pub data Record { number: Int, words: List<Text> }
+
+fn call_everything<Cell: Key + Copy + Owned>(cell: Cell) {
+  var table = Table<Cell>.new(["a", "b"], [Rule(["a"], ["b"])])
+  id = table.insert([("a", cell), ("b", cell)])
+  _ = table.get(id)
+  _ = table.find([("a", cell)])
+  _ = table.complete([("a", cell)])
+  _ = table.identifies(["a"])
+  table.change([("a", cell)], [("b", cell)])
+  table.remove(id)
+}
+
+pub fn use_each_kind_of_cell() {
+  call_everything<Bool>(true)
+  call_everything<u8>(1)
+  call_everything<Text?>(none)
+  call_everything<(Int, Bool)>((1, true))
+  call_everything<Variant>(:blank)
+  call_everything<Record>(Record { number: 1, words: [] })
+}
