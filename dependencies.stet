@@ -102,3 +102,14 @@ pub spec fn is_key_list(dependencies: [Dependency], key: [Size], width: Int) -> 
     }
   }
 }
+
+// The most items that a list in a program can have. A proof's lists have no limit, and a lemma has
+// to state this one itself, or else it's proved here but not in a program that adds the package.
+pub const max_list_size = 1 << 48
+
+pub proof fn key_covers_all(dependencies: [Dependency], key: [Size], agreed: List<Bool>) {
+  require agreed.size <= max_list_size
+  require is_key_list(dependencies, key, agreed.size)
+  require covers(agreed, key), is_closed(dependencies, agreed)
+  claim every column in 0..agreed.size { agreed[column] }
+}

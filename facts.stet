@@ -3,8 +3,8 @@
 import ./dependencies { Dependency, are_within }
 import ./row_keys { RowId }
 import ./terms {
-  Rows, admits, agree, contradicts, grows_to, is_known, is_projection, is_settled, keep_rule,
-  matches, project, shares, is_changed, is_overwritten, leaves_alone, obey,
+  Rows, admits, agree, contradicts, grows_to, is_changed, is_known, is_overwritten, is_projection,
+  is_settled, keep_rule, leaves_alone, matches, obey, project, shares,
 }
 
 // The determined cells that go with some determining ones, and the rows that say so.
@@ -40,6 +40,13 @@ pub fn Index.attach(edit self, id: RowId, row: [Cell], rows: ProofOnly<Rows<Cell
   proved require @describes(rows), not rows.has(id), @rule.fits(row.size)
   proved require admits(@rule, rows, row)
   claim @rule == old @rule and @describes(rows.with_entry(id, row))
+
+  // If the fact is known, it came from a row that this one agrees with.
+  prove if @facts.get(project(row, @rule.determining)) is some(known) {
+    rows.get(known.rows.key_at(0)) is some(other)
+      and agree(row, other, @rule.determining)
+      and known.cells == project(row, @rule.determined)
+  }
 
   edit fact = @facts.get_or_insert_by(cells_at(row, @rule.determining), () => Fact {
     cells: cells_at(row, @rule.determined),

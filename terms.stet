@@ -1,6 +1,8 @@
 // The terms that claims about rows are written in. None of this is compiled.
 
-import ./dependencies { Dependency, are_within, covers, is_closed, is_key_list }
+import ./dependencies {
+  Dependency, are_within, is_closed, is_key_list, key_covers_all, max_list_size,
+}
 import ./row_keys { RowId }
 
 // A table as its user thinks of it, with every row written out in full.
@@ -193,12 +195,11 @@ pub proof fn key_settles_row<Cell: Key>(
   rules: [Dependency],
   key: [Size],
 ) {
-  require a.size == b.size, is_key_list(rules, key, a.size), agree(a, b, key)
+  require a.size == b.size <= max_list_size, is_key_list(rules, key, a.size), agree(a, b, key)
   require every rule in rules { keep_rule(a, b, rule) }
   claim a == b
 
-  prove covers(agreement(a, b, rules), key)
-  prove every column in 0..a.size { agreement(a, b, rules)[column] }
+  key_covers_all(rules, key, agreement(a, b, rules))
 }
 
 // The changed rows can't come to contradict each other, so it's enough that no other row objects.
