@@ -14,3 +14,11 @@
 5. A partial row gets every cell that the rules and rows imply, and never a guess.
 6. Changing a fact changes it in all of its rows, and touches no other cell.
 7. Columns are said to identify a row exactly when the rules leave no way for two rows to share them.
+
+## Other rules
+- A table's columns and rules are fixed when it's made.
+- A rule with no determining columns keeps its determined ones the same in every row. A rule that's repeated or says nothing, such as a column determining itself, is accepted.
+- If an edit breaks several rules or contradicts several rows, the refusal names just one of each.
+- A row that's both contradictory and incomplete is refused as a conflict.
+- `change` refuses a column that's among both its given and its new cells, so it can't rename a determining value by that value.
+- A table never gives out an id twice, and a change keeps its rows' ids. An id from another table isn't detected.
