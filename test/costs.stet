@@ -1,0 +1,83 @@
+// Checks the costs that README.md gives. It has `stet eval --cost` run the functions below, since
+// that counts their work, and a count doesn't depend on how busy the machine is.
+
+import deptable { Conflict, Rule, Table }
+import exec
+import json { Json }
+
+// None of these may do more work in a table that has more rows.
+pub type Call =
+  | insert
+  | insert_again
+  | refuse_insert
+  | complete
+  | get
+  | remove
+  | find_by_key
+  | find_by_fact
+  | find_by_the_smaller_fact
+  | find_by_unknown_fact
+  | change_large_fact
+  | change_small_fact
+  | refuse_change
+
+// A zip always has ten rows, but a town has half of them all.
+pub fn make(call: Call?, size: Size) {
+  var book = Table<Int>.new(
+    ["house", "zip", "town", "country"],
+    [Rule(["zip"], ["town"]), Rule(["town"], ["country"])],
+  )
+
+  ids = List.filled_by(size, house => {
+    book.insert([("house", house), ("zip", house / 10), ("town", house / 10 % 2), ("country", 0)])
+  })
+
+  match call else return {
+    :insert => _ = book.insert([("house", -1), ("zip", 0)])
+    :insert_again => _ = book.insert([("house", 500), ("zip", 50)])
+    :refuse_insert => _ = book.insert([("zip", 0), ("country", 1)]) catch Conflict(_) { return }
+    :complete => _ = book.complete([("zip", 50)])
+    :get => _ = book.get(ids[size / 2])
+    :remove => book.remove(ids[size / 2])
+    :find_by_key => _ = book.find([("house", 500), ("zip", 50)])
+    :find_by_fact => _ = book.find([("zip", 50)])
+    :find_by_the_smaller_fact => _ = book.find([("zip", 50), ("town", 0)])
+    :find_by_unknown_fact => _ = book.find([("zip", -1), ("town", 0)])
+    :change_large_fact => book.change([("town", 0)], [("country", 1)])
+    :change_small_fact => book.change([("zip", 50)], [("town", 1)])
+    :refuse_change => book.change([("zip", 50)], [("country", 1)]) catch Conflict(_) { return }
+  }
+}
+
+// The parts of eval's report that are needed here.
+data Report is Json { lines: List<Line> }
+data Line is Json { cases: List<Case> }
+data Case is Json { ending: Text, work: Int }
+
+data Wrong { what: Text }
+
+Wrong is Shown {
+  fn text(self) -> Text { @what }
+}
+
+fn measure(line: Text) -> Case {
+  printed = exec.output("stet eval test/costs.stet --cost --json {exec.any_argument(line)}")
+  case = json.decode<Report>(printed).lines[0].cases[0]
+  if case.ending != "finished" { fail Wrong { what: printed } }
+  case
+}
+
+// Returns the work of each call, without that of filling the table.
+fn work_of_calls(size: Size) -> List<Int> {
+  filling = measure("make(none, {size})").work
+  Call.all.map(call => measure("make(Call.{call.name}, {size})").work - filling)
+}
+
+fn main() {
+  small = work_of_calls(1000)
+  large = work_of_calls(20_000)
+  for at, call in Call.all {
+    Console.print("{call.name}: {small[at]} units of work, and {large[at]} with 20 times the rows")
+    if not (0 < large[at] <= 2 * small[at]) { fail Wrong { what: "the work of {call.name}" } }
+  }
+}
