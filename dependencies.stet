@@ -39,11 +39,14 @@ pub fn determines_all(dependencies: [Dependency], given: [Bool]) -> Bool {
 // Returns columns that determine all the others, and of which none can be spared.
 pub fn minimal_key(dependencies: [Dependency], width: Size) -> List<Size> {
   proved require every dependency in dependencies { dependency.fits(width) }
-  claim is_key_list(dependencies, result, width)
+  claim is_minimal_key(dependencies, result, width)
 
   var kept = List.filled(width, true)
   for column in reverse 0..width {
     invariant kept.size == width and is_superkey(dependencies, kept)
+    invariant every later in column..width {
+      not kept[later] or is_needed(dependencies, kept, later)
+    }
 
     kept[column] = false
     if not determines_all(dependencies, kept) { kept[column] = true }
@@ -51,7 +54,7 @@ pub fn minimal_key(dependencies: [Dependency], width: Size) -> List<Size> {
 
   var key = List<Size>()
   for column in 0..width {
-    invariant are_within(key, width)
+    invariant are_within(key, column) and covers(kept, key) and has_no_repeats(key)
     invariant every earlier in 0..column { key.has(earlier) or not kept[earlier] }
 
     if kept[column] { key.push(column) }
@@ -99,6 +102,32 @@ pub spec fn is_key_list(dependencies: [Dependency], key: [Size], width: Int) -> 
   are_within(key, width) and every agreed: List<Bool> {
     if agreed.size == width and covers(agreed, key) and is_closed(dependencies, agreed) {
       every is_agreed in agreed { is_agreed }
+    }
+  }
+}
+
+pub spec fn has_no_repeats(columns: [Size]) -> Bool {
+  every a in 0..columns.size {
+    every b in 0..a { columns[a] != columns[b] }
+  }
+}
+
+// Whether two rows could differ in this column, and agree on the rest of the set.
+spec fn is_needed(dependencies: [Dependency], set: [Bool], column: Int) -> Bool {
+  any agreed: List<Bool> {
+    agreed.size == set.size and is_closed(dependencies, agreed) and every other in 0..set.size {
+      if set[other] { agreed[other] == (other != column) }
+    }
+  }
+}
+
+// Whether these columns determine all the others, and none of them is determined by the rest.
+pub spec fn is_minimal_key(dependencies: [Dependency], key: [Size], width: Int) -> Bool {
+  is_key_list(dependencies, key, width) and has_no_repeats(key) and every column in key {
+    any agreed: List<Bool> {
+      agreed.size == width
+        and is_closed(dependencies, agreed)
+        and every other in key { agreed[other] == (other != column) }
     }
   }
 }

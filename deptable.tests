@@ -116,6 +116,13 @@ test "a fact is stored once, however many rows support it" {
   expect book.store.indexes.map(index => index.facts.size) == [1, 1]
 }
 
+test "a determined column isn't stored in each row, wherever it's declared" {
+  var columns: List<Text> = ["street", "zip"]
+  columns.insert(each(0..3), "town")
+  book = Table<Text>.new(columns, [Rule(["zip"], ["town"])])
+  expect book.store.key_columns.map(column => columns[column]) == ["street", "zip"]
+}
+
 type Reading = count(Int) | label(Text)
 
 test "a cell can be of any type that a Map takes as a key, even an optional" {

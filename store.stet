@@ -3,7 +3,9 @@
 // Only a row's key is stored for it: the cells of a minimal set of columns that determine the rest.
 // Its other cells are stored once for each fact, and are looked up when the row is read.
 
-import ./dependencies { Dependency, closure, covers, includes, is_closed, is_key_list, minimal_key }
+import ./dependencies {
+  Dependency, closure, covers, includes, is_closed, is_key_list, is_minimal_key, minimal_key,
+}
 import ./facts {
   Clash, Index, admit, cells_at, described_rows_obey, fill, known_cells_at, unaffected_index_holds,
 }
@@ -44,6 +46,7 @@ pub type NotAChange = on_both_sides(Size) | not_determined(Size) | unknown_fact
 pub fn Store.new(width: Size, rules: [Dependency]) -> Store<Cell> {
   proved require every rule in rules { rule.fits(width) }
   claim result.width == width and result.rules == rules and result.whole.is_empty()
+  claim is_minimal_key(rules, result.key_columns, width)
 
   Store {
     width,
