@@ -2,6 +2,7 @@
 
 pub module
 
+import ./cover { indexes_each_once, is_cover, minimal_cover, origin, repeats_nothing }
 import ./dependencies
 import ./facts { Clash }
 import ./row_keys
@@ -45,13 +46,21 @@ pub UnknownFact is Shown {
 }
 
 pub type Table<Cell: Key + Copy + Owned> { schema: Schema, store: Store<Cell> }
-  claim @store.width == @schema.columns.size and @store.rules == @schema.dependencies
+  claim @store.width == @schema.columns.size
+  claim is_cover(@store.rules, @schema.dependencies, @store.width)
 
 // Returns an empty table. Its columns and rules never change.
 pub fn Table.new(columns: [Text], take rules: List<Rule>) -> Table<Cell>
     fails RepeatedColumn | UnknownColumn {
+  // Every rule is indexed, and no fact is stored twice.
+  claim if succeeds {
+    indexes_each_once(result.store.rules, result.schema.dependencies)
+      and repeats_nothing(result.store.rules, result.store.width)
+  }
+
   declared = Schema(columns, rules)
-  Table { store: Store.new(declared.columns.size, declared.dependencies), schema: declared }
+  width = declared.columns.size
+  Table { store: Store.new(width, minimal_cover(declared.dependencies, width)), schema: declared }
 }
 
 pub fn Table.columns(self) -> List<Text> { @schema.columns.keys() }
@@ -141,9 +150,8 @@ pub fn Table.change(edit self, given: [(Text, Cell)], new: [(Text, Cell)]) -> ig
 }
 
 fn Table.conflict(self, clash: Clash) -> Conflict {
-  Conflict {
-    rule: @schema.rules[clash.rule],
-    row: clash.row,
-    column: @schema.name_of(clash.column),
-  }
+  proved require @store.rules.get(clash.rule) is some(rule) and rule.determined.has(clash.column)
+
+  declared = origin(@schema.dependencies, @store.rules[clash.rule].determining, clash.column)
+  Conflict { rule: @schema.rules[declared], row: clash.row, column: @schema.name_of(clash.column) }
 }

@@ -123,6 +123,49 @@ test "a determined column isn't stored in each row, wherever it's declared" {
   expect book.store.key_columns.map(column => columns[column]) == ["street", "zip"]
 }
 
+// Two rules, and then three that add nothing to them.
+fn wordy_rules() -> List<Rule> {
+  [
+    Rule(["zip"], ["town"]),
+    Rule(["town"], ["country"]),
+    Rule(["zip"], ["town"]),
+    Rule(["zip"], ["country"]),
+    Rule(["zip", "zip"], ["town", "zip", "country", "town"]),
+  ]
+}
+
+fn stored_facts(book: Table<Text>) -> List<Text> {
+  book.store.indexes.flat_map(index => {
+    index.facts.map((determining, fact) => "{determining.join(" ")}: {fact.cells.join(" ")}")
+  })
+}
+
+test "a repeated or implied rule stores nothing more, wherever it's declared" {
+  var rules = wordy_rules()
+  rules.swap(each(0..4), each(0..4))
+  var book = Table<Text>.new(addresses().columns(), rules)
+  id = book.insert(cells("street=Kouter zip=9000 town=Ghent country=BE"))
+  expect stored_facts(book).sorted() == ["9000: Ghent", "Ghent: BE"]
+  expect line(book, id) == "Kouter 9000 Ghent BE" and book.rules() == rules
+}
+
+test "of two rules that imply each other, one stores the fact and both are indexed" {
+  rules: List<Rule> = [Rule(["code"], ["name", "capital"]), Rule(["name"], ["code", "capital"])]
+  var atlas = Table<Text>.new(["code", "name", "capital"], rules)
+  _ = atlas.insert(cells("code=LA name=Laos capital=Vientiane"))
+  expect stored_facts(atlas) == ["LA: Laos", "Laos: LA Vientiane"]
+  expect completed(atlas, "code=LA") == "code=LA name=Laos capital=Vientiane"
+}
+
+test "rules that share an index are still named as they were declared" {
+  rules: List<Rule> = [Rule(["x", "y"], ["height"]), Rule(["y", "x"], ["soil"])]
+  var survey = Table<Text>.new(["x", "y", "height", "soil"], rules)
+  row = survey.insert(cells("x=1 y=2 height=30 soil=clay"))
+  expect stored_facts(survey) == ["1 2: 30 clay"]
+  (rule, column) = each((rules[0], "height"), (rules[1], "soil"))
+  expect survey.insert(cells("x=1 y=2 {column}=other")) fails Conflict { rule, row, column }
+}
+
 type Reading = count(Int) | label(Text)
 
 test "a cell can be of any type that a Map takes as a key, even an optional" {

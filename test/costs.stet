@@ -1,5 +1,5 @@
 // Checks the costs that README.md gives. It has `stet eval --cost` run the functions below, since
-// that counts their work, and a count doesn't depend on how busy the machine is.
+// that counts their work and memory, and a count doesn't depend on how busy the machine is.
 
 import deptable { Conflict, Rule, Table }
 import exec
@@ -17,21 +17,39 @@ pub type Call =
   | find_by_fact
   | find_by_the_smaller_fact
   | find_by_unknown_fact
+  | find_by_implied_rule
   | change_large_fact
   | change_small_fact
   | refuse_change
 
 // A zip always has ten rows, but a town has half of them all.
+fn addresses(size: Size, more_rules: List<Rule>) -> Table<Int> {
+  rules: List<Rule> = [Rule(["zip"], ["town"]), Rule(["town"], ["country"])]
+  var book = Table<Int>.new(["house", "zip", "town", "country"], rules + more_rules)
+  for house in 0..size {
+    _ = book.insert([
+      ("house", house),
+      ("zip", house / 10),
+      ("town", house / 10 % 2),
+      ("country", 0),
+    ])
+  }
+
+  book
+}
+
+pub fn fill_table(has_needless_rules: Bool) {
+  needless: List<Rule> = [
+    Rule(["zip"], ["town"]),
+    Rule(["zip"], ["country"]),
+    Rule(["zip"], ["town", "country"]),
+  ]
+  _ = addresses(20_000, if has_needless_rules { needless } else { [] })
+}
+
 pub fn make(call: Call?, size: Size) {
-  var book = Table<Int>.new(
-    ["house", "zip", "town", "country"],
-    [Rule(["zip"], ["town"]), Rule(["town"], ["country"])],
-  )
-
-  ids = List.filled_by(size, house => {
-    book.insert([("house", house), ("zip", house / 10), ("town", house / 10 % 2), ("country", 0)])
-  })
-
+  var book = addresses(size, [Rule(["house", "town"], ["country"])])
+  ids = book.ids()
   match call else return {
     :insert => _ = book.insert([("house", -1), ("zip", 0)])
     :insert_again => _ = book.insert([("house", 500), ("zip", 50)])
@@ -43,6 +61,7 @@ pub fn make(call: Call?, size: Size) {
     :find_by_fact => _ = book.find([("zip", 50)])
     :find_by_the_smaller_fact => _ = book.find([("zip", 50), ("town", 0)])
     :find_by_unknown_fact => _ = book.find([("zip", -1), ("town", 0)])
+    :find_by_implied_rule => _ = book.find([("house", 500), ("town", 0)])
     :change_large_fact => book.change([("town", 0)], [("country", 1)])
     :change_small_fact => book.change([("zip", 50)], [("town", 1)])
     :refuse_change => book.change([("zip", 50)], [("country", 1)]) catch Conflict(_) { return }
@@ -52,7 +71,7 @@ pub fn make(call: Call?, size: Size) {
 // The parts of eval's report that are needed here.
 data Report is Json { lines: List<Line> }
 data Line is Json { cases: List<Case> }
-data Case is Json { ending: Text, work: Int }
+data Case is Json { ending: Text, work: Int, peak_bytes: Int }
 
 data Wrong { what: Text }
 
@@ -79,5 +98,12 @@ fn main() {
   for at, call in Call.all {
     Console.print("{call.name}: {small[at]} units of work, and {large[at]} with 20 times the rows")
     if not (0 < large[at] <= 2 * small[at]) { fail Wrong { what: "the work of {call.name}" } }
+  }
+
+  plain = measure("fill_table(false)").peak_bytes
+  wordy = measure("fill_table(true)").peak_bytes
+  Console.print("memory: {plain} bytes, and {wordy} with repeated and implied rules")
+  if wordy > plain + plain / 100 {
+    fail Wrong { what: "the memory for repeated and implied rules" }
   }
 }

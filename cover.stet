@@ -1,0 +1,220 @@
+// Decides which facts a table stores. Declared rules may repeat or imply each other, so the table
+// keeps a *cover* of them: rules that allow just the same rows, but say nothing twice.
+
+import ./dependencies { Dependency, closure, covers, has_no_repeats, is_closed, max_list_size }
+import ./terms { Rows, agreement, is_settled, keep_rule }
+
+// Returns one rule for each set of determining columns, with only the determined columns that
+// nothing else implies. A rule that's left with none is kept, since its index still finds rows.
+pub fn minimal_cover(rules: [Dependency], width: Size) -> List<Dependency> {
+  proved require every rule in rules { rule.fits(width) }
+  claim is_cover(result, rules, width)
+  claim indexes_each_once(result, rules), repeats_nothing(result, width)
+
+  var cover = merged(rules, proof_only(width))
+  spec full = cover
+  for at in 0..cover.size {
+    invariant is_trimmed(cover, full, width)
+    invariant every done in 0..at {
+      every column in cover[done].determined { is_essential(cover, done, column, width) }
+    }
+
+    trim(edit cover, at, width)
+  }
+
+  cover
+}
+
+// Joins the rules that have the same determining columns.
+fn merged(rules: [Dependency], width: ProofOnly<Int>) -> List<Dependency> {
+  proved require every rule in rules { rule.fits(width) }
+  claim is_cover(result, rules, width), indexes_each_once(result, rules)
+  claim every rule in result { has_no_repeats(rule.determined) }
+
+  var cover = List<Dependency>()
+  for at, rule in rules {
+    invariant indexes_each_once(cover, rules[..at])
+    invariant every kept in cover {
+      kept.fits(width) and has_no_repeats(kept.determined) and every column: Size {
+        kept.determined.has(column) == declares(rules, kept.determining, column)
+      }
+    }
+
+    if cover.any(kept => are_same(kept.determining, rule.determining)) { continue }
+    cover.push(Dependency {
+      determining: rule.determining,
+      determined: declared_for(rules, rule.determining),
+    })
+  }
+
+  cover
+}
+
+// Returns each column that some rule says is determined by just these.
+fn declared_for(rules: [Dependency], determining: [Size]) -> List<Size> {
+  claim has_no_repeats(result)
+  claim every column: Size { result.has(column) == declares(rules, determining, column) }
+
+  var columns = Set<Size>()
+  for at, rule in rules {
+    invariant every column: Size {
+      columns.has(column) == declares(rules[..at], determining, column)
+    }
+
+    if are_same(rule.determining, determining) { columns.extend(rule.determined) }
+  }
+
+  columns.keys()
+}
+
+// Takes out of one rule each column that would be determined anyway.
+fn trim(edit cover: List<Dependency>, at: Size, width: Size) {
+  proved require at < cover.size,
+    every rule in cover { rule.fits(width) and has_no_repeats(rule.determined) }
+  claim is_trimmed(cover, old cover, width)
+  claim every column in cover[at].determined { is_essential(cover, at, column, width) }
+
+  rule = copy cover[at]
+  given = List.filled_by(width, column => rule.determining.has(column))
+  for done, column in rule.determined {
+    invariant is_trimmed(cover, old cover, width)
+    invariant every kept in cover[at].determined {
+      rule.determined[done..].has(kept) or is_essential(cover, at, kept, width)
+    }
+
+    cover[at].determined.retain(other => other != column)
+    if not closure(cover, given)[column] { cover[at].determined.push(column) }
+  }
+}
+
+// Returns the position of the first declared rule that puts this column in a rule of the cover.
+pub fn origin(rules: [Dependency], determining: [Size], column: Size) -> Size {
+  proved require declares(rules, determining, column)
+  claim result < rules.size
+    and is_same_set(rules[result].determining, determining)
+    and rules[result].determined.has(column)
+
+  rules.find_where(rule => are_same(rule.determining, determining) and rule.determined.has(column))
+    else panic("a cover has only what was declared")
+}
+
+fn are_same(a: [Size], b: [Size]) -> Bool {
+  claim result == is_same_set(a, b)
+
+  a.all(column => b.has(column)) and b.all(column => a.has(column))
+}
+
+// The claims are written in these terms.
+
+pub spec fn is_same_set(a: [Size], b: [Size]) -> Bool {
+  (every column in a { b.has(column) }) and every column in b { a.has(column) }
+}
+
+// Whether some rule says that just these columns determine this one.
+pub spec fn declares(rules: [Dependency], determining: [Size], column: Size) -> Bool {
+  any rule in rules {
+    is_same_set(rule.determining, determining) and rule.determined.has(column)
+  }
+}
+
+// Whether two rows that keep the first rules have to keep the second.
+pub spec fn imply(first: [Dependency], second: [Dependency], width: Int) -> Bool {
+  every agreed: List<Bool> {
+    if agreed.size == width and is_closed(first, agreed) { is_closed(second, agreed) }
+  }
+}
+
+// Whether the cover says only what the rules do, and implies all the rest.
+pub spec fn is_cover(cover: [Dependency], rules: [Dependency], width: Int) -> Bool {
+  imply(cover, rules, width) and every kept in cover {
+    kept.fits(width)
+      and every column in kept.determined { declares(rules, kept.determining, column) }
+  }
+}
+
+// Whether each rule's determining columns are those of just one rule in the cover.
+pub spec fn indexes_each_once(cover: [Dependency], rules: [Dependency]) -> Bool {
+  (every rule in rules {
+    any kept in cover { is_same_set(kept.determining, rule.determining) }
+  })
+    and every a in 0..cover.size {
+      every b in 0..a { not is_same_set(cover[b].determining, cover[a].determining) }
+    }
+}
+
+// Whether no determined column could be left out of any rule.
+pub spec fn repeats_nothing(cover: [Dependency], width: Int) -> Bool {
+  every at, rule in cover {
+    has_no_repeats(rule.determined)
+      and every column in rule.determined { is_essential(cover, at, column, width) }
+  }
+}
+
+// Whether two rows could differ in this column of this rule, and keep all else that the cover says.
+spec fn is_essential(cover: [Dependency], at: Int, column: Size, width: Int) -> Bool {
+  0 <= at < cover.size and any agreed: List<Bool> {
+    agreed.size == width
+      and covers(agreed, cover[at].determining)
+      and agreed.get(column) == false
+      and every other, rule in cover {
+        if covers(agreed, rule.determining) {
+          every settled in rule.determined {
+            agreed.get(settled) == true or (other == at and settled == column)
+          }
+        }
+      }
+  }
+}
+
+// Whether the cover has lost only determined columns that the rest of it implies.
+spec fn is_trimmed(cover: [Dependency], full: [Dependency], width: Int) -> Bool {
+  cover.size == full.size and imply(cover, full, width) and every at, rule in cover {
+    rule.fits(width)
+      and has_no_repeats(rule.determined)
+      and rule.determining == full[at].determining
+      and every column in rule.determined { full[at].determined.has(column) }
+  }
+}
+
+// A cover lets two rows share a table just when the rules do.
+pub proof fn cover_allows_the_same<Cell: Key>(
+  cover: [Dependency],
+  rules: [Dependency],
+  a: List<Cell>,
+  b: List<Cell>,
+) {
+  require a.size == b.size <= max_list_size, is_cover(cover, rules, a.size)
+  claim (every rule in cover { keep_rule(a, b, rule) })
+    == (every rule in rules { keep_rule(a, b, rule) })
+
+  if every rule in cover { keep_rule(a, b, rule) } {
+    prove is_closed(rules, agreement(a, b, cover))
+  }
+}
+
+// A partial row that has all that the cover implies has all that the rules do.
+pub proof fn cover_settles_the_same<Cell: Key>(
+  cover: [Dependency],
+  rules: [Dependency],
+  partial: List<Cell?>,
+  rows: Rows<Cell>,
+) {
+  require partial.size <= max_list_size, is_cover(cover, rules, partial.size)
+  require every rule in cover { is_settled(partial, rule, rows) }
+  claim every rule in rules { is_settled(partial, rule, rows) }
+
+  prove every _, row in rows {
+    is_closed(cover, shared_columns(partial, row))
+      and is_closed(rules, shared_columns(partial, row))
+  }
+}
+
+spec fn shared_columns<Cell: Key>(partial: List<Cell?>, row: [Cell]) -> List<Bool> {
+  claim result.size == partial.size
+  claim every column in 0..partial.size {
+    result[column] == (column < row.size and partial[column] == some(row[column]))
+  }
+
+  range_list(0, partial.size)
+    .map(column => column < row.size and partial[column] == some(row[column]))
+}
