@@ -99,14 +99,31 @@ fn Store.candidates(self, wanted: [Cell?]) -> List<RowId> {
     if matches(row, wanted) { result.has(id) }
   }
 
+  // A key leads to one row, and no index that applies would lead to fewer.
+  claim if is_known(wanted, @key_columns) {
+    result.size <= 1
+  } else {
+    every index in @indexes {
+      if known_cells_at(wanted, index.rule.determining) is some(determining) {
+        result.size <= (index.facts.get(determining)?.rows.size else 0)
+      }
+    }
+  }
+
   if known_cells_at(wanted, @key_columns) is some(key) {
     return if @rows.id_of(key) is some(id) { [id] } else { [] }
   }
 
   var fewest: read Set<RowId> = @rows.ids
-  for index in @indexes {
+  for at, index in @indexes {
     invariant every id, row in @whole {
       if matches(row, wanted) { fewest.has(id) }
+    }
+
+    invariant every earlier in @indexes[..at] {
+      if known_cells_at(wanted, earlier.rule.determining) is some(determining) {
+        fewest.size <= (earlier.facts.get(determining)?.rows.size else 0)
+      }
     }
 
     determining = known_cells_at(wanted, index.rule.determining) else continue
@@ -204,6 +221,11 @@ pub fn Store.change(edit self, wanted: [Cell?], new: [Cell?]) -> Size fails Clas
   claim if fails Clash(clash) { (old self).objects(clash, wanted, new) }
   claim if fails NotAChange(reason) { (old self).is_true(reason, wanted, new) }
 
+  // A fact that's stored in one place is changed there, without a visit to its rows.
+  claim if any rule in 0..old @rules.size { (old self).is_sole_fact(rule, wanted, new) } {
+    Store.change_rows never called
+  }
+
   @check_determined(wanted, new)
   (rule, determining) = @sole_fact(wanted, new) else return @change_rows(wanted, new)
   changed: ProofOnly<Rows<Cell>> = proof_only(with_change(@whole, wanted, new))
@@ -221,18 +243,10 @@ pub fn Store.change(edit self, wanted: [Cell?], new: [Cell?]) -> Size fails Clas
 // visited and none can object. Returns that fact's rule and its determining cells.
 fn Store.sole_fact(self, wanted: [Cell?], new: [Cell?]) -> (Size, List<Cell>)? {
   proved require wanted.size == @width, new.size == @width
+  claim (result is not none) == any rule in 0..@rules.size { @is_sole_fact(rule, wanted, new) }
   claim if result is some((rule, determining)) {
-    rule < @indexes.size
-      and leaves_alone(new, @key_columns)
-      and (every at, index in @indexes {
-        at == rule
-          or (leaves_alone(new, index.rule.determining)
-            and leaves_alone(new, index.rule.determined))
-      })
-      and is_projection(determining, wanted, @indexes[rule].rule.determining)
-      and every column, cell in wanted {
-        cell is none or @indexes[rule].rule.determining.has(column)
-      }
+    @is_sole_fact(rule, wanted, new)
+      and is_projection(determining, wanted, @rules[rule].determining)
   }
 
   if has_any(new, @key_columns) { return none }
@@ -381,6 +395,17 @@ pub proof fn rows_keep_every_rule<Cell: Key + Copy + Owned>(
 // Whether a row could be added without breaking a rule.
 pub spec fn Store.allows(self, row: [Cell]) -> Bool {
   every rule in @rules { admits(rule, @whole, row) }
+}
+
+// Whether `wanted` has just this rule's determining columns, and neither the key nor any other rule
+// uses a column of `new`.
+pub spec fn Store.is_sole_fact(self, at: Int, wanted: [Cell?], new: [Cell?]) -> Bool {
+  0 <= at < @rules.size
+    and (every column, cell in wanted { (cell is not none) == @rules[at].determining.has(column) })
+    and leaves_alone(new, @key_columns)
+    and every other, rule in @rules {
+      (other != at) == (leaves_alone(new, rule.determining) and leaves_alone(new, rule.determined))
+    }
 }
 
 // Whether the named row is one that a change leaves alone, and that a changed row would contradict.
