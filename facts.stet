@@ -3,8 +3,9 @@
 import ./dependencies { Dependency, are_within }
 import ./row_keys { RowId }
 import ./terms {
-  Rows, admits, agree, contradicts, grows_to, is_changed, is_known, is_overwritten, is_projection,
-  is_settled, keep_rule, leaves_alone, matches, obey, project, shares,
+  Rows, admits, agree, comes_to_contradict, is_implied, is_inferred, contradicts, grows_to,
+  is_changed, is_known, is_overwritten, is_projection, is_settled, keep_rule, leaves_alone, matches,
+  obey, one_more_round, project, shares,
 }
 
 // The determined cells that go with some determining ones, and the rows that say so.
@@ -242,12 +243,13 @@ pub fn fill<Cell: Key + Copy + Owned>(
     if matches(row, old given) and admit(indexes, rows, row) { succeeds and matches(row, result) }
   }
 
-  claim if fails Clash(clash) { clash.is_fair(indexes, rows, old given) }
+  claim if fails Clash(clash) { clash.is_fair(rules_of(indexes), rows, old given) }
 
   var partial = given, is_consulted = List.filled(indexes.size, false)
   loop {
     decreases is_consulted.count(is_done => not is_done)
     invariant grows_to(old given, partial) and is_consulted.size == indexes.size
+    invariant is_implied(old given, partial, rules_of(indexes), rows, is_consulted.count_of(true))
 
     invariant every at, index in indexes {
       if is_consulted[at] {
@@ -262,17 +264,20 @@ pub fn fill<Cell: Key + Copy + Owned>(
         if matches(row, old given) and admit(indexes, rows, row) { matches(row, partial) }
       }
 
+      invariant is_implied(old given, partial, rules_of(indexes), rows, is_consulted.count_of(true))
       invariant has_advanced or every at in 0..rule {
         is_consulted[at] or not is_known(partial, indexes[at].rule.determining)
       }
 
       if is_consulted[rule] { continue }
       determining = known_cells_at(partial, index.rule.determining) else continue
+      spec earlier = partial
+      spec rounds = is_consulted.count_of(true)
       is_consulted[rule] = true
       has_advanced = true
-      if index.apply(determining, edit partial, rows) is some((row, column)) {
-        fail Clash { rule, row, column }
-      }
+      objection = index.apply(determining, edit partial, rows)
+      proof one_more_round(old given, earlier, partial, rules_of(indexes), rule, rows, rounds)
+      if objection is some((row, column)) { fail Clash { rule, row, column } }
     }
 
     if not has_advanced { return partial }
@@ -289,7 +294,7 @@ fn Index.apply(
 ) -> (RowId, Size)? {
   proved require @rule.fits(partial.size), @describes(rows)
   proved require is_projection(determining, partial, @rule.determining)
-  claim grows_to(old partial, partial)
+  claim is_inferred(old partial, partial, [@rule], rows)
   claim if result is none { is_settled(partial, @rule, rows) }
   claim every row: List<Cell> {
     if matches(row, old partial) and admits(@rule, rows, row) {
@@ -344,16 +349,20 @@ pub spec fn admit<Cell: Key + Copy + Owned>(
   every index in indexes { admits(index.rule, rows, row) }
 }
 
-// Whether this names an existing row, which the given cells contradict once some gaps are filled.
-pub spec fn Clash.is_fair<Cell: Key + Copy + Owned>(
+pub spec fn rules_of<Cell: Key + Copy + Owned>(indexes: [Index<Cell>]) -> [Dependency] {
+  indexes.map(index => index.rule)
+}
+
+// Whether this names an existing row, and a rule under which the given cells contradict it.
+pub spec fn Clash.is_fair<Cell: Key>(
   self,
-  indexes: [Index<Cell>],
+  rules: [Dependency],
   rows: Rows<Cell>,
   given: [Cell?],
 ) -> Bool {
-  indexes.get(@rule) is some(index) and rows.get(@row) is some(row) and any filled: List<Cell?> {
-    grows_to(given, filled) and contradicts(filled, row, index.rule, @column)
-  }
+  rules.get(@rule) is some(rule)
+    and rows.get(@row) is some(row)
+    and comes_to_contradict(given, row, rule, @column, rules, rows)
 }
 
 pub proof fn described_rows_obey<Cell: Key + Copy + Owned>(index: Index<Cell>, rows: Rows<Cell>) {

@@ -157,7 +157,7 @@ pub fn Store.complete(self, take partial: List<Cell?>) -> List<Cell?> fails Clas
     if matches(row, old partial) and @allows(row) { succeeds and matches(row, result) }
   }
 
-  claim if fails Clash(clash) { clash.is_fair(@indexes, @whole, old partial) }
+  claim if fails Clash(clash) { clash.is_fair(@rules, @whole, old partial) }
 
   fill(@indexes, partial, @whole)
 }
@@ -165,7 +165,7 @@ pub fn Store.complete(self, take partial: List<Cell?>) -> List<Cell?> fails Clas
 pub fn Store.insert(edit self, take partial: List<Cell?>) -> RowId fails Clash | Gaps {
   require partial.size == @width
   claim if fails { identical(self, old self) }
-  claim if fails Clash(clash) { clash.is_fair(old @indexes, old @whole, old partial) }
+  claim if fails Clash(clash) { clash.is_fair(old @rules, old @whole, old partial) }
   claim if fails Gaps(_) { (old self).complete(old partial).any(cell => cell is none) }
 
   // A row that keeps the rules is never said to break one, and is never filled in wrongly.

@@ -74,6 +74,58 @@ pub spec fn grows_to<Cell: Key>(partial: [Cell?], fuller: [Cell?]) -> Bool {
   }
 }
 
+// Whether `after` is `before` with some gaps filled, each from a row that a rule says it has to
+// agree with there.
+pub spec fn is_inferred<Cell: Key>(
+  before: [Cell?],
+  after: [Cell?],
+  rules: [Dependency],
+  rows: Rows<Cell>,
+) -> Bool {
+  grows_to(before, after) and every column in 0..before.size {
+    after[column] == before[column] or any rule in rules {
+      rule.determined.has(column) and any _, row in rows {
+        shares(before, row, rule.determining)
+          and column < row.size
+          and after[column] == some(row[column])
+      }
+    }
+  }
+}
+
+// Whether so many rounds of such filling can lead from `given` to `filled`.
+pub spec fn is_implied<Cell: Key>(
+  given: [Cell?],
+  filled: [Cell?],
+  rules: [Dependency],
+  rows: Rows<Cell>,
+  rounds: Int,
+) -> Bool {
+  claim if result { grows_to(given, filled) }
+
+  if rounds <= 0 { return filled == given }
+  any earlier: List<Cell?> {
+    is_implied(given, earlier, rules, rows, rounds - 1)
+      and is_inferred(earlier, filled, rules, rows)
+  }
+}
+
+// Whether the given cells contradict a row under this rule, either as they are, or once some gaps
+// have the cells that the rules and rows imply.
+pub spec fn comes_to_contradict<Cell: Key>(
+  given: [Cell?],
+  row: [Cell],
+  rule: Dependency,
+  column: Size,
+  rules: [Dependency],
+  rows: Rows<Cell>,
+) -> Bool {
+  any filled: List<Cell?> {
+    contradicts(filled, row, rule, column)
+      and any rounds: Int { is_implied(given, filled, rules, rows, rounds) }
+  }
+}
+
 // Whether a partial row has all that a rule and these rows imply for it.
 pub spec fn is_settled<Cell: Key>(partial: [Cell?], rule: Dependency, rows: Rows<Cell>) -> Bool {
   every _, row in rows {
@@ -104,6 +156,24 @@ pub proof fn projection_is_shared<Cell: Key>(
   require is_projection(cells, partial, columns), are_within(columns, row.size)
 
   claim (project(row, columns) == cells) == shares(partial, row, columns)
+}
+
+pub proof fn one_more_round<Cell: Key>(
+  given: [Cell?],
+  earlier: List<Cell?>,
+  filled: [Cell?],
+  rules: [Dependency],
+  at: Size,
+  rows: Rows<Cell>,
+  rounds: Int,
+) {
+  require earlier.size <= max_list_size,
+    rounds >= 0,
+    is_implied(given, earlier, rules, rows, rounds)
+  require at < rules.size, is_inferred(earlier, filled, [rules[at]], rows)
+  claim is_implied(given, filled, rules, rows, rounds + 1)
+
+  prove is_inferred(earlier, filled, rules, rows)
 }
 
 pub spec fn obey<Cell: Key>(rows: Rows<Cell>, rule: Dependency) -> Bool {
