@@ -52,6 +52,15 @@ pub type Table<Cell: Key + Copy + Owned> { schema: Schema, store: Store<Cell> }
 // Returns an empty table. Its columns and rules never change.
 pub fn Table.new(columns: [Text], take rules: List<Rule>) -> Table<Cell>
     fails RepeatedColumn | UnknownColumn {
+  claim if succeeds {
+    result.columns() == columns and result.rules() == rules and result.store.whole.is_empty()
+  }
+
+  claim if fails RepeatedColumn(e) { columns.count_of(e.column) > 1 }
+  claim if fails UnknownColumn(e) {
+    not columns.has(e.column) and any rule in rules { rule.mentions(e.column) }
+  }
+
   // Every rule is indexed, and no fact is stored twice.
   claim if succeeds {
     indexes_each_once(result.store.rules, result.schema.dependencies)

@@ -32,8 +32,18 @@ pub type Schema {
   pub readonly dependencies: List<Dependency>,
 }
   claim every dependency in @dependencies { dependency.fits(@columns.size) }
+  claim @dependencies.size == @rules.size and every at, rule in @rules {
+    are_named(@columns, @dependencies[at].determining, rule.determining)
+      and are_named(@columns, @dependencies[at].determined, rule.determined)
+  }
 
 pub fn Schema.new(names: [Text], take rules: List<Rule>) -> Schema {
+  claim if succeeds { result.columns.keys() == names and result.rules == rules }
+  claim if fails RepeatedColumn(e) { names.count_of(e.column) > 1 }
+  claim if fails UnknownColumn(e) {
+    not names.has(e.column) and any rule in rules { rule.mentions(e.column) }
+  }
+
   var columns = Set<Text>()
   for column in names {
     if not columns.add(column) { fail RepeatedColumn { column } }
@@ -65,9 +75,19 @@ pub fn Schema.mark(self, names: [Text]) -> List<Bool> {
 }
 
 // Puts each cell at its column's position, and leaves gaps at the others.
-pub fn Schema.arrange<Cell: Copy>(self, cells: [(Text, Cell)]) -> List<Cell?> {
+pub fn Schema.arrange<Cell: Key + Copy>(self, cells: [(Text, Cell)]) -> List<Cell?> {
+  claim succeeds == @accepts(cells)
+  claim if succeeds { identical(result, @arranged(cells)) }
+  claim if fails RepeatedColumn(e) { is_given_twice(cells, e.column) }
+  claim if fails UnknownColumn(e) { is_given(cells, e.column) and not @columns.has(e.column) }
+
   var partial = List<Cell?>.filled(@columns.size, none)
-  for (column, cell) in cells {
+  for at, (column, cell) in cells {
+    invariant @accepts(cells[..at]) and partial.size == @columns.size
+    invariant every other, known in partial {
+      identical(known, given_cell(cells[..at], @columns.key_at(other)))
+    }
+
     position = position_in(@columns, column)
     if partial[position] is not none { fail RepeatedColumn { column } }
     partial[position] = some(cell)
@@ -77,3 +97,42 @@ pub fn Schema.arrange<Cell: Copy>(self, cells: [(Text, Cell)]) -> List<Cell?> {
 }
 
 pub fn Schema.name_of(self, column: Size) -> Text { @columns.key_at(column) }
+
+// The claims are written in these terms.
+
+pub spec fn Rule.mentions(self, column: Text) -> Bool {
+  @determining.has(column) or @determined.has(column)
+}
+
+// Whether the columns at these positions have these names.
+spec fn are_named(columns: Set<Text>, positions: [Size], names: [Text]) -> Bool {
+  positions.size == names.size and every at, position in positions {
+    position < columns.size and columns.key_at(position) == names[at]
+  }
+}
+
+pub spec fn given_cell<Cell: Key + Copy>(cells: [(Text, Cell)], column: Text) -> Cell? {
+  some(cells[try cells.find_where(pair => pair.0 == column)].1)
+}
+
+pub spec fn is_given<Cell>(cells: [(Text, Cell)], column: Text) -> Bool {
+  any pair in cells { pair.0 == column }
+}
+
+pub spec fn is_given_twice<Cell>(cells: [(Text, Cell)], column: Text) -> Bool {
+  any at, pair in cells { pair.0 == column and is_given(cells[..at], column) }
+}
+
+// Whether each cell is for a declared column, and no two are for the same one.
+pub spec fn Schema.accepts<Cell>(self, cells: [(Text, Cell)]) -> Bool {
+  every at, pair in cells {
+    @columns.has(pair.0) and every earlier in 0..at { cells[earlier].0 != pair.0 }
+  }
+}
+
+pub spec fn Schema.arranged<Cell: Key + Copy>(self, cells: [(Text, Cell)]) -> List<Cell?> {
+  claim result.size == @columns.size
+  claim every column, cell in result { identical(cell, given_cell(cells, @columns.key_at(column))) }
+
+  @columns.keys().map(name => given_cell(cells, name))
+}
