@@ -6,8 +6,11 @@ import ./cover { indexes_each_once, is_cover, minimal_cover, origin, repeats_not
 import ./dependencies
 import ./facts { Clash }
 import ./row_keys
-import ./schema { Schema }
+import ./schema { Schema, is_given, is_given_twice }
 import ./store { Gaps, NotAChange, Store }
+import ./terms { matches }
+
+part table_terms
 
 pub type Rule = schema.Rule
 pub type RowId = row_keys.RowId
@@ -88,22 +91,54 @@ pub fn Table.identifies(self, columns: [Text]) -> Bool fails UnknownColumn {
 }
 
 // Returns the number of rows.
-pub fn Table.size(self) -> Size { @store.size() }
+pub fn Table.size(self) -> Size {
+  claim result == @ids().size
+
+  @store.size()
+}
 
 // Returns every row's id, oldest first.
-pub fn Table.ids(self) -> List<RowId> { @store.ids().sorted() }
+pub fn Table.ids(self) -> List<RowId> {
+  claim every id: RowId { result.has(id) == @has_row(id) }
+  claim result.is_sorted() and result.all_distinct(id => id)
+
+  @store.ids().sorted()
+}
 
 // Returns a copy of a row's cells, in the order of the columns.
 pub fn Table.get(self, id: RowId) -> Map<Text, Cell>? {
+  claim (result is not none) == @has_row(id)
+  claim if result is some(row) {
+    row.keys() == @columns() and every column: Text { row.get(column) == @cell(id, column) }
+  }
+
   var named = Map<Text, Cell>()
-  for column, cell in take try @store.get(id) { named.put(@schema.name_of(column), cell) }
+  for column, cell in take try @store.get(id) {
+    invariant named.keys() == @columns()[..column]
+    invariant every name, known in named { @cell(id, name) == some(known) }
+
+    named.put(@schema.name_of(column), cell)
+  }
+
   named
 }
 
 // Returns the rows that have all of these cells, oldest first. If the cells include the determining
 // columns of a rule, it only looks at the rows of that fact.
 pub fn Table.find(self, cells: [(Text, Cell)]) -> List<RowId> fails RepeatedColumn | UnknownColumn {
-  @store.find(@schema.arrange(cells)).sorted()
+  claim succeeds == @accepts(cells)
+  claim if succeeds {
+    result.is_sorted()
+      and result.all_distinct(id => id)
+      and every id: RowId { result.has(id) == @row_has(id, cells) }
+  }
+
+  claim if fails RepeatedColumn(e) { is_given_twice(cells, e.column) }
+  claim if fails UnknownColumn(e) { @is_undeclared(cells, e.column) }
+
+  wanted = @schema.arrange(cells)
+  proof names_match_positions(self, cells)
+  @store.find(wanted).sorted()
 }
 
 // Returns these cells along with all that they imply, in the order of the columns. A column that
@@ -137,7 +172,12 @@ pub fn Table.insert(edit self, cells: [(Text, Cell)]) -> RowId
 
 // Removes a row, and forgets each fact that no other row supports. Returns false if the table
 // doesn't have the row.
-pub fn Table.remove(edit self, id: RowId) -> ignorable Bool { @store.remove(id) }
+pub fn Table.remove(edit self, id: RowId) -> ignorable Bool {
+  claim result == (old self).has_row(id)
+  claim not @has_row(id) and @is_same_except(old self, id)
+
+  @store.remove(id)
+}
 
 // Changes a fact: each row that has the `given` cells gets the `new` ones, and keeps its id and its
 // other cells. Returns how many rows that is. The given columns have to determine the new ones,

@@ -59,7 +59,12 @@ pub fn Store.new(width: Size, rules: [Dependency]) -> Store<Cell> {
 
 pub fn Store.size(self) -> Size { @rows.ids.size }
 
-pub fn Store.ids(self) -> List<RowId> { @rows.ids.keys() }
+pub fn Store.ids(self) -> List<RowId> {
+  claim result.size == @size() and result.all_distinct(id => id)
+  claim every id: RowId { result.has(id) == @whole.has(id) }
+
+  @rows.ids.keys()
+}
 
 pub fn Store.get(self, id: RowId) -> List<Cell>? {
   claim result == @whole.get(id)
@@ -85,6 +90,7 @@ pub fn Store.get(self, id: RowId) -> List<Cell>? {
 // Returns the rows that have all of these cells.
 pub fn Store.find(self, wanted: [Cell?]) -> List<RowId> {
   require wanted.size == @width
+  claim result.all_distinct(id => id)
   claim every id: RowId {
     result.has(id) == (@whole.get(id) is some(row) and matches(row, wanted))
   }
@@ -95,6 +101,7 @@ pub fn Store.find(self, wanted: [Cell?]) -> List<RowId> {
 // Returns as few rows as the indexes allow, among which are all that have these cells.
 fn Store.candidates(self, wanted: [Cell?]) -> List<RowId> {
   proved require wanted.size == @width
+  claim result.all_distinct(id => id)
   claim every id, row in @whole {
     if matches(row, wanted) { result.has(id) }
   }
