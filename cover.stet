@@ -2,7 +2,7 @@
 // keeps a *cover* of them: rules that allow just the same rows, but say nothing twice.
 
 import ./dependencies { Dependency, closure, covers, has_no_repeats, is_closed, max_list_size }
-import ./terms { Rows, agreement, is_settled, keep_rule }
+import ./terms { Rows, agreement, is_completion, is_implied, is_inferred, is_settled, keep_rule }
 
 // Returns one rule for each set of determining columns, with only the determined columns that
 // nothing else implies. A rule that's left with none is kept, since its index still finds rows.
@@ -192,8 +192,52 @@ pub proof fn cover_allows_the_same<Cell: Key>(
   }
 }
 
+pub proof fn cover_completes_the_same<Cell: Key>(
+  cover: [Dependency],
+  rules: [Dependency],
+  given: [Cell?],
+  filled: List<Cell?>,
+  rows: Rows<Cell>,
+) {
+  require given.size <= max_list_size, is_cover(cover, rules, given.size)
+  require is_completion(given, filled, cover, rows)
+  claim is_completion(given, filled, rules, rows)
+
+  cover_settles_the_same(cover, rules, filled, rows)
+  prove every rounds: Int {
+    if is_implied(given, filled, cover, rows, rounds) {
+      is_implied(given, filled, rules, rows, rounds)
+    }
+  } by {
+    cover_implies_no_more(cover, rules, given, filled, rows, rounds)
+  }
+}
+
+pub proof fn cover_implies_no_more<Cell: Key>(
+  cover: [Dependency],
+  rules: [Dependency],
+  given: [Cell?],
+  filled: [Cell?],
+  rows: Rows<Cell>,
+  rounds: Int,
+) {
+  require is_cover(cover, rules, given.size), is_implied(given, filled, cover, rows, rounds)
+  claim is_implied(given, filled, rules, rows, rounds)
+
+  if rounds <= 0 { return }
+  prove every earlier: List<Cell?> {
+    if is_implied(given, earlier, cover, rows, rounds - 1)
+        and is_inferred(earlier, filled, cover, rows) {
+      is_implied(given, earlier, rules, rows, rounds - 1)
+        and is_inferred(earlier, filled, rules, rows)
+    }
+  } by {
+    cover_implies_no_more(cover, rules, given, earlier, rows, rounds - 1)
+  }
+}
+
 // A partial row that has all that the cover implies has all that the rules do.
-pub proof fn cover_settles_the_same<Cell: Key>(
+proof fn cover_settles_the_same<Cell: Key>(
   cover: [Dependency],
   rules: [Dependency],
   partial: List<Cell?>,

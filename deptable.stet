@@ -2,13 +2,16 @@
 
 pub module
 
-import ./cover { indexes_each_once, is_cover, minimal_cover, origin, repeats_nothing }
+import ./cover {
+  cover_completes_the_same, cover_implies_no_more, indexes_each_once, is_cover, is_same_set,
+  minimal_cover, origin, repeats_nothing,
+}
 import ./dependencies
 import ./facts { Clash }
 import ./row_keys
 import ./schema { Schema, is_given, is_given_twice }
 import ./store { Gaps, NotAChange, Store }
-import ./terms { matches }
+import ./terms { admits, is_completion, is_implied, matches }
 
 part table_terms
 
@@ -145,14 +148,25 @@ pub fn Table.find(self, cells: [(Text, Cell)]) -> List<RowId> fails RepeatedColu
 // they don't settle is left out.
 pub fn Table.complete(self, cells: [(Text, Cell)]) -> Map<Text, Cell>
     fails Conflict | RepeatedColumn | UnknownColumn {
-  partial = @schema.arrange(cells)
-  filled = @store.complete(partial) catch clash { fail @conflict(clash) }
-  var named = Map<Text, Cell>()
-  for column, cell in take filled {
-    if take cell is some(known) { named.put(@schema.name_of(column), known) }
+  claim if succeeds {
+    @completes_to(cells, @columns().map(column => result.get(column)))
+      and every column, _ in result { @schema.columns.has(column) }
   }
 
-  named
+  claim every row: List<Cell> {
+    if @could_become(cells, row) {
+      succeeds and matches(row, @columns().map(column => result.get(column)))
+    }
+  }
+
+  claim if fails Conflict(conflict) { @is_contradicted(cells, conflict) }
+  claim if fails RepeatedColumn(e) { is_given_twice(cells, e.column) }
+  claim if fails UnknownColumn(e) { @is_undeclared(cells, e.column) }
+
+  partial = @schema.arrange(cells)
+  proof store_follows_rules(self, cells)
+  filled = @store.complete(partial) catch clash { fail @conflict(clash) }
+  @schema.named(filled)
 }
 
 // Adds a row, and returns its id. Cells that the table can work out may be left out. If the table
@@ -160,14 +174,35 @@ pub fn Table.complete(self, cells: [(Text, Cell)]) -> Map<Text, Cell>
 pub fn Table.insert(edit self, cells: [(Text, Cell)]) -> RowId
     fails Conflict | Incomplete | RepeatedColumn | UnknownColumn {
   claim if fails { identical(self, old self) }
+  claim if succeeds {
+    @accepts(cells) and @row_has(result, cells) and @is_same_except(old self, result)
+  }
+
+  claim if succeeds and (old self).has_row(result) { identical(self, old self) }
+
+  // A row that keeps the rules is never said to break one, and is never filled in wrongly.
+  claim every row: List<Cell> {
+    if (old self).could_become(cells, row) {
+      fails Incomplete(_) or (succeeds and @store.whole.get(result) == row)
+    }
+  }
+
+  claim if fails Conflict(conflict) { (old self).is_contradicted(cells, conflict) }
+  claim if fails Incomplete(e) { (old self).leaves_open(cells, e.columns) }
+  claim if fails RepeatedColumn(e) { is_given_twice(cells, e.column) }
+  claim if fails UnknownColumn(e) { @is_undeclared(cells, e.column) }
 
   partial = @schema.arrange(cells)
-  @store.insert(partial) catch e {
+  proof store_follows_rules(self, cells)
+  id = @store.insert(partial) catch e {
     match e {
       Clash(clash) => fail @conflict(clash)
       Gaps(gaps) => fail Incomplete { columns: gaps.columns.map(column => @schema.name_of(column)) }
     }
   }
+
+  proof names_match_positions(self, cells)
+  id
 }
 
 // Removes a row, and forgets each fact that no other row supports. Returns false if the table
@@ -198,9 +233,24 @@ pub fn Table.change(edit self, given: [(Text, Cell)], new: [(Text, Cell)]) -> ig
   }
 }
 
+// Gives a clash its names, with the declared rule that the store's rule came from.
 fn Table.conflict(self, clash: Clash) -> Conflict {
   proved require @store.rules.get(clash.rule) is some(rule) and rule.determined.has(clash.column)
+  claim every cells: List<(Text, Cell)> {
+    if @accepts(cells) and clash.is_fair(@store.rules, @store.whole, @schema.arranged(cells)) {
+      @is_contradicted(cells, result)
+    }
+  }
 
-  declared = origin(@schema.dependencies, @store.rules[clash.rule].determining, clash.column)
-  Conflict { rule: @schema.rules[declared], row: clash.row, column: @schema.name_of(clash.column) }
+  rule = origin(@schema.dependencies, @store.rules[clash.rule].determining, clash.column)
+  conflict = Conflict {
+    rule: @schema.rules[rule],
+    row: clash.row,
+    column: @schema.name_of(clash.column),
+  }
+
+  spec declared = Clash { ..clash, rule }
+  prove @spells(conflict, declared)
+  proof traced_clash_is_fair(self, clash, declared)
+  conflict
 }

@@ -4,8 +4,8 @@ import ./dependencies { Dependency, are_within }
 import ./row_keys { RowId }
 import ./terms {
   Rows, admits, agree, comes_to_contradict, is_implied, is_inferred, contradicts, grows_to,
-  is_changed, is_known, is_overwritten, is_projection, is_settled, keep_rule, leaves_alone, matches,
-  obey, one_more_round, project, shares,
+  is_changed, is_completion, is_known, is_overwritten, is_projection, is_settled, keep_rule,
+  leaves_alone, matches, obey, one_more_round, project, shares,
 }
 
 // The determined cells that go with some determining ones, and the rows that say so.
@@ -243,6 +243,7 @@ pub fn fill<Cell: Key + Copy + Owned>(
     if matches(row, old given) and admit(indexes, rows, row) { succeeds and matches(row, result) }
   }
 
+  claim if succeeds { is_completion(old given, result, rules_of(indexes), rows) }
   claim if fails Clash(clash) { clash.is_fair(rules_of(indexes), rows, old given) }
 
   var partial = given, is_consulted = List.filled(indexes.size, false)

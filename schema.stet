@@ -96,6 +96,29 @@ pub fn Schema.arrange<Cell: Key + Copy>(self, cells: [(Text, Cell)]) -> List<Cel
   partial
 }
 
+// Puts each cell under its column's name, and leaves out the gaps.
+pub fn Schema.named<Cell: Key + Copy + Owned>(self, take partial: List<Cell?>) -> Map<Text, Cell> {
+  proved require partial.size == @columns.size
+  claim every name, _ in result { @columns.has(name) }
+  claim @columns.keys().map(name => result.get(name)) == old partial
+
+  var named = Map<Text, Cell>()
+  for column, cell in take partial {
+    invariant every name: Text {
+      named.get(name)
+        == if @columns.position(name) is some(at) and at < column {
+          (old partial)[at]
+        } else {
+          none
+        }
+    }
+
+    if take cell is some(known) { named.put(@name_of(column), known) }
+  }
+
+  named
+}
+
 pub fn Schema.name_of(self, column: Size) -> Text { @columns.key_at(column) }
 
 // The claims are written in these terms.

@@ -11,9 +11,9 @@ import ./facts {
 }
 import ./row_keys { RowId, RowKeys }
 import ./terms {
-  Rows, admits, agree, agreement, change_keeps_rule, grows_to, is_changed, is_known, is_one_fact,
-  is_overwritten, is_projection, is_settled, keep_rule, key_settles_row, leaves_alone, matches,
-  obey, project, shares, with_change,
+  Rows, admits, agree, agreement, change_keeps_rule, grows_to, is_changed, is_completion, is_known,
+  is_one_fact, is_overwritten, is_projection, is_settled, keep_rule, key_settles_row, leaves_alone,
+  matches, obey, project, shares, with_change,
 }
 
 pub type Store<Cell: Key + Copy + Owned> {
@@ -155,9 +155,7 @@ pub fn Store.complete(self, take partial: List<Cell?>) -> List<Cell?> fails Clas
   require partial.size == @width
 
   // A fact is known while a row supports it.
-  claim if succeeds {
-    grows_to(old partial, result) and every rule in @rules { is_settled(result, rule, @whole) }
-  }
+  claim if succeeds { is_completion(old partial, result, @rules, @whole) }
 
   // Only the rows that are there now can fill a gap or rule out a cell.
   claim every row: List<Cell> {
@@ -173,7 +171,11 @@ pub fn Store.insert(edit self, take partial: List<Cell?>) -> RowId fails Clash |
   require partial.size == @width
   claim if fails { identical(self, old self) }
   claim if fails Clash(clash) { clash.is_fair(old @rules, old @whole, old partial) }
-  claim if fails Gaps(_) { (old self).complete(old partial).any(cell => cell is none) }
+  claim if fails Gaps(gaps) {
+    any filled: List<Cell?> {
+      is_completion(old partial, filled, old @rules, old @whole) and gaps.are_those_of(filled)
+    }
+  }
 
   // A row that keeps the rules is never said to break one, and is never filled in wrongly.
   claim every row: List<Cell> {
@@ -191,6 +193,8 @@ pub fn Store.insert(edit self, take partial: List<Cell?>) -> RowId fails Clash |
       @whole.get(id) == (old @whole).get(id) or (id == result and not (old @whole).has(id))
     }
   }
+
+  claim if succeeds and (old @whole).has(result) { identical(self, old self) }
 
   row = without_gaps(fill(@indexes, partial, @whole))
 
@@ -377,6 +381,7 @@ fn overwritten<Cell: Key + Copy + Owned>(row: [Cell], new: [Cell?]) -> List<Cell
 fn without_gaps<Cell: Key + Owned>(take partial: List<Cell?>) -> List<Cell> fails Gaps {
   claim fails == (old partial).any(cell => cell is none)
   claim if succeeds { matches(result, old partial) }
+  claim if fails Gaps(found) { found.are_those_of(old partial) }
 
   var row = List<Cell>(), gaps = List<Size>()
   row.reserve(partial.size)
@@ -396,6 +401,12 @@ pub proof fn rows_keep_every_rule<Cell: Key + Copy + Owned>(
 ) {
   claim if store.get(a) is some(first) and store.get(b) is some(second) {
     every rule in store.rules { keep_rule(first, second, rule) }
+  }
+}
+
+pub spec fn Gaps.are_those_of<Cell>(self, partial: [Cell?]) -> Bool {
+  not @columns.is_empty() and every column: Size {
+    @columns.has(column) == (column < partial.size and partial[column] is none)
   }
 }
 

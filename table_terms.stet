@@ -28,6 +28,102 @@ pub spec fn Table.is_same_except(self, other: Table<Cell>, id: RowId) -> Bool {
   }
 }
 
+// Whether `filled` has these cells and just what the declared rules and the rows imply for them.
+pub spec fn Table.completes_to(self, cells: [(Text, Cell)], filled: [Cell?]) -> Bool {
+  @accepts(cells)
+    and is_completion(@schema.arranged(cells), filled, @schema.dependencies, @store.whole)
+}
+
+// Whether the cells leave some columns unsettled, and these are they.
+pub spec fn Table.leaves_open(self, cells: [(Text, Cell)], columns: [Text]) -> Bool {
+  not columns.is_empty() and any filled: List<Cell?> {
+    @completes_to(cells, filled) and every column: Text {
+      columns.has(column) == (@schema.columns.position(column) is some(at) and filled[at] is none)
+    }
+  }
+}
+
+// Whether a whole row has these cells, and keeps every declared rule with every row in the table.
+pub spec fn Table.could_become(self, cells: [(Text, Cell)], row: [Cell]) -> Bool {
+  @accepts(cells)
+    and matches(row, @schema.arranged(cells))
+    and every rule in @schema.dependencies { admits(rule, @store.whole, row) }
+}
+
+// Whether a conflict names the declared rule and the column that are at a clash's positions.
+spec fn Table.spells(self, conflict: Conflict, clash: Clash) -> Bool {
+  @schema.rules.get(clash.rule) == conflict.rule
+    and clash.row == conflict.row
+    and @schema.columns.position(conflict.column) == clash.column
+}
+
+// Whether these cells, with some that they imply, break the named rule with the named row.
+pub spec fn Table.is_contradicted(self, cells: [(Text, Cell)], conflict: Conflict) -> Bool {
+  @accepts(cells) and any clash: Clash {
+    @spells(conflict, clash)
+      and clash.is_fair(@schema.dependencies, @store.whole, @schema.arranged(cells))
+  }
+}
+
+// Whether a clash under one of the store's rules is the same as this one under a declared rule.
+spec fn Table.is_traced(self, stored: Clash, declared: Clash) -> Bool {
+  stored.row == declared.row
+    and stored.column == declared.column
+    and @store.rules.get(stored.rule) is some(kept)
+    and @schema.dependencies.get(declared.rule) is some(rule)
+    and is_same_set(rule.determining, kept.determining)
+    and rule.determined.has(declared.column)
+}
+
+proof fn traced_clash_is_fair<Cell: Key + Copy + Owned>(
+  table: Table<Cell>,
+  stored: Clash,
+  declared: Clash,
+) {
+  spec cover = table.store.rules
+  spec rules = table.schema.dependencies
+  spec rows = table.store.whole
+
+  require table.is_traced(stored, declared)
+
+  claim every given: List<Cell?> {
+    if given.size == table.store.width and stored.is_fair(cover, rows, given) {
+      declared.is_fair(rules, rows, given)
+    }
+  } by {
+    prove every filled: List<Cell?> {
+      every rounds: Int {
+        if is_implied(given, filled, cover, rows, rounds) {
+          is_implied(given, filled, rules, rows, rounds)
+        }
+      }
+    } by {
+      cover_implies_no_more(cover, rules, given, filled, rows, rounds)
+    }
+  }
+}
+
+// The store allows the same rows as the declared rules do, and completes them in the same way.
+proof fn store_follows_rules<Cell: Key + Copy + Owned>(table: Table<Cell>, cells: [(Text, Cell)]) {
+  spec given = table.schema.arranged(cells)
+
+  require table.accepts(cells)
+
+  claim every row: List<Cell> {
+    if table.could_become(cells, row) { table.store.allows(row) }
+  }
+
+  claim every filled: List<Cell?> {
+    if is_completion(given, filled, table.store.rules, table.store.whole) {
+      table.completes_to(cells, filled)
+    }
+  } by {
+    cover_completes_the_same(
+      table.store.rules, table.schema.dependencies, given, filled, table.store.whole,
+    )
+  }
+}
+
 proof fn names_match_positions<Cell: Key + Copy + Owned>(
   table: Table<Cell>,
   cells: [(Text, Cell)],

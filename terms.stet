@@ -133,6 +133,17 @@ pub spec fn is_settled<Cell: Key>(partial: [Cell?], rule: Dependency, rows: Rows
   }
 }
 
+// Whether `filled` has the given cells and all that they imply, and no others.
+pub spec fn is_completion<Cell: Key>(
+  given: [Cell?],
+  filled: [Cell?],
+  rules: [Dependency],
+  rows: Rows<Cell>,
+) -> Bool {
+  (any rounds: Int { is_implied(given, filled, rules, rows, rounds) })
+    and every rule in rules { is_settled(filled, rule, rows) }
+}
+
 pub spec fn is_known<Cell>(partial: [Cell?], columns: [Size]) -> Bool {
   every column in columns { column < partial.size and partial[column] is not none }
 }
