@@ -176,6 +176,11 @@ spec fn is_trimmed(cover: [Dependency], full: [Dependency], width: Int) -> Bool 
   }
 }
 
+pub proof fn rules_imply_cover(cover: [Dependency], rules: [Dependency], width: Int) {
+  require is_cover(cover, rules, width)
+  claim imply(rules, cover, width)
+}
+
 // A cover lets two rows share a table just when the rules do.
 pub proof fn cover_allows_the_same<Cell: Key>(
   cover: [Dependency],

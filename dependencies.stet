@@ -97,7 +97,14 @@ pub spec fn is_superkey(dependencies: [Dependency], given: [Bool]) -> Bool {
   }
 }
 
-// The same, for a list of columns.
+// Whether two such rows have to agree on this column.
+pub spec fn determines(dependencies: [Dependency], given: [Bool], column: Int) -> Bool {
+  every agreed: List<Bool> {
+    if includes(agreed, given) and is_closed(dependencies, agreed) { agreed.get(column) == true }
+  }
+}
+
+// Whether the columns in a list are a superkey.
 pub spec fn is_key_list(dependencies: [Dependency], key: [Size], width: Int) -> Bool {
   are_within(key, width) and every agreed: List<Bool> {
     if agreed.size == width and covers(agreed, key) and is_closed(dependencies, agreed) {

@@ -4,12 +4,12 @@ pub module
 
 import ./cover {
   cover_completes_the_same, cover_implies_no_more, indexes_each_once, is_cover, is_same_set,
-  minimal_cover, origin, repeats_nothing,
+  minimal_cover, origin, repeats_nothing, rules_imply_cover,
 }
 import ./dependencies
 import ./facts { Clash }
 import ./row_keys
-import ./schema { Schema, is_given, is_given_twice }
+import ./schema { Schema, given_cell, is_given, is_given_twice }
 import ./store { Gaps, NotAChange, Store }
 import ./terms { admits, is_completion, is_implied, matches }
 
@@ -220,9 +220,35 @@ pub fn Table.remove(edit self, id: RowId) -> ignorable Bool {
 pub fn Table.change(edit self, given: [(Text, Cell)], new: [(Text, Cell)]) -> ignorable Size
     fails Conflict | NotDetermined | UnknownFact | RepeatedColumn | UnknownColumn {
   claim if fails { identical(self, old self) }
+  claim if succeeds { @is_changed_from(old self, given, new) }
+  claim if succeeds { result > 0 and (old self).is_row_count(result, given) }
+  claim if succeeds {
+    @accepts(given)
+      and @accepts(new)
+      and every pair in new { not is_given(given, pair.0) and @determines(given, pair.0) }
+  }
+
+  // A change is only refused for a reason that's true.
+  claim if fails Conflict(conflict) { (old self).is_objection(given, new, conflict) }
+  claim if fails NotDetermined(e) { is_given(new, e.column) and not @determines(given, e.column) }
+  claim if fails UnknownFact(_) {
+    every id: RowId { not @row_has(id, given) }
+  }
+
+  claim if fails RepeatedColumn(e) {
+    is_given_twice(given, e.column)
+      or is_given_twice(new, e.column)
+      or (is_given(given, e.column) and is_given(new, e.column))
+  }
+
+  claim if fails UnknownColumn(e) {
+    @is_undeclared(given, e.column) or @is_undeclared(new, e.column)
+  }
 
   wanted = @schema.arrange(given)
   replacements = @schema.arrange(new)
+  proof names_match_positions(self, given)
+  proof rules_imply_cover(@store.rules, @schema.dependencies, @store.width)
   @store.change(wanted, replacements) catch e {
     match e {
       Clash(clash) => fail @conflict(clash)
@@ -236,6 +262,7 @@ pub fn Table.change(edit self, given: [(Text, Cell)], new: [(Text, Cell)]) -> ig
 // Gives a clash its names, with the declared rule that the store's rule came from.
 fn Table.conflict(self, clash: Clash) -> Conflict {
   proved require @store.rules.get(clash.rule) is some(rule) and rule.determined.has(clash.column)
+  claim any declared: Clash { @is_traced(clash, declared) and @spells(result, declared) }
   claim every cells: List<(Text, Cell)> {
     if @accepts(cells) and clash.is_fair(@store.rules, @store.whole, @schema.arranged(cells)) {
       @is_contradicted(cells, result)

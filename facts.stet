@@ -137,7 +137,7 @@ pub fn Index.rewrite(
     }
   }
 
-  claim (result is none) == not (old @facts).has(determining)
+  claim result == (old @facts).get(determining)?.rows.size
   claim if result is none {
     identical(self, old self)
   } else {
@@ -364,6 +364,27 @@ pub spec fn Clash.is_fair<Cell: Key>(
   rules.get(@rule) is some(rule)
     and rows.get(@row) is some(row)
     and comes_to_contradict(given, row, rule, @column, rules, rows)
+}
+
+// Whether the named row is one that a change leaves alone, and that a changed row would contradict.
+pub spec fn Clash.objects<Cell: Key>(
+  self,
+  rules: [Dependency],
+  rows: Rows<Cell>,
+  wanted: [Cell?],
+  new: [Cell?],
+) -> Bool {
+  rules.get(@rule) is some(rule)
+    and rule.determined.has(@column)
+    and rows.get(@row) is some(other)
+    and not matches(other, wanted)
+    and any id: RowId {
+      rows.get(id) is some(row) and matches(row, wanted) and any changed: List<Cell> {
+        is_overwritten(row, changed, new)
+          and agree(changed, other, rule.determining)
+          and changed.get(@column) != other.get(@column)
+      }
+    }
 }
 
 pub proof fn described_rows_obey<Cell: Key + Copy + Owned>(index: Index<Cell>, rows: Rows<Cell>) {

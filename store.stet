@@ -4,16 +4,17 @@
 // Its other cells are stored once for each fact, and are looked up when the row is read.
 
 import ./dependencies {
-  Dependency, closure, covers, includes, is_closed, is_key_list, is_minimal_key, minimal_key,
+  Dependency, closure, covers, determines, includes, is_closed, is_key_list, is_minimal_key,
+  minimal_key,
 }
 import ./facts {
   Clash, Index, admit, cells_at, described_rows_obey, fill, known_cells_at, unaffected_index_holds,
 }
 import ./row_keys { RowId, RowKeys }
 import ./terms {
-  Rows, admits, agree, agreement, change_keeps_rule, grows_to, is_changed, is_completion, is_known,
-  is_one_fact, is_overwritten, is_projection, is_settled, keep_rule, key_settles_row, leaves_alone,
-  matches, obey, project, shares, with_change,
+  Rows, admits, agree, agreement, are_matches, change_keeps_rule, grows_to, is_changed,
+  is_completion, is_known, is_match_count, is_one_fact, is_overwritten, is_projection, is_settled,
+  keep_rule, key_settles_row, leaves_alone, matches, obey, project, shares, with_change,
 }
 
 pub type Store<Cell: Key + Copy + Owned> {
@@ -90,10 +91,7 @@ pub fn Store.get(self, id: RowId) -> List<Cell>? {
 // Returns the rows that have all of these cells.
 pub fn Store.find(self, wanted: [Cell?]) -> List<RowId> {
   require wanted.size == @width
-  claim result.all_distinct(id => id)
-  claim every id: RowId {
-    result.has(id) == (@whole.get(id) is some(row) and matches(row, wanted))
-  }
+  claim are_matches(result, @whole, wanted)
 
   @candidates(wanted).filter(id => @get(id) is some(row) and has_cells(row, wanted))
 }
@@ -227,9 +225,11 @@ pub fn Store.remove(edit self, id: RowId) -> Bool {
 pub fn Store.change(edit self, wanted: [Cell?], new: [Cell?]) -> Size fails Clash | NotAChange {
   require wanted.size == @width, new.size == @width
   claim if fails { identical(self, old self) } else { is_changed(old @whole, @whole, wanted, new) }
+  claim if succeeds { result > 0 and is_match_count(result, old @whole, wanted) }
+  claim if succeeds { (old self).is_a_change(wanted, new) }
 
   // A change is only refused for a reason that's true.
-  claim if fails Clash(clash) { (old self).objects(clash, wanted, new) }
+  claim if fails Clash(clash) { clash.objects(old @rules, old @whole, wanted, new) }
   claim if fails NotAChange(reason) { (old self).is_true(reason, wanted, new) }
 
   // A fact that's stored in one place is changed there, without a visit to its rows.
@@ -242,6 +242,10 @@ pub fn Store.change(edit self, wanted: [Cell?], new: [Cell?]) -> Size fails Clas
   changed: ProofOnly<Rows<Cell>> = proof_only(with_change(@whole, wanted, new))
   prove every at, index in @indexes { at == rule or index.describes(changed) } by {
     if at != rule { unaffected_index_holds(index, @whole, changed, wanted, new) }
+  }
+
+  prove if @indexes[rule].facts.get(determining) is some(fact) {
+    are_matches(fact.rows.keys(), @whole, wanted)
   }
 
   count =
@@ -276,7 +280,8 @@ fn Store.sole_fact(self, wanted: [Cell?], new: [Cell?]) -> (Size, List<Cell>)? {
 fn Store.change_rows(edit self, wanted: [Cell?], new: [Cell?]) -> Size fails Clash | NotAChange {
   proved require wanted.size == @width, is_one_fact(@whole, wanted, new)
   claim if fails { identical(self, old self) } else { is_changed(old @whole, @whole, wanted, new) }
-  claim if fails Clash(clash) { (old self).objects(clash, wanted, new) }
+  claim if succeeds { result > 0 and is_match_count(result, old @whole, wanted) }
+  claim if fails Clash(clash) { clash.objects(old @rules, old @whole, wanted, new) }
   claim if fails NotAChange(reason) { (old self).is_true(reason, wanted, new) }
 
   ids = @find(wanted)
@@ -336,15 +341,14 @@ fn Store.change_rows(edit self, wanted: [Cell?], new: [Cell?]) -> Size fails Cla
   }
 
   @whole = changed
-  after.size
+  ids.size
 }
 
 fn Store.check_determined(self, wanted: [Cell?], new: [Cell?]) fails NotAChange {
   proved require wanted.size == @width, new.size == @width
   claim if fails NotAChange(reason) { @is_true(reason, wanted, new) }
   claim if succeeds {
-    is_one_fact(@whole, wanted, new)
-      and every column in 0..@width { wanted[column] is none or new[column] is none }
+    is_one_fact(@whole, wanted, new) and @is_a_change(wanted, new)
   }
 
   given = wanted.map(cell => cell is not none)
@@ -426,30 +430,22 @@ pub spec fn Store.is_sole_fact(self, at: Int, wanted: [Cell?], new: [Cell?]) -> 
     }
 }
 
-// Whether the named row is one that a change leaves alone, and that a changed row would contradict.
-pub spec fn Store.objects(self, clash: Clash, wanted: [Cell?], new: [Cell?]) -> Bool {
-  @rules.get(clash.rule) is some(rule)
-    and rule.determined.has(clash.column)
-    and @whole.get(clash.row) is some(other)
-    and not matches(other, wanted)
-    and any id: RowId {
-      @whole.get(id) is some(row) and matches(row, wanted) and any changed: List<Cell> {
-        is_overwritten(row, changed, new)
-          and agree(changed, other, rule.determining)
-          and changed.get(clash.column) != other.get(clash.column)
-      }
-    }
+// Whether the columns that `wanted` has determine this one.
+pub spec fn Store.settles(self, wanted: [Cell?], column: Int) -> Bool {
+  determines(@rules, wanted.map(cell => cell is not none), column)
+}
+
+pub spec fn Store.is_a_change(self, wanted: [Cell?], new: [Cell?]) -> Bool {
+  wanted.size == new.size and every column, cell in new {
+    cell is none or (wanted[column] is none and @settles(wanted, column))
+  }
 }
 
 pub spec fn Store.is_true(self, reason: NotAChange, wanted: [Cell?], new: [Cell?]) -> Bool {
   match reason {
     :on_both_sides(column) =>
       wanted.get(column) is some(some(_)) and new.get(column) is some(some(_))
-    :not_determined(column) => new.get(column) is some(some(_)) and any agreed: List<Bool> {
-      includes(agreed, wanted.map(cell => cell is not none))
-        and is_closed(@rules, agreed)
-        and agreed.get(column) == false
-    }
+    :not_determined(column) => new.get(column) is some(some(_)) and not @settles(wanted, column)
     :unknown_fact => every _, row in @whole { not matches(row, wanted) }
   }
 }

@@ -65,6 +65,59 @@ pub spec fn Table.is_contradicted(self, cells: [(Text, Cell)], conflict: Conflic
   }
 }
 
+// Whether each row that had the `given` cells has the `new` ones, and nothing else is different.
+pub spec fn Table.is_changed_from(
+  self,
+  before: Table<Cell>,
+  given: [(Text, Cell)],
+  new: [(Text, Cell)],
+) -> Bool {
+  identical(@schema, before.schema) and every id: RowId {
+    @has_row(id) == before.has_row(id) and every column: Text {
+      @cell(id, column)
+        == if before.row_has(id, given) and is_given(new, column) {
+          given_cell(new, column)
+        } else {
+          before.cell(id, column)
+        }
+    }
+  }
+}
+
+// Whether just this many rows have these cells.
+pub spec fn Table.is_row_count(self, count: Int, cells: [(Text, Cell)]) -> Bool {
+  any ids: List<RowId> {
+    ids.size == count
+      and ids.all_distinct(id => id)
+      and every id: RowId { ids.has(id) == @row_has(id, cells) }
+  }
+}
+
+// Whether, by the declared rules, the columns of these cells determine another.
+pub spec fn Table.determines(self, cells: [(Text, Cell)], column: Text) -> Bool {
+  given = @schema.arranged(cells).map(cell => cell is not none)
+  @schema.columns.position(column) is some(at)
+    and dependencies.determines(@schema.dependencies, given, at)
+}
+
+// Whether a change would make some row break the named rule with the named row.
+pub spec fn Table.is_objection(
+  self,
+  given: [(Text, Cell)],
+  new: [(Text, Cell)],
+  conflict: Conflict,
+) -> Bool {
+  @accepts(given) and @accepts(new) and any clash: Clash {
+    @spells(conflict, clash)
+      and clash.objects(
+        @schema.dependencies,
+        @store.whole,
+        @schema.arranged(given),
+        @schema.arranged(new),
+      )
+  }
+}
+
 // Whether a clash under one of the store's rules is the same as this one under a declared rule.
 spec fn Table.is_traced(self, stored: Clash, declared: Clash) -> Bool {
   stored.row == declared.row

@@ -214,6 +214,17 @@ pub spec fn is_changed<Cell: Key>(
   }
 }
 
+// Whether these are the rows that have the cells of `wanted`, each listed once.
+pub spec fn are_matches<Cell: Key>(ids: [RowId], rows: Rows<Cell>, wanted: [Cell?]) -> Bool {
+  ids.all_distinct(id => id) and every id: RowId {
+    ids.has(id) == (rows.get(id) is some(row) and matches(row, wanted))
+  }
+}
+
+pub spec fn is_match_count<Cell: Key>(count: Int, rows: Rows<Cell>, wanted: [Cell?]) -> Bool {
+  any ids: List<RowId> { ids.size == count and are_matches(ids, rows, wanted) }
+}
+
 // Whether the rows that have the cells of `wanted` all agree in the columns that `new` has.
 pub spec fn is_one_fact<Cell: Key>(rows: Rows<Cell>, wanted: [Cell?], new: [Cell?]) -> Bool {
   wanted.size == new.size and every _, a in rows {
