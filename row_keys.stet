@@ -41,16 +41,17 @@ pub fn RowKeys.id_of(self, key: [Cell]) -> RowId? {
   @ids.key_at(try @keys.position(key))
 }
 
-// The key has to be one that no row has.
 pub fn RowKeys.add(edit self, take key: List<Cell>) -> RowId {
+  proved require every other: RowId { @key_of(other) != key }
   claim (old self).key_of(result) is none and @key_of(result) == old key
   claim every other: RowId {
     other == result or @key_of(other) == (old self).key_of(other)
   }
 
+  prove @id_of(key) is none
   @last_number += 1
   id = RowId { number: @last_number }
-  if not @keys.put(key) { panic("no two rows have the same key") }
+  @keys.put(key)
   @ids.put(id)
   id
 }
@@ -66,13 +67,14 @@ pub fn RowKeys.remove(edit self, id: RowId) {
   @ids.swap_remove(id)
 }
 
-// Gives a row a key that no other row has.
 pub fn RowKeys.replace_key(edit self, id: RowId, take key: List<Cell>) {
   proved require @key_of(id) is not none
+  proved require every other: RowId { other == id or @key_of(other) != key }
   claim @key_of(id) == old key
   claim every other: RowId { other == id or @key_of(other) == (old self).key_of(other) }
 
   @remove(id)
-  if not @keys.put(key) { panic("no two rows have the same key") }
+  prove @id_of(key) is none
+  @keys.put(key)
   @ids.put(id)
 }

@@ -4,17 +4,18 @@
 // Its other cells are stored once for each fact, and are looked up when the row is read.
 
 import ./dependencies {
-  Dependency, closure, covers, determines, includes, is_closed, is_key_list, is_minimal_key,
-  minimal_key,
+  Dependency, are_within, closure, covers, determines, includes, is_closed, is_key_list,
+  is_minimal_key, minimal_key,
 }
 import ./facts {
   Clash, Index, admit, cells_at, described_rows_obey, fill, known_cells_at, unaffected_index_holds,
 }
 import ./row_keys { RowId, RowKeys }
 import ./terms {
-  Rows, admits, agree, agreement, are_matches, change_keeps_rule, grows_to, is_changed,
-  is_completion, is_known, is_match_count, is_one_fact, is_overwritten, is_projection, is_settled,
-  keep_rule, key_settles_row, leaves_alone, matches, obey, project, shares, with_change,
+  Rows, admits, agree, agreement, are_apart, are_matches, change_keeps_rule, changed_keys_are_free,
+  have_own_keys, grows_to, is_changed, is_completion, is_known, is_match_count, is_one_fact,
+  is_overwritten, is_projection, is_settled, keep_rule, key_settles_row, leaves_alone, matches,
+  obey, project, shares, with_change,
 }
 
 pub type Store<Cell: Key + Copy + Owned> {
@@ -278,12 +279,13 @@ fn Store.sole_fact(self, wanted: [Cell?], new: [Cell?]) -> (Size, List<Cell>)? {
 }
 
 fn Store.change_rows(edit self, wanted: [Cell?], new: [Cell?]) -> Size fails Clash | NotAChange {
-  proved require wanted.size == @width, is_one_fact(@whole, wanted, new)
+  proved require wanted.size == @width, is_one_fact(@whole, wanted, new), are_apart(wanted, new)
   claim if fails { identical(self, old self) } else { is_changed(old @whole, @whole, wanted, new) }
   claim if succeeds { result > 0 and is_match_count(result, old @whole, wanted) }
   claim if fails Clash(clash) { clash.objects(old @rules, old @whole, wanted, new) }
   claim if fails NotAChange(reason) { (old self).is_true(reason, wanted, new) }
 
+  proof rows_have_own_keys(self)
   ids = @find(wanted)
   if ids.is_empty() { fail NotAChange.unknown_fact }
   changed: ProofOnly<Rows<Cell>> = proof_only(with_change(@whole, wanted, new))
@@ -327,21 +329,55 @@ fn Store.change_rows(edit self, wanted: [Cell?], new: [Cell?]) -> Size fails Cla
   }
 
   if has_any(new, @key_columns) {
-    for id, row in after {
-      invariant every other: RowId {
-        if after.has(other) and not _rest.has(other) {
-          @rows.key_of(other) == project(after[other], @key_columns)
-        } else {
-          @rows.key_of(other) == (old @rows).key_of(other)
-        }
-      }
-
-      @rows.replace_key(id, cells_at(row, @key_columns))
+    prove every index in @indexes { obey(changed, index.rule) } by {
+      described_rows_obey(index, changed)
     }
+
+    proof changed_keys_are_free(@whole, changed, wanted, new, @rules, @key_columns)
+    replace_keys(edit @rows, after, @key_columns)
   }
 
   @whole = changed
   ids.size
+}
+
+// Stores some rows under their new keys, which no other row has or is about to get.
+fn replace_keys<Cell: Key + Copy + Owned>(
+  edit keys: RowKeys<Cell>,
+  rows: Map<RowId, List<Cell>>,
+  columns: [Size],
+) {
+  proved require every id, row in rows {
+    keys.key_of(id) is not none and are_within(columns, row.size)
+  }
+
+  proved require every id, row in rows {
+    every other: RowId {
+      other == id
+        or (keys.key_of(other) != project(row, columns)
+          and not (rows.get(other) is some(rival) and agree(row, rival, columns)))
+    }
+  }
+
+  claim every id: RowId {
+    if rows.get(id) is some(row) {
+      keys.key_of(id) == project(row, columns)
+    } else {
+      keys.key_of(id) == (old keys).key_of(id)
+    }
+  }
+
+  for id, row in rows {
+    invariant every other: RowId {
+      if rows.has(other) and not _rest.has(other) {
+        keys.key_of(other) == project(rows[other], columns)
+      } else {
+        keys.key_of(other) == (old keys).key_of(other)
+      }
+    }
+
+    keys.replace_key(id, cells_at(row, columns))
+  }
 }
 
 fn Store.check_determined(self, wanted: [Cell?], new: [Cell?]) fails NotAChange {
@@ -408,6 +444,12 @@ pub proof fn rows_keep_every_rule<Cell: Key + Copy + Owned>(
   }
 }
 
+proof fn rows_have_own_keys<Cell: Key + Copy + Owned>(store: Store<Cell>) {
+  claim have_own_keys(store.whole, store.key_columns)
+
+  prove every id, row in store.whole { store.rows.id_of(project(row, store.key_columns)) == id }
+}
+
 pub spec fn Gaps.are_those_of<Cell>(self, partial: [Cell?]) -> Bool {
   not @columns.is_empty() and every column: Size {
     @columns.has(column) == (column < partial.size and partial[column] is none)
@@ -436,9 +478,7 @@ pub spec fn Store.settles(self, wanted: [Cell?], column: Int) -> Bool {
 }
 
 pub spec fn Store.is_a_change(self, wanted: [Cell?], new: [Cell?]) -> Bool {
-  wanted.size == new.size and every column, cell in new {
-    cell is none or (wanted[column] is none and @settles(wanted, column))
-  }
+  are_apart(wanted, new) and every column, cell in new { cell is none or @settles(wanted, column) }
 }
 
 pub spec fn Store.is_true(self, reason: NotAChange, wanted: [Cell?], new: [Cell?]) -> Bool {

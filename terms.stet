@@ -236,6 +236,11 @@ pub spec fn is_one_fact<Cell: Key>(rows: Rows<Cell>, wanted: [Cell?], new: [Cell
   }
 }
 
+// Whether no column is in both of two partial rows.
+pub spec fn are_apart<Cell>(a: [Cell?], b: [Cell?]) -> Bool {
+  a.size == b.size and every column in 0..a.size { a[column] is none or b[column] is none }
+}
+
 pub spec fn leaves_alone<Cell>(new: [Cell?], columns: [Size]) -> Bool {
   every column in columns { column < new.size and new[column] is none }
 }
@@ -315,4 +320,44 @@ pub proof fn change_keeps_rule<Cell: Key>(
   }
 
   claim obey(after, rule)
+}
+
+// A changed row's key is one that no other row has, before the change or after it. So the keys can
+// be replaced one at a time.
+pub proof fn changed_keys_are_free<Cell: Key>(
+  before: Rows<Cell>,
+  after: Rows<Cell>,
+  wanted: [Cell?],
+  new: [Cell?],
+  rules: [Dependency],
+  key: [Size],
+) {
+  require is_changed(before, after, wanted, new), is_one_fact(before, wanted, new)
+  require every _, row in before { row.size == new.size }
+  require are_apart(wanted, new)
+  require new.size <= max_list_size, is_key_list(rules, key, new.size), have_own_keys(before, key)
+  require every rule in rules { obey(after, rule) }
+  claim have_own_keys(after, key)
+  claim every id, row in after {
+    every other, rival in before { other == id or not agree(row, rival, key) }
+  }
+
+  prove every a: RowId {
+    every b: RowId {
+      if after.get(a) is some(first)
+          and after.get(b) is some(second)
+          and agree(first, second, key) {
+        a == b
+      }
+    }
+  } by {
+    key_settles_row(after[a], after[b], rules, key)
+    prove before[a] == before[b]
+  }
+}
+
+pub spec fn have_own_keys<Cell: Key>(rows: Rows<Cell>, key: [Size]) -> Bool {
+  every id, row in rows {
+    every other, rival in rows { other == id or not agree(row, rival, key) }
+  }
 }
