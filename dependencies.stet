@@ -7,6 +7,8 @@ pub data Dependency { determining: List<Size>, determined: List<Size> }
 // Returns the given columns, along with all that they determine, directly or through other columns.
 pub fn closure(dependencies: [Dependency], given: [Bool]) -> List<Bool> {
   proved require every dependency in dependencies { dependency.fits(given.size) }
+  claim never panics
+  claim terminates
 
   // The result is the smallest closed set that includes the given columns.
   claim includes(result, given) and is_closed(dependencies, result)
@@ -16,9 +18,15 @@ pub fn closure(dependencies: [Dependency], given: [Bool]) -> List<Bool> {
 
   var known = copy given
   while dependencies.first_where(dependency => adds_to(dependency, known)) is some(dependency) {
-    decreases known.count(is_known => not is_known)
+    decreases known.count_of(false)
 
-    for column in dependency.determined { known[column] = true }
+    spec before = known
+    for at, column in dependency.determined {
+      invariant known.count_of(false) < before.count_of(false)
+        or (known == before and covers(known, dependency.determined[..at]))
+
+      known[column] = true
+    }
   }
 
   known

@@ -8,7 +8,7 @@ import ./cover {
 }
 import ./dependencies
 import ./facts { Clash }
-import ./row_keys
+import ./row_keys { out_of_ids }
 import ./schema { Schema, given_cell, is_given, is_given_twice }
 import ./store { Gaps, NotAChange, Store }
 import ./terms { admits, is_completion, is_implied, matches }
@@ -58,6 +58,8 @@ pub type Table<Cell: Key + Copy + Owned> { schema: Schema, store: Store<Cell> }
 // Returns an empty table. Its columns and rules never change.
 pub fn Table.new(columns: [Text], take rules: List<Rule>) -> Table<Cell>
     fails RepeatedColumn | UnknownColumn {
+  claim never panics
+  claim terminates
   claim if succeeds {
     result.columns() == columns and result.rules() == rules and result.store.whole.is_empty()
   }
@@ -85,6 +87,8 @@ pub fn Table.rules(self) -> [Rule] { @schema.rules }
 // Says whether the rules guarantee that no two rows agree on all of these columns. The rows that
 // the table happens to have make no difference.
 pub fn Table.identifies(self, columns: [Text]) -> Bool fails UnknownColumn {
+  claim never panics
+  claim terminates
   claim fails == columns.any(column => not @schema.columns.has(column))
   claim if succeeds {
     result == dependencies.is_superkey(@schema.dependencies, @schema.mark(columns))
@@ -95,6 +99,8 @@ pub fn Table.identifies(self, columns: [Text]) -> Bool fails UnknownColumn {
 
 // Returns the number of rows.
 pub fn Table.size(self) -> Size {
+  claim never panics
+  claim terminates
   claim result == @ids().size
 
   @store.size()
@@ -102,6 +108,8 @@ pub fn Table.size(self) -> Size {
 
 // Returns every row's id, oldest first.
 pub fn Table.ids(self) -> List<RowId> {
+  claim never panics
+  claim terminates
   claim every id: RowId { result.has(id) == @has_row(id) }
   claim result.is_sorted() and result.all_distinct(id => id)
 
@@ -110,6 +118,8 @@ pub fn Table.ids(self) -> List<RowId> {
 
 // Returns a copy of a row's cells, in the order of the columns.
 pub fn Table.get(self, id: RowId) -> Map<Text, Cell>? {
+  claim never panics
+  claim terminates
   claim (result is not none) == @has_row(id)
   claim if result is some(row) {
     row.keys() == @columns() and every column: Text { row.get(column) == @cell(id, column) }
@@ -129,6 +139,8 @@ pub fn Table.get(self, id: RowId) -> Map<Text, Cell>? {
 // Returns the rows that have all of these cells, oldest first. If the cells include the determining
 // columns of a rule, it only looks at the rows of that fact.
 pub fn Table.find(self, cells: [(Text, Cell)]) -> List<RowId> fails RepeatedColumn | UnknownColumn {
+  claim never panics
+  claim terminates
   claim succeeds == @accepts(cells)
   claim if succeeds {
     result.is_sorted()
@@ -148,6 +160,8 @@ pub fn Table.find(self, cells: [(Text, Cell)]) -> List<RowId> fails RepeatedColu
 // they don't settle is left out.
 pub fn Table.complete(self, cells: [(Text, Cell)]) -> Map<Text, Cell>
     fails Conflict | RepeatedColumn | UnknownColumn {
+  claim never panics
+  claim terminates
   claim if succeeds {
     @completes_to(cells, @columns().map(column => result.get(column)))
       and every column, _ in result { @schema.columns.has(column) }
@@ -173,6 +187,8 @@ pub fn Table.complete(self, cells: [(Text, Cell)]) -> Map<Text, Cell>
 // already has the same row, this adds nothing, and returns that row's id.
 pub fn Table.insert(edit self, cells: [(Text, Cell)]) -> RowId
     fails Conflict | Incomplete | RepeatedColumn | UnknownColumn {
+  claim never panics except [out_of_ids]
+  claim terminates
   claim if fails { identical(self, old self) }
   claim if succeeds {
     @accepts(cells) and @row_has(result, cells) and @is_same_except(old self, result)
@@ -208,6 +224,8 @@ pub fn Table.insert(edit self, cells: [(Text, Cell)]) -> RowId
 // Removes a row, and forgets each fact that no other row supports. Returns false if the table
 // doesn't have the row.
 pub fn Table.remove(edit self, id: RowId) -> ignorable Bool {
+  claim never panics
+  claim terminates
   claim result == (old self).has_row(id)
   claim not @has_row(id) and @is_same_except(old self, id)
 
@@ -219,6 +237,8 @@ pub fn Table.remove(edit self, id: RowId) -> ignorable Bool {
 // directly or through other columns.
 pub fn Table.change(edit self, given: [(Text, Cell)], new: [(Text, Cell)]) -> ignorable Size
     fails Conflict | NotDetermined | UnknownFact | RepeatedColumn | UnknownColumn {
+  claim never panics
+  claim terminates
   claim if fails { identical(self, old self) }
   claim if succeeds { @is_changed_from(old self, given, new) }
   claim if succeeds { result > 0 and (old self).is_row_count(result, given) }

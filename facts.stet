@@ -232,6 +232,8 @@ pub fn fill<Cell: Key + Copy + Owned>(
   rows: ProofOnly<Rows<Cell>>,
 ) -> List<Cell?> fails Clash {
   proved require every index in indexes { index.rule.fits(given.size) and index.describes(rows) }
+  claim never panics
+  claim terminates
 
   // Nothing that's implied is left out.
   claim if succeeds {
@@ -248,7 +250,7 @@ pub fn fill<Cell: Key + Copy + Owned>(
 
   var partial = given, is_consulted = List.filled(indexes.size, false)
   loop {
-    decreases is_consulted.count(is_done => not is_done)
+    decreases indexes.size - is_consulted.count_of(true)
     invariant grows_to(old given, partial) and is_consulted.size == indexes.size
     invariant is_implied(old given, partial, rules_of(indexes), rows, is_consulted.count_of(true))
 
@@ -260,12 +262,14 @@ pub fn fill<Cell: Key + Copy + Owned>(
 
     // What one rule fills in may be what an earlier one was waiting for.
     var has_advanced = false
+    spec at_start = is_consulted.count_of(true)
     for rule, index in indexes {
       invariant every row: List<Cell> {
         if matches(row, old given) and admit(indexes, rows, row) { matches(row, partial) }
       }
 
       invariant is_implied(old given, partial, rules_of(indexes), rows, is_consulted.count_of(true))
+      invariant is_consulted.count_of(true) >= at_start + Int(has_advanced)
       invariant has_advanced or every at in 0..rule {
         is_consulted[at] or not is_known(partial, indexes[at].rule.determining)
       }

@@ -49,12 +49,14 @@ pub fn RowKeys.add(edit self, take key: List<Cell>) -> RowId {
   }
 
   prove @id_of(key) is none
-  @last_number += 1
+  @last_number = @last_number.checked_add(1) else out_of_ids()
   id = RowId { number: @last_number }
   @keys.put(key)
   @ids.put(id)
   id
 }
+
+pub fn out_of_ids() -> never { panic("a table has given out every id") }
 
 pub fn RowKeys.remove(edit self, id: RowId) {
   claim @key_of(id) is none and @last_number == old @last_number

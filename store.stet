@@ -405,10 +405,15 @@ fn Store.check_determined(self, wanted: [Cell?], new: [Cell?]) fails NotAChange 
 }
 
 fn has_any<Cell>(partial: [Cell?], columns: [Size]) -> Bool {
+  proved require are_within(columns, partial.size)
+  claim never panics
+
   columns.any(column => partial[column] is not none)
 }
 
 fn affects<Cell>(new: [Cell?], rule: Dependency) -> Bool {
+  proved require rule.fits(new.size)
+
   has_any(new, rule.determining) or has_any(new, rule.determined)
 }
 
