@@ -3,17 +3,17 @@
 pub module
 
 import ./cover {
-  cover_completes_the_same, cover_implies_no_more, indexes_each_once, is_cover, is_same_set,
-  minimal_cover, origin, repeats_nothing, rules_imply_cover,
+  cover_allows_the_same, cover_completes_the_same, cover_implies_no_more, indexes_each_once,
+  is_cover, is_same_set, minimal_cover, origin, repeats_nothing, rules_imply_cover,
 }
 import ./dependencies
 import ./facts { Clash }
 import ./row_keys { out_of_ids }
 import ./schema { Schema, given_cell, is_given, is_given_twice }
-import ./store { Gaps, NotAChange, Store }
-import ./terms { admits, is_completion, is_implied, matches }
+import ./store { Gaps, NotAChange, Store, rows_keep_every_rule }
+import ./terms { admits, is_completion, is_implied, is_supported, matches, shares }
 
-part table_terms
+part laws, table_terms
 
 pub type Rule = schema.Rule
 pub type RowId = row_keys.RowId

@@ -74,8 +74,22 @@ pub spec fn grows_to<Cell: Key>(partial: [Cell?], fuller: [Cell?]) -> Bool {
   }
 }
 
-// Whether `after` is `before` with some gaps filled, each from a row that a rule says it has to
-// agree with there.
+// Whether some row has this cell, and a rule says that the partial row has to agree with it there.
+pub spec fn is_supported<Cell: Key>(
+  partial: [Cell?],
+  column: Int,
+  cell: Cell?,
+  rules: [Dependency],
+  rows: Rows<Cell>,
+) -> Bool {
+  any rule in rules {
+    rule.determined.has(column) and any _, row in rows {
+      shares(partial, row, rule.determining) and column < row.size and cell == some(row[column])
+    }
+  }
+}
+
+// Whether `after` is `before` with such cells in some of its gaps.
 pub spec fn is_inferred<Cell: Key>(
   before: [Cell?],
   after: [Cell?],
@@ -83,13 +97,7 @@ pub spec fn is_inferred<Cell: Key>(
   rows: Rows<Cell>,
 ) -> Bool {
   grows_to(before, after) and every column in 0..before.size {
-    after[column] == before[column] or any rule in rules {
-      rule.determined.has(column) and any _, row in rows {
-        shares(before, row, rule.determining)
-          and column < row.size
-          and after[column] == some(row[column])
-      }
-    }
+    after[column] == before[column] or is_supported(before, column, after[column], rules, rows)
   }
 }
 
@@ -101,7 +109,11 @@ pub spec fn is_implied<Cell: Key>(
   rows: Rows<Cell>,
   rounds: Int,
 ) -> Bool {
-  claim if result { grows_to(given, filled) }
+  claim if result {
+    grows_to(given, filled) and every column in 0..given.size {
+      filled[column] == given[column] or is_supported(filled, column, filled[column], rules, rows)
+    }
+  }
 
   if rounds <= 0 { return filled == given }
   any earlier: List<Cell?> {

@@ -1,0 +1,101 @@
+// The harms that a table must never do, in a user's words. The other claims are built on a few
+// definitions by position, so these also check that those mean what they should.
+
+part of deptable
+
+// No two rows that `get` returns ever break a rule that was declared.
+pub proof fn rows_keep_the_rules<Cell: Key + Copy + Owned>(table: Table<Cell>, a: RowId, b: RowId) {
+  claim if table.get(a) is some(first) and table.get(b) is some(second) {
+    every rule in table.rules() {
+      if every column in rule.determining { first.get(column) == second.get(column) } {
+        every column in rule.determined { first.get(column) == second.get(column) }
+      }
+    }
+  }
+
+  if table.store.whole.get(a) is some(first) and table.store.whole.get(b) is some(second) {
+    rows_keep_every_rule(table.store, a, b)
+    cover_allows_the_same(table.store.rules, table.schema.dependencies, first, second)
+  }
+}
+
+// A conflict never blames a rule or a row that has nothing to do with it.
+pub proof fn conflict_blames_fairly<Cell: Key + Copy + Owned>(
+  table: Table<Cell>,
+  cells: [(Text, Cell)],
+  conflict: Conflict,
+) {
+  require table.is_contradicted(cells, conflict)
+  claim table.has_row(conflict.row)
+  claim table.rules().has(conflict.rule) and conflict.rule.determined.has(conflict.column)
+  claim every column in conflict.rule.determining {
+    if given_cell(cells, column) is some(cell) { table.cell(conflict.row, column) == some(cell) }
+  }
+
+  claim if given_cell(cells, conflict.column) is some(cell) {
+    table.cell(conflict.row, conflict.column) != some(cell)
+  }
+}
+
+// A gap is never filled from a row that's gone, or from one that no rule ties it to.
+pub proof fn filled_cells_have_support<Cell: Key + Copy + Owned>(
+  table: Table<Cell>,
+  cells: [(Text, Cell)],
+  column: Text,
+) {
+  require not is_given(cells, column)
+  claim if table.complete(cells) returns filled and filled.has(column) {
+    table.supports(filled, column)
+  }
+
+  if table.complete(cells) returns filled and filled.has(column) {
+    support_has_names(table, filled, column)
+  }
+}
+
+// A fact is never forgotten while a row supports it.
+pub proof fn supported_facts_are_known<Cell: Key + Copy + Owned>(
+  table: Table<Cell>,
+  cells: [(Text, Cell)],
+  id: RowId,
+) {
+  require table.has_row(id)
+  claim if table.complete(cells) returns filled {
+    every rule in table.rules() {
+      if every column in rule.determining { filled.get(column) == table.cell(id, column) } {
+        every column in rule.determined { filled.get(column) == table.cell(id, column) }
+      }
+    }
+  }
+}
+
+// Whether some row agrees with these cells on this column, and on some that determine it.
+pub spec fn Table.supports(self, cells: Map<Text, Cell>, column: Text) -> Bool {
+  any rule in @schema.rules {
+    rule.determined.has(column) and any id, _ in @store.whole {
+      @cell(id, column) == cells.get(column)
+        and every other in rule.determining { @cell(id, other) == cells.get(other) }
+    }
+  }
+}
+
+proof fn support_has_names<Cell: Key + Copy + Owned>(
+  table: Table<Cell>,
+  cells: Map<Text, Cell>,
+  column: Text,
+) {
+  spec partial = table.columns().map(name => cells.get(name))
+
+  require table.schema.columns.position(column) is some(at)
+    and is_supported(partial, at, partial[at], table.schema.dependencies, table.store.whole)
+
+  claim table.supports(cells, column)
+
+  prove every at, rule in table.schema.rules {
+    every id, row in table.store.whole {
+      if shares(partial, row, table.schema.dependencies[at].determining) {
+        every other in rule.determining { table.cell(id, other) == cells.get(other) }
+      }
+    }
+  }
+}
