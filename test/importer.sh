@@ -15,32 +15,49 @@ cd app
 stet add "$package" local/deptable
 
 cat > src/main.stet <<'END'
-import local/deptable { Rule, Table }
+import local/deptable { Conflict, RowId, Rule, Table }
 
 // No code in the package has this type of cell.
 type Cell = code(u32) | name(Text) | place(Int, Int)
 
 // The program's own claims have to follow from the package's.
-fn offer(edit book: Table<Cell>, cells: [(Text, Cell)]) -> Bool {
-  claim result or identical(book, old book)
+fn add(edit book: Table<Cell>, cells: [(Text, Cell)]) -> RowId {
+  claim if succeeds { book.find(cells).has(result) } else { identical(book, old book) }
 
-  _ = book.insert(cells) catch _ { return false }
-  true
+  book.insert(cells)
+}
+
+fn correct(edit book: Table<Cell>, given: [(Text, Cell)], new: [(Text, Cell)]) -> Size {
+  claim never panics
+  claim every id: RowId { book.ids().has(id) == (old book).ids().has(id) }
+
+  book.change(given, new)
+}
+
+fn forget(edit book: Table<Cell>, id: RowId) {
+  claim book.get(id) is none
+
+  book.remove(id)
+}
+
+fn objector(book: Table<Cell>, cells: [(Text, Cell)]) -> RowId? {
+  claim if result is some(id) { book.get(id) is not none }
+
+  _ = book.complete(cells) catch e { return if e is Conflict(conflict) { conflict.row } else { none } }
+  none
 }
 
 fn main() {
   var book = Table<Cell>.new(["house", "zip", "town"], [Rule(["zip"], ["town"])])
-  id = book.insert([("house", :place(1, 2)), ("zip", :code(9000)), ("town", :name("Gand"))])
-  is_added = offer(edit book, [("house", :place(3, 4)), ("zip", :code(9000))])
-  changed = book.change([("zip", :code(9000))], [("town", :name("Ghent"))])
-  book.remove(id)
-  found = book.find([("town", :name("Ghent"))])
-  is_known = book.complete([("zip", :code(9000))]).has("town")
-  Console.print("{is_added} {changed} {found == book.ids()} {book.get(id) is none} {is_known}")
-  Console.print("{book.size()} {book.identifies(["zip"])}")
+  first = add(edit book, [("house", :place(1, 2)), ("zip", :code(9000)), ("town", :name("Gand"))])
+  second = add(edit book, [("house", :place(3, 4)), ("zip", :code(9000))])
+  changed = correct(edit book, [("zip", :code(9000))], [("town", :name("Ghent"))])
+  forget(edit book, first)
+  objects = objector(book, [("zip", :code(9000)), ("town", :name("Gand"))]) == second
+  Console.print("{changed} {objects} {book.size()} {book.identifies(["zip"])}")
 }
 END
 
 stet prove
 stet run > printed
-printf 'true 2 true true true\n1 false\n' | diff - printed
+echo '2 true 1 false' | diff - printed
