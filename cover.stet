@@ -209,12 +209,12 @@ pub proof fn cover_completes_the_same<Cell: Key>(
   claim is_completion(given, filled, rules, rows)
 
   cover_settles_the_same(cover, rules, filled, rows)
-  prove every rounds: Int {
-    if is_implied(given, filled, cover, rows, rounds) {
-      is_implied(given, filled, rules, rows, rounds)
+  prove every stages: List<List<Cell?>> {
+    if is_implied(given, filled, cover, rows, stages) {
+      is_implied(given, filled, rules, rows, stages)
     }
   } by {
-    cover_implies_no_more(cover, rules, given, filled, rows, rounds)
+    cover_implies_no_more(cover, rules, given, filled, rows, stages)
   }
 }
 
@@ -224,20 +224,14 @@ pub proof fn cover_implies_no_more<Cell: Key>(
   given: [Cell?],
   filled: [Cell?],
   rows: Rows<Cell>,
-  rounds: Int,
+  stages: [List<Cell?>],
 ) {
-  require is_cover(cover, rules, given.size), is_implied(given, filled, cover, rows, rounds)
-  claim is_implied(given, filled, rules, rows, rounds)
+  require is_cover(cover, rules, given.size), is_implied(given, filled, cover, rows, stages)
+  claim is_implied(given, filled, rules, rows, stages)
 
-  if rounds <= 0 { return }
-  prove every earlier: List<Cell?> {
-    if is_implied(given, earlier, cover, rows, rounds - 1)
-        and is_inferred(earlier, filled, cover, rows) {
-      is_implied(given, earlier, rules, rows, rounds - 1)
-        and is_inferred(earlier, filled, rules, rows)
-    }
-  } by {
-    cover_implies_no_more(cover, rules, given, earlier, rows, rounds - 1)
+  if stages.last() is some(earlier) {
+    cover_implies_no_more(cover, rules, given, earlier, rows, stages[..stages.size - 1])
+    prove is_inferred(earlier, filled, rules, rows)
   }
 }
 

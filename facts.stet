@@ -249,10 +249,12 @@ pub fn fill<Cell: Key + Copy + Owned>(
   claim if fails Clash(clash) { clash.is_fair(rules_of(indexes), rows, old given) }
 
   var partial = given, is_consulted = List.filled(indexes.size, false)
+  spec var stages: List<List<Cell?>> = []
   loop {
     decreases indexes.size - is_consulted.count_of(true)
     invariant grows_to(old given, partial) and is_consulted.size == indexes.size
-    invariant is_implied(old given, partial, rules_of(indexes), rows, is_consulted.count_of(true))
+    invariant is_implied(old given, partial, rules_of(indexes), rows, stages)
+      and stages.size == is_consulted.count_of(true)
 
     invariant every at, index in indexes {
       if is_consulted[at] {
@@ -268,7 +270,8 @@ pub fn fill<Cell: Key + Copy + Owned>(
         if matches(row, old given) and admit(indexes, rows, row) { matches(row, partial) }
       }
 
-      invariant is_implied(old given, partial, rules_of(indexes), rows, is_consulted.count_of(true))
+      invariant is_implied(old given, partial, rules_of(indexes), rows, stages)
+        and stages.size == is_consulted.count_of(true)
       invariant is_consulted.count_of(true) >= at_start + Int(has_advanced)
       invariant has_advanced or every at in 0..rule {
         is_consulted[at] or not is_known(partial, indexes[at].rule.determining)
@@ -277,11 +280,11 @@ pub fn fill<Cell: Key + Copy + Owned>(
       if is_consulted[rule] { continue }
       determining = known_cells_at(partial, index.rule.determining) else continue
       spec earlier = partial
-      spec rounds = is_consulted.count_of(true)
       is_consulted[rule] = true
       has_advanced = true
       objection = index.apply(determining, edit partial, rows)
-      proof one_more_round(old given, earlier, partial, rules_of(indexes), rule, rows, rounds)
+      proof one_more_round(old given, earlier, partial, rules_of(indexes), rule, rows, stages)
+      spec stages = stages + [earlier]
       if objection is some((row, column)) { fail Clash { rule, row, column } }
     }
 

@@ -145,13 +145,13 @@ proof fn traced_clash_is_fair<Cell: Key + Copy + Owned>(
     }
   } by {
     prove every filled: List<Cell?> {
-      every rounds: Int {
-        if is_implied(given, filled, cover, rows, rounds) {
-          is_implied(given, filled, rules, rows, rounds)
+      every stages: List<List<Cell?>> {
+        if is_implied(given, filled, cover, rows, stages) {
+          is_implied(given, filled, rules, rows, stages)
         }
       }
     } by {
-      cover_implies_no_more(cover, rules, given, filled, rows, rounds)
+      cover_implies_no_more(cover, rules, given, filled, rows, stages)
     }
   }
 }

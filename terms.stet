@@ -101,13 +101,14 @@ pub spec fn is_inferred<Cell: Key>(
   }
 }
 
-// Whether so many rounds of such filling can lead from `given` to `filled`.
+// Whether rounds of such filling lead from `given` to `filled`. Each stage is where a round starts.
+// They're listed because a recursion inside an `any` is refused if the type of cell is recursive.
 pub spec fn is_implied<Cell: Key>(
   given: [Cell?],
   filled: [Cell?],
   rules: [Dependency],
   rows: Rows<Cell>,
-  rounds: Int,
+  stages: [List<Cell?>],
 ) -> Bool {
   claim if result {
     grows_to(given, filled) and every column in 0..given.size {
@@ -115,11 +116,9 @@ pub spec fn is_implied<Cell: Key>(
     }
   }
 
-  if rounds <= 0 { return filled == given }
-  any earlier: List<Cell?> {
-    is_implied(given, earlier, rules, rows, rounds - 1)
-      and is_inferred(earlier, filled, rules, rows)
-  }
+  earlier = stages.last() else return filled == given
+  is_implied(given, earlier, rules, rows, stages[..stages.size - 1])
+    and is_inferred(earlier, filled, rules, rows)
 }
 
 // Whether the given cells contradict a row under this rule, either as they are, or once some gaps
@@ -134,7 +133,7 @@ pub spec fn comes_to_contradict<Cell: Key>(
 ) -> Bool {
   any filled: List<Cell?> {
     contradicts(filled, row, rule, column)
-      and any rounds: Int { is_implied(given, filled, rules, rows, rounds) }
+      and any stages: List<List<Cell?>> { is_implied(given, filled, rules, rows, stages) }
   }
 }
 
@@ -152,7 +151,7 @@ pub spec fn is_completion<Cell: Key>(
   rules: [Dependency],
   rows: Rows<Cell>,
 ) -> Bool {
-  (any rounds: Int { is_implied(given, filled, rules, rows, rounds) })
+  (any stages: List<List<Cell?>> { is_implied(given, filled, rules, rows, stages) })
     and every rule in rules { is_settled(filled, rule, rows) }
 }
 
@@ -188,13 +187,11 @@ pub proof fn one_more_round<Cell: Key>(
   rules: [Dependency],
   at: Size,
   rows: Rows<Cell>,
-  rounds: Int,
+  stages: [List<Cell?>],
 ) {
-  require earlier.size <= max_list_size,
-    rounds >= 0,
-    is_implied(given, earlier, rules, rows, rounds)
+  require is_implied(given, earlier, rules, rows, stages)
   require at < rules.size, is_inferred(earlier, filled, [rules[at]], rows)
-  claim is_implied(given, filled, rules, rows, rounds + 1)
+  claim is_implied(given, filled, rules, rows, stages + [earlier])
 
   prove is_inferred(earlier, filled, rules, rows)
 }

@@ -17,8 +17,8 @@ stet add "$package" local/deptable
 cat > src/main.stet <<'END'
 import local/deptable { Conflict, RowId, Rule, Table }
 
-// No code in the package has this type of cell.
-type Cell = code(u32) | name(Text) | place(Int, Int)
+// No code in the package has this type of cell, or any other that contains itself.
+type Cell = code(u32) | name(Text) | parts(List<Cell>)
 
 // The program's own claims have to follow from the package's.
 fn add(edit book: Table<Cell>, cells: [(Text, Cell)]) -> RowId {
@@ -28,7 +28,7 @@ fn add(edit book: Table<Cell>, cells: [(Text, Cell)]) -> RowId {
 }
 
 fn correct(edit book: Table<Cell>, given: [(Text, Cell)], new: [(Text, Cell)]) -> Size {
-  claim never panics
+  claim never panics except ["deep values"]
   claim every id: RowId { book.ids().has(id) == (old book).ids().has(id) }
 
   book.change(given, new)
@@ -49,8 +49,8 @@ fn objector(book: Table<Cell>, cells: [(Text, Cell)]) -> RowId? {
 
 fn main() {
   var book = Table<Cell>.new(["house", "zip", "town"], [Rule(["zip"], ["town"])])
-  first = add(edit book, [("house", :place(1, 2)), ("zip", :code(9000)), ("town", :name("Gand"))])
-  second = add(edit book, [("house", :place(3, 4)), ("zip", :code(9000))])
+  first = add(edit book, [("house", :code(1)), ("zip", :code(9000)), ("town", :name("Gand"))])
+  second = add(edit book, [("house", :parts([:code(1), :name("b")])), ("zip", :code(9000))])
   changed = correct(edit book, [("zip", :code(9000))], [("town", :name("Ghent"))])
   forget(edit book, first)
   objects = objector(book, [("zip", :code(9000)), ("town", :name("Gand"))]) == second
