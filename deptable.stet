@@ -282,7 +282,21 @@ pub fn Table.change(edit self, given: [(Text, Cell)], new: [(Text, Cell)]) -> ig
 // Gives a clash its names, with the declared rule that the store's rule came from.
 fn Table.conflict(self, clash: Clash) -> Conflict {
   proved require @store.rules.get(clash.rule) is some(rule) and rule.determined.has(clash.column)
-  claim any declared: Clash { @is_traced(clash, declared) and @spells(result, declared) }
+  claim every given: List<(Text, Cell)> {
+    every new: List<(Text, Cell)> {
+      if @accepts(given)
+          and @accepts(new)
+          and clash.objects(
+            @store.rules,
+            @store.whole,
+            @schema.arranged(given),
+            @schema.arranged(new),
+          ) {
+        @is_objection(given, new, result)
+      }
+    }
+  }
+
   claim every cells: List<(Text, Cell)> {
     if @accepts(cells) and clash.is_fair(@store.rules, @store.whole, @schema.arranged(cells)) {
       @is_contradicted(cells, result)

@@ -92,7 +92,10 @@ pub fn Store.get(self, id: RowId) -> List<Cell>? {
 // Returns the rows that have all of these cells.
 pub fn Store.find(self, wanted: [Cell?]) -> List<RowId> {
   require wanted.size == @width
-  claim are_matches(result, @whole, wanted)
+  claim result.all_distinct(id => id)
+  claim every id: RowId {
+    result.has(id) == (@whole.get(id) is some(row) and matches(row, wanted))
+  }
 
   @candidates(wanted).filter(id => @get(id) is some(row) and has_cells(row, wanted))
 }
@@ -285,8 +288,8 @@ fn Store.change_rows(edit self, wanted: [Cell?], new: [Cell?]) -> Size fails Cla
   claim if fails Clash(clash) { clash.objects(old @rules, old @whole, wanted, new) }
   claim if fails NotAChange(reason) { (old self).is_true(reason, wanted, new) }
 
-  proof rows_have_own_keys(self)
   ids = @find(wanted)
+  prove is_match_count(ids.size, @whole, wanted)
   if ids.is_empty() { fail NotAChange.unknown_fact }
   changed: ProofOnly<Rows<Cell>> = proof_only(with_change(@whole, wanted, new))
   var before = Map<RowId, List<Cell>>(), after = Map<RowId, List<Cell>>()
@@ -304,15 +307,10 @@ fn Store.change_rows(edit self, wanted: [Cell?], new: [Cell?]) -> Size fails Cla
     before[id] = row
   }
 
-  // These rows all had the same cells in the changed columns, since `wanted` determines those. So
-  // they can't come to contradict or equal each other, and only the other rows can object.
-  for rule, index in @indexes {
-    invariant every at in 0..rule { not affects(new, @rules[at]) or obey(changed, @rules[at]) }
-
-    if not affects(new, index.rule) { continue }
-    if index.objection(after, @whole) is some((row, column)) { fail Clash { rule, row, column } }
-    proof described_rows_obey(index, @whole)
-    proof change_keeps_rule(@whole, changed, wanted, new, index.rule)
+  @check_objections(wanted, new, after, changed)
+  prove are_free(@rows, after, @key_columns) by {
+    rows_have_own_keys(self)
+    changed_keys_are_free(@whole, changed, wanted, new, @rules, @key_columns)
   }
 
   for rule, edit index in @indexes {
@@ -328,20 +326,51 @@ fn Store.change_rows(edit self, wanted: [Cell?], new: [Cell?]) -> Size fails Cla
     }
   }
 
-  if has_any(new, @key_columns) {
-    prove every index in @indexes { obey(changed, index.rule) } by {
-      described_rows_obey(index, changed)
-    }
-
-    proof changed_keys_are_free(@whole, changed, wanted, new, @rules, @key_columns)
-    replace_keys(edit @rows, after, @key_columns)
-  }
-
+  if has_any(new, @key_columns) { replace_keys(edit @rows, after, @key_columns) }
   @whole = changed
   ids.size
 }
 
-// Stores some rows under their new keys, which no other row has or is about to get.
+// Fails if some changed rows would break a rule. They all had the same cells in the changed
+// columns, since `wanted` determines those. So they can't come to contradict each other, and only
+// the other rows can object.
+fn Store.check_objections(
+  self,
+  wanted: [Cell?],
+  new: [Cell?],
+  after: Map<RowId, List<Cell>>,
+  changed: ProofOnly<Rows<Cell>>,
+) fails Clash {
+  proved require new.size == @width,
+    is_one_fact(@whole, wanted, new),
+    is_changed(@whole, changed, wanted, new)
+  proved require every id: RowId {
+    if @whole.get(id) is some(row) and matches(row, wanted) {
+      after.get(id) == changed.get(id)
+    } else {
+      not after.has(id)
+    }
+  }
+
+  claim if succeeds {
+    every rule in @rules { obey(changed, rule) }
+  }
+
+  claim if fails Clash(clash) { clash.objects(@rules, @whole, wanted, new) }
+
+  for rule, index in @indexes {
+    invariant every at in 0..rule { obey(changed, @rules[at]) }
+
+    if affects(new, index.rule) and index.objection(after, @whole) is some((row, column)) {
+      fail Clash { rule, row, column }
+    }
+
+    proof described_rows_obey(index, @whole)
+    proof change_keeps_rule(@whole, changed, wanted, new, index.rule)
+  }
+}
+
+// Stores some rows under their new keys.
 fn replace_keys<Cell: Key + Copy + Owned>(
   edit keys: RowKeys<Cell>,
   rows: Map<RowId, List<Cell>>,
@@ -351,14 +380,7 @@ fn replace_keys<Cell: Key + Copy + Owned>(
     keys.key_of(id) is not none and are_within(columns, row.size)
   }
 
-  proved require every id, row in rows {
-    every other: RowId {
-      other == id
-        or (keys.key_of(other) != project(row, columns)
-          and not (rows.get(other) is some(rival) and agree(row, rival, columns)))
-    }
-  }
-
+  proved require are_free(keys, rows, columns)
   claim every id: RowId {
     if rows.get(id) is some(row) {
       keys.key_of(id) == project(row, columns)
@@ -418,7 +440,8 @@ fn affects<Cell>(new: [Cell?], rule: Dependency) -> Bool {
 }
 
 fn overwritten<Cell: Key + Copy + Owned>(row: [Cell], new: [Cell?]) -> List<Cell> {
-  claim if row.size == new.size { is_overwritten(row, result, new) }
+  require row.size == new.size
+  claim is_overwritten(row, result, new)
 
   List.filled_by(row.size, column => new[column] else row[column])
 }
@@ -453,6 +476,23 @@ proof fn rows_have_own_keys<Cell: Key + Copy + Owned>(store: Store<Cell>) {
   claim have_own_keys(store.whole, store.key_columns)
 
   prove every id, row in store.whole { store.rows.id_of(project(row, store.key_columns)) == id }
+}
+
+// Whether no other row has the key that one of these rows is to get, or is to get it too.
+spec fn are_free<Cell: Key + Copy + Owned>(
+  keys: RowKeys<Cell>,
+  rows: Map<RowId, List<Cell>>,
+  columns: [Size],
+) -> Bool {
+  opaque
+
+  every id, row in rows {
+    are_within(columns, row.size) and every other: RowId {
+      other == id
+        or (keys.key_of(other) != project(row, columns)
+          and not (rows.get(other) is some(rival) and agree(row, rival, columns)))
+    }
+  }
 }
 
 pub spec fn Gaps.are_those_of<Cell>(self, partial: [Cell?]) -> Bool {

@@ -139,6 +139,12 @@ proof fn traced_clash_is_fair<Cell: Key + Copy + Owned>(
 
   require table.is_traced(stored, declared)
 
+  claim every wanted: List<Cell?> {
+    every new: List<Cell?> {
+      if stored.objects(cover, rows, wanted, new) { declared.objects(rules, rows, wanted, new) }
+    }
+  }
+
   claim every given: List<Cell?> {
     if given.size == table.store.width and stored.is_fair(cover, rows, given) {
       declared.is_fair(rules, rows, given)
