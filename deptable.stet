@@ -11,7 +11,7 @@ import ./facts { Clash }
 import ./row_keys { out_of_ids }
 import ./schema { Schema, given_cell, is_given, is_given_twice }
 import ./store { Gaps, NotAChange, Store, rows_keep_every_rule }
-import ./terms { admits, is_completion, is_implied, is_supported, matches, shares }
+import ./terms { admits, is_completion, is_implied, is_supported, matches }
 
 part laws, table_terms
 

@@ -3,8 +3,8 @@
 import ./dependencies { Dependency, are_within }
 import ./row_keys { RowId }
 import ./terms {
-  Rows, admits, agree, comes_to_contradict, is_implied, is_inferred, contradicts, grows_to,
-  is_changed, is_completion, is_known, is_overwritten, is_projection, is_settled, keep_rule,
+  Rows, admits, agree, comes_to_contradict, contradicts, grows_to, is_changed, is_completion,
+  is_implied, is_inferred, is_known, is_overwritten, is_projection, is_settled, keep_rule,
   leaves_alone, matches, obey, one_more_round, project, shares,
 }
 
@@ -252,7 +252,6 @@ pub fn fill<Cell: Key + Copy + Owned>(
   spec var stages: List<List<Cell?>> = []
   loop {
     decreases indexes.size - is_consulted.count_of(true)
-    invariant grows_to(old given, partial) and is_consulted.size == indexes.size
     invariant is_implied(old given, partial, rules_of(indexes), rows, stages)
       and stages.size == is_consulted.count_of(true)
 
@@ -319,11 +318,6 @@ fn Index.apply(
   prove shares(partial, witness, @rule.determining)
     and fact.cells == project(witness, @rule.determined)
   for at, column in @rule.determined {
-    invariant every other in 0..partial.size {
-      partial[other] == old partial[other]
-        or (@rule.determined.has(other) and partial[other] == witness[other])
-    }
-
     match partial[column] {
       none => partial[column] = some(fact.cells[at])
       some(cell) => if cell != fact.cells[at] { return (fact.rows.key_at(0), column) }

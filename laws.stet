@@ -90,12 +90,4 @@ proof fn support_has_names<Cell: Key + Copy + Owned>(
     and is_supported(partial, at, partial[at], table.schema.dependencies, table.store.whole)
 
   claim table.supports(cells, column)
-
-  prove every at, rule in table.schema.rules {
-    every id, row in table.store.whole {
-      if shares(partial, row, table.schema.dependencies[at].determining) {
-        every other in rule.determining { table.cell(id, other) == cells.get(other) }
-      }
-    }
-  }
 }

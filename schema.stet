@@ -83,7 +83,6 @@ pub fn Schema.arrange<Cell: Key + Copy>(self, cells: [(Text, Cell)]) -> List<Cel
 
   var partial = List<Cell?>.filled(@columns.size, none)
   for at, (column, cell) in cells {
-    invariant @accepts(cells[..at]) and partial.size == @columns.size
     invariant every other, known in partial {
       identical(known, given_cell(cells[..at], @columns.key_at(other)))
     }

@@ -13,9 +13,8 @@ import ./facts {
 import ./row_keys { RowId, RowKeys }
 import ./terms {
   Rows, admits, agree, agreement, are_apart, are_matches, change_keeps_rule, changed_keys_are_free,
-  have_own_keys, grows_to, is_changed, is_completion, is_known, is_match_count, is_one_fact,
-  is_overwritten, is_projection, is_settled, keep_rule, key_settles_row, leaves_alone, matches,
-  obey, project, shares, with_change,
+  have_own_keys, is_changed, is_completion, is_known, is_match_count, is_one_fact, is_overwritten,
+  is_projection, keep_rule, key_settles_row, leaves_alone, matches, obey, project, with_change,
 }
 
 pub type Store<Cell: Key + Copy + Owned> {
@@ -359,8 +358,6 @@ fn Store.check_objections(
   claim if fails Clash(clash) { clash.objects(@rules, @whole, wanted, new) }
 
   for rule, index in @indexes {
-    invariant every at in 0..rule { obey(changed, @rules[at]) }
-
     if affects(new, index.rule) and index.objection(after, @whole) is some((row, column)) {
       fail Clash { rule, row, column }
     }

@@ -192,8 +192,6 @@ pub proof fn one_more_round<Cell: Key>(
   require is_implied(given, earlier, rules, rows, stages)
   require at < rules.size, is_inferred(earlier, filled, [rules[at]], rows)
   claim is_implied(given, filled, rules, rows, stages + [earlier])
-
-  prove is_inferred(earlier, filled, rules, rows)
 }
 
 pub spec fn obey<Cell: Key>(rows: Rows<Cell>, rule: Dependency) -> Bool {
@@ -361,7 +359,6 @@ pub proof fn changed_keys_are_free<Cell: Key>(
     }
   } by {
     key_settles_row(after[a], after[b], rules, key)
-    prove before[a] == before[b]
   }
 }
 
