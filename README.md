@@ -2,7 +2,7 @@
 
 A table of dependent columns: a collection of rows that enforces rules such as "one postal code, one town". It stores each determined fact once, completes partial rows from what it knows, and can change a fact in all of its rows at once.
 
-Add it to your program with `stet add DIR local/deptable`, where DIR is this folder.
+Add it to your program with `stet add DIR local/deptable`, where DIR is this folder. The first `stet prove` there takes about 15 s, since it proves some of the package's claims again for your type of cell.
 
 ```stet
 import local/deptable { Conflict, Rule, Table }
@@ -48,19 +48,35 @@ Cells are given as `(column, cell)` pairs, in any order. A cell can be of any ty
 | `UnknownColumn { column }`, `RepeatedColumn { column }` | A column wasn't declared, or is declared twice or given two cells in one call. |
 
 ## Cost
-A row stores only the cells of a minimal key, and each rule has a hash index of its facts. `insert`, `complete`, `get` and `remove` look up at most a few facts for each rule, however many rows there are. `change` takes the same short time if it's given just a rule's determining columns and no other rule uses the changed ones. Otherwise it visits the fact's rows, as `find` does. `find` only scans the table if its cells cover neither that key nor a rule's determining columns.
+A row stores only the cells of a minimal key. Each set of determining columns has one hash index, however many rules share it. For each fact, that holds the determining cells, the ids of its rows, and those determined cells that the other indexes don't imply. So beside `zip -> town` and `town -> country`, it costs no memory to declare `zip -> country` too. An implied rule with determining columns of its own, such as `street, zip -> town`, still costs an index.
+
+`insert`, `complete`, `get` and `remove` look up at most a few facts for each rule, however many rows there are. `change` takes the same short time if it's given just a rule's determining columns and the changed ones are in no other index, nor in the key. Otherwise it visits the fact's rows, as `find` does. `find` only scans the table if its cells cover neither that key nor a rule's determining columns.
 
 With a million rows of four Ints under two rules, an insert or a removal took about 1 µs, and a read 0.2 µs (test/large.stet).
 
 ## What's proved
+These are proved of the calls that you make, for the columns and rules that you declared (deptable.stet and laws.stet).
 - Rows that agree on a rule's determining columns agree on its determined ones.
 - A refused insert or change leaves the table exactly as it was.
-- A conflict names an existing row. For a change, or a row that's given in full, that row contradicts it under the named rule. A partial row only conflicts if there's no way to finish it that keeps the rules.
+- A `Conflict` names a declared rule, an existing row and a column in which the edit really contradicts that row under that rule. For a partial row, that rests only on the cells that were given and those that the rules and rows imply for its gaps. Cells never conflict if there's a way to finish them that keeps the rules.
+- The other failures only happen for the reasons above, and `Incomplete` lists just the columns that are left open.
 - A fact is known while some row supports it, and no longer. A partial row gets every cell that the current rows imply, and no other.
-- A row reads back as it went in. An insert or a removal leaves the other rows alone, and a change sets the new cells in just the rows that have the given ones.
-- `find` returns the rows that have the cells, and no others.
+- A row reads back as it went in. An insert or a removal leaves the other rows alone. A change sets the new cells in just the rows that have the given ones, and returns how many those are.
+- `find` returns each row that has the cells once, and no others. `ids` and `size` list and count all the rows.
 - `identifies` is true exactly when the rules leave no way for two different rows to agree on those columns.
+- These calls always end, and don't panic, unless `insert` has given out all 2^63 - 1 ids. That leaves out running out of memory, or of stack if a type of cell contains itself.
 
-These are proved of calls that return, for the code inside the table, which knows columns and rules by position (store.stet and dependencies.stet). They're checked for cells of Int and Text, and of the types in proved.stet.
+These are proved of the code inside the table (cover.stet, dependencies.stet and store.stet). The choice of key and indexes is proved where the table is made.
+- None of the columns that a row stores is determined by the others, and no two rows are stored under the same key.
+- Every rule's determining columns have exactly one index, which holds each of its facts once. No determined column could be left out of any index without losing a rule.
+- The rows that are picked for `find` to look at come from the key, or else from the smallest fact that applies. That it looks at no others is only tested.
+- `change` doesn't go through the rows in the case that Cost describes.
 
-Only tested, against a plain list of rows under random rules (tests/model.tests): the translation between names and positions, that a partial row's conflict names the right rule and row, the columns that `Incomplete` lists, the counts from `size` and `change`, and the order of ids. That no two rows are stored under one key is checked at run time, as are the bounds of lists.
+The proofs are checked for cells of Int and Text, and of the types in proved.stet. Those in laws.stet, which restate some of the rules, are checked for Int.
+
+## What's only tested
+- **The costs.** test/costs.stet counts the work of each kind of call that shouldn't grow with the table, at two sizes, and the memory under repeated and implied rules. The times above were measured by hand.
+- **Orders and messages:** that ids come oldest first and aren't given out twice, the order of the columns from `complete` and in `Incomplete`, the column that a failed `identifies` names, and the failures' texts.
+- **That the proofs hold for your type of cell.** test/importer.sh adds the package to a new program, whose cells contain themselves, and proves claims of that program's own.
+
+tests/model.tests also compares the table with a plain list of rows, under random rules. The bounds of lists are still checked at run time, though they're proved to hold.

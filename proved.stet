@@ -11,6 +11,8 @@ pub data Record { number: Int, words: List<Text> }
 fn call_everything<Cell: Key + Copy + Owned>(cell: Cell) {
   var table = Table<Cell>.new(["a", "b"], [Rule(["a"], ["b"])])
   id = table.insert([("a", cell), ("b", cell)])
+  _ = table.size()
+  _ = table.ids()
   _ = table.get(id)
   _ = table.find([("a", cell)])
   _ = table.complete([("a", cell)])
