@@ -306,7 +306,19 @@ fn Store.change_rows(edit self, wanted: [Cell?], new: [Cell?]) -> Size fails Cla
     before[id] = row
   }
 
-  @check_objections(wanted, new, after, changed)
+  // These rows all had the same cells in the changed columns, since `wanted` determines those. So
+  // they can't come to contradict or equal each other, and only the other rows can object.
+  for rule, index in @indexes {
+    invariant every at in 0..rule { obey(changed, @rules[at]) }
+
+    if affects(new, index.rule) and index.objection(after, @whole) is some((row, column)) {
+      fail Clash { rule, row, column }
+    }
+
+    proof described_rows_obey(index, @whole)
+    proof change_keeps_rule(@whole, changed, wanted, new, index.rule)
+  }
+
   prove are_free(@rows, after, @key_columns) by {
     rows_have_own_keys(self)
     changed_keys_are_free(@whole, changed, wanted, new, @rules, @key_columns)
@@ -328,43 +340,6 @@ fn Store.change_rows(edit self, wanted: [Cell?], new: [Cell?]) -> Size fails Cla
   if has_any(new, @key_columns) { replace_keys(edit @rows, after, @key_columns) }
   @whole = changed
   ids.size
-}
-
-// Fails if some changed rows would break a rule. They all had the same cells in the changed
-// columns, since `wanted` determines those. So they can't come to contradict each other, and only
-// the other rows can object.
-fn Store.check_objections(
-  self,
-  wanted: [Cell?],
-  new: [Cell?],
-  after: Map<RowId, List<Cell>>,
-  changed: ProofOnly<Rows<Cell>>,
-) fails Clash {
-  proved require new.size == @width,
-    is_one_fact(@whole, wanted, new),
-    is_changed(@whole, changed, wanted, new)
-  proved require every id: RowId {
-    if @whole.get(id) is some(row) and matches(row, wanted) {
-      after.get(id) == changed.get(id)
-    } else {
-      not after.has(id)
-    }
-  }
-
-  claim if succeeds {
-    every rule in @rules { obey(changed, rule) }
-  }
-
-  claim if fails Clash(clash) { clash.objects(@rules, @whole, wanted, new) }
-
-  for rule, index in @indexes {
-    if affects(new, index.rule) and index.objection(after, @whole) is some((row, column)) {
-      fail Clash { rule, row, column }
-    }
-
-    proof described_rows_obey(index, @whole)
-    proof change_keeps_rule(@whole, changed, wanted, new, index.rule)
-  }
 }
 
 // Stores some rows under their new keys.
