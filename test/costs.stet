@@ -68,6 +68,25 @@ pub fn make(call: Call?, size: Size) {
   }
 }
 
+// A thousand houses are in one zip. It's in one of two towns, which each have a history.
+fn towns_with_histories(history_size: Size) -> Table<Text> {
+  var book = Table<Text>.new(
+    ["house", "zip", "town", "history"],
+    [Rule(["zip"], ["town"]), Rule(["town"], ["history"])],
+  )
+
+  history = "h".repeat(history_size)
+  _ = book.insert([("house", "0"), ("zip", "9000"), ("town", "Gand"), ("history", history)])
+  _ = book.insert([("house", "0"), ("zip", "2000"), ("town", "Antwerp"), ("history", history)])
+  for house in 1..1000 { _ = book.insert([("house", "{house}"), ("zip", "9000")]) }
+  book
+}
+
+pub fn rename_town(history_size: Size) {
+  var book = towns_with_histories(history_size)
+  book.change([("zip", "9000")], [("town", "Ghent")])
+}
+
 // The parts of eval's report that are needed here.
 data Report is Json { lines: List<Line> }
 data Line is Json { cases: List<Case> }
@@ -92,6 +111,14 @@ fn work_of_calls(size: Size) -> List<Int> {
   Call.all.map(call => measure("make(Call.{call.name}, {size})").work - filling)
 }
 
+// A call may hold a few copies of a large cell, but not one for each row that shares it.
+fn check_copies(function: Text) {
+  size = 10_000
+  extra = measure("{function}({size})").peak_bytes - measure("{function}(0)").peak_bytes
+  Console.print("{function}: {extra / size} copies of a shared cell")
+  if extra > 20 * size { fail Wrong { what: "the memory of {function}" } }
+}
+
 fn main() {
   small = work_of_calls(1000)
   large = work_of_calls(20_000)
@@ -106,4 +133,6 @@ fn main() {
   if wordy > plain + plain / 100 {
     fail Wrong { what: "the memory for repeated and implied rules" }
   }
+
+  check_copies("rename_town")
 }
