@@ -1,7 +1,7 @@
 // Checks the costs that README.md gives. It has `stet eval --cost` run the functions below, since
 // that counts their work and memory, and a count doesn't depend on how busy the machine is.
 
-import deptable { Conflict, Rule, Table }
+import deptable { Conflict, NotDetermined, Rule, Table }
 import exec
 import json { Json }
 
@@ -87,6 +87,35 @@ pub fn rename_town(history_size: Size) {
   book.change([("zip", "9000")], [("town", "Ghent")])
 }
 
+// Makes each call with each set of a row's cells, and each change with each set of the others.
+pub fn make_every_call(history_size: Size) {
+  book = towns_with_histories(history_size)
+  id = book.ids()[0]
+  row = book.get(id) else panic("the table has its own ids")
+  for given in subsets(book.columns()) {
+    cells = given.map(column => (column, row[column]))
+    _ = book.find(cells)
+    _ = book.complete(cells)
+    for new in subsets(book.columns().filter(column => not given.has(column))) {
+      // One of these values is known to the table as a town, and the other isn't known at all.
+      for value in ["Antwerp", "Ghent"] {
+        var edited = copy book
+        edited.change(cells, new.map(column => (column, Text(value)))) catch e {
+          if e is not (Conflict(_) | NotDetermined(_)) { panic("the cells are those of a row") }
+        }
+
+        edited.remove(id)
+      }
+    }
+  }
+}
+
+fn subsets(columns: [Text]) -> List<List<Text>> {
+  var all: List<List<Text>> = [[]]
+  for column in columns { all += all.map(subset => subset + [column]) }
+  all
+}
+
 // The parts of eval's report that are needed here.
 data Report is Json { lines: List<Line> }
 data Line is Json { cases: List<Case> }
@@ -134,5 +163,6 @@ fn main() {
     fail Wrong { what: "the memory for repeated and implied rules" }
   }
 
+  check_copies("make_every_call")
   check_copies("rename_town")
 }
