@@ -68,56 +68,12 @@ pub fn Index.detach(edit self, id: RowId, row: [Cell], rows: ProofOnly<Rows<Cell
   if fact.rows.is_empty() { @facts.swap_remove(determining) }
 }
 
-// Moves some rows from the facts that they supported to those that they support now.
-pub fn Index.reattach(
-  edit self,
-  before: Map<RowId, List<Cell>>,
-  after: Map<RowId, List<Cell>>,
-  rows: ProofOnly<Rows<Cell>>,
-  changed: ProofOnly<Rows<Cell>>,
-) {
-  proved require @describes(rows),
-    obey(changed, @rule),
-    every _, row in after { @rule.fits(row.size) }
-  proved require every id: RowId {
-    if before.has(id) {
-      after.has(id) and before.get(id) == rows.get(id) and after.get(id) == changed.get(id)
-    } else {
-      not after.has(id) and rows.get(id) == changed.get(id)
-    }
-  }
+// This only visits the rows that leave, where Set.remove_all would visit those that stay too.
+pub fn Fact.remove_all(edit self, ids: Set<RowId>) {
+  claim identical(@cells, old @cells)
+  claim every id: RowId { @rows.has(id) == ((old @rows).has(id) and not ids.has(id)) }
 
-  claim @rule == old @rule and @describes(changed)
-
-  // The old facts have to be gone before the new ones can take their place.
-  spec var attached: Rows<Cell> = rows
-  for id, row in before {
-    invariant @rule == old @rule and @describes(attached)
-    invariant every other: RowId {
-      if before.has(other) and not _rest.has(other) {
-        not attached.has(other)
-      } else {
-        attached.get(other) == rows.get(other)
-      }
-    }
-
-    @detach(id, row, proof_only(attached))
-    spec attached = attached.without(id)
-  }
-
-  for id, row in after {
-    invariant @rule == old @rule and @describes(attached)
-    invariant every other: RowId {
-      if _rest.has(other) {
-        not attached.has(other)
-      } else {
-        attached.get(other) == changed.get(other)
-      }
-    }
-
-    @attach(id, row, proof_only(attached))
-    spec attached = attached.with_entry(id, row)
-  }
+  for id in ids { @rows.swap_remove(id) }
 }
 
 // Puts the cells of `new` in a fact, and returns how many rows support it, if it's known.
@@ -162,67 +118,6 @@ pub fn Index.rewrite(
   }
 
   fact.rows.size
-}
-
-// Looks for a row that isn't changing, and that one of the rows in `changed` would contradict under
-// this rule. Returns it with the column where they differ.
-pub fn Index.objection(
-  self,
-  changed: Map<RowId, List<Cell>>,
-  rows: ProofOnly<Rows<Cell>>,
-) -> (RowId, Size)? {
-  proved require @describes(rows), every _, row in changed { @rule.fits(row.size) }
-  claim if result is none {
-    every _, row in changed {
-      every id, other in rows { changed.has(id) or keep_rule(row, other, @rule) }
-    }
-  }
-
-  claim if result is some((id, column)) {
-    rows.get(id) is some(other)
-      and not changed.has(id)
-      and @rule.determined.has(column)
-      and any _, row in changed {
-        agree(row, other, @rule.determining) and row[column] != other[column]
-      }
-  }
-
-  // A fact that only changing rows support is noted, so that its rows are searched just once.
-  var outgoing = Set<List<Cell>>()
-  for _, row in changed {
-    invariant every gone in outgoing {
-      @facts.get(gone) is some(fact) and every id in fact.rows { changed.has(id) }
-    }
-
-    invariant every done, earlier in changed {
-      _rest.has(done)
-        or every id, other in rows { changed.has(id) or keep_rule(earlier, other, @rule) }
-    }
-
-    determining = cells_at(row, @rule.determining)
-    fact = @facts.get(determining) else continue
-    column = fact.first_difference(row, @rule.determined) else continue
-    if not outgoing.put(determining) { continue }
-    for id in fact.rows {
-      if not changed.has(id) { return (id, column) }
-    }
-  }
-
-  none
-}
-
-fn Fact.first_difference(self, row: [Cell], columns: [Size]) -> Size? {
-  proved require @cells.size == columns.size, are_within(columns, row.size)
-  claim (result is none) == (@cells == project(row, columns))
-  claim if result is some(found) {
-    any at, column in columns { column == found and row[column] != @cells[at] }
-  }
-
-  for at, column in columns {
-    if row[column] != @cells[at] { return column }
-  }
-
-  none
 }
 
 // Fills each gap that the facts settle, and fails if they contradict any cell, given or filled.

@@ -10,11 +10,13 @@ import ./dependencies {
 import ./facts {
   Clash, Index, admit, cells_at, described_rows_obey, fill, known_cells_at, unaffected_index_holds,
 }
+import ./moves { Move, apply_moves }
 import ./row_keys { RowId, RowKeys }
 import ./terms {
-  Rows, admits, agree, agreement, are_apart, are_matches, change_keeps_rule, changed_keys_are_free,
-  have_own_keys, is_changed, is_completion, is_known, is_match_count, is_one_fact, is_overwritten,
-  is_projection, keep_rule, key_settles_row, leaves_alone, matches, obey, project, with_change,
+  Rows, admits, agree, agreement, are_apart, are_matches, are_overwritten, change_keeps_rule,
+  changed_keys_are_free, changed_rows_keep_together, have_own_keys, is_changed, is_completion,
+  is_known, is_match_count, is_one_fact, is_overwritten, is_projection, keep_rule, keep_together,
+  key_settles_row, leaves_alone, matches, obey, project, with_change,
 }
 
 pub type Store<Cell: Key + Copy + Owned> {
@@ -291,27 +293,21 @@ fn Store.change_rows(edit self, wanted: [Cell?], new: [Cell?]) -> Size fails Cla
   prove is_match_count(ids.size, @whole, wanted)
   if ids.is_empty() { fail NotAChange.unknown_fact }
   changed: ProofOnly<Rows<Cell>> = proof_only(with_change(@whole, wanted, new))
-  var before = Map<RowId, List<Cell>>(), after = Map<RowId, List<Cell>>()
-  for at, id in ids {
-    invariant every other: RowId {
-      if ids[..at].has(other) {
-        before.get(other) == @whole.get(other) and after.get(other) == changed.get(other)
-      } else {
-        not before.has(other) and not after.has(other)
-      }
-    }
-
-    row = @get(id) else panic("a row that was found is there")
-    after[id] = overwritten(row, new)
-    before[id] = row
+  prove are_overwritten(ids, @whole, changed, new)
+  prove every rule in @rules {
+    keep_together(ids, @whole, rule) and keep_together(ids, changed, rule)
+  } by {
+    changed_rows_keep_together(ids, @whole, changed, wanted, new, rule)
   }
+
+  moves = @plan(ids, new, changed)
 
   // These rows all had the same cells in the changed columns, since `wanted` determines those. So
   // they can't come to contradict or equal each other, and only the other rows can object.
   for rule, index in @indexes {
     invariant every at in 0..rule { obey(changed, @rules[at]) }
 
-    if affects(new, index.rule) and index.objection(after, @whole) is some((row, column)) {
+    if moves[rule] is some(move) and move.objection(index, @whole) is some((row, column)) {
       fail Clash { rule, row, column }
     }
 
@@ -319,58 +315,99 @@ fn Store.change_rows(edit self, wanted: [Cell?], new: [Cell?]) -> Size fails Cla
     proof change_keeps_rule(@whole, changed, wanted, new, index.rule)
   }
 
-  prove are_free(@rows, after, @key_columns) by {
+  prove are_free(@rows, changed, @key_columns) by {
     rows_have_own_keys(self)
     changed_keys_are_free(@whole, changed, wanted, new, @rules, @key_columns)
   }
 
-  for rule, edit index in @indexes {
-    invariant @indexes.size == @rules.size and every at, other in @indexes {
-      other.rule == @rules[at]
-        and if at < rule { other.describes(changed) } else { other.describes(@whole) }
-    }
-
-    if affects(new, index.rule) {
-      index.reattach(before, after, @whole, changed)
-    } else {
-      proof unaffected_index_holds(index, @whole, changed, wanted, new)
-    }
+  prove every at, index in @indexes { moves[at] is not none or index.describes(changed) } by {
+    if moves[at] is none { unaffected_index_holds(index, @whole, changed, wanted, new) }
   }
 
-  if has_any(new, @key_columns) { replace_keys(edit @rows, after, @key_columns) }
+  apply_moves(moves, edit @indexes, @whole, changed)
+  if has_any(new, @key_columns) {
+    replace_keys(edit @rows, ids, new, @key_columns, @whole, changed)
+  }
+
   @whole = changed
   ids.size
 }
 
-// Stores some rows under their new keys.
-fn replace_keys<Cell: Key + Copy + Owned>(
-  edit keys: RowKeys<Cell>,
-  rows: Map<RowId, List<Cell>>,
-  columns: [Size],
-) {
-  proved require every id, row in rows {
-    keys.key_of(id) is not none and are_within(columns, row.size)
+// Works out what it would do to each index to put the cells of `new` in these rows. It reads them
+// one at a time, since whole rows repeat the facts that they share.
+fn Store.plan(
+  self,
+  ids: [RowId],
+  new: [Cell?],
+  changed: ProofOnly<Rows<Cell>>,
+) -> List<Move<Cell>?> {
+  proved require new.size == @width, ids.all_distinct(id => id)
+  proved require are_overwritten(ids, @whole, changed, new)
+  proved require every rule in @rules {
+    keep_together(ids, @whole, rule) and keep_together(ids, changed, rule)
   }
 
-  proved require are_free(keys, rows, columns)
+  claim result.size == @rules.size
+    and every at, rule in @rules { is_planned(result[at], rule, ids, new, @whole, changed) }
+
+  var moves = @rules.map(rule => if affects(new, rule) { some(Move<Cell>.new(rule)) } else { none })
+  for done, id in ids {
+    invariant moves.size == @rules.size and every at, rule in @rules {
+      is_planned(moves[at], rule, ids[..done], new, @whole, changed)
+    }
+
+    row = @get(id) else panic("a row that was found is there")
+    after = overwritten(row, new)
+    prove changed.get(id) == after and not ids[..done].has(id)
+    for next, edit planned in moves {
+      invariant moves.size == @rules.size and every at, rule in @rules {
+        if at < next {
+          is_planned(moves[at], rule, ids[..done + 1], new, @whole, changed)
+        } else {
+          is_planned(moves[at], rule, ids[..done], new, @whole, changed)
+        }
+      }
+
+      if edit planned is some(move) { move.add(id, row, after) }
+    }
+  }
+
+  moves
+}
+
+// Puts the cells of `new` in the keys of these rows.
+fn replace_keys<Cell: Key + Copy + Owned>(
+  edit keys: RowKeys<Cell>,
+  ids: [RowId],
+  new: [Cell?],
+  columns: [Size],
+  rows: ProofOnly<Rows<Cell>>,
+  changed: ProofOnly<Rows<Cell>>,
+) {
+  proved require ids.all_distinct(id => id), are_overwritten(ids, rows, changed, new)
+  proved require are_within(columns, new.size), are_free(keys, changed, columns)
+  proved require every id in ids { keys.key_of(id) == project(rows[id], columns) }
   claim every id: RowId {
-    if rows.get(id) is some(row) {
-      keys.key_of(id) == project(row, columns)
+    if ids.has(id) {
+      keys.key_of(id) == project(changed[id], columns)
     } else {
       keys.key_of(id) == (old keys).key_of(id)
     }
   }
 
-  for id, row in rows {
+  for done, id in ids {
     invariant every other: RowId {
-      if rows.has(other) and not _rest.has(other) {
-        keys.key_of(other) == project(rows[other], columns)
+      if ids[..done].has(other) {
+        keys.key_of(other) == project(changed[other], columns)
       } else {
         keys.key_of(other) == (old keys).key_of(other)
       }
     }
 
-    keys.replace_key(id, cells_at(row, columns))
+    key = keys.key_of(id) else panic("a row that was found is there")
+    new_key = List.filled_by(columns.size, at => new[columns[at]] else key[at])
+    prove new_key == project(changed[id], columns)
+    keys.replace_key(id, new_key)
   }
 }
 
@@ -453,7 +490,7 @@ proof fn rows_have_own_keys<Cell: Key + Copy + Owned>(store: Store<Cell>) {
 // Whether no other row has the key that one of these rows is to get, or is to get it too.
 spec fn are_free<Cell: Key + Copy + Owned>(
   keys: RowKeys<Cell>,
-  rows: Map<RowId, List<Cell>>,
+  rows: Rows<Cell>,
   columns: [Size],
 ) -> Bool {
   opaque
@@ -464,6 +501,22 @@ spec fn are_free<Cell: Key + Copy + Owned>(
         or (keys.key_of(other) != project(row, columns)
           and not (rows.get(other) is some(rival) and agree(row, rival, columns)))
     }
+  }
+}
+
+// Whether this moves just these rows under a rule, or else `new` has none of the rule's columns.
+spec fn is_planned<Cell: Key + Copy + Owned>(
+  planned: Move<Cell>?,
+  rule: Dependency,
+  ids: [RowId],
+  new: [Cell?],
+  rows: Rows<Cell>,
+  changed: Rows<Cell>,
+) -> Bool {
+  if planned is some(move) {
+    move.rule == rule and move.has_just(ids, rows, changed)
+  } else {
+    leaves_alone(new, rule.determining) and leaves_alone(new, rule.determined)
   }
 }
 

@@ -306,6 +306,43 @@ pub proof fn key_settles_row<Cell: Key>(
   key_covers_all(rules, key, agreement(a, b, rules))
 }
 
+// Whether these rows are all there, and keep this rule with each other.
+pub spec fn keep_together<Cell: Key>(ids: [RowId], rows: Rows<Cell>, rule: Dependency) -> Bool {
+  every a in ids {
+    every b in ids {
+      rows.get(a) is some(first) and rows.get(b) is some(second) and keep_rule(first, second, rule)
+    }
+  }
+}
+
+// Whether each of these rows is in `before`, and has been given the cells of `new` in `after`.
+pub spec fn are_overwritten<Cell: Key>(
+  ids: [RowId],
+  before: Rows<Cell>,
+  after: Rows<Cell>,
+  new: [Cell?],
+) -> Bool {
+  every id in ids {
+    before.get(id) is some(row)
+      and after.get(id) is some(changed)
+      and is_overwritten(row, changed, new)
+  }
+}
+
+// The changed rows all had the same cells in the changed columns, so they still keep each rule.
+pub proof fn changed_rows_keep_together<Cell: Key>(
+  ids: [RowId],
+  before: Rows<Cell>,
+  after: Rows<Cell>,
+  wanted: [Cell?],
+  new: [Cell?],
+  rule: Dependency,
+) {
+  require obey(before, rule), is_one_fact(before, wanted, new), rule.fits(new.size)
+  require are_matches(ids, before, wanted), are_overwritten(ids, before, after, new)
+  claim keep_together(ids, before, rule) and keep_together(ids, after, rule)
+}
+
 // The changed rows can't come to contradict each other, so it's enough that no other row objects.
 pub proof fn change_keeps_rule<Cell: Key>(
   before: Rows<Cell>,
