@@ -116,6 +116,23 @@ fn subsets(columns: [Text]) -> List<List<Text>> {
   all
 }
 
+// A box of a thousand items goes from port to port, and one other box stays behind in each.
+pub fn ship_box(port_count: Size) {
+  var cargo = boxes()
+  for item in 0..1000 {
+    _ = cargo.insert([("item", item), ("box", -1), ("port", -1), ("sea", 0)])
+  }
+
+  for port in 0..port_count {
+    _ = cargo.insert([("item", 0), ("box", port), ("port", port), ("sea", 0)])
+    cargo.change([("box", -1)], [("port", port)])
+  }
+}
+
+fn boxes() -> Table<Int> {
+  Table<Int>.new(["item", "box", "port", "sea"], [Rule(["box"], ["port"]), Rule(["port"], ["sea"])])
+}
+
 // The parts of eval's report that are needed here.
 data Report is Json { lines: List<Line> }
 data Line is Json { cases: List<Case> }
@@ -148,6 +165,14 @@ fn check_copies(function: Text) {
   if extra > 20 * size { fail Wrong { what: "the memory of {function}" } }
 }
 
+// Each round leaves only a row or two behind, so a hundred of them shouldn't need much more memory.
+fn check_rounds(function: Text) {
+  few = measure("{function}(5)").peak_bytes
+  many = measure("{function}(100)").peak_bytes
+  Console.print("{function}: {few} bytes for 5 rounds, and {many} for 100")
+  if many > 2 * few { fail Wrong { what: "the memory of {function}" } }
+}
+
 fn main() {
   small = work_of_calls(1000)
   large = work_of_calls(20_000)
@@ -165,4 +190,5 @@ fn main() {
 
   check_copies("make_every_call")
   check_copies("rename_town")
+  check_rounds("ship_box")
 }
