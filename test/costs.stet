@@ -1,9 +1,10 @@
 // Checks the costs that README.md gives. It has `stet eval --cost` run the functions below, since
 // that counts their work and memory, and a count doesn't depend on how busy the machine is.
 
-import deptable { Conflict, NotDetermined, Rule, Table }
+import deptable { Conflict, NotDetermined, RowId, Rule, Table }
 import exec
 import json { Json }
+import random
 
 // None of these may do more work in a table that has more rows.
 pub type Call =
@@ -129,6 +130,27 @@ pub fn ship_box(port_count: Size) {
   }
 }
 
+// The same, but each round draws how the items get to the next port, and how many stay behind.
+pub fn come_and_go(port_count: Size) {
+  var rng = random.new(1), cargo = boxes(), ids = List<RowId>(), box_count = 0
+  for port in 0..port_count {
+    for item in 0..rng.below(3) {
+      _ = cargo.insert([("item", item), ("box", -1 - port), ("port", port), ("sea", 0)])
+    }
+
+    if port > 0 and rng.below(2) == 0 {
+      for box in 0..box_count { cargo.change([("box", box)], [("port", port)]) }
+    } else {
+      rng.shuffle(edit ids)
+      for id in ids { cargo.remove(id) }
+      box_count = 1 + rng.below(10)
+      ids = List.filled_by(1000, item => {
+        cargo.insert([("item", item), ("box", item % box_count), ("port", port), ("sea", 0)])
+      })
+    }
+  }
+}
+
 fn boxes() -> Table<Int> {
   Table<Int>.new(["item", "box", "port", "sea"], [Rule(["box"], ["port"]), Rule(["port"], ["sea"])])
 }
@@ -190,5 +212,6 @@ fn main() {
 
   check_copies("make_every_call")
   check_copies("rename_town")
+  check_rounds("come_and_go")
   check_rounds("ship_box")
 }
