@@ -9,7 +9,11 @@ import ./terms {
 }
 
 // The determined cells that go with some determining ones, and the rows that say so.
-pub data Fact<Cell: Key + Copy + Owned> { cells: List<Cell>, rows: Set<RowId> }
+pub data Fact<Cell: Key + Copy + Owned> {
+  cells: List<Cell>,
+  rows: Set<RowId>,
+  most_rows: Int = 0,  // The largest size at which a row has left, since `rows` was last shrunk.
+}
 
 // One rule's facts, by their determining cells.
 pub data Index<Cell: Key + Copy + Owned> {
@@ -64,8 +68,22 @@ pub fn Index.detach(edit self, id: RowId, row: [Cell], rows: ProofOnly<Rows<Cell
 
   determining = cells_at(row, @rule.determining)
   edit fact = @facts[determining]
-  fact.rows.swap_remove(id)
+  fact.remove(id)
   if fact.rows.is_empty() { @facts.swap_remove(determining) }
+}
+
+// A Set keeps its room, so without shrinking, each fact that a crowd of rows has passed through
+// would stay that large. Waiting until most have left keeps the average removal quick.
+fn Fact.remove(edit self, id: RowId) {
+  claim identical(@cells, old @cells)
+  claim every other: RowId { @rows.has(other) == ((old @rows).has(other) and other != id) }
+
+  @most_rows = max(@most_rows, @rows.size)
+  @rows.swap_remove(id)
+  if @rows.size < @most_rows / 4 {
+    @rows.shrink_to_fit()
+    @most_rows = @rows.size
+  }
 }
 
 // This only visits the rows that leave, where Set.remove_all would visit those that stay too.
@@ -73,7 +91,7 @@ pub fn Fact.remove_all(edit self, ids: Set<RowId>) {
   claim identical(@cells, old @cells)
   claim every id: RowId { @rows.has(id) == ((old @rows).has(id) and not ids.has(id)) }
 
-  for id in ids { @rows.swap_remove(id) }
+  for id in ids { @remove(id) }
 }
 
 // Puts the cells of `new` in a fact, and returns how many rows support it, if it's known.
