@@ -155,6 +155,15 @@ fn boxes() -> Table<Int> {
   Table<Int>.new(["item", "box", "port", "sea"], [Rule(["box"], ["port"]), Rule(["port"], ["sea"])])
 }
 
+// Each column determines the next.
+pub fn declare_chain(width: Size) {
+  columns = List.filled_by(width, at => "c{at}")
+  _ = Table<Int>.new(
+    columns,
+    List.filled_by(width - 1, at => Rule([columns[at]], [columns[at + 1]])),
+  )
+}
+
 // The parts of eval's report that are needed here.
 data Report is Json { lines: List<Line> }
 data Line is Json { cases: List<Case> }
@@ -195,6 +204,14 @@ fn check_rounds(function: Text) {
   if many > 2 * few { fail Wrong { what: "the memory of {function}" } }
 }
 
+// Four times the columns and rules may take sixteen times the work, and a little for chance.
+fn check_widths(function: Text) {
+  narrow = measure("{function}(100)").work
+  wide = measure("{function}(400)").work
+  Console.print("{function}: {narrow} units of work for 100 columns, and {wide} for 400")
+  if wide > 20 * narrow { fail Wrong { what: "the work of {function}" } }
+}
+
 fn main() {
   small = work_of_calls(1000)
   large = work_of_calls(20_000)
@@ -214,4 +231,5 @@ fn main() {
   check_copies("rename_town")
   check_rounds("come_and_go")
   check_rounds("ship_box")
+  check_widths("declare_chain")
 }
