@@ -164,6 +164,22 @@ pub fn declare_chain(width: Size) {
   )
 }
 
+// Each column is determined by a few others, which are near it in some order that isn't the
+// declared one. The rules come in any order too, and may form cycles.
+pub fn declare_at_random(width: Size) {
+  for seed in 0..5 {
+    var rng = random.new(u64(seed)), columns = List.filled_by(width, at => "c{at}")
+    var rules = List.filled_by(width, at => {
+      determining = List.filled_by(1 + rng.below(2), _ => columns[(at + 1 + rng.below(3)) % width])
+      Rule(determining, [columns[at]])
+    })
+
+    rng.shuffle(edit columns)
+    rng.shuffle(edit rules)
+    _ = Table<Int>.new(columns, rules).identifies(columns[..width / 2])
+  }
+}
+
 // The parts of eval's report that are needed here.
 data Report is Json { lines: List<Line> }
 data Line is Json { cases: List<Case> }
@@ -231,5 +247,6 @@ fn main() {
   check_copies("rename_town")
   check_rounds("come_and_go")
   check_rounds("ship_box")
+  check_widths("declare_at_random")
   check_widths("declare_chain")
 }
