@@ -52,6 +52,8 @@ A row stores only the cells of a minimal key. Each set of determining columns ha
 
 `insert`, `complete`, `get` and `remove` look up at most a few facts for each rule, however many rows there are. Now and then an edit also resizes a hash table, which adds little on average. `change` takes the same short time if it's given just a rule's determining columns and the changed ones are in no other index, nor in the key. Otherwise it visits the fact's rows, as `find` does. Both read those rows one at a time, so they take time for each row's cells, but don't hold a copy of a shared cell for each row. `find` only scans the table if its cells cover neither that key nor a rule's determining columns.
 
+Making a table takes time that grows with the square of the number of columns and rules, such as 0.1 s for a chain of 1000. Reading or completing a row goes through the rules again for each link of a chain that's declared backward, so it's quickest if each rule comes after those that it waits for.
+
 With a million rows of four Ints under two rules, an insert or a removal took about 1 µs, and a read 0.2 µs (test/large.stet).
 
 ## What's proved
@@ -75,7 +77,7 @@ These are proved of the code inside the table (cover.stet, dependencies.stet and
 The proofs are checked for cells of Int and Text, and of the types in proved.stet. Those in laws.stet, which restate some of the rules, are checked for Int.
 
 ## What's only tested
-- **The costs.** test/costs.stet counts the work of each kind of call that shouldn't grow with the table, at two sizes. It also counts the memory under repeated and implied rules, that of each call where many rows share a large cell, and what's kept after many rows have left a fact. The times above were measured by hand.
+- **The costs.** test/costs.stet counts the work of each kind of call that shouldn't grow with the table, at two sizes, and of making a table, at two widths. It also counts the memory under repeated and implied rules, that of each call where many rows share a large cell, and what's kept after many rows have left a fact. The times above were measured by hand.
 - **Orders and messages:** that ids come oldest first and aren't given out twice, the order of the columns from `complete` and in `Incomplete`, the column that a failed `identifies` names, and the failures' texts.
 - **That the proofs hold for your type of cell.** test/importer.sh adds the package to a new program, whose cells contain themselves, and proves claims of that program's own.
 

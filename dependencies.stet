@@ -16,25 +16,50 @@ pub fn closure(dependencies: [Dependency], given: [Bool]) -> List<Bool> {
     if includes(other, given) and is_closed(dependencies, other) { includes(other, result) }
   }
 
-  var known = copy given
-  while dependencies.first_where(dependency => adds_to(dependency, known)) is some(dependency) {
-    decreases known.count_of(false)
+  // Making a table takes a closure for each column. So after its first try, a rule is only tried
+  // again when one of its own determining columns becomes known.
+  users = users_by_column(dependencies, given.size)
+  var known = copy given, to_try = List<Size>.filled_by(dependencies.size, at => at)
+  while to_try.pop() is some(next) {
+    decreases (known.count_of(false), to_try.size)
+    invariant are_within(to_try, dependencies.size)
+    invariant every at, rule in dependencies { to_try.has(at) or not adds_to(rule, known) }
 
+    if not dependencies[next].determining.all(column => known[column]) { continue }
     spec before = known
-    for at, column in dependency.determined {
+    spec waiting = to_try.size
+    for done, column in dependencies[next].determined {
       invariant known.count_of(false) < before.count_of(false)
-        or (known == before and covers(known, dependency.determined[..at]))
+        or (known == before and to_try.size == waiting)
+      invariant covers(known, dependencies[next].determined[..done])
+      invariant are_within(to_try, dependencies.size)
+      invariant every at, rule in dependencies {
+        at == next or to_try.has(at) or not adds_to(rule, known)
+      }
 
+      if known[column] { continue }
       known[column] = true
+      to_try.extend(users[column])
     }
   }
 
   known
 }
 
-fn adds_to(dependency: Dependency, known: [Bool]) -> Bool {
-  dependency.determining.all(column => known[column])
-    and not dependency.determined.all(column => known[column])
+// Returns, for each column, the positions of the rules that have it among their determining ones.
+fn users_by_column(dependencies: [Dependency], width: Size) -> List<List<Size>> {
+  proved require every dependency in dependencies { dependency.fits(width) }
+  claim result.size == width and every users in result { are_within(users, dependencies.size) }
+  claim every at, dependency in dependencies {
+    every column in dependency.determining { result[column].has(at) }
+  }
+
+  var users = List.filled(width, List<Size>())
+  for at, dependency in dependencies {
+    for column in dependency.determining { users[column].push(at) }
+  }
+
+  users
 }
 
 pub fn determines_all(dependencies: [Dependency], given: [Bool]) -> Bool {
@@ -87,6 +112,10 @@ pub spec fn covers(set: [Bool], columns: [Size]) -> Bool {
 
 pub spec fn includes(set: [Bool], subset: [Bool]) -> Bool {
   set.size == subset.size and every column in 0..set.size { set[column] or not subset[column] }
+}
+
+spec fn adds_to(dependency: Dependency, set: [Bool]) -> Bool {
+  covers(set, dependency.determining) and not covers(set, dependency.determined)
 }
 
 // Whether two rows could agree on just these columns, without breaking a rule.

@@ -29,7 +29,7 @@ fn main() {
   many_columns(1000)
 }
 
-// Each column determines the next, and the rules are declared in the least helpful order.
+// Each column determines the next, and the rules are in the slowest order for filling in a row.
 fn many_columns(width: Size) {
   columns = List.filled_by(width, at => "c{at}")
   rules = List.filled_by(width - 1, at => Rule([columns[at]], [columns[at + 1]])).reversed()
