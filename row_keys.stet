@@ -59,10 +59,11 @@ pub fn RowKeys.add(edit self, take key: List<Cell>) -> RowId {
 pub fn out_of_ids() -> never { panic("a table has given out every id") }
 
 pub fn RowKeys.remove(edit self, id: RowId) {
+  proved require @key_of(id) is not none
   claim @key_of(id) is none and @last_number == old @last_number
   claim every other: RowId { other == id or @key_of(other) == (old self).key_of(other) }
 
-  key = copy @keys.key_at(@ids.position(id) else return)
+  key = copy @keys.key_at(@ids.position(id) else panic("a row that's removed is there"))
 
   // Each set moves its last item into the gap, so they stay in step.
   @keys.swap_remove(key)
