@@ -196,6 +196,14 @@ pub fn Table.insert(edit self, cells: [(Text, Cell)]) -> RowId
 
   claim if succeeds and (old self).has_row(result) { identical(self, old self) }
 
+  // A new row's id comes after that of every row that the table has ever had.
+  claim @remembers_ids(old self)
+  claim if succeeds and not (old self).has_row(result) {
+    every id: RowId {
+      if (old self).has_used(id) { id < result }
+    }
+  }
+
   // A row that keeps the rules is never said to break one, and is never filled in wrongly.
   claim every row: List<Cell> {
     if (old self).could_become(cells, row) {
@@ -227,7 +235,7 @@ pub fn Table.remove(edit self, id: RowId) -> ignorable Bool {
   claim never panics
   claim terminates
   claim result == (old self).has_row(id)
-  claim not @has_row(id) and @is_same_except(old self, id)
+  claim not @has_row(id) and @is_same_except(old self, id) and @remembers_ids(old self)
 
   @store.remove(id)
 }
@@ -240,7 +248,10 @@ pub fn Table.change(edit self, given: [(Text, Cell)], new: [(Text, Cell)]) -> ig
   claim never panics
   claim terminates
   claim if fails { identical(self, old self) }
-  claim if succeeds { @is_changed_from(old self, given, new) }
+  claim if succeeds {
+    @is_changed_from(old self, given, new) and @remembers_ids(old self)
+  }
+
   claim if succeeds { result > 0 and (old self).is_row_count(result, given) }
   claim if succeeds {
     @accepts(given)

@@ -15,7 +15,7 @@ pub RowId is Shown {
 pub type RowKeys<Cell: Key + Copy + Owned> {
   pub readonly ids: Set<RowId> = Set(),
   keys: Set<List<Cell>> = Set(),
-  last_number: Int = 0,
+  pub readonly last_number: Int = 0,
 }
   claim @ids.size == @keys.size
   claim every id in @ids { id.number <= @last_number }
@@ -44,6 +44,7 @@ pub fn RowKeys.id_of(self, key: [Cell]) -> RowId? {
 pub fn RowKeys.add(edit self, take key: List<Cell>) -> RowId {
   proved require every other: RowId { @key_of(other) != key }
   claim (old self).key_of(result) is none and @key_of(result) == old key
+  claim result.number == @last_number and @last_number > old @last_number
   claim every other: RowId {
     other == result or @key_of(other) == (old self).key_of(other)
   }
@@ -73,7 +74,7 @@ pub fn RowKeys.remove(edit self, id: RowId) {
 pub fn RowKeys.replace_key(edit self, id: RowId, take key: List<Cell>) {
   proved require @key_of(id) is not none
   proved require every other: RowId { other == id or @key_of(other) != key }
-  claim @key_of(id) == old key
+  claim @key_of(id) == old key and @last_number == old @last_number
   claim every other: RowId { other == id or @key_of(other) == (old self).key_of(other) }
 
   @remove(id)

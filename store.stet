@@ -198,6 +198,9 @@ pub fn Store.insert(edit self, take partial: List<Cell?>) -> RowId fails Clash |
   }
 
   claim if succeeds and (old @whole).has(result) { identical(self, old self) }
+  claim if succeeds and not (old @whole).has(result) {
+    (old self).last_number() < result.number == @last_number()
+  }
 
   row = without_gaps(fill(@indexes, partial, @whole))
 
@@ -217,6 +220,7 @@ pub fn Store.insert(edit self, take partial: List<Cell?>) -> RowId fails Clash |
 pub fn Store.remove(edit self, id: RowId) -> Bool {
   claim result == (old @whole).has(id) and not @whole.has(id)
   claim every other: RowId { other == id or @whole.get(other) == (old @whole).get(other) }
+  claim @last_number() == (old self).last_number()
 
   row = @get(id) else return false
   for edit index in @indexes { index.detach(id, row, @whole) }
@@ -232,6 +236,7 @@ pub fn Store.change(edit self, wanted: [Cell?], new: [Cell?]) -> Size fails Clas
   claim if fails { identical(self, old self) } else { is_changed(old @whole, @whole, wanted, new) }
   claim if succeeds { result > 0 and is_match_count(result, old @whole, wanted) }
   claim if succeeds { (old self).is_a_change(wanted, new) }
+  claim @last_number() == (old self).last_number()
 
   // A change is only refused for a reason that's true.
   claim if fails Clash(clash) { clash.objects(old @rules, old @whole, wanted, new) }
@@ -288,6 +293,7 @@ fn Store.change_rows(edit self, wanted: [Cell?], new: [Cell?]) -> Size fails Cla
   claim if succeeds { result > 0 and is_match_count(result, old @whole, wanted) }
   claim if fails Clash(clash) { clash.objects(old @rules, old @whole, wanted, new) }
   claim if fails NotAChange(reason) { (old self).is_true(reason, wanted, new) }
+  claim @last_number() == (old self).last_number()
 
   ids = @find(wanted)
   prove is_match_count(ids.size, @whole, wanted)
@@ -387,6 +393,7 @@ fn replace_keys<Cell: Key + Copy + Owned>(
   proved require ids.all_distinct(id => id), are_overwritten(ids, rows, changed, new)
   proved require are_within(columns, new.size), are_free(keys, changed, columns)
   proved require every id in ids { keys.key_of(id) == project(rows[id], columns) }
+  claim keys.last_number == (old keys).last_number
   claim every id: RowId {
     if ids.has(id) {
       keys.key_of(id) == project(changed[id], columns)
@@ -524,6 +531,13 @@ pub spec fn Gaps.are_those_of<Cell>(self, partial: [Cell?]) -> Bool {
   not @columns.is_empty() and every column: Size {
     @columns.has(column) == (column < partial.size and partial[column] is none)
   }
+}
+
+// The number in the newest id that has been given out.
+pub spec fn Store.last_number(self) -> Int {
+  claim every id, _ in @whole { id.number <= result }
+
+  @rows.last_number
 }
 
 // Whether a row could be added without breaking a rule.

@@ -5,6 +5,20 @@ part of deptable
 
 pub spec fn Table.has_row(self, id: RowId) -> Bool { @store.whole.has(id) }
 
+// Whether this id is one that the table has, or may have had.
+pub spec fn Table.has_used(self, id: RowId) -> Bool {
+  claim if @has_row(id) { result }
+
+  id.number <= @store.last_number()
+}
+
+// Whether each id that an earlier table had used still counts as used.
+pub spec fn Table.remembers_ids(self, earlier: Table<Cell>) -> Bool {
+  every id: RowId {
+    if earlier.has_used(id) { @has_used(id) }
+  }
+}
+
 // What `get` gives for this row and column, or none if the table lacks either.
 pub spec fn Table.cell(self, id: RowId, column: Text) -> Cell? {
   some(try (try @store.whole.get(id)).get(try @schema.columns.position(column)))
