@@ -66,7 +66,7 @@ These are proved of the calls that you make, for the columns and rules that you 
 - A row reads back as it went in. An insert or a removal leaves the other rows alone. A change sets the new cells in just the rows that have the given ones, and returns how many those are.
 - `find` returns each row that has the cells once, and no others. `ids` and `size` list and count all the rows.
 - A new row's id comes after that of every row that the table has ever had. So a removed row's id never finds another row, and `ids` and `find` list the oldest first.
-- `identifies` is true exactly when the rules leave no way for two different rows to agree on those columns.
+- `identifies` is true exactly when the rules leave no way for two different rows to agree on those columns. No row is stored twice, so such columns never lead to two rows.
 - These calls always end, and don't panic, unless `insert` has given out all 2^63 - 1 ids. That leaves out running out of memory, or of stack if a type of cell contains itself.
 
 These are proved of the code inside the table (cover.stet, dependencies.stet and store.stet). The choice of key and indexes is proved where the table is made.
@@ -79,7 +79,7 @@ The proofs are checked for cells of Int and Text, and of the types in proved.ste
 
 ## What's only tested
 - **The costs.** test/costs.stet counts the work of each kind of call that shouldn't grow with the table, at two sizes, and of making a table, at two widths. It also counts the memory under repeated and implied rules, that of each call where many rows share a large cell, and what's kept after many rows have left a fact. The times above were measured by hand.
-- **Orders and messages:** the order of the columns from `complete` and in `Incomplete`, the column that a failed `identifies` names, and the failures' texts.
+- **Orders and messages:** the order of the columns from `complete` and in `Incomplete`, and the failures' texts.
 - **That the proofs hold for your type of cell.** test/importer.sh adds the package to a new program, whose cells contain themselves, and proves claims of that program's own.
 
 tests/model.tests also compares the table with a plain list of rows, under random rules. The bounds of lists are still checked at run time, though they're proved to hold.

@@ -10,8 +10,8 @@ import ./dependencies
 import ./facts { Clash }
 import ./row_keys { out_of_ids }
 import ./schema { Schema, given_cell, is_given, is_given_twice }
-import ./store { Gaps, NotAChange, Store, rows_keep_every_rule }
-import ./terms { admits, is_completion, is_implied, is_supported, matches }
+import ./store { Gaps, NotAChange, Store, no_row_is_there_twice, rows_keep_every_rule }
+import ./terms { admits, agreement, is_completion, is_implied, is_supported, matches }
 
 part laws, table_terms
 
@@ -90,6 +90,7 @@ pub fn Table.identifies(self, columns: [Text]) -> Bool fails UnknownColumn {
   claim never panics
   claim terminates
   claim fails == columns.any(column => not @schema.columns.has(column))
+  claim if fails UnknownColumn(e) { columns.has(e.column) and not @schema.columns.has(e.column) }
   claim if succeeds {
     result == dependencies.is_superkey(@schema.dependencies, @schema.mark(columns))
   }

@@ -19,6 +19,29 @@ pub proof fn rows_keep_the_rules<Cell: Key + Copy + Owned>(table: Table<Cell>, a
   }
 }
 
+// Columns that are said to identify a row never lead to two.
+pub proof fn identified_rows_are_unique<Cell: Key + Copy + Owned>(
+  table: Table<Cell>,
+  columns: [Text],
+  a: RowId,
+  b: RowId,
+) {
+  require table.has_row(a), table.has_row(b)
+  require every column in columns { table.cell(a, column) == table.cell(b, column) }
+  claim if table.identifies(columns) returns true { a == b }
+
+  spec first = table.store.whole[a]
+  spec second = table.store.whole[b]
+  rows_keep_every_rule(table.store, a, b)
+  cover_allows_the_same(table.store.rules, table.schema.dependencies, first, second)
+  if table.identifies(columns) returns true {
+    spec agreed = agreement(first, second, table.schema.dependencies)
+    prove dependencies.includes(agreed, table.schema.mark(columns))
+    prove first == second
+    no_row_is_there_twice(table.store, a, b)
+  }
+}
+
 // A conflict never blames a rule or a row that has nothing to do with it.
 pub proof fn conflict_blames_fairly<Cell: Key + Copy + Owned>(
   table: Table<Cell>,

@@ -64,6 +64,7 @@ fn position_in(columns: Set<Text>, column: Str) -> Size {
 // Says, for each column, whether it's one of these.
 pub fn Schema.mark(self, names: [Text]) -> List<Bool> {
   claim fails == names.any(name => not @columns.has(name))
+  claim if fails UnknownColumn(e) { names.has(e.column) and not @columns.has(e.column) }
   claim if succeeds {
     result.size == @columns.size
       and every column, is_marked in result { is_marked == names.has(@columns.key_at(column)) }

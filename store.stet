@@ -488,6 +488,16 @@ pub proof fn rows_keep_every_rule<Cell: Key + Copy + Owned>(
   }
 }
 
+pub proof fn no_row_is_there_twice<Cell: Key + Copy + Owned>(
+  store: Store<Cell>,
+  a: RowId,
+  b: RowId,
+) {
+  claim if store.whole.get(a) is some(row) and store.whole.get(b) == row { a == b }
+
+  rows_have_own_keys(store)
+}
+
 proof fn rows_have_own_keys<Cell: Key + Copy + Owned>(store: Store<Cell>) {
   claim have_own_keys(store.whole, store.key_columns)
 
