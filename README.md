@@ -50,7 +50,7 @@ Cells are given as `(column, cell)` pairs, in any order. A cell can be of any ty
 ## Cost
 A row stores only the cells of a minimal key. Each set of determining columns has one hash index, however many rules share it. For each fact, that holds the determining cells, the ids of its rows, and those determined cells that the other indexes don't imply. So beside `zip -> town` and `town -> country`, it costs no memory to declare `zip -> country` too. An implied rule with determining columns of its own, such as `street, zip -> town`, still costs an index. A fact gives back memory as its rows leave, though the table as a whole keeps room for the most rows and facts that it has had at once.
 
-`insert`, `complete`, `get` and `remove` look up at most a few facts for each rule, however many rows there are. Now and then an edit also resizes a hash table, which adds little on average. `change` takes the same short time if it's given just a rule's determining columns and the changed ones are in no other index, nor in the key. Otherwise it visits the fact's rows, as `find` does. Both read those rows one at a time, so they take time for each row's cells, but don't hold a copy of a shared cell for each row. `find` only scans the table if its cells cover neither that key nor a rule's determining columns.
+`insert`, `complete`, `get` and `remove` look up at most a few facts for each rule, however many rows there are. Now and then an edit also resizes a hash table, which adds little on average. `change` takes the same short time if it's given just a rule's determining columns, and the changed ones are in that rule's index, and in no other, nor in the key. Otherwise it visits the fact's rows, as `find` does. Both read those rows one at a time, so they take time for each row's cells, but don't hold a copy of a shared cell for each row. `find` only scans the table if its cells cover neither that key nor a rule's determining columns.
 
 Making a table takes time that grows with the square of the number of columns and rules, such as 0.1 s for a chain of 1000. Reading or completing a row goes through the rules again for each link of a chain that's declared backward, so it's quickest if each rule comes after those that it waits for.
 
@@ -73,9 +73,9 @@ These are proved of the code inside the table (cover.stet, dependencies.stet and
 - None of the columns that a row stores is determined by the others, and no two rows are stored under the same key.
 - Every rule's determining columns have exactly one index, which holds each of its facts once. No determined column could be left out of any index without losing a rule.
 - The rows that are picked for `find` to look at come from the key, or else from the smallest fact that applies. That it looks at no others is only tested.
-- `change` doesn't go through the rows in the case that Cost describes.
+- In the quick case that Cost describes, `change` doesn't call the function that moves rows. That it visits them in no other way is only tested.
 
-The proofs are checked for cells of Int and Text, and of the types in proved.stet. Those in laws.stet, which restate some of the rules, are checked for Int.
+The proofs are checked for cells of Int and Text, and of the types in proved.stet. Those in laws.stet, which restate some of the rules, are checked for Int. They don't go through for cells of `()`, so `stet prove` refuses a program that has such a table.
 
 ## What's only tested
 - **The costs.** test/costs.stet counts the work of each kind of call that shouldn't grow with the table, at two sizes, and of making a table, at two widths. It also counts the memory under repeated and implied rules, that of each call where many rows share a large cell, and what's kept after many rows have left a fact. The times above were measured by hand.
