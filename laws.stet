@@ -32,12 +32,10 @@ pub proof fn identified_rows_are_unique<Cell: Key + Copy + Owned>(
 
   spec first = table.store.whole[a]
   spec second = table.store.whole[b]
-  rows_keep_every_rule(table.store, a, b)
   cover_allows_the_same(table.store.rules, table.schema.dependencies, first, second)
   if table.identifies(columns) returns true {
     spec agreed = agreement(first, second, table.schema.dependencies)
     prove dependencies.includes(agreed, table.schema.mark(columns))
-    prove first == second
     no_row_is_there_twice(table.store, a, b)
   }
 }

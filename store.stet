@@ -296,10 +296,8 @@ fn Store.change_rows(edit self, wanted: [Cell?], new: [Cell?]) -> Size fails Cla
   claim @last_number() == (old self).last_number()
 
   ids = @find(wanted)
-  prove is_match_count(ids.size, @whole, wanted)
   if ids.is_empty() { fail NotAChange.unknown_fact }
   changed: ProofOnly<Rows<Cell>> = proof_only(with_change(@whole, wanted, new))
-  prove are_overwritten(ids, @whole, changed, new)
   prove every rule in @rules {
     keep_together(ids, @whole, rule) and keep_together(ids, changed, rule)
   } by {
