@@ -4,8 +4,8 @@ import ./dependencies { Dependency, are_within }
 import ./row_keys { RowId }
 import ./terms {
   Rows, admits, agree, comes_to_contradict, contradicts, grows_to, is_changed, is_completion,
-  is_implied, is_inferred, is_known, is_overwritten, is_projection, is_settled, keep_rule,
-  leaves_alone, matches, obey, one_more_round, project, shares,
+  is_implied, is_inferred, is_known, is_overwritten, is_projection, is_settled, leaves_alone,
+  matches, obey, one_more_round, project, shares,
 }
 
 // The determined cells that go with some determining ones, and the rows that say so.
