@@ -75,7 +75,7 @@ These are proved of the code inside the table (cover.stet, dependencies.stet and
 - The rows that are picked for `find` to look at come from the key, or else from the smallest fact that applies. That it looks at no others is only tested.
 - In the quick case that Cost describes, `change` doesn't call the function that moves rows. That it visits them in no other way is only tested.
 
-The proofs are checked for cells of Int and Text, and of the types in proved.stet. Those in laws.stet, which restate some of the rules, are checked for Int. They don't go through for cells of `()`, so `stet prove` refuses a program that has such a table.
+The proofs are checked for cells of Int and Text, and of the types in proved.stet. Those in laws.stet, which restate some of the rules, are checked for Int. The package's proofs don't go through for cells of `()`, so `stet prove` refuses a program that has such a table.
 
 ## What's only tested
 - **The costs.** test/costs.stet counts the work of each kind of call that shouldn't grow with the table, at two sizes, and of making a table, at two widths. It also counts the memory under repeated and implied rules, that of each call where many rows share a large cell, and what's kept after many rows have left a fact. The times above were measured by hand.
