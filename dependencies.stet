@@ -96,6 +96,15 @@ pub fn minimal_key(dependencies: [Dependency], width: Size) -> List<Size> {
   key
 }
 
+// Says whether two sets have a column in common.
+pub fn overlap(a: [Bool], b: [Bool]) -> Bool {
+  for column, is_in_a in a {
+    if is_in_a and b[column] { return true }
+  }
+
+  false
+}
+
 // The claims are written in these terms.
 
 pub spec fn are_within(columns: [Size], width: Int) -> Bool {

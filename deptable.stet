@@ -8,6 +8,7 @@ import ./cover {
 }
 import ./dependencies
 import ./facts { Clash }
+import ./revisions { Revision }
 import ./row_keys { out_of_ids }
 import ./schema { Schema, given_cell, is_given, is_given_twice }
 import ./store { Gaps, NotAChange, Store, no_row_is_there_twice, rows_keep_every_rule }
@@ -17,6 +18,7 @@ part laws, table_terms
 
 pub type Rule = schema.Rule
 pub type RowId = row_keys.RowId
+pub type Duplicate = row_keys.Duplicate
 pub type UnknownColumn = schema.UnknownColumn
 pub type RepeatedColumn = schema.RepeatedColumn
 
@@ -44,7 +46,7 @@ pub NotDetermined is Shown {
   fn text(self) -> Text { "the given columns don't determine {@column}" }
 }
 
-// No row has the cells whose fact was to be changed.
+// No row has the cells that were to pick the rows for an edit.
 pub data UnknownFact {}
 
 pub UnknownFact is Shown {
@@ -289,6 +291,19 @@ pub fn Table.change(edit self, given: [(Text, Cell)], new: [(Text, Cell)]) -> ig
       NotAChange(:unknown_fact) => fail UnknownFact {}
     }
   }
+}
+
+// Mends cells: each row that has the `given` cells gets the `new` ones, and keeps its id and its
+// other cells. Returns how many rows that is. Any column may be new, even a given one.
+pub fn Table.correct(edit self, given: [(Text, Cell)], new: [(Text, Cell)]) -> ignorable Size
+    fails Conflict | Duplicate | UnknownFact | RepeatedColumn | UnknownColumn {
+  wanted = @schema.arrange(given)
+  replacements = @schema.arrange(new)
+  picked = Set.of(@store.find(wanted))
+  if picked.is_empty() { fail UnknownFact {} }
+  revision = Revision { picked, new: replacements }
+  @store.revise(revision) catch Clash(clash) { fail @conflict(clash) }
+  revision.picked.size
 }
 
 // Gives a clash its names, with the declared rule that the store's rule came from.

@@ -334,6 +334,8 @@ test "each refusal can be shown to a person" {
   expect "{UnknownFact {}}" == "no row has the given cells"
   expect "{UnknownColumn { column: "city" }}" == "the table has no column named city"
   expect "{RepeatedColumn { column: "zip" }}" == "the column zip is given twice"
+  ids = four_streets().ids()
+  expect "{Duplicate { row: ids[0], other: ids[2] }}" == "row 1 and row 3 would be identical"
 }
 
 test "a fact can't be changed for only some of its rows" {
@@ -345,4 +347,101 @@ test "a fact can't be changed for only some of its rows" {
   }
 
   expect book.change(cells("town=Antwerp street=Meir"), cells("country=NL")) == 1
+}
+
+// Makes a table from words, with rows such as "ann 9000 Ghent".
+fn table_of(columns: Str, rules: [Rule], rows: [Str]) -> Table<Text> {
+  names = columns.words().map(word => Text(word))
+  var book = Table<Text>.new(names, rules)
+  for row in rows {
+    words = row.words().list()
+    _ = book.insert(List.filled_by(names.size, at => (names[at], Text(words[at]))))
+  }
+
+  book
+}
+
+fn orders(more_rules: List<Rule> = []) -> Table<Text> {
+  chain: List<Rule> = [
+    Rule(["order"], ["customer"]),
+    Rule(["customer"], ["zip"]),
+    Rule(["zip"], ["town"]),
+    Rule(["town"], ["country"]),
+  ]
+
+  table_of("order customer zip town country", chain + more_rules, [
+    "o1 ann 9000 Gand BE",
+    "o2 ann 9000 Gand BE",
+    "o3 bob 9050 Gand BE",
+    "o4 cy 59000 Lille FR",
+  ])
+}
+
+fn carts() -> Table<Text> {
+  table_of(
+    "cart region sku qty price",
+    [Rule(["region", "sku"], ["price"])],
+    ["c1 EU pen 1 2", "c1 EU ink 1 5", "c2 US pen 4 3", "c3 US ink 1 6"],
+  )
+}
+
+test "a correction renames or merges a determining cell, and its facts go with it" {
+  var book = orders()
+  ids = book.ids()
+  (rule, row) = (book.rules()[3], ids[3])
+  expect book.correct(cells("town=Gand"), cells("town=Lille")) fails Conflict {
+    rule,
+    row,
+    column: "country",
+  }
+
+  expect is_same(book, orders())
+
+  expect book.correct(cells("town=Gand"), cells("town=Ghent")) == 3
+  expect completed(book, "town=Ghent") == "town=Ghent country=BE"
+  expect completed(book, "town=Gand") == "town=Gand"
+  expect book.correct(cells("zip=9000"), cells("zip=9050")) == 2
+  expect book.find(cells("zip=9050")) == ids[..3]
+}
+
+test "a correction can mend a cell that nothing determines" {
+  var book = carts()
+  expect book.correct(cells("cart=c2"), cells("qty=40")) == 1
+  expect lines(book) == "c1 EU pen 1 2, c1 EU ink 1 5, c2 US pen 40 3, c3 US ink 1 6"
+  expect book.ids() == carts().ids()
+}
+
+test "corrected rows can't contradict each other" {
+  var book = carts()
+  row = book.ids()[0]
+  expect book.correct(cells("sku=pen"), cells("region=UK")) fails Conflict {
+    row,
+    column: "price",
+    ..,
+  }
+
+  expect is_same(book, carts())
+}
+
+test "a correction can't make two rows identical, whichever of them are picked" {
+  var book = carts()
+  (row, other) = (book.ids()[0], book.ids()[1])
+  (given, new) = each(
+    ("price=2", "sku=ink price=5"),
+    ("price=5", "sku=pen price=2"),
+    ("cart=c1", "sku=cap price=9"),
+  )
+
+  expect book.correct(cells(given), cells(new)) fails Duplicate { row, other }
+  expect is_same(book, carts())
+}
+
+test "a correction's columns are checked before its rows are looked for" {
+  var book = carts()
+  expect book.correct(cells("sku=cap"), cells("hue=red")) fails UnknownColumn { column: "hue" }
+  expect book.correct(cells("hue=red"), cells("qty=1")) fails UnknownColumn { column: "hue" }
+  expect book.correct(cells("sku=cap"), cells("qty=1 qty=1")) fails RepeatedColumn { column: "qty" }
+  expect book.correct(cells("sku=cap sku=cap"), []) fails RepeatedColumn { column: "sku" }
+  expect book.correct(cells("sku=cap"), cells("qty=1")) fails UnknownFact {}
+  expect book.correct([], []) == 4 and is_same(book, carts())
 }

@@ -24,6 +24,17 @@ pub data Index<Cell: Key + Copy + Owned> {
 // Under the rule at this position, an existing row has something else in this column.
 pub data Clash { rule: Size, row: RowId, column: Size }
 
+// Some of a table's facts: for a rule's position, their determining cells.
+pub data FactSet<Cell: Key + Copy + Owned> { by_rule: Map<Size, Set<List<Cell>>> = Map() }
+
+pub fn FactSet.has(self, rule: Size, determining: [Cell]) -> Bool {
+  @by_rule.get(rule) is some(facts) and facts.has(determining)
+}
+
+pub fn FactSet.add(edit self, rule: Size, take determining: List<Cell>) {
+  @by_rule.get_or_insert(rule, Set()).put(determining)
+}
+
 pub fn cells_at<Cell: Key + Copy>(row: [Cell], columns: [Size]) -> List<Cell> {
   claim if are_within(columns, row.size) { identical(result, project(row, columns)) }
 
@@ -138,11 +149,13 @@ pub fn Index.rewrite(
   fact.rows.size
 }
 
-// Fills each gap that the facts settle, and fails if they contradict any cell, given or filled.
+// Fills each gap that the facts settle, and fails if they contradict any cell, given or filled. It
+// treats the `ignored` facts as unknown.
 pub fn fill<Cell: Key + Copy + Owned>(
   indexes: [Index<Cell>],
   take given: List<Cell?>,
   rows: ProofOnly<Rows<Cell>>,
+  ignored: FactSet<Cell> = FactSet {},
 ) -> List<Cell?> fails Clash {
   proved require every index in indexes { index.rule.fits(given.size) and index.describes(rows) }
   claim never panics
@@ -194,7 +207,12 @@ pub fn fill<Cell: Key + Copy + Owned>(
       spec earlier = partial
       is_consulted[rule] = true
       has_advanced = true
-      objection = index.apply(determining, edit partial, rows)
+      objection = if ignored.has(rule, determining) {
+        none
+      } else {
+        index.apply(determining, edit partial, rows)
+      }
+
       proof one_more_round(old given, earlier, partial, rules_of(indexes), rule, rows, stages)
       spec stages = stages + [earlier]
       if objection is some((row, column)) { fail Clash { rule, row, column } }

@@ -1,7 +1,7 @@
 // Moves the rows that a change affects from one fact to another.
 
 import ./dependencies { Dependency }
-import ./facts { Fact, Index }
+import ./facts { Clash, Fact, Index, cells_at }
 import ./row_keys { RowId }
 import ./terms { Rows, admits, agree, keep_rule, obey, project }
 
@@ -40,6 +40,44 @@ pub fn Move.add(edit self, id: RowId, row: [Cell], changed: [Cell]) {
   @arriving.attach(id, changed, @after)
   @before = proof_only(@before.with_entry(id, row))
   @after = proof_only(@after.with_entry(id, changed))
+}
+
+// Returns an empty move for each rule that has a column that may change.
+pub fn empty_moves<Cell: Key + Copy + Owned>(
+  rules: [Dependency],
+  may_change: [Bool],
+) -> List<Move<Cell>?> {
+  rules.map(rule => {
+    is_affected = rule.determining.any(column => may_change[column])
+      or rule.determined.any(column => may_change[column])
+    if is_affected { some(Move<Cell>.new(rule)) } else { none }
+  })
+}
+
+// Adds a row to each move. It fails if the row, once it's changed, contradicts an earlier one.
+pub fn add_to_moves<Cell: Key + Copy + Owned>(
+  edit moves: List<Move<Cell>?>,
+  id: RowId,
+  row: [Cell],
+  changed: [Cell],
+) fails Clash {
+  for rule, edit planned in moves {
+    if edit planned is some(move) {
+      if move.rival(changed) is some((other, column)) { fail Clash { rule, row: other, column } }
+      move.add(id, row, changed)
+    }
+  }
+}
+
+// Looks for a row in this move that another changed row would contradict. Returns it with the
+// column where they differ.
+fn Move.rival(self, changed: [Cell]) -> (RowId, Size)? {
+  fact = try @arriving.facts.get(cells_at(changed, @rule.determining))
+  for at, column in @rule.determined {
+    if fact.cells[at] != changed[column] { return (fact.rows.key_at(0), column) }
+  }
+
+  none
 }
 
 // Looks for a row that isn't changing, and that one of the changed rows would contradict under this

@@ -10,6 +10,13 @@ pub RowId is Shown {
   fn text(self) -> Text { "row {@number}" }
 }
 
+// An edit would make these two rows identical. `row` is the older one.
+pub data Duplicate { row: RowId, other: RowId }
+
+pub Duplicate is Shown {
+  fn text(self) -> Text { "{@row} and {@other} would be identical" }
+}
+
 // A map from ids to keys and back. An id and its key have the same position in their sets, so
 // neither has to be stored a second time.
 pub type RowKeys<Cell: Key + Copy + Owned> {
@@ -81,4 +88,28 @@ pub fn RowKeys.replace_key(edit self, id: RowId, take key: List<Cell>) {
   prove @id_of(key) is none
   @keys.put(key)
   @ids.put(id)
+}
+
+// Gives these rows new keys all at once, so one may take a key that another gives up.
+pub fn RowKeys.replace_keys(edit self, new_keys: Map<RowId, List<Cell>>) fails Duplicate {
+  if @sharers(new_keys) is some((a, b)) {
+    fail if a < b { Duplicate { row: a, other: b } } else { Duplicate { row: b, other: a } }
+  }
+
+  for id, _ in new_keys { @remove(id) }
+  for id, key in new_keys {
+    @keys.put(key)
+    @ids.put(id)
+  }
+}
+
+// Looks for two rows that would have the same key, if these rows had these keys.
+fn RowKeys.sharers(self, new_keys: Map<RowId, List<Cell>>) -> (RowId, RowId)? {
+  var owners = Map<List<Cell>, RowId>()
+  for id, key in new_keys {
+    if @id_of(key) is some(other) and not new_keys.has(other) { return (id, other) }
+    if owners.put(key, id) is some(other) { return (id, other) }
+  }
+
+  none
 }

@@ -5,19 +5,23 @@
 
 import ./dependencies {
   Dependency, are_within, closure, covers, determines, includes, is_closed, is_key_list,
-  is_minimal_key, minimal_key,
+  is_minimal_key, minimal_key, overlap,
 }
 import ./facts {
-  Clash, Index, admit, cells_at, described_rows_obey, fill, known_cells_at, unaffected_index_holds,
+  Clash, FactSet, Index, admit, cells_at, described_rows_obey, fill, known_cells_at,
+  unaffected_index_holds,
 }
-import ./moves { Move, apply_moves }
-import ./row_keys { RowId, RowKeys }
+import ./moves { Move, add_to_moves, apply_moves, empty_moves }
+import ./revisions { Revision }
+import ./row_keys { Duplicate, RowId, RowKeys }
 import ./terms {
   Rows, admits, agree, agreement, are_apart, are_matches, are_overwritten, change_keeps_rule,
   changed_keys_are_free, changed_rows_keep_together, have_own_keys, is_changed, is_completion,
   is_known, is_match_count, is_one_fact, is_overwritten, is_projection, keep_rule, keep_together,
   key_settles_row, leaves_alone, matches, obey, project, with_change,
 }
+
+part revising
 
 pub type Store<Cell: Key + Copy + Owned> {
   pub readonly width: Size,

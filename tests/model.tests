@@ -1,7 +1,10 @@
 // Compares the package with a plain list of whole rows, which has no index and is searched from the
 // start. Each run has random rules, which may be cyclic, repeated, trivial or empty on either side.
 
-import deptable { Conflict, Incomplete, NotDetermined, RowId, Rule, Table, UnknownFact }
+import deptable {
+  Conflict, Duplicate, Incomplete, NotDetermined, RepeatedColumn, RowId, Rule, Table, UnknownColumn,
+  UnknownFact,
+}
 import random
 
 type Cells = Map<Text, Int>
@@ -153,6 +156,60 @@ fn check_change(edit table: Table<Int>, edit model: Model, given: Cells, new: Ce
   model = changed
 }
 
+// What an edit of the picked rows would leave, if nothing refused it.
+type Outcome { picked: List<RowId>, after: Model }
+
+fn Model.corrected(self, picked: [RowId], new: Cells) -> Outcome {
+  var after = copy self
+  for edit entry in after.rows {
+    if picked.has(entry.0) {
+      for column, cell in new { entry.1[column] = cell }
+    }
+  }
+
+  Outcome { picked, after }
+}
+
+fn Outcome.has_conflict(self) -> Bool { @after.rows.any(entry => not @after.admits(entry.1)) }
+
+fn Outcome.is_fair(self, conflict: Conflict) -> Bool {
+  other = @after.row(conflict.row) else return false
+  narrowed = Rule(conflict.rule.determining, [conflict.column])
+  @after.rules.has(conflict.rule)
+    and conflict.rule.determined.has(conflict.column)
+    and @after.rows.any(entry => @picked.has(entry.0) and breaks(entry.1, other, narrowed))
+}
+
+// `call` makes the edit, and returns how many rows it picked. If it succeeds, it's left to
+// check_state to compare the rows, and to see that none is there twice.
+fn check_outcome(
+  edit model: Model,
+  outcome: Outcome,
+  call: fn() -> Size fails Conflict | Duplicate | UnknownFact | RepeatedColumn | UnknownColumn,
+) {
+  count = call() catch e {
+    match e {
+      UnknownFact(_) => expect outcome.picked == []
+      Conflict(conflict) => expect outcome.is_fair(conflict)
+      Duplicate(pair) => {
+        expect not outcome.has_conflict() and pair.row < pair.other
+        expect outcome.after.row(pair.row) is some(row) and outcome.after.row(pair.other) == row
+      }
+      else => panic("the columns were all declared, and none is repeated")
+    }
+
+    return
+  }
+
+  expect count == outcome.picked.size and count > 0 and not outcome.has_conflict()
+  model = outcome.after
+}
+
+fn check_correct(edit table: Table<Int>, edit model: Model, given: Cells, new: Cells) {
+  outcome = model.corrected(model.having(given), new)
+  check_outcome(edit model, outcome, () => table.correct(given.into_list(), new.into_list()))
+}
+
 fn check_state(table: Table<Int>, model: Model) {
   expect table.size() == model.rows.size and table.ids() == model.rows.map(entry => entry.0)
   for (id, row) in model.rows {
@@ -202,6 +259,26 @@ test "a table agrees with a plain list of rows" (seed: u64) {
 
     check_state(table, model)
     expect removed.all(id => table.get(id) is none)
+    cells = some_cells(edit rng, model.columns, 50)
+    check_complete(table, model, cells)
+    expect table.find(cells.into_list()) == model.having(cells)
+  }
+}
+
+test "rows that are edited in place agree with a plain list of rows" (seed: u64) {
+  var rng = random.new(seed), model = random_model(edit rng)
+  var table = Table<Int>.new(model.columns, model.rules)
+
+  // The fewer the rows, the likelier it is that only picked ones support a fact.
+  for _ in 0..=rng.below(20) {
+    check_insert(edit table, edit model, some_cells(edit rng, model.columns, 95))
+  }
+
+  for _ in 0..40 {
+    given = some_cells(edit rng, model.columns, 25)
+    new = some_cells(edit rng, model.columns, 30)
+    check_correct(edit table, edit model, given, new)
+    check_state(table, model)
     cells = some_cells(edit rng, model.columns, 50)
     check_complete(table, model, cells)
     expect table.find(cells.into_list()) == model.having(cells)
