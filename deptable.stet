@@ -11,7 +11,9 @@ import ./facts { Clash }
 import ./revisions { Revision }
 import ./row_keys { out_of_ids }
 import ./schema { Schema, given_cell, is_given, is_given_twice }
-import ./store { Gaps, NotAChange, Store, no_row_is_there_twice, rows_keep_every_rule }
+import ./store {
+  DeclaredClash, Gaps, NotAChange, Store, no_row_is_there_twice, rows_keep_every_rule,
+}
 import ./terms { admits, agreement, is_completion, is_implied, is_supported, matches }
 
 part laws, table_terms
@@ -299,11 +301,45 @@ pub fn Table.correct(edit self, given: [(Text, Cell)], new: [(Text, Cell)]) -> i
     fails Conflict | Duplicate | UnknownFact | RepeatedColumn | UnknownColumn {
   wanted = @schema.arrange(given)
   replacements = @schema.arrange(new)
-  picked = Set.of(@store.find(wanted))
-  if picked.is_empty() { fail UnknownFact {} }
-  revision = Revision { picked, new: replacements }
-  @store.revise(revision) catch Clash(clash) { fail @conflict(clash) }
+  revision = Revision {
+    picked: @pick(wanted),
+    new: replacements,
+    kept: List.filled(wanted.size, true),
+  }
+
+  @revise(revision) catch Incomplete(_) { panic("a correction blanks no cell") }
   revision.picked.size
+}
+
+// Does what `correct` does, but the cells that depend on a changed one follow it. They're blanked,
+// unless they're given or new, and filled in from the facts that the table knew before the call.
+// That leaves out a fact that only these rows support, if it implies a cell that differs from a new
+// one.
+pub fn Table.reassign(edit self, given: [(Text, Cell)], new: [(Text, Cell)]) -> ignorable Size
+    fails Conflict | Incomplete | Duplicate | UnknownFact | RepeatedColumn | UnknownColumn {
+  wanted = @schema.arrange(given)
+  replacements = @schema.arrange(new)
+  kept = List.filled_by(wanted.size, at => wanted[at] is not none or replacements[at] is not none)
+  revision = Revision { picked: @pick(wanted), new: replacements, kept }
+  @revise(revision)
+  revision.picked.size
+}
+
+fn Table.pick(self, wanted: [Cell?]) -> Set<RowId> fails UnknownFact {
+  ids = @store.find(wanted)
+  if ids.is_empty() { fail UnknownFact {} }
+  Set.of(ids)
+}
+
+fn Table.revise(edit self, revision: Revision<Cell>) fails Conflict | Incomplete | Duplicate {
+  @store.revise(revision, @schema.dependencies) catch e {
+    match e {
+      Clash(clash) => fail @conflict(clash)
+      DeclaredClash(declared) => fail @declared_conflict(declared.clash)
+      Gaps(gaps) => fail Incomplete { columns: gaps.columns.map(column => @schema.name_of(column)) }
+      Duplicate(pair) => fail pair
+    }
+  }
 }
 
 // Gives a clash its names, with the declared rule that the store's rule came from.
@@ -331,14 +367,18 @@ fn Table.conflict(self, clash: Clash) -> Conflict {
   }
 
   rule = origin(@schema.dependencies, @store.rules[clash.rule].determining, clash.column)
-  conflict = Conflict {
-    rule: @schema.rules[rule],
-    row: clash.row,
-    column: @schema.name_of(clash.column),
-  }
-
-  spec declared = Clash { ..clash, rule }
+  declared = Clash { ..clash, rule }
+  conflict = @declared_conflict(declared)
   prove @spells(conflict, declared)
   proof traced_clash_is_fair(self, clash, declared)
   conflict
+}
+
+// Gives its names to a clash under a declared rule.
+fn Table.declared_conflict(self, clash: Clash) -> Conflict {
+  Conflict {
+    rule: @schema.rules[clash.rule],
+    row: clash.row,
+    column: @schema.name_of(clash.column),
+  }
 }

@@ -3,6 +3,12 @@
 
 part of store
 
+// A clash whose rule is a position among the declared rules, and not the store's.
+pub data DeclaredClash { clash: Clash }
+
+// What's worked out once for a revision, and then used for each of its rows.
+type Guide<Cell: Key + Copy + Owned> { blanking: List<Dependency>, overturned: FactSet<Cell> }
+
 // What a revision does to each index, and to the rows' keys. What it can't affect is left out.
 type Plan<Cell: Key + Copy + Owned> {
   moves: List<Move<Cell>?>,
@@ -10,8 +16,12 @@ type Plan<Cell: Key + Copy + Owned> {
   revised: ProofOnly<Rows<Cell>>,
 }
 
-pub fn Store.revise(edit self, revision: Revision<Cell>) fails Clash | Duplicate {
-  Plan { moves, keys, revised } = take @plan_revision(revision)
+// `declared` has the rules as they were declared, since those decide which cells are blanked.
+pub fn Store.revise(edit self, revision: Revision<Cell>, declared: [Dependency])
+    fails Clash | DeclaredClash | Gaps | Duplicate {
+  guide = Guide { blanking: revision.blanking(declared), overturned: @overturned(revision) }
+  Plan { moves, keys, revised } =
+    @plan_revision(revision, guide) else fail @gaps(revision, guide, declared)
 
   // The revised rows keep the rules, so two that have the same key are the same throughout.
   @rows.replace_keys(keys)
@@ -19,16 +29,16 @@ pub fn Store.revise(edit self, revision: Revision<Cell>) fails Clash | Duplicate
   @whole = revised
 }
 
-fn Store.plan_revision(self, revision: Revision<Cell>) -> Plan<Cell> fails Clash {
-  overturned = @overturned(revision)
-  may_change = revision.new.map(cell => cell is not none)
+// Returns none if a blank can't be filled.
+fn Store.plan_revision(self, revision: Revision<Cell>, guide: Guide<Cell>) -> Plan<Cell>?
+    fails Clash {
+  may_change = closure(guide.blanking, revision.new.map(cell => cell is not none))
   may_change_key = @key_columns.any(column => may_change[column])
   var moves = empty_moves<Cell>(@rules, may_change), keys = Map<RowId, List<Cell>>()
   var revised = @whole
   for id in revision.picked {
     row = @get(id) else panic("a picked row is there")
-    draft = @draft(row, revision, overturned)
-    after = without_gaps(draft) catch _ { panic("no cell is blanked") }
+    after = without_gaps(@draft(row, revision, guide)) catch Gaps(_) { return none }
     add_to_moves(edit moves, id, row, after)
     if may_change_key { keys[id] = cells_at(after, @key_columns) }
     revised = proof_only(revised.with_entry(id, after))
@@ -63,16 +73,13 @@ fn Store.overturned(self, revision: Revision<Cell>) -> FactSet<Cell> {
   overturned
 }
 
-// Returns what a picked row is to become. It fails if that contradicts a fact that isn't
-// overturned, as none is that an unpicked row supports.
-fn Store.draft(
-  self,
-  row: [Cell],
-  revision: Revision<Cell>,
-  overturned: FactSet<Cell>,
-) -> List<Cell?> fails Clash {
-  edited = List<Cell?>.filled_by(@width, column => some(revision.new[column] else row[column]))
-  fill(@indexes, edited, @whole, overturned) catch clash { fail @blame(clash, revision.picked) }
+// Returns what a picked row is to become, with a gap for each blank that can't be filled. It fails
+// if that contradicts a fact that isn't overturned, which covers every fact of an unpicked row.
+fn Store.draft(self, row: [Cell], revision: Revision<Cell>, guide: Guide<Cell>) -> List<Cell?>
+    fails Clash {
+  fill(@indexes, revision.blank(row, guide.blanking), @whole, guide.overturned) catch clash {
+    fail @blame(clash, revision.picked)
+  }
 }
 
 // Makes a clash name an unpicked row of the same fact, if there is one.
@@ -85,4 +92,49 @@ fn Store.blame(self, clash: Clash, picked: Set<RowId>) -> Clash {
   }
 
   clash
+}
+
+// Returns the columns that are left blank in any picked row, unless there's a clash to report
+// first.
+fn Store.gaps(self, revision: Revision<Cell>, guide: Guide<Cell>, declared: [Dependency]) -> Gaps
+    fails Clash | DeclaredClash {
+  var is_blank = List.filled(@width, false), witnesses = Map<(Size, List<Cell>), List<RowId>>()
+  for id in revision.picked {
+    draft = @draft(@get(id) else panic("a picked row is there"), revision, guide)
+    for column, cell in draft {
+      if cell is none { is_blank[column] = true }
+    }
+
+    // The store's rules only imply the declared ones for whole rows, since a gap cuts a chain.
+    for at, rule in declared {
+      determining = known_cells_at(draft, rule.determining) else continue
+      edit others = witnesses.get_or_insert((at, determining), [])
+
+      // A row is only kept as a witness if it has a determined cell that the others all lack.
+      var unseen = rule.determined.filter(column => draft[column] is not none)
+      for other in others {
+        rival = @draft(@get(other) else panic("a picked row is there"), revision, guide)
+        if first_dispute(draft, rival, rule.determined) is some(column) {
+          fail DeclaredClash { clash: Clash { rule: at, row: other, column } }
+        }
+
+        unseen.retain(column => rival[column] is none)
+      }
+
+      if not unseen.is_empty() { others.push(id) }
+    }
+  }
+
+  Gaps {
+    columns: List<Size>.filled_by(@width, column => column).filter(column => is_blank[column]),
+  }
+}
+
+// Returns the first of these columns in which two partial rows both have cells, and those differ.
+fn first_dispute<Cell: Key>(a: [Cell?], b: [Cell?], columns: [Size]) -> Size? {
+  for column in columns {
+    if a[column] is some(cell) and b[column] is some(other) and cell != other { return column }
+  }
+
+  none
 }
