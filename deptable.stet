@@ -55,6 +55,13 @@ pub UnknownFact is Shown {
   fn text(self) -> Text { "no row has the given cells" }
 }
 
+// The table has no row with this id.
+pub data UnknownRow { row: RowId }
+
+pub UnknownRow is Shown {
+  fn text(self) -> Text { "the table has no {@row}" }
+}
+
 pub type Table<Cell: Key + Copy + Owned> { schema: Schema, store: Store<Cell> }
   claim @store.width == @schema.columns.size
   claim is_cover(@store.rules, @schema.dependencies, @store.width)
@@ -323,6 +330,15 @@ pub fn Table.reassign(edit self, given: [(Text, Cell)], new: [(Text, Cell)]) -> 
   revision = Revision { picked: @pick(wanted), new: replacements, kept }
   @revise(revision)
   revision.picked.size
+}
+
+// Reassigns just this row, with no given columns.
+pub fn Table.reassign_row(edit self, id: RowId, new: [(Text, Cell)])
+    fails Conflict | Incomplete | Duplicate | UnknownRow | RepeatedColumn | UnknownColumn {
+  replacements = @schema.arrange(new)
+  if not @store.has(id) { fail UnknownRow { row: id } }
+  kept = replacements.map(cell => cell is not none)
+  @revise(Revision { picked: Set.of([id]), new: replacements, kept })
 }
 
 fn Table.pick(self, wanted: [Cell?]) -> Set<RowId> fails UnknownFact {

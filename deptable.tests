@@ -336,6 +336,7 @@ test "each refusal can be shown to a person" {
   expect "{RepeatedColumn { column: "zip" }}" == "the column zip is given twice"
   ids = four_streets().ids()
   expect "{Duplicate { row: ids[0], other: ids[2] }}" == "row 1 and row 3 would be identical"
+  expect "{UnknownRow { row: ids[3] }}" == "the table has no row 4"
 }
 
 test "a fact can't be changed for only some of its rows" {
@@ -486,7 +487,7 @@ test "each reassigned row is filled in by its own cells" {
   expect book.reassign(cells("sku=pen"), cells("sku=ink")) fails Duplicate { row, other }
   expect is_same(book, carts())
 
-  book.correct(cells("cart=c1 sku=pen"), cells("qty=7"))
+  book.reassign_row(row, cells("qty=7"))
   expect line(book, row) == "c1 EU pen 7 2"
   expect book.reassign(cells("sku=pen"), cells("sku=ink")) == 2
   expect lines(book) == "c1 EU ink 7 5, c1 EU ink 1 5, c2 US ink 4 6, c3 US ink 1 6"
@@ -532,4 +533,51 @@ test "rows that are left with blanks still conflict under a rule that the others
 test "a rule doesn't blank its own determining columns" {
   var book = table_of("a b c", [Rule(["a", "b"], ["b", "c"])], ["1 x p"])
   expect book.reassign([], cells("a=2")) fails Incomplete { columns: ["c"] }
+}
+
+test "one row can be reassigned, though not against a fact that it shares" {
+  var book = orders()
+  ids = book.ids()
+  (rule, row) = (book.rules()[1], ids[1])
+  expect book.reassign_row(ids[0], cells("zip=7000")) fails Conflict { rule, row, column: "zip" }
+  expect is_same(book, orders())
+
+  book.reassign_row(ids[0], cells("customer=cy"))
+  expect line(book, ids[0]) == "o1 cy 59000 Lille FR" and line(book, row) == "o2 ann 9000 Gand BE"
+}
+
+test "a removed row can't be reassigned, but the columns are checked first" {
+  var book = carts()
+  row = book.ids()[3]
+  book.remove(row)
+  expect book.reassign_row(row, cells("qty=2")) fails UnknownRow { row }
+  expect book.reassign_row(row, cells("colour=red")) fails UnknownColumn { column: "colour" }
+  expect book.reassign_row(row, cells("qty=2 qty=3")) fails RepeatedColumn { column: "qty" }
+}
+
+fn people() -> Table<Text> {
+  table_of(
+    "name zip area town",
+    [Rule(["zip"], ["town"]), Rule(["area"], ["town"])],
+    ["ann 9000 09 Ghent", "bob 2000 03 Antwerp"],
+  )
+}
+
+test "two facts that offer different cells for a blank are a conflict" {
+  var book = people()
+  (rule, row) = (book.rules()[1], book.ids()[0])
+  expect book.reassign_row(row, cells("zip=2000")) fails Conflict { rule, row, column: "town" }
+  expect is_same(book, people())
+}
+
+fn ann_with(text: Str) -> Text? {
+  var book = people()
+  ann = book.ids()[0]
+  book.reassign_row(ann, cells(text))
+  line(book, ann)
+}
+
+test ann_with {
+  "zip=9050"         => "ann 9050 09 Ghent"  // The town comes from her own fact for area 09.
+  "zip=2000 area=03" => "ann 2000 03 Antwerp"
 }

@@ -66,6 +66,12 @@ pub fn Store.new(width: Size, rules: [Dependency]) -> Store<Cell> {
 
 pub fn Store.size(self) -> Size { @rows.ids.size }
 
+pub fn Store.has(self, id: RowId) -> Bool {
+  claim result == @whole.has(id)
+
+  @rows.key_of(id) is not none
+}
+
 pub fn Store.ids(self) -> List<RowId> {
   claim result.size == @size() and result.all_distinct(id => id)
   claim every id: RowId { result.has(id) == @whole.has(id) }
