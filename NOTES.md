@@ -27,6 +27,7 @@ None.
 - Blanking goes by the rules as they were declared. So a rule that the others imply can blank a cell that they wouldn't, by reaching past a given or new column.
 - A rule with no determining columns keeps its determined ones the same in every row. A rule that's repeated or says nothing, such as a column determining itself, is accepted.
 - If an edit breaks several rules or contradicts several rows, the refusal names just one of each.
+- If two facts offer different cells for a blank, and one of those cells would contradict a row further down the chain, the `Conflict` may be for that instead.
 - A row that's both contradictory and incomplete is refused as a conflict.
 - If a call has both an unknown and a repeated column, the refusal is for whichever comes first, with the given cells before the new ones.
 - `change` doesn't spread to the columns further down. If a postal code moves to a town that's known to be in another country, it's refused unless it names that country too.

@@ -530,6 +530,20 @@ test "rows that are left with blanks still conflict under a rule that the others
   expect book.reassign([], cells("customer=cy")) fails Conflict { rule, column: "town", .. }
 }
 
+test "two rows conflict in a column, though an earlier one of their fact is left blank in it" {
+  rules: List<Rule> = [Rule(["cart"], ["price"]), Rule(["region", "sku"], ["price"])]
+  var book = table_of("cart region sku price", rules, [
+    "c1 UK pen 1", "c2 EU pen 2", "c3 US pen 3", "c4 EU ink 5", "c5 US ink 6",
+  ])
+
+  (rule, row) = (rules[0], book.ids()[1])
+  expect book.reassign(cells("sku=pen"), cells("cart=c9 sku=ink")) fails Conflict {
+    rule,
+    row,
+    column: "price",
+  }
+}
+
 test "a rule doesn't blank its own determining columns" {
   var book = table_of("a b c", [Rule(["a", "b"], ["b", "c"])], ["1 x p"])
   expect book.reassign([], cells("a=2")) fails Incomplete { columns: ["c"] }

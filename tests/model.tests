@@ -3,7 +3,7 @@
 
 import deptable {
   Conflict, Duplicate, Incomplete, NotDetermined, RepeatedColumn, RowId, Rule, Table, UnknownColumn,
-  UnknownFact,
+  UnknownFact, UnknownRow,
 }
 import random
 
@@ -156,8 +156,15 @@ fn check_change(edit table: Table<Int>, edit model: Model, given: Cells, new: Ce
   model = changed
 }
 
-// What an edit of the picked rows would leave, if nothing refused it.
-type Outcome { picked: List<RowId>, after: Model }
+// What an edit of the picked rows would leave, if nothing refused it. A row in `after` lacks each
+// cell that's left blank.
+type Outcome { picked: List<RowId>, after: Model, disputes: List<Dispute> = [] }
+
+// A row that facts offer different cells for one blank, with every cell that it has or is offered.
+type Dispute { blanked: List<Text>, offered: Set<(Text, Int)> }
+
+// A fact is known by its rule and a row that supports it.
+type Fact { rule: Rule, row: Cells }
 
 fn Model.corrected(self, picked: [RowId], new: Cells) -> Outcome {
   var after = copy self
@@ -170,14 +177,87 @@ fn Model.corrected(self, picked: [RowId], new: Cells) -> Outcome {
   Outcome { picked, after }
 }
 
-fn Outcome.has_conflict(self) -> Bool { @after.rows.any(entry => not @after.admits(entry.1)) }
+fn Model.reassigned(self, picked: [RowId], given: [Text], new: Cells) -> Outcome {
+  facts = @standing_facts(picked, new)
+  var after = copy self, disputes = List<Dispute>()
+  for edit entry in after.rows {
+    if not picked.has(entry.0) { continue }
+    blanked = @blanked(entry.1, given, new)
+    left = entry.1.filter((column, _) => not blanked.has(column))
+    var offered = Set.of(left.map((column, cell) => (column, new.get(column) else cell)))
+    for _ in 0..blanked.size * cell_count {
+      for fact in facts {
+        if not fact.applies_to(offered) { continue }
+        for column in fact.rule.determined {
+          if blanked.has(column) { offered.add((column, fact.row[column])) }
+        }
+      }
+    }
 
-fn Outcome.is_fair(self, conflict: Conflict) -> Bool {
-  other = @after.row(conflict.row) else return false
-  narrowed = Rule(conflict.rule.determining, [conflict.column])
-  @after.rules.has(conflict.rule)
-    and conflict.rule.determined.has(conflict.column)
-    and @after.rows.any(entry => @picked.has(entry.0) and breaks(entry.1, other, narrowed))
+    entry.1 = Map.of_pairs(offered.keys())
+    if entry.1.size < offered.size { disputes.push(Dispute { blanked, offered }) }
+  }
+
+  Outcome { picked, after, disputes }
+}
+
+fn Fact.applies_to(self, cells: Set<(Text, Int)>) -> Bool {
+  @rule.determining.all(column => cells.has((column, @row[column])))
+}
+
+fn Model.blanked(self, row: Cells, given: [Text], new: Cells) -> List<Text> {
+  var blanked = List<Text>()
+  for _ in @columns {
+    for rule in @rules {
+      if not rule.determining.any(name => differ(row, new, name) or blanked.has(name)) { continue }
+      for column in rule.determined {
+        is_spared = given.has(column) or new.has(column) or rule.determining.has(column)
+        if not is_spared { blanked.push_unique(column) }
+      }
+    }
+  }
+
+  blanked
+}
+
+// Returns the facts that a reassignment doesn't overturn.
+fn Model.standing_facts(self, picked: [RowId], new: Cells) -> List<Fact> {
+  var facts = List<Fact>()
+  for rule in @rules {
+    for (_, row) in @rows {
+      determining = row.filter((column, _) => rule.determining.has(column))
+      is_overturned = @having(determining).all(id => picked.has(id))
+        and new.any((column, _) => differ(@filled(determining), new, column))
+      if not is_overturned { facts.push(Fact { rule, row }) }
+    }
+  }
+
+  facts
+}
+
+fn Outcome.has_conflict(self) -> Bool {
+  not @disputes.is_empty() or @after.rows.any(entry => not @after.admits(entry.1))
+}
+
+fn Outcome.blanks(self) -> List<Text> {
+  @after.columns.filter(column => @after.rows.any(entry => not entry.1.has(column)))
+}
+
+fn Outcome.is_fair(self, conflict: Conflict, before: Model) -> Bool {
+  Conflict { rule, row, column } = conflict
+  other = @after.row(row) else return false
+  fact = Fact { rule, row: before.row(row) else return false }
+  narrowed = Rule(rule.determining, [column])
+  is_broken = @after.rows.any(entry => @picked.has(entry.0) and breaks(entry.1, other, narrowed))
+
+  // Whichever cell a disputed blank is given, the row may then contradict an unpicked one.
+  is_disputed = @disputes.any(dispute => {
+    fact.applies_to(dispute.offered)
+      and (dispute.blanked.has(column) or not @picked.has(row))
+      and dispute.offered.any(((name, cell)) => name == column and cell != fact.row[column])
+  })
+
+  before.rules.has(rule) and rule.determined.has(column) and (is_broken or is_disputed)
 }
 
 // `call` makes the edit, and returns how many rows it picked. If it succeeds, it's left to
@@ -185,14 +265,19 @@ fn Outcome.is_fair(self, conflict: Conflict) -> Bool {
 fn check_outcome(
   edit model: Model,
   outcome: Outcome,
-  call: fn() -> Size fails Conflict | Duplicate | UnknownFact | RepeatedColumn | UnknownColumn,
+  call: fn() -> Size fails Conflict | Incomplete | Duplicate | UnknownFact | RepeatedColumn | UnknownColumn,
 ) {
   count = call() catch e {
     match e {
       UnknownFact(_) => expect outcome.picked == []
-      Conflict(conflict) => expect outcome.is_fair(conflict)
+      Conflict(conflict) => expect outcome.is_fair(conflict, model)
+      Incomplete(gaps) => {
+        expect not outcome.has_conflict()
+          and gaps.columns == outcome.blanks()
+          and gaps.columns != []
+      }
       Duplicate(pair) => {
-        expect not outcome.has_conflict() and pair.row < pair.other
+        expect not outcome.has_conflict() and outcome.blanks() == [] and pair.row < pair.other
         expect outcome.after.row(pair.row) is some(row) and outcome.after.row(pair.other) == row
       }
       else => panic("the columns were all declared, and none is repeated")
@@ -201,13 +286,27 @@ fn check_outcome(
     return
   }
 
-  expect count == outcome.picked.size and count > 0 and not outcome.has_conflict()
+  expect count == outcome.picked.size and count > 0
+  expect not outcome.has_conflict() and outcome.blanks() == []
   model = outcome.after
 }
 
 fn check_correct(edit table: Table<Int>, edit model: Model, given: Cells, new: Cells) {
   outcome = model.corrected(model.having(given), new)
   check_outcome(edit model, outcome, () => table.correct(given.into_list(), new.into_list()))
+}
+
+fn check_reassign(edit table: Table<Int>, edit model: Model, given: Cells, new: Cells) {
+  outcome = model.reassigned(model.having(given), given.keys(), new)
+  check_outcome(edit model, outcome, () => table.reassign(given.into_list(), new.into_list()))
+}
+
+fn check_reassign_row(edit table: Table<Int>, edit model: Model, id: RowId, new: Cells) {
+  outcome = model.reassigned([id], [], new)
+  check_outcome(edit model, outcome, () => {
+    table.reassign_row(id, new.into_list()) catch UnknownRow(_) { panic("the row is there") }
+    1
+  })
 }
 
 fn check_state(table: Table<Int>, model: Model) {
@@ -234,6 +333,17 @@ fn random_model(edit rng: random.Rng) -> Model {
   columns = List.filled_by(rng.below(6), at => "c{at}")
   rules = List.filled_by(rng.below(5), _ => {
     Rule(some_columns(edit rng, columns, 40), some_columns(edit rng, columns, 30))
+  })
+
+  Model { columns, rules }
+}
+
+// Short rules make more chains, and more columns that two rules determine.
+fn model_with_short_rules(edit rng: random.Rng) -> Model {
+  columns = List.filled_by(3 + rng.below(4), at => "c{at}")
+  rules = List.filled_by(2 + rng.below(4), _ => {
+    order = some_columns(edit rng, columns, 100)
+    Rule(order[1..2 + rng.below(2)], [order[0]])
   })
 
   Model { columns, rules }
@@ -266,7 +376,13 @@ test "a table agrees with a plain list of rows" (seed: u64) {
 }
 
 test "rows that are edited in place agree with a plain list of rows" (seed: u64) {
-  var rng = random.new(seed), model = random_model(edit rng)
+  var rng = random.new(seed)
+  var model = if rng.below(3) == 0 {
+    random_model(edit rng)
+  } else {
+    model_with_short_rules(edit rng)
+  }
+
   var table = Table<Int>.new(model.columns, model.rules)
 
   // The fewer the rows, the likelier it is that only picked ones support a fact.
@@ -277,7 +393,14 @@ test "rows that are edited in place agree with a plain list of rows" (seed: u64)
   for _ in 0..40 {
     given = some_cells(edit rng, model.columns, 25)
     new = some_cells(edit rng, model.columns, 30)
-    check_correct(edit table, edit model, given, new)
+    match rng.below(4) {
+      0 => check_correct(edit table, edit model, given, new)
+      1..=2 => check_reassign(edit table, edit model, given, new)
+      else => if rng.choice(table.ids()) is some(id) {
+        check_reassign_row(edit table, edit model, id, new)
+      }
+    }
+
     check_state(table, model)
     cells = some_cells(edit rng, model.columns, 50)
     check_complete(table, model, cells)
