@@ -1,7 +1,7 @@
 // Checks the costs that README.md gives. It has `stet eval --cost` run the functions below, since
 // that counts their work and memory, and a count doesn't depend on how busy the machine is.
 
-import deptable { Conflict, NotDetermined, RowId, Rule, Table }
+import deptable { Conflict, Duplicate, Incomplete, NotDetermined, RowId, Rule, Table }
 import exec
 import json { Json }
 import random
@@ -22,6 +22,13 @@ pub type Call =
   | change_large_fact
   | change_small_fact
   | refuse_change
+  | correct_by_key
+  | correct_small_fact
+  | refuse_correct
+  | reassign_small_fact
+  | reassign_to_unknown_fact
+  | reassign_row
+  | refuse_reassign_row
 
 // A zip always has ten rows, but a town has half of them all.
 fn addresses(size: Size, more_rules: List<Rule>) -> Table<Int> {
@@ -66,16 +73,30 @@ pub fn make(call: Call?, size: Size) {
     :change_large_fact => book.change([("town", 0)], [("country", 1)])
     :change_small_fact => book.change([("zip", 50)], [("town", 1)])
     :refuse_change => book.change([("zip", 50)], [("country", 1)]) catch Conflict(_) { return }
+    :correct_by_key => book.correct([("house", 500), ("zip", 50)], [("house", -1)])
+    :correct_small_fact => book.correct([("zip", 50)], [("zip", -1)])
+    :refuse_correct => book.correct([("zip", 0)], [("country", 1)]) catch Conflict(_) { return }
+    :reassign_small_fact => book.reassign([("zip", 0)], [("zip", 1)])
+    :reassign_to_unknown_fact => book.reassign([("zip", 0)], [("zip", -1)]) catch Incomplete(_) {
+      return
+    }
+    :reassign_row => book.reassign_row(ids[0], [("zip", 1)])
+    :refuse_reassign_row => book.reassign_row(ids[0], [("country", 1)]) catch Conflict(_) { return }
   }
 }
 
-// A thousand houses are in one zip. It's in one of two towns, which each have a history.
-fn towns_with_histories(history_size: Size) -> Table<Text> {
-  var book = Table<Text>.new(
-    ["house", "zip", "town", "history"],
-    [Rule(["zip"], ["town"]), Rule(["town"], ["history"])],
-  )
+// Picks every row, so that only picked rows support each fact.
+pub fn edit_every_row(size: Size) {
+  var book = addresses(size, [])
+  book.correct([], [("country", 1)])
+  book.reassign([], [("zip", 1)])
+  book.reassign([], [("town", -1)]) catch Incomplete(_) { return }
+}
 
+// A thousand houses are in one zip. It's in one of two towns, which each have a history.
+fn towns_with_histories(history_size: Size, more_rules: List<Rule> = []) -> Table<Text> {
+  rules: List<Rule> = [Rule(["zip"], ["town"]), Rule(["town"], ["history"])]
+  var book = Table<Text>.new(["house", "zip", "town", "history"], rules + more_rules)
   history = "h".repeat(history_size)
   _ = book.insert([("house", "0"), ("zip", "9000"), ("town", "Gand"), ("history", history)])
   _ = book.insert([("house", "0"), ("zip", "2000"), ("town", "Antwerp"), ("history", history)])
@@ -109,6 +130,48 @@ pub fn make_every_call(history_size: Size) {
       }
     }
   }
+}
+
+// Corrects and reassigns the thousand houses, with each set of new columns. The extra rule is
+// implied, and has a fact for each row, which determines the history.
+pub fn edit_in_place(history_size: Size) {
+  book = towns_with_histories(history_size, [Rule(["house", "zip"], ["history"])])
+  for columns in subsets(book.columns()) {
+    for value in ["2000", "Antwerp", "Ghent"] {
+      for is_correction in [true, false] {
+        var edited = copy book
+        given: List<(Text, Text)> = [("zip", "9000")]
+        new = columns.map(column => (column, Text(value)))
+        {
+          if is_correction { edited.correct(given, new) } else { edited.reassign(given, new) }
+        } catch e {
+          if e is not (Conflict(_) | Incomplete(_) | Duplicate(_)) { panic("the zip has rows") }
+        }
+      }
+    }
+  }
+}
+
+// Each order is left with a blank price, and keeps a history that an implied rule determines.
+pub fn leave_blanks(history_size: Size) {
+  var book = Table<Text>.new(
+    ["order", "sku", "price", "town", "history"],
+    [Rule(["order"], ["town", "history"]), Rule(["town"], ["history"]), Rule(["sku"], ["price"])],
+  )
+
+  history = "h".repeat(history_size)
+  for order in 0..1000 {
+    _ = book.insert([
+      ("order", "{order}"),
+      ("sku", "pen"),
+      ("price", "2"),
+      ("town", "Gand"),
+      ("history", history),
+    ])
+  }
+
+  book.reassign([], [("sku", "cap")]) catch Incomplete(_) { return }
+  panic("a cap has no price")
 }
 
 fn subsets(columns: [Text]) -> List<List<Text>> {
@@ -236,6 +299,11 @@ fn main() {
     if not (0 < large[at] <= 2 * small[at]) { fail Wrong { what: "the work of {call.name}" } }
   }
 
+  few = measure("edit_every_row(1000)").work
+  many = measure("edit_every_row(20000)").work
+  Console.print("edit_every_row: {few} units of work, and {many} with 20 times the rows")
+  if many > 25 * few { fail Wrong { what: "the work of edit_every_row" } }
+
   plain = measure("fill_table(false)").peak_bytes
   wordy = measure("fill_table(true)").peak_bytes
   Console.print("memory: {plain} bytes, and {wordy} with repeated and implied rules")
@@ -245,6 +313,8 @@ fn main() {
 
   check_copies("make_every_call")
   check_copies("rename_town")
+  check_copies("edit_in_place")
+  check_copies("leave_blanks")
   check_rounds("come_and_go")
   check_rounds("ship_box")
   check_widths("declare_at_random")

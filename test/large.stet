@@ -1,7 +1,7 @@
 // Takes a large table through each call, checks the answers, and prints how long each stage took.
 // The number of rows may be given as an argument.
 
-import deptable { Conflict, Rule, Table }
+import deptable { Conflict, Incomplete, Rule, Table }
 
 const zip_count = 1000
 const town_count = 100
@@ -38,6 +38,9 @@ fn many_columns(width: Size) {
     id = chain.insert(columns.map(column => (column, 7)))
     ensure(chain.identifies(["c0"]) and not chain.identifies(["c1"]), "the chain's key")
     ensure(chain.get(id) == chain.complete([("c0", 7)]), "the chain's row")
+    ensure(chain.correct([], [("c1", 8)]) == 1, "the corrected chain")
+    chain.reassign_row(id, [("c0", 8), ("c1", 8)])
+    ensure(chain.get(id) == chain.complete([("c0", 8)]), "the reassigned chain")
   })
 }
 
@@ -85,6 +88,24 @@ fn many_rows(size: Int) {
       book.change([("zip", zip)], [("country", 3)]) catch Conflict(_) { continue }
       fail Wrong { what: "a town in two countries" }
     }
+  })
+
+  timed("correct a town that every row is in", () => {
+    ensure(book.correct([("town", -1)], [("town", -2)]) == size, "the corrected rows")
+  })
+
+  timed("reassign each row to the next zip", () => {
+    for house, id in book.ids() { book.reassign_row(id, [("zip", (house + 1) % zip_count)]) }
+  })
+
+  timed("refuse to reassign every row to an unknown town", () => {
+    book.reassign([], [("town", -3)]) catch Incomplete(_) { return }
+    fail Wrong { what: "a guessed country" }
+  })
+
+  timed("reassign every row to one zip", () => {
+    ensure(book.reassign([], [("zip", 0)]) == size, "the reassigned rows")
+    ensure(book.find([("zip", 0), ("town", -2), ("country", 2)]).size == size, "the zip's rows")
   })
 
   timed("remove each row", () => {
