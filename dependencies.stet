@@ -62,6 +62,18 @@ fn users_by_column(dependencies: [Dependency], width: Size) -> List<List<Size>> 
   users
 }
 
+// Returns the closure of the columns in a list.
+pub fn closure_of(dependencies: [Dependency], columns: [Size], width: Size) -> List<Bool> {
+  proved require are_within(columns, width)
+  proved require every dependency in dependencies { dependency.fits(width) }
+  claim result.size == width
+  claim every column in 0..width {
+    result[column] == leads_to(dependencies, columns, column, width)
+  }
+
+  closure(dependencies, List.filled_by(width, column => columns.has(column)))
+}
+
 pub fn determines_all(dependencies: [Dependency], given: [Bool]) -> Bool {
   proved require every dependency in dependencies { dependency.fits(given.size) }
   claim result == is_superkey(dependencies, given)
@@ -98,6 +110,9 @@ pub fn minimal_key(dependencies: [Dependency], width: Size) -> List<Size> {
 
 // Says whether two sets have a column in common.
 pub fn overlap(a: [Bool], b: [Bool]) -> Bool {
+  proved require a.size == b.size
+  claim result == any column in 0..a.size { a[column] and b[column] }
+
   for column, is_in_a in a {
     if is_in_a and b[column] { return true }
   }
@@ -147,6 +162,15 @@ pub spec fn is_superkey(dependencies: [Dependency], given: [Bool]) -> Bool {
 pub spec fn determines(dependencies: [Dependency], given: [Bool], column: Int) -> Bool {
   every agreed: List<Bool> {
     if includes(agreed, given) and is_closed(dependencies, agreed) { agreed.get(column) == true }
+  }
+}
+
+// The same, for the columns in a list.
+pub spec fn leads_to(dependencies: [Dependency], columns: [Size], column: Int, width: Int) -> Bool {
+  every agreed: List<Bool> {
+    if agreed.size == width and covers(agreed, columns) and is_closed(dependencies, agreed) {
+      agreed.get(column) == true
+    }
   }
 }
 

@@ -309,6 +309,7 @@ pub fn Table.correct(edit self, given: [(Text, Cell)], new: [(Text, Cell)]) -> i
   wanted = @schema.arrange(given)
   replacements = @schema.arrange(new)
   revision = Revision {
+    rules: @schema.dependencies,
     picked: @pick(wanted),
     new: replacements,
     kept: List.filled(wanted.size, true),
@@ -327,7 +328,13 @@ pub fn Table.reassign(edit self, given: [(Text, Cell)], new: [(Text, Cell)]) -> 
   wanted = @schema.arrange(given)
   replacements = @schema.arrange(new)
   kept = List.filled_by(wanted.size, at => wanted[at] is not none or replacements[at] is not none)
-  revision = Revision { picked: @pick(wanted), new: replacements, kept }
+  revision = Revision {
+    rules: @schema.dependencies,
+    picked: @pick(wanted),
+    new: replacements,
+    kept,
+  }
+
   @revise(revision)
   revision.picked.size
 }
@@ -338,7 +345,7 @@ pub fn Table.reassign_row(edit self, id: RowId, new: [(Text, Cell)])
   replacements = @schema.arrange(new)
   if not @store.has(id) { fail UnknownRow { row: id } }
   kept = replacements.map(cell => cell is not none)
-  @revise(Revision { picked: Set.of([id]), new: replacements, kept })
+  @revise(Revision { rules: @schema.dependencies, picked: Set.of([id]), new: replacements, kept })
 }
 
 fn Table.pick(self, wanted: [Cell?]) -> Set<RowId> fails UnknownFact {
@@ -348,7 +355,7 @@ fn Table.pick(self, wanted: [Cell?]) -> Set<RowId> fails UnknownFact {
 }
 
 fn Table.revise(edit self, revision: Revision<Cell>) fails Conflict | Incomplete | Duplicate {
-  @store.revise(revision, @schema.dependencies) catch e {
+  @store.revise(revision) catch e {
     match e {
       Clash(clash) => fail @conflict(clash)
       DeclaredClash(declared) => fail @declared_conflict(declared.clash)

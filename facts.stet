@@ -32,6 +32,12 @@ pub fn FactSet.has(self, rule: Size, determining: [Cell]) -> Bool {
 }
 
 pub fn FactSet.add(edit self, rule: Size, take determining: List<Cell>) {
+  claim every at: Size {
+    every cells: List<Cell> {
+      @has(at, cells) == ((old self).has(at, cells) or (at == rule and cells == old determining))
+    }
+  }
+
   @by_rule.get_or_insert(rule, Set()).put(determining)
 }
 
@@ -163,7 +169,11 @@ pub fn fill<Cell: Key + Copy + Owned>(
 
   // Nothing that's implied is left out.
   claim if succeeds {
-    grows_to(old given, result) and every index in indexes { is_settled(result, index.rule, rows) }
+    grows_to(old given, result) and heeds_all(result, indexes, rows, ignored)
+  }
+
+  claim if succeeds and ignored.by_rule.is_empty() {
+    every index in indexes { is_settled(result, index.rule, rows) }
   }
 
   // Nothing is guessed, and nothing is refused that some row could have.
@@ -171,7 +181,16 @@ pub fn fill<Cell: Key + Copy + Owned>(
     if matches(row, old given) and admit(indexes, rows, row) { succeeds and matches(row, result) }
   }
 
-  claim if succeeds { is_completion(old given, result, rules_of(indexes), rows) }
+  claim every other: List<Cell?> {
+    if grows_to(old given, other) and heeds_all(other, indexes, rows, ignored) {
+      succeeds and grows_to(result, other)
+    }
+  }
+
+  claim if succeeds and ignored.by_rule.is_empty() {
+    is_completion(old given, result, rules_of(indexes), rows)
+  }
+
   claim if fails Clash(clash) { clash.is_fair(rules_of(indexes), rows, old given) }
 
   var partial = given, is_consulted = List.filled(indexes.size, false)
@@ -183,7 +202,13 @@ pub fn fill<Cell: Key + Copy + Owned>(
 
     invariant every at, index in indexes {
       if is_consulted[at] {
-        is_known(partial, index.rule.determining) and is_settled(partial, index.rule, rows)
+        is_known(partial, index.rule.determining) and heeds(partial, at, index.rule, rows, ignored)
+      }
+    }
+
+    invariant every other: List<Cell?> {
+      if grows_to(old given, other) and heeds_all(other, indexes, rows, ignored) {
+        grows_to(partial, other)
       }
     }
 
@@ -191,6 +216,12 @@ pub fn fill<Cell: Key + Copy + Owned>(
     var has_advanced = false
     spec at_start = is_consulted.count_of(true)
     for rule, index in indexes {
+      invariant every other: List<Cell?> {
+        if grows_to(old given, other) and heeds_all(other, indexes, rows, ignored) {
+          grows_to(partial, other)
+        }
+      }
+
       invariant every row: List<Cell> {
         if matches(row, old given) and admit(indexes, rows, row) { matches(row, partial) }
       }
@@ -240,6 +271,12 @@ fn Index.apply(
     }
   }
 
+  claim every other: List<Cell?> {
+    if grows_to(old partial, other) and is_settled(other, @rule, rows) {
+      result is none and grows_to(partial, other)
+    }
+  }
+
   claim if result is some((id, column)) {
     rows.get(id) is some(row) and contradicts(partial, row, @rule, column)
   }
@@ -271,6 +308,33 @@ pub spec fn Index.describes(self, rows: Rows<Cell>) -> Bool {
         rows.get(id) is some(row) and project(row, @rule.determining) == determining
       }
     }
+}
+
+// Whether a partial row has all that the rule at this position implies for it, by the facts that
+// aren't ignored.
+pub spec fn heeds<Cell: Key + Copy + Owned>(
+  partial: [Cell?],
+  at: Size,
+  rule: Dependency,
+  rows: Rows<Cell>,
+  ignored: FactSet<Cell>,
+) -> Bool {
+  every _, row in rows {
+    if shares(partial, row, rule.determining) {
+      shares(partial, row, rule.determined) or ignored.has(at, project(row, rule.determining))
+    }
+  }
+}
+
+pub spec fn heeds_all<Cell: Key + Copy + Owned>(
+  partial: [Cell?],
+  indexes: [Index<Cell>],
+  rows: Rows<Cell>,
+  ignored: FactSet<Cell>,
+) -> Bool {
+  every at: Size {
+    at >= indexes.size or heeds(partial, at, indexes[at].rule, rows, ignored)
+  }
 }
 
 // Whether a row keeps every rule with each of these rows.

@@ -16,12 +16,10 @@ type Plan<Cell: Key + Copy + Owned> {
   revised: ProofOnly<Rows<Cell>>,
 }
 
-// `declared` has the rules as they were declared, since those decide which cells are blanked.
-pub fn Store.revise(edit self, revision: Revision<Cell>, declared: [Dependency])
+pub fn Store.revise(edit self, revision: Revision<Cell>)
     fails Clash | DeclaredClash | Gaps | Duplicate {
-  guide = Guide { blanking: revision.blanking(declared), overturned: @overturned(revision) }
-  Plan { moves, keys, revised } =
-    @plan_revision(revision, guide) else fail @gaps(revision, guide, declared)
+  guide = Guide { blanking: revision.blanking(), overturned: @overturned(revision) }
+  Plan { moves, keys, revised } = @plan_revision(revision, guide) else fail @gaps(revision, guide)
 
   // The revised rows keep the rules, so two that have the same key are the same throughout.
   @rows.replace_keys(keys)
@@ -32,7 +30,7 @@ pub fn Store.revise(edit self, revision: Revision<Cell>, declared: [Dependency])
 // Returns none if a blank can't be filled.
 fn Store.plan_revision(self, revision: Revision<Cell>, guide: Guide<Cell>) -> Plan<Cell>?
     fails Clash {
-  may_change = closure(guide.blanking, revision.new.map(cell => cell is not none))
+  may_change = revision.reach(guide.blanking)
   may_change_key = @key_columns.any(column => may_change[column])
   var moves = empty_moves<Cell>(@rules, may_change), keys = Map<RowId, List<Cell>>()
   var revised = @whole
@@ -50,10 +48,7 @@ fn Store.plan_revision(self, revision: Revision<Cell>, guide: Guide<Cell>) -> Pl
 // Returns the facts that only picked rows support, and whose determining cells imply a cell that
 // differs from a new one.
 fn Store.overturned(self, revision: Revision<Cell>) -> FactSet<Cell> {
-  implied = @rules.map(rule => {
-    closure(@rules, List.filled_by(@width, column => rule.determining.has(column)))
-  })
-
+  implied = @rules.map(rule => closure_of(revision.rules, rule.determining, @width))
   var overturned = FactSet<Cell> {}
   for id in revision.picked {
     row = @get(id) else panic("a picked row is there")
@@ -96,7 +91,7 @@ fn Store.blame(self, clash: Clash, picked: Set<RowId>) -> Clash {
 
 // Returns the columns that are left blank in any picked row, unless there's a clash to report
 // first.
-fn Store.gaps(self, revision: Revision<Cell>, guide: Guide<Cell>, declared: [Dependency]) -> Gaps
+fn Store.gaps(self, revision: Revision<Cell>, guide: Guide<Cell>) -> Gaps
     fails Clash | DeclaredClash {
   var is_blank = List.filled(@width, false), witnesses = Map<(Size, List<Cell>), List<RowId>>()
   for id in revision.picked {
@@ -106,7 +101,7 @@ fn Store.gaps(self, revision: Revision<Cell>, guide: Guide<Cell>, declared: [Dep
     }
 
     // The store's rules only imply the declared ones for whole rows, since a gap cuts a chain.
-    for at, rule in declared {
+    for at, rule in revision.rules {
       determining = known_cells_at(draft, rule.determining) else continue
       edit others = witnesses.get_or_insert((at, determining), [])
 

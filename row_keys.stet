@@ -85,31 +85,100 @@ pub fn RowKeys.replace_key(edit self, id: RowId, take key: List<Cell>) {
   claim every other: RowId { other == id or @key_of(other) == (old self).key_of(other) }
 
   @remove(id)
+  @put_back(id, key)
+}
+
+// Gives these rows new keys all at once, so one may take a key that another gives up.
+pub fn RowKeys.replace_keys(edit self, new_keys: Map<RowId, List<Cell>>) fails Duplicate {
+  proved require every id, _ in new_keys { @key_of(id) is not none }
+  claim @last_number == old @last_number
+  claim if fails { identical(self, old self) }
+  claim if fails Duplicate(e) {
+    e.row < e.other and (old self).would_share(new_keys, e.row, e.other)
+  }
+
+  claim if succeeds {
+    every id: RowId { @key_of(id) == (old self).next_key(new_keys, id) }
+  }
+
+  if @sharers(new_keys) is some((a, b)) {
+    fail if a < b { Duplicate { row: a, other: b } } else { Duplicate { row: b, other: a } }
+  }
+
+  for id, _ in new_keys {
+    invariant @last_number == old @last_number
+    invariant every other: RowId {
+      if new_keys.has(other) and not _rest.has(other) {
+        @key_of(other) is none
+      } else {
+        @key_of(other) == (old self).key_of(other)
+      }
+    }
+
+    @remove(id)
+  }
+
+  for id, key in new_keys {
+    invariant @last_number == old @last_number
+    invariant every other: RowId {
+      if _rest.has(other) {
+        @key_of(other) is none
+      } else {
+        @key_of(other) == (old self).next_key(new_keys, other)
+      }
+    }
+
+    @put_back(id, key)
+  }
+}
+
+fn RowKeys.put_back(edit self, id: RowId, take key: List<Cell>) {
+  proved require @key_of(id) is none, id.number <= @last_number
+  proved require every other: RowId { @key_of(other) != key }
+  claim @key_of(id) == old key and @last_number == old @last_number
+  claim every other: RowId { other == id or @key_of(other) == (old self).key_of(other) }
+
   prove @id_of(key) is none
   @keys.put(key)
   @ids.put(id)
 }
 
-// Gives these rows new keys all at once, so one may take a key that another gives up.
-pub fn RowKeys.replace_keys(edit self, new_keys: Map<RowId, List<Cell>>) fails Duplicate {
-  if @sharers(new_keys) is some((a, b)) {
-    fail if a < b { Duplicate { row: a, other: b } } else { Duplicate { row: b, other: a } }
-  }
-
-  for id, _ in new_keys { @remove(id) }
-  for id, key in new_keys {
-    @keys.put(key)
-    @ids.put(id)
-  }
-}
-
 // Looks for two rows that would have the same key, if these rows had these keys.
 fn RowKeys.sharers(self, new_keys: Map<RowId, List<Cell>>) -> (RowId, RowId)? {
+  claim if result is some((a, b)) {
+    @would_share(new_keys, a, b)
+  } else {
+    every a, _ in new_keys {
+      every b: RowId { not @would_share(new_keys, a, b) }
+    }
+  }
+
   var owners = Map<List<Cell>, RowId>()
   for id, key in new_keys {
+    invariant every owned, owner in owners { new_keys.get(owner) == owned and not _rest.has(owner) }
+    invariant every done, owned in new_keys {
+      _rest.has(done)
+        or (owners.get(owned) == done
+          and every other: RowId { @key_of(other) != owned or new_keys.has(other) })
+    }
+
     if @id_of(key) is some(other) and not new_keys.has(other) { return (id, other) }
     if owners.put(key, id) is some(other) { return (id, other) }
   }
 
   none
+}
+
+// The key that a row would have, if some rows were given new ones.
+pub spec fn RowKeys.next_key(self, new_keys: Map<RowId, List<Cell>>, id: RowId) -> [Cell]? {
+  if new_keys.get(id) is some(key) { key } else { @key_of(id) }
+}
+
+pub spec fn RowKeys.would_share(
+  self,
+  new_keys: Map<RowId, List<Cell>>,
+  a: RowId,
+  b: RowId,
+) -> Bool {
+  a != b and @next_key(new_keys, a) is some(key) and @next_key(new_keys, b) == key
 }

@@ -4,7 +4,7 @@
 // Its other cells are stored once for each fact, and are looked up when the row is read.
 
 import ./dependencies {
-  Dependency, are_within, closure, covers, determines, includes, is_closed, is_key_list,
+  Dependency, are_within, closure, closure_of, covers, determines, includes, is_closed, is_key_list,
   is_minimal_key, minimal_key, overlap,
 }
 import ./facts {

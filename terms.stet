@@ -61,6 +61,16 @@ pub spec fn contradicts<Cell: Key>(
     and cell != row[column]
 }
 
+// Whether two partial rows break a rule, by the cells that they both have.
+pub spec fn dispute<Cell: Key>(a: [Cell?], b: [Cell?], rule: Dependency) -> Bool {
+  a.size == b.size
+    and rule.fits(a.size)
+    and (every column in rule.determining { a[column] is not none and a[column] == b[column] })
+    and any column in rule.determined {
+      a[column] is not none and b[column] is not none and a[column] != b[column]
+    }
+}
+
 // Whether these are a partial row's cells in these columns.
 pub spec fn is_projection<Cell: Key>(cells: [Cell], partial: [Cell?], columns: [Size]) -> Bool {
   cells.size == columns.size
