@@ -192,6 +192,11 @@ pub fn fill<Cell: Key + Copy + Owned>(
   }
 
   claim if fails Clash(clash) { clash.is_fair(rules_of(indexes), rows, old given) }
+  claim if fails Clash(clash) {
+    indexes.get(clash.rule) is some(index)
+      and rows.get(clash.row) is some(row)
+      and not ignored.has(clash.rule, project(row, index.rule.determining))
+  }
 
   var partial = given, is_consulted = List.filled(indexes.size, false)
   spec var stages: List<List<Cell?>> = []

@@ -1,9 +1,9 @@
 // Moves the rows that a change affects from one fact to another.
 
 import ./dependencies { Dependency }
-import ./facts { Clash, Fact, Index, cells_at }
+import ./facts { Clash, Fact, Index, cells_at, described_rows_obey }
 import ./row_keys { RowId }
-import ./terms { Rows, admits, agree, keep_rule, obey, project }
+import ./terms { Rows, admits, agree, differ_within, is_replaced, keep_rule, obey, project }
 
 // What a change does to one rule's index. The two indexes here have just the changing rows, as they
 // are and as they will be. So a fact is held once, however many of those rows support it.
@@ -47,6 +47,9 @@ pub fn empty_moves<Cell: Key + Copy + Owned>(
   rules: [Dependency],
   may_change: [Bool],
 ) -> List<Move<Cell>?> {
+  proved require every rule in rules { rule.fits(may_change.size) }
+  claim are_moves(result, rules, may_change, SpecMap(), SpecMap())
+
   rules.map(rule => {
     is_affected = rule.determining.any(column => may_change[column])
       or rule.determined.any(column => may_change[column])
@@ -61,7 +64,34 @@ pub fn add_to_moves<Cell: Key + Copy + Owned>(
   row: [Cell],
   changed: [Cell],
 ) fails Clash {
+  proved require row.size == changed.size and every planned in moves {
+    if planned is some(move) {
+      not move.before.has(id)
+        and not move.after.has(id)
+        and move.rule.fits(row.size)
+        and admits(move.rule, move.before, row)
+    }
+  }
+
+  claim if succeeds {
+    moves.size == old moves.size
+      and every at, planned in moves { has_added(planned, (old moves)[at], id, row, changed) }
+  }
+
+  claim if fails Clash(clash) {
+    (old moves).get(clash.rule) is some(some(move))
+      and move.is_rival(changed, clash.row, clash.column)
+  }
+
   for rule, edit planned in moves {
+    invariant moves.size == old moves.size and every at, other in moves {
+      if at < rule {
+        has_added(other, (old moves)[at], id, row, changed)
+      } else {
+        identical(other, (old moves)[at])
+      }
+    }
+
     if edit planned is some(move) {
       if move.rival(changed) is some((other, column)) { fail Clash { rule, row: other, column } }
       move.add(id, row, changed)
@@ -72,7 +102,17 @@ pub fn add_to_moves<Cell: Key + Copy + Owned>(
 // Looks for a row in this move that another changed row would contradict. Returns it with the
 // column where they differ.
 fn Move.rival(self, changed: [Cell]) -> (RowId, Size)? {
+  proved require @rule.fits(changed.size)
+  claim if result is some((id, column)) {
+    @is_rival(changed, id, column)
+  } else {
+    admits(@rule, @after, changed)
+  }
+
   fact = try @arriving.facts.get(cells_at(changed, @rule.determining))
+  spec witness = @after[fact.rows.key_at(0)]
+  prove agree(changed, witness, @rule.determining)
+    and fact.cells == project(witness, @rule.determined)
   for at, column in @rule.determined {
     if fact.cells[at] != changed[column] { return (fact.rows.key_at(0), column) }
   }
@@ -157,14 +197,7 @@ pub fn apply_moves<Cell: Key + Copy + Owned>(
   rows: ProofOnly<Rows<Cell>>,
   changed: ProofOnly<Rows<Cell>>,
 ) {
-  proved require moves.size == indexes.size and every at, index in indexes {
-    if moves[at] is some(move) {
-      move.can_apply(index, rows, changed)
-    } else {
-      index.describes(changed)
-    }
-  }
-
+  proved require can_apply_all(moves, indexes, rows, changed)
   claim indexes.size == old indexes.size and every at, index in indexes {
     index.rule == (old indexes)[at].rule and index.describes(changed)
   }
@@ -288,13 +321,82 @@ pub spec fn Move.can_apply(
   rows: Rows<Cell>,
   changed: Rows<Cell>,
 ) -> Bool {
-  index.rule == @rule and index.describes(rows) and obey(changed, @rule) and every id: RowId {
-    if @before.has(id) {
-      @after.has(id) and @before.get(id) == rows.get(id) and @after.get(id) == changed.get(id)
+  index.rule == @rule
+    and index.describes(rows)
+    and obey(changed, @rule)
+    and is_replaced(rows, changed, @before, @after)
+}
+
+// Whether each index either has such a move, or needs none.
+pub spec fn can_apply_all<Cell: Key + Copy + Owned>(
+  moves: [Move<Cell>?],
+  indexes: [Index<Cell>],
+  rows: Rows<Cell>,
+  changed: Rows<Cell>,
+) -> Bool {
+  moves.size == indexes.size and every at, index in indexes {
+    if moves[at] is some(move) {
+      move.can_apply(index, rows, changed)
     } else {
-      not @after.has(id) and rows.get(id) == changed.get(id)
+      index.describes(changed)
     }
   }
+}
+
+// Whether this moves just these rows under a rule, or else none of the rule's columns may change.
+pub spec fn is_move<Cell: Key + Copy + Owned>(
+  planned: Move<Cell>?,
+  rule: Dependency,
+  may_change: [Bool],
+  before: Rows<Cell>,
+  after: Rows<Cell>,
+) -> Bool {
+  if planned is some(move) {
+    move.rule == rule and every id: RowId {
+      move.before.get(id) == before.get(id) and move.after.get(id) == after.get(id)
+    }
+  } else {
+    (every column in rule.determining { may_change.get(column) == false })
+      and every column in rule.determined { may_change.get(column) == false }
+  }
+}
+
+pub spec fn are_moves<Cell: Key + Copy + Owned>(
+  moves: [Move<Cell>?],
+  rules: [Dependency],
+  may_change: [Bool],
+  before: Rows<Cell>,
+  after: Rows<Cell>,
+) -> Bool {
+  moves.size == rules.size
+    and every at, rule in rules { is_move(moves[at], rule, may_change, before, after) }
+}
+
+// Whether a move, if there is one, is an earlier one with this row added.
+pub spec fn has_added<Cell: Key + Copy + Owned>(
+  planned: Move<Cell>?,
+  earlier: Move<Cell>?,
+  id: RowId,
+  row: [Cell],
+  changed: [Cell],
+) -> Bool {
+  was = earlier else return planned is none
+  planned is some(move) and move.rule == was.rule and every other: RowId {
+    if other == id {
+      move.before.get(other) == row and move.after.get(other) == changed
+    } else {
+      move.before.get(other) == was.before.get(other)
+        and move.after.get(other) == was.after.get(other)
+    }
+  }
+}
+
+// Whether a changed row would break the rule with one in this move, in this column.
+pub spec fn Move.is_rival(self, changed: [Cell], id: RowId, column: Size) -> Bool {
+  @after.get(id) is some(other)
+    and @rule.determined.has(column)
+    and agree(changed, other, @rule.determining)
+    and changed.get(column) != other.get(column)
 }
 
 spec fn lists<Cell: Key + Copy + Owned>(
@@ -321,5 +423,44 @@ spec fn is_supported<Cell: Key + Copy + Owned>(
       and rule.fits(row.size)
       and project(row, rule.determining) == determining
       and project(row, rule.determined) == fact.cells
+  }
+}
+
+// The changed rows keep a rule with each other, so it's enough that they keep it with the rest.
+pub proof fn move_keeps_rule<Cell: Key + Copy + Owned>(
+  planned: Move<Cell>?,
+  index: Index<Cell>,
+  may_change: [Bool],
+  rows: Rows<Cell>,
+  changed: Rows<Cell>,
+  before: Rows<Cell>,
+  after: Rows<Cell>,
+) {
+  require index.describes(rows), is_replaced(rows, changed, before, after)
+  require is_move(planned, index.rule, may_change, before, after)
+  require every id, row in after {
+    differ_within(rows[id], row, may_change)
+      and every kept, other in rows { before.has(kept) or keep_rule(row, other, index.rule) }
+  }
+
+  claim obey(changed, index.rule)
+  claim if planned is some(move) {
+    move.can_apply(index, rows, changed)
+  } else {
+    index.describes(changed)
+  }
+
+  if planned is some(move) {
+    described_rows_obey(index, rows)
+    described_rows_obey(move.arriving, move.after)
+  } else {
+    prove every id, row in changed {
+      rows.get(id) is some(was)
+        and was.size == row.size
+        and agree(was, row, index.rule.determining)
+        and agree(was, row, index.rule.determined)
+    }
+
+    described_rows_obey(index, changed)
   }
 }

@@ -16,12 +16,40 @@ type Plan<Cell: Key + Copy + Owned> {
   revised: ProofOnly<Rows<Cell>>,
 }
 
+// For a declared rule's position and some determining cells, picked rows whose drafts have those. A
+// row is only listed if it has a determined cell that the earlier ones lack, so there are few.
+// Drafts are worked out again when they're needed, since keeping them would copy shared cells for
+// each row.
+type Witnesses<Cell> = Map<(Size, List<Cell>), List<RowId>>
+
 pub fn Store.revise(edit self, revision: Revision<Cell>)
     fails Clash | DeclaredClash | Gaps | Duplicate {
+  proved require @suits(revision)
+  claim if fails { identical(self, old self) } else { revision.gives(old @whole, @whole) }
+  claim @last_number() == (old self).last_number()
+
+  // A revision is only refused for a reason that's true.
+  claim if fails Clash(clash) { revision.is_refuted(old @whole, old @rules, clash) }
+
+  claim if fails DeclaredClash(e) { revision.is_refuted(old @whole, revision.rules, e.clash) }
+  claim if fails Gaps(gaps) { revision.leaves_just(old @whole, gaps.columns) }
+  claim if fails Duplicate(e) {
+    e.row < e.other and revision.merges(old @whole, e.row, e.other)
+  }
+
   guide = Guide { blanking: revision.blanking(), overturned: @overturned(revision) }
   Plan { moves, keys, revised } = @plan_revision(revision, guide) else fail @gaps(revision, guide)
 
   // The revised rows keep the rules, so two that have the same key are the same throughout.
+  prove every a: RowId {
+    every b: RowId {
+      if @rows.would_share(keys, a, b) { revision.merges(@whole, a, b) }
+    }
+  } by {
+    key_settles_row(revised[a], revised[b], @rules, @key_columns)
+    prove revision.turns_into(@whole, a, revised[a]) and revision.turns_into(@whole, b, revised[b])
+  }
+
   @rows.replace_keys(keys)
   apply_moves(moves, edit @indexes, @whole, revised)
   @whole = revised
@@ -30,55 +58,159 @@ pub fn Store.revise(edit self, revision: Revision<Cell>)
 // Returns none if a blank can't be filled.
 fn Store.plan_revision(self, revision: Revision<Cell>, guide: Guide<Cell>) -> Plan<Cell>?
     fails Clash {
-  may_change = revision.reach(guide.blanking)
-  may_change_key = @key_columns.any(column => may_change[column])
-  var moves = empty_moves<Cell>(@rules, may_change), keys = Map<RowId, List<Cell>>()
-  var revised = @whole
-  for id in revision.picked {
-    row = @get(id) else panic("a picked row is there")
-    after = without_gaps(@draft(row, revision, guide)) catch Gaps(_) { return none }
-    add_to_moves(edit moves, id, row, after)
-    if may_change_key { keys[id] = cells_at(after, @key_columns) }
-    revised = proof_only(revised.with_entry(id, after))
+  proved require @suits(revision), @is_guide(guide, revision)
+  claim if fails Clash(clash) { revision.is_refuted(@whole, @rules, clash) }
+  claim if succeeds {
+    if result is some(plan) {
+      @can_follow(plan) and revision.gives(@whole, plan.revised)
+    } else {
+      revision.is_incomplete(@whole)
+    }
   }
 
+  reach = revision.reach(guide.blanking)
+  reaches_key = @key_columns.any(column => reach[column])
+  var moves = empty_moves<Cell>(@rules, reach), keys = Map<RowId, List<Cell>>()
+  var before: ProofOnly<Rows<Cell>> = proof_only(SpecMap()), after = before
+  for id in revision.picked {
+    invariant are_moves(moves, @rules, reach, before, after)
+    invariant every done: RowId {
+      if revision.picked.has(done) and not _rest.has(done) {
+        after.has(done) and before.get(done) == @whole.get(done) and keys.has(done) == reaches_key
+      } else {
+        not after.has(done) and not before.has(done) and not keys.has(done)
+      }
+    }
+
+    invariant every done, cells in after {
+      cells.size == @width
+        and revision.turns_into(@whole, done, cells)
+        and @is_harmless(revision, reach, @whole[done], cells)
+        and if reaches_key { keys.get(done) == project(cells, @key_columns) }
+    }
+
+    row = @get(id) else panic("a picked row is there")
+    draft = @draft(row, revision, guide)
+    proof draft_is_unique(revision, @whole, id, draft)
+    spec drafted = draft
+    revised = without_gaps(draft) catch Gaps(gaps) {
+      prove revision.leaves_blank(@whole, id, gaps.columns[0])
+      return none
+    }
+
+    proof draft_is_harmless(self, revision, reach, row, drafted, revised)
+    prove revision.turns_into(@whole, id, revised)
+    proof row_can_join(self, revision, reach, moves, before, after, id, revised)
+    add_to_moves(edit moves, id, row, revised)
+    if reaches_key { keys[id] = cells_at(revised, @key_columns) }
+    before = proof_only(before.with_entry(id, row))
+    after = proof_only(after.with_entry(id, revised))
+  }
+
+  revised: ProofOnly<Rows<Cell>> = proof_only(@whole.union(after))
+  proof plan_is_sound(self, revision, reach, moves, before, after, revised)
   Plan { moves, keys, revised }
 }
 
 // Returns the facts that only picked rows support, and whose determining cells imply a cell that
 // differs from a new one.
 fn Store.overturned(self, revision: Revision<Cell>) -> FactSet<Cell> {
+  proved require @suits(revision)
+  claim @are_overturned(result, revision)
+
   implied = @rules.map(rule => closure_of(revision.rules, rule.determining, @width))
   var overturned = FactSet<Cell> {}
   for id in revision.picked {
-    row = @get(id) else panic("a picked row is there")
-    changed = revision.changed_in(row)
-    for rule, index in @indexes {
-      if not overlap(implied[rule], changed) { continue }
-      determining = cells_at(row, index.rule.determining)
-      rows = index.facts[determining].rows
-
-      // Only a fact's first row checks the others, or the time would be quadratic.
-      if rows.key_at(0) == id and revision.picked.has_all(rows) {
-        overturned.add(rule, determining)
+    invariant every at: Size {
+      at >= @indexes.size or every determining, fact in @indexes[at].facts {
+        overturned.has(at, determining)
+          == (@is_overturned(revision, at, fact) and not _rest.has(fact.rows.key_at(0)))
       }
     }
+
+    @note_overturned(id, revision, implied, edit overturned)
+  }
+
+  prove every at: Size {
+    every id: RowId {
+      if at < @rules.size and @whole.get(id) is some(row) {
+        overturned.has(at, project(row, @rules[at].determining))
+          == revision.overturns(@whole, row, @rules[at].determining)
+      }
+    }
+  } by {
+    rows_overturn_alike(self, revision, at, id)
   }
 
   overturned
+}
+
+// Adds the overturned facts whose first row this is. If each of a fact's rows checked the others,
+// the time would be quadratic. `implied` has the closure of each rule's determining columns.
+fn Store.note_overturned(
+  self,
+  id: RowId,
+  revision: Revision<Cell>,
+  implied: [List<Bool>],
+  edit overturned: FactSet<Cell>,
+) {
+  proved require @whole.has(id), revision.new.size == @width
+  proved require implied.size == @rules.size and every at, set in implied {
+    set.size == @width and every column in 0..@width {
+      set[column] == leads_to(revision.rules, @rules[at].determining, column, @width)
+    }
+  }
+
+  claim @has_noted(revision, id, @indexes.size, old overturned, overturned)
+
+  row = @get(id) else panic("a picked row is there")
+  changed = revision.changed_in(row)
+  for rule, index in @indexes {
+    invariant @has_noted(revision, id, rule, old overturned, overturned)
+
+    prove overlap(implied[rule], changed) == revision.upsets(row, index.rule.determining)
+    if not overlap(implied[rule], changed) { continue }
+    determining = cells_at(row, index.rule.determining)
+    rows = index.facts[determining].rows
+    if rows.key_at(0) == id and revision.picked.has_all(rows) { overturned.add(rule, determining) }
+  }
 }
 
 // Returns what a picked row is to become, with a gap for each blank that can't be filled. It fails
 // if that contradicts a fact that isn't overturned, which covers every fact of an unpicked row.
 fn Store.draft(self, row: [Cell], revision: Revision<Cell>, guide: Guide<Cell>) -> List<Cell?>
     fails Clash {
-  fill(@indexes, revision.blank(row, guide.blanking), @whole, guide.overturned) catch clash {
-    fail @blame(clash, revision.picked)
+  proved require @suits(revision), @is_guide(guide, revision)
+  proved require any id in revision.picked { @whole.get(id) == row }
+  claim if succeeds {
+    result.size == @width and revision.drafts(@whole, row, result)
+  }
+
+  claim if fails Clash(clash) { revision.is_refuted(@whole, @rules, clash) }
+
+  blanked = revision.blank(row, guide.blanking)
+  spec blanked_row = blanked
+  prove every partial: List<Cell?> {
+    revision.allows(@whole, row, partial)
+      == (grows_to(blanked, partial) and heeds_all(partial, @indexes, @whole, guide.overturned))
+  } by {
+    if partial.size == @width {
+      cover_heeds_the_same(self, revision, guide.overturned, partial)
+    }
+  }
+
+  fill(@indexes, blanked, @whole, guide.overturned) catch clash {
+    blamed = @blame(clash, revision.picked)
+    proof blame_is_fair(self, revision, blanked_row, clash, blamed)
+    fail blamed
   }
 }
 
 // Makes a clash name an unpicked row of the same fact, if there is one.
 fn Store.blame(self, clash: Clash, picked: Set<RowId>) -> Clash {
+  proved require clash.rule < @rules.size, @whole.has(clash.row)
+  claim @is_blamed(clash, result, picked)
+
   if not picked.has(clash.row) { return clash }
   row = @get(clash.row) else panic("a picked row is there")
   index = @indexes[clash.rule]
@@ -93,40 +225,91 @@ fn Store.blame(self, clash: Clash, picked: Set<RowId>) -> Clash {
 // first.
 fn Store.gaps(self, revision: Revision<Cell>, guide: Guide<Cell>) -> Gaps
     fails Clash | DeclaredClash {
-  var is_blank = List.filled(@width, false), witnesses = Map<(Size, List<Cell>), List<RowId>>()
+  proved require @suits(revision), @is_guide(guide, revision), revision.is_incomplete(@whole)
+  claim if succeeds { revision.leaves_just(@whole, result.columns) }
+  claim if fails Clash(clash) { revision.is_refuted(@whole, @rules, clash) }
+  claim if fails DeclaredClash(e) { revision.is_refuted(@whole, revision.rules, e.clash) }
+
+  var blanks = Set<Size>(), witnesses = Witnesses<Cell>()
   for id in revision.picked {
-    draft = @draft(@get(id) else panic("a picked row is there"), revision, guide)
-    for column, cell in draft {
-      if cell is none { is_blank[column] = true }
+    invariant are_witnesses(witnesses, revision, @whole)
+    invariant every column in blanks {
+      any done in revision.picked { revision.leaves_blank(@whole, done, column) }
     }
 
-    // The store's rules only imply the declared ones for whole rows, since a gap cuts a chain.
-    for at, rule in revision.rules {
-      determining = known_cells_at(draft, rule.determining) else continue
-      edit others = witnesses.get_or_insert((at, determining), [])
-
-      // A row is only kept as a witness if it has a determined cell that the others all lack.
-      var unseen = rule.determined.filter(column => draft[column] is not none)
-      for other in others {
-        rival = @draft(@get(other) else panic("a picked row is there"), revision, guide)
-        if first_dispute(draft, rival, rule.determined) is some(column) {
-          fail DeclaredClash { clash: Clash { rule: at, row: other, column } }
+    invariant every done in revision.picked {
+      every column: Size {
+        if not _rest.has(done) and revision.leaves_blank(@whole, done, column) {
+          blanks.has(column)
         }
-
-        unseen.retain(column => rival[column] is none)
       }
-
-      if not unseen.is_empty() { others.push(id) }
     }
+
+    draft = @draft(@get(id) else panic("a picked row is there"), revision, guide)
+    @compare_drafts(id, draft, edit witnesses, revision, guide)
+    proof draft_is_unique(revision, @whole, id, draft)
+    _ = without_gaps(draft) catch Gaps(gaps) { blanks.extend(gaps.columns) }
   }
 
-  Gaps {
-    columns: List<Size>.filled_by(@width, column => column).filter(column => is_blank[column]),
+  Gaps { columns: blanks.keys().sorted() }
+}
+
+// Fails if a picked row's draft breaks a rule with an earlier one's. It goes by the declared rules,
+// since a gap can cut the chain through which the store's rules imply one.
+fn Store.compare_drafts(
+  self,
+  id: RowId,
+  draft: List<Cell?>,
+  edit witnesses: Witnesses<Cell>,
+  revision: Revision<Cell>,
+  guide: Guide<Cell>,
+) fails Clash | DeclaredClash {
+  proved require @suits(revision),
+    @is_guide(guide, revision),
+    are_witnesses(witnesses, revision, @whole)
+  proved require revision.picked.has(id),
+    draft.size == @width,
+    revision.drafts(@whole, @whole[id], draft)
+  claim if succeeds { are_witnesses(witnesses, revision, @whole) }
+  claim if fails Clash(clash) { revision.is_refuted(@whole, @rules, clash) }
+  claim if fails DeclaredClash(e) { revision.is_refuted(@whole, revision.rules, e.clash) }
+
+  for at, rule in revision.rules {
+    invariant are_witnesses(witnesses, revision, @whole)
+
+    determining = known_cells_at(draft, rule.determining) else continue
+    spec shared_cells = determining
+    edit others = witnesses.get_or_insert((at, determining), [])
+    var unseen = rule.determined.filter(column => draft[column] is not none)
+    for other in others {
+      invariant are_within(unseen, @width)
+
+      rival = @draft(@get(other) else panic("a picked row is there"), revision, guide)
+      if first_dispute(draft, rival, rule.determined) is some(column) {
+        proof draft_is_unique(revision, @whole, other, rival)
+        prove is_projection(shared_cells, rival, rule.determining)
+        prove dispute(draft, rival, rule.determining, column)
+        prove revision.sets_at_odds(@whole, @whole[id], @whole[other], rule.determining, column)
+        fail DeclaredClash { clash: Clash { rule: at, row: other, column } }
+      }
+
+      unseen.retain(column => rival[column] is none)
+    }
+
+    if not unseen.is_empty() { others.push(id) }
   }
 }
 
 // Returns the first of these columns in which two partial rows both have cells, and those differ.
 fn first_dispute<Cell: Key>(a: [Cell?], b: [Cell?], columns: [Size]) -> Size? {
+  proved require a.size == b.size, are_within(columns, a.size)
+  claim if result is some(column) {
+    columns.has(column)
+      and a[column] is not none
+      and b[column] is not none
+      and a[column] != b[column]
+  }
+
   for column in columns {
     if a[column] is some(cell) and b[column] is some(other) and cell != other { return column }
   }

@@ -1,9 +1,10 @@
 // What a call of `correct` or `reassign` asks for, and which cells it blanks. Columns are known by
 // their positions.
 
-import ./dependencies { Dependency, closure, includes, is_closed, leads_to }
+import ./dependencies { Dependency, closure, includes, is_closed, leads_to, max_list_size }
+import ./facts { Clash }
 import ./row_keys { RowId }
-import ./terms { Rows, agree, dispute, grows_to, matches, shares }
+import ./terms { Rows, agree, dispute, grows_to, is_projection, matches, shares }
 
 // The picked rows are to get the cells of `new`. The `kept` columns are never blanked, and include
 // the new ones. So a correction is a revision that keeps every column.
@@ -58,14 +59,7 @@ fn Revision.blanking_under(self, rule: Dependency) -> List<Dependency> {
 // Returns a row with the new cells put in, and with a gap for each cell that's blanked.
 pub fn Revision.blank(self, row: [Cell], blanking: [Dependency]) -> List<Cell?> {
   proved require @is_well_formed(), @spreads_by(blanking), row.size == @new.size
-  claim result.size == row.size
-  claim every column in 0..row.size {
-    if @blanks(row, column) {
-      result[column] is none
-    } else {
-      result[column] == some(@new[column] else row[column])
-    }
-  }
+  claim @is_blanked(row, result)
 
   changed = @changed_in(row)
   disturbed = closure(blanking, changed)
@@ -116,6 +110,17 @@ pub spec fn Revision.blanks(self, row: [Cell], column: Int) -> Bool {
   }
 }
 
+// Whether a partial row is this row with the new cells put in, and the blanked ones taken out.
+pub spec fn Revision.is_blanked(self, row: [Cell], partial: [Cell?]) -> Bool {
+  partial.size == @new.size and row.size == @new.size and every column in 0..row.size {
+    if @blanks(row, column) {
+      partial[column] is none
+    } else {
+      partial[column] == some(@new[column] else row[column])
+    }
+  }
+}
+
 // Whether a set has each column that changes in this row, and no rule blanks one outside it.
 pub spec fn Revision.encloses(self, set: [Bool], row: [Cell]) -> Bool {
   set.size == @new.size
@@ -148,13 +153,17 @@ pub spec fn Revision.upsets(self, row: [Cell], determining: [Size]) -> Bool {
   }
 }
 
-// Whether that's so, and only picked rows support the fact for those cells.
+// Whether only picked rows support this row's fact for the determining columns.
+pub spec fn Revision.picks_all(self, rows: Rows<Cell>, row: [Cell], determining: [Size]) -> Bool {
+  every id, other in rows {
+    if agree(row, other, determining) { @picked.has(id) }
+  }
+}
+
 pub spec fn Revision.overturns(self, rows: Rows<Cell>, row: [Cell], determining: [Size]) -> Bool {
   opaque
 
-  @upsets(row, determining) and every id, other in rows {
-    if agree(row, other, determining) { @picked.has(id) }
-  }
+  @upsets(row, determining) and @picks_all(rows, row, determining)
 }
 
 // Whether a partial row has all that this rule's facts say of it, apart from overturned ones.
@@ -210,25 +219,59 @@ pub spec fn Revision.gives(self, rows: Rows<Cell>, after: Rows<Cell>) -> Bool {
   }
 }
 
-// Whether a picked row would contradict the facts that stand, however its blanks were filled, or
-// else two picked rows would break a rule.
-pub spec fn Revision.has_conflict(self, rows: Rows<Cell>) -> Bool {
-  any id in @picked {
-    rows.get(id) is some(row)
-      and (@is_stuck(rows, row) or any other in @picked {
-        rows.get(other) is some(rival) and @sets_at_odds(rows, row, rival)
-      })
+// Whether a clash, under one of these rules, is a true reason to refuse the revision.
+pub spec fn Revision.is_refuted(self, rows: Rows<Cell>, rules: [Dependency], clash: Clash) -> Bool {
+  opaque
+
+  rules.get(clash.rule) is some(rule)
+    and rule.determined.has(clash.column)
+    and rows.get(clash.row) is some(other)
+    and any id in @picked {
+      rows.get(id) is some(row)
+        and ((@runs_into(rows, rules, row, clash)
+            and @speaks_for_fact(rows, clash.row, rule.determining))
+          or (@picked.has(clash.row)
+            and @sets_at_odds(rows, row, other, rule.determining, clash.column)))
+    }
+}
+
+// Whether a row contradicts the standing facts however its blanks are filled, and this is one way.
+pub spec fn Revision.runs_into(
+  self,
+  rows: Rows<Cell>,
+  rules: [Dependency],
+  row: [Cell],
+  clash: Clash,
+) -> Bool {
+  (every partial: List<Cell?> { not @allows(rows, row, partial) }) and any blanked: List<Cell?> {
+    @is_blanked(row, blanked) and clash.is_fair(rules, rows, blanked)
   }
 }
 
-pub spec fn Revision.is_stuck(self, rows: Rows<Cell>, row: [Cell]) -> Bool {
-  every partial: List<Cell?> { not @allows(rows, row, partial) }
+// Whether a row's fact isn't overturned, and the row is unpicked if any of that fact's rows is.
+pub spec fn Revision.speaks_for_fact(
+  self,
+  rows: Rows<Cell>,
+  id: RowId,
+  determining: [Size],
+) -> Bool {
+  rows.get(id) is some(row)
+    and (not @picked.has(id)
+      or (not @overturns(rows, row, determining) and @picks_all(rows, row, determining)))
 }
 
-pub spec fn Revision.sets_at_odds(self, rows: Rows<Cell>, row: [Cell], rival: [Cell]) -> Bool {
+// Whether two rows' drafts agree on the determining columns, and have different cells in this one.
+pub spec fn Revision.sets_at_odds(
+  self,
+  rows: Rows<Cell>,
+  row: [Cell],
+  rival: [Cell],
+  determining: [Size],
+  column: Size,
+) -> Bool {
   any first: List<Cell?> {
     @drafts(rows, row, first) and any second: List<Cell?> {
-      @drafts(rows, rival, second) and any rule in @rules { dispute(first, second, rule) }
+      @drafts(rows, rival, second) and dispute(first, second, determining, column)
     }
   }
 }
@@ -238,6 +281,35 @@ pub spec fn Revision.leaves_blank(self, rows: Rows<Cell>, id: RowId, column: Int
   rows.get(id) is some(row) and any draft: List<Cell?> {
     @drafts(rows, row, draft) and 0 <= column < draft.size and draft[column] is none
   }
+}
+
+pub spec fn Revision.is_incomplete(self, rows: Rows<Cell>) -> Bool {
+  any id in @picked {
+    any column: Size { @leaves_blank(rows, id, column) }
+  }
+}
+
+// Whether some columns would be left blank in the picked rows, and these are they.
+pub spec fn Revision.leaves_just(self, rows: Rows<Cell>, columns: [Size]) -> Bool {
+  not columns.is_empty() and every column: Size {
+    columns.has(column) == any id in @picked { @leaves_blank(rows, id, column) }
+  }
+}
+
+// Whether a picked row's draft has these determining cells, for the rule at this position.
+pub spec fn Revision.is_witness(
+  self,
+  rows: Rows<Cell>,
+  id: RowId,
+  at: Int,
+  determining: [Cell],
+) -> Bool {
+  @picked.has(id)
+    and @rules.get(at) is some(rule)
+    and rows.get(id) is some(row)
+    and any draft: List<Cell?> {
+      @drafts(rows, row, draft) and is_projection(determining, draft, rule.determining)
+    }
 }
 
 // Whether these two rows would become identical.
@@ -268,5 +340,22 @@ proof fn closure_finds_blanks<Cell: Key + Copy + Owned>(
   prove revision.encloses(disturbed, row)
   prove every set: List<Bool> {
     if revision.encloses(set, row) { includes(set, changed) and is_closed(blanking, set) }
+  }
+}
+
+// A row has just one draft, so that one says all there is to say of it.
+pub proof fn draft_is_unique<Cell: Key + Copy + Owned>(
+  revision: Revision<Cell>,
+  rows: Rows<Cell>,
+  id: RowId,
+  draft: List<Cell?>,
+) {
+  require rows.has(id), revision.drafts(rows, rows[id], draft), draft.size <= max_list_size
+  claim every other: List<Cell?> {
+    if revision.drafts(rows, rows[id], other) { other == draft }
+  }
+
+  claim every column: Size {
+    revision.leaves_blank(rows, id, column) == (column < draft.size and draft[column] is none)
   }
 }

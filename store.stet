@@ -3,25 +3,29 @@
 // Only a row's key is stored for it: the cells of a minimal set of columns that determine the rest.
 // Its other cells are stored once for each fact, and are looked up when the row is read.
 
+import ./cover { cover_allows_the_same, is_cover, is_same_set, rules_imply_cover }
 import ./dependencies {
   Dependency, are_within, closure, closure_of, covers, determines, includes, is_closed, is_key_list,
-  is_minimal_key, minimal_key, overlap,
+  is_minimal_key, leads_to, max_list_size, minimal_key, overlap,
 }
 import ./facts {
-  Clash, FactSet, Index, admit, cells_at, described_rows_obey, fill, known_cells_at,
-  unaffected_index_holds,
+  Clash, Fact, FactSet, Index, admit, cells_at, described_rows_obey, fill, heeds, heeds_all,
+  known_cells_at, unaffected_index_holds,
 }
-import ./moves { Move, add_to_moves, apply_moves, empty_moves }
-import ./revisions { Revision }
+import ./moves {
+  Move, add_to_moves, apply_moves, are_moves, can_apply_all, empty_moves, move_keeps_rule,
+}
+import ./revisions { Revision, draft_is_unique }
 import ./row_keys { Duplicate, RowId, RowKeys }
 import ./terms {
   Rows, admits, agree, agreement, are_apart, are_matches, are_overwritten, change_keeps_rule,
-  changed_keys_are_free, changed_rows_keep_together, have_own_keys, is_changed, is_completion,
-  is_known, is_match_count, is_one_fact, is_overwritten, is_projection, keep_rule, keep_together,
-  key_settles_row, leaves_alone, matches, obey, project, with_change,
+  changed_keys_are_free, changed_rows_keep_together, contradicts, differ_within, dispute, grows_to,
+  have_own_keys, is_changed, is_completion, is_known, is_match_count, is_one_fact, is_overwritten,
+  is_projection, is_replaced, keep_rule, keep_together, key_settles_row, leaves_alone, matches,
+  obey, project, shares, with_change,
 }
 
-part revising
+part revising, revising_terms
 
 pub type Store<Cell: Key + Copy + Owned> {
   pub readonly width: Size,

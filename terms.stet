@@ -61,14 +61,14 @@ pub spec fn contradicts<Cell: Key>(
     and cell != row[column]
 }
 
-// Whether two partial rows break a rule, by the cells that they both have.
-pub spec fn dispute<Cell: Key>(a: [Cell?], b: [Cell?], rule: Dependency) -> Bool {
-  a.size == b.size
-    and rule.fits(a.size)
-    and (every column in rule.determining { a[column] is not none and a[column] == b[column] })
-    and any column in rule.determined {
-      a[column] is not none and b[column] is not none and a[column] != b[column]
-    }
+// Whether two partial rows have the same determining cells, and different cells in this column.
+pub spec fn dispute<Cell: Key>(a: [Cell?], b: [Cell?], determining: [Size], column: Size) -> Bool {
+  column < a.size
+    and a.size == b.size
+    and (every at in determining { at < a.size and a[at] is not none and a[at] == b[at] })
+    and a[column] is not none
+    and b[column] is not none
+    and a[column] != b[column]
 }
 
 // Whether these are a partial row's cells in these columns.
@@ -229,6 +229,29 @@ pub spec fn is_changed<Cell: Key>(
       after.get(id) == before.get(id)
     }
   }
+}
+
+// Whether `changed` is `rows` with those in `before` replaced by those in `after`.
+pub spec fn is_replaced<Cell: Key>(
+  rows: Rows<Cell>,
+  changed: Rows<Cell>,
+  before: Rows<Cell>,
+  after: Rows<Cell>,
+) -> Bool {
+  every id: RowId {
+    if before.has(id) {
+      after.has(id) and before.get(id) == rows.get(id) and after.get(id) == changed.get(id)
+    } else {
+      not after.has(id) and rows.get(id) == changed.get(id)
+    }
+  }
+}
+
+// Whether two rows only differ in this set of columns.
+pub spec fn differ_within<Cell: Key>(a: [Cell], b: [Cell], set: [Bool]) -> Bool {
+  a.size == set.size
+    and b.size == set.size
+    and every column in 0..set.size { set[column] or a[column] == b[column] }
 }
 
 // Whether these are the rows that have the cells of `wanted`, each listed once.

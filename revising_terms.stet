@@ -1,0 +1,390 @@
+// The terms and lemmas for the claims in revising.stet. None of this is compiled.
+
+part of store
+
+// Whether a revision is for this store's rules and rows.
+pub spec fn Store.suits(self, revision: Revision<Cell>) -> Bool {
+  revision.is_well_formed()
+    and revision.new.size == @width
+    and is_cover(@rules, revision.rules, @width)
+    and every id in revision.picked { @whole.has(id) }
+}
+
+// Whether `blamed` is the same clash with a row of the same fact, which is unpicked if any is.
+spec fn Store.is_blamed(self, clash: Clash, blamed: Clash, picked: Set<RowId>) -> Bool {
+  blamed.rule == clash.rule
+    and blamed.column == clash.column
+    and @rules.get(clash.rule) is some(rule)
+    and @whole.get(clash.row) is some(row)
+    and @whole.get(blamed.row) is some(named)
+    and agree(row, named, rule.determining)
+    and (not picked.has(blamed.row)
+      or (blamed.row == clash.row and every id, other in @whole {
+        if agree(row, other, rule.determining) { picked.has(id) }
+      }))
+}
+
+// Whether a revision overturns this fact, of the rule at this position.
+spec fn Store.is_overturned(self, revision: Revision<Cell>, at: Int, fact: Fact<Cell>) -> Bool {
+  @rules.get(at) is some(rule)
+    and fact.rows.size > 0
+    and @whole.get(fact.rows.key_at(0)) is some(row)
+    and revision.upsets(row, rule.determining)
+    and every id in fact.rows { revision.picked.has(id) }
+}
+
+// Whether a set has gained just the overturned facts whose first row this is, in so many indexes.
+spec fn Store.has_noted(
+  self,
+  revision: Revision<Cell>,
+  id: RowId,
+  count: Int,
+  before: FactSet<Cell>,
+  after: FactSet<Cell>,
+) -> Bool {
+  every at: Size {
+    at >= @indexes.size or every determining, fact in @indexes[at].facts {
+      after.has(at, determining)
+        == (before.has(at, determining)
+          or (at < count and @is_overturned(revision, at, fact) and fact.rows.key_at(0) == id))
+    }
+  }
+}
+
+// Whether these are just the facts that a revision overturns.
+spec fn Store.are_overturned(self, set: FactSet<Cell>, revision: Revision<Cell>) -> Bool {
+  opaque
+
+  every at: Size {
+    at >= @rules.size or every _, row in @whole {
+      are_within(@rules[at].determining, row.size)
+        and set.has(at, project(row, @rules[at].determining))
+          == revision.overturns(@whole, row, @rules[at].determining)
+    }
+  }
+}
+
+spec fn Store.is_guide(self, guide: Guide<Cell>, revision: Revision<Cell>) -> Bool {
+  revision.spreads_by(guide.blanking) and @are_overturned(guide.overturned, revision)
+}
+
+// Whether a picked row may become `after`, as far as the unpicked rows and the reach go.
+spec fn Store.is_harmless(
+  self,
+  revision: Revision<Cell>,
+  reach: [Bool],
+  row: [Cell],
+  after: [Cell],
+) -> Bool {
+  opaque
+
+  differ_within(row, after, reach) and every rule in @rules {
+    every id, other in @whole { revision.picked.has(id) or keep_rule(after, other, rule) }
+  }
+}
+
+spec fn are_witnesses<Cell: Key + Copy + Owned>(
+  witnesses: Witnesses<Cell>,
+  revision: Revision<Cell>,
+  rows: Rows<Cell>,
+) -> Bool {
+  every fact, ids in witnesses {
+    every id in ids { revision.is_witness(rows, id, fact.0, fact.1) }
+  }
+}
+
+// Whether the revised rows keep the rules, and the plan would store just them.
+spec fn Store.can_follow(self, plan: Plan<Cell>) -> Bool {
+  (every rule in @rules { obey(plan.revised, rule) })
+    and can_apply_all(plan.moves, @indexes, @whole, plan.revised)
+    and every id: RowId {
+      if plan.revised.get(id) is some(row) {
+        @whole.has(id)
+          and row.size == @width
+          and @rows.next_key(plan.keys, id) == project(row, @key_columns)
+      } else {
+        not @whole.has(id) and not plan.keys.has(id)
+      }
+    }
+}
+
+// A fact's rows agree on all that its determining cells imply, so any one can stand for the rest.
+proof fn rows_overturn_alike<Cell: Key + Copy + Owned>(
+  store: Store<Cell>,
+  revision: Revision<Cell>,
+  at: Size,
+  id: RowId,
+) {
+  require store.suits(revision), at < store.rules.size, store.whole.has(id)
+  claim store.indexes[at].facts.get(project(store.whole[id], store.rules[at].determining))
+      is some(fact)
+    and store.is_overturned(revision, at, fact)
+      == revision.overturns(store.whole, store.whole[id], store.rules[at].determining)
+
+  spec row = store.whole[id]
+  spec determining = store.rules[at].determining
+  spec first = store.indexes[at].facts[project(row, determining)].rows.key_at(0)
+  rows_keep_every_rule(store, id, first)
+  spec agreed = agreement(row, store.whole[first], store.rules)
+  prove is_closed(revision.rules, agreed) and covers(agreed, determining)
+  prove every column in 0..store.width {
+    if leads_to(revision.rules, determining, column, store.width) {
+      row[column] == store.whole[first][column]
+    }
+  }
+
+  prove revision.upsets(row, determining) == revision.upsets(store.whole[first], determining)
+}
+
+// If a fact is overturned, so is any fact of the same row whose determining cells imply its own.
+proof fn overturning_spreads_up<Cell: Key + Copy + Owned>(
+  store: Store<Cell>,
+  revision: Revision<Cell>,
+  id: RowId,
+  upper: [Size],
+  lower: [Size],
+) {
+  require store.suits(revision), store.whole.has(id)
+  require every column in lower { leads_to(revision.rules, upper, column, store.width) }
+  require revision.overturns(store.whole, store.whole[id], lower)
+  claim revision.overturns(store.whole, store.whole[id], upper)
+
+  spec row = store.whole[id]
+  prove every column in 0..store.width {
+    if leads_to(revision.rules, lower, column, store.width) {
+      leads_to(revision.rules, upper, column, store.width)
+    }
+  }
+
+  prove revision.upsets(row, upper)
+  prove every other_id, other in store.whole {
+    if agree(row, other, upper) { agree(row, other, lower) }
+  } by {
+    rows_keep_every_rule(store, id, other_id)
+    prove is_closed(revision.rules, agreement(row, other, store.rules))
+    prove covers(agreement(row, other, store.rules), upper)
+  }
+}
+
+// A partial row that has all that the store's standing facts say has all that a declared one does.
+proof fn declared_fact_is_heeded<Cell: Key + Copy + Owned>(
+  store: Store<Cell>,
+  revision: Revision<Cell>,
+  partial: [Cell?],
+  rule: Dependency,
+  id: RowId,
+) {
+  require store.suits(revision), revision.rules.has(rule), partial.size == store.width
+  require every kept in store.rules { revision.heeds(store.whole, partial, kept) }
+  require store.whole.has(id), shares(partial, store.whole[id], rule.determining)
+  require not revision.overturns(store.whole, store.whole[id], rule.determining)
+  require partial.size <= max_list_size
+  claim shares(partial, store.whole[id], rule.determined)
+
+  spec row = store.whole[id]
+  spec reached = range_list(0, store.width).map(column => {
+    partial[column] == some(row[column])
+      and leads_to(revision.rules, rule.determining, column, store.width)
+  })
+
+  rules_imply_cover(store.rules, revision.rules, store.width)
+  prove every kept in store.rules {
+    if covers(reached, kept.determining) { covers(reached, kept.determined) }
+  } by {
+    if revision.overturns(store.whole, row, kept.determining) {
+      overturning_spreads_up(store, revision, id, rule.determining, kept.determining)
+    }
+
+    prove shares(partial, row, kept.determining)
+    prove shares(partial, row, kept.determined)
+    prove every column in kept.determined {
+      leads_to(revision.rules, rule.determining, column, store.width)
+    }
+  }
+
+  prove is_closed(store.rules, reached) and covers(reached, rule.determining)
+  prove is_closed(revision.rules, reached)
+}
+
+// So a blank is filled the same way from the store's rules as from the declared ones.
+proof fn cover_heeds_the_same<Cell: Key + Copy + Owned>(
+  store: Store<Cell>,
+  revision: Revision<Cell>,
+  overturned: FactSet<Cell>,
+  partial: [Cell?],
+) {
+  require store.suits(revision), store.are_overturned(overturned, revision)
+  require partial.size == store.width <= max_list_size
+  claim heeds_all(partial, store.indexes, store.whole, overturned)
+    == every rule in revision.rules { revision.heeds(store.whole, partial, rule) }
+
+  spec rows = store.whole
+  prove every at: Size {
+    if at < store.rules.size {
+      heeds(partial, at, store.indexes[at].rule, rows, overturned)
+        == revision.heeds(rows, partial, store.rules[at])
+    }
+  }
+
+  if heeds_all(partial, store.indexes, rows, overturned) {
+    prove every rule in revision.rules { revision.heeds(rows, partial, rule) } by {
+      prove every id, row in rows {
+        if shares(partial, row, rule.determining)
+            and not revision.overturns(rows, row, rule.determining) {
+          shares(partial, row, rule.determined)
+        }
+      } by {
+        declared_fact_is_heeded(store, revision, partial, rule, id)
+      }
+    }
+  }
+
+  if every rule in revision.rules { revision.heeds(rows, partial, rule) } {
+    prove every kept in store.rules { revision.heeds(rows, partial, kept) } by {
+      prove every rule in revision.rules {
+        every id, row in rows {
+          if is_same_set(rule.determining, kept.determining)
+              and revision.overturns(rows, row, rule.determining) {
+            revision.overturns(rows, row, kept.determining)
+          }
+        }
+      } by {
+        overturning_spreads_up(store, revision, id, kept.determining, rule.determining)
+      }
+    }
+  }
+}
+
+// An unpicked row's facts are never overturned, so a finished draft keeps the rules with that row.
+proof fn draft_is_harmless<Cell: Key + Copy + Owned>(
+  store: Store<Cell>,
+  revision: Revision<Cell>,
+  reach: List<Bool>,
+  row: [Cell],
+  draft: [Cell?],
+  after: List<Cell>,
+) {
+  require store.suits(revision), revision.stays_within(reach), reach.size <= max_list_size
+  require revision.drafts(store.whole, row, draft), matches(after, draft)
+  require every cell in draft { cell is not none }
+  claim store.is_harmless(revision, reach, row, after)
+
+  prove revision.allows(store.whole, row, draft) and revision.encloses(reach, row)
+  prove differ_within(row, after, reach)
+  prove every id, other in store.whole {
+    if not revision.picked.has(id) {
+      every rule in store.rules { keep_rule(after, other, rule) }
+    }
+  } by {
+    prove every declared in revision.rules { keep_rule(after, other, declared) } by {
+      prove not revision.overturns(store.whole, other, declared.determining)
+      prove revision.heeds(store.whole, draft, declared)
+      prove if agree(after, other, declared.determining) {
+        shares(draft, other, declared.determining)
+      }
+    }
+
+    cover_allows_the_same(store.rules, revision.rules, after, other)
+  }
+}
+
+// A fact's rows all have its cells, so what contradicts one of them contradicts the rest.
+proof fn blame_is_fair<Cell: Key + Copy + Owned>(
+  store: Store<Cell>,
+  revision: Revision<Cell>,
+  given: [Cell?],
+  clash: Clash,
+  blamed: Clash,
+) {
+  require clash.is_fair(store.rules, store.whole, given),
+    store.is_blamed(clash, blamed, revision.picked)
+  require not revision.overturns(
+    store.whole,
+    store.whole[clash.row],
+    store.rules[clash.rule].determining,
+  )
+  claim blamed.is_fair(store.rules, store.whole, given)
+  claim revision.speaks_for_fact(store.whole, blamed.row, store.rules[clash.rule].determining)
+
+  rows_keep_every_rule(store, clash.row, blamed.row)
+  spec rule = store.rules[clash.rule]
+  prove every filled: List<Cell?> {
+    if contradicts(filled, store.whole[clash.row], rule, clash.column) {
+      contradicts(filled, store.whole[blamed.row], rule, clash.column)
+    }
+  }
+}
+
+// One more picked row can be offered to the moves, and any rival that it has there is a true one.
+proof fn row_can_join<Cell: Key + Copy + Owned>(
+  store: Store<Cell>,
+  revision: Revision<Cell>,
+  reach: [Bool],
+  moves: [Move<Cell>?],
+  before: Rows<Cell>,
+  after: Rows<Cell>,
+  id: RowId,
+  revised: [Cell],
+) {
+  require are_moves(moves, store.rules, reach, before, after)
+  require revision.picked.has(id), store.whole.has(id), revised.size == store.width
+  require revision.turns_into(store.whole, id, revised)
+  require every other, row in before { store.whole.get(other) == row }
+  require every other, row in after {
+    row.size == store.width
+      and revision.picked.has(other)
+      and revision.turns_into(store.whole, other, row)
+  }
+
+  claim every at, planned in moves {
+    if planned is some(move) { admits(move.rule, move.before, store.whole[id]) }
+  } by {
+    described_rows_obey(store.indexes[at], store.whole)
+  }
+
+  claim every clash: Clash {
+    if moves.get(clash.rule) is some(some(move))
+        and move.is_rival(revised, clash.row, clash.column) {
+      revision.is_refuted(store.whole, store.rules, clash)
+    }
+  } by {
+    prove revision.turns_into(store.whole, clash.row, after[clash.row])
+    prove revision.sets_at_odds(
+      store.whole,
+      store.whole[id],
+      store.whole[clash.row],
+      store.rules[clash.rule].determining,
+      clash.column,
+    )
+  }
+}
+
+// `before` and `after` have just the picked rows.
+proof fn plan_is_sound<Cell: Key + Copy + Owned>(
+  store: Store<Cell>,
+  revision: Revision<Cell>,
+  reach: [Bool],
+  moves: [Move<Cell>?],
+  before: Rows<Cell>,
+  after: Rows<Cell>,
+  revised: Rows<Cell>,
+) {
+  require are_moves(moves, store.rules, reach, before, after), reach.size == store.width
+  require is_replaced(store.whole, revised, before, after)
+  require every id: RowId { before.has(id) == revision.picked.has(id) }
+  require every id, row in after { store.is_harmless(revision, reach, store.whole[id], row) }
+  claim every rule in store.rules { obey(revised, rule) }
+  claim can_apply_all(moves, store.indexes, store.whole, revised)
+  claim every id, row in after { differ_within(store.whole[id], row, reach) }
+
+  prove every at, index in store.indexes {
+    obey(revised, index.rule)
+      and if moves[at] is some(move) {
+        move.can_apply(index, store.whole, revised)
+      } else {
+        index.describes(revised)
+      }
+  } by {
+    move_keeps_rule(moves[at], index, reach, store.whole, revised, before, after)
+  }
+}
