@@ -120,6 +120,14 @@ pub fn overlap(a: [Bool], b: [Bool]) -> Bool {
   false
 }
 
+pub fn has_one_of(set: [Bool], columns: [Size]) -> Bool {
+  proved require are_within(columns, set.size)
+  claim never panics
+  claim result == any column in columns { set[column] }
+
+  columns.any(column => set[column])
+}
+
 // The claims are written in these terms.
 
 pub spec fn are_within(columns: [Size], width: Int) -> Bool {

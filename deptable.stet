@@ -8,13 +8,13 @@ import ./cover {
 }
 import ./dependencies
 import ./facts { Clash }
-import ./revisions { Revision }
+import ./revisions { Revision, filled_blank_has_support, keeping_all_overwrites }
 import ./row_keys { out_of_ids }
-import ./schema { Schema, given_cell, is_given, is_given_twice }
+import ./schema { Schema, are_named, given_cell, is_given, is_given_twice }
 import ./store {
   DeclaredClash, Gaps, NotAChange, Store, no_row_is_there_twice, rows_keep_every_rule,
 }
-import ./terms { admits, agreement, is_completion, is_implied, is_supported, matches }
+import ./terms { admits, agreement, are_matches, is_completion, is_implied, is_supported, matches }
 
 part laws, table_terms
 
@@ -233,7 +233,7 @@ pub fn Table.insert(edit self, cells: [(Text, Cell)]) -> RowId
   id = @store.insert(partial) catch e {
     match e {
       Clash(clash) => fail @conflict(clash)
-      Gaps(gaps) => fail Incomplete { columns: gaps.columns.map(column => @schema.name_of(column)) }
+      Gaps(gaps) => fail @incomplete(gaps)
     }
   }
 
@@ -306,6 +306,39 @@ pub fn Table.change(edit self, given: [(Text, Cell)], new: [(Text, Cell)]) -> ig
 // other cells. Returns how many rows that is. Any column may be new, even a given one.
 pub fn Table.correct(edit self, given: [(Text, Cell)], new: [(Text, Cell)]) -> ignorable Size
     fails Conflict | Duplicate | UnknownFact | RepeatedColumn | UnknownColumn {
+  claim never panics
+  claim terminates
+  claim if fails { identical(self, old self) } else { @remembers_ids(old self) }
+  claim if succeeds { @is_changed_from(old self, given, new) }
+  claim if succeeds {
+    @accepts(given) and @accepts(new) and result > 0 and (old self).is_row_count(result, given)
+  }
+
+  // It's only refused for a reason that's true.
+  claim if fails Conflict(e) {
+    any revision: Revision<Cell> {
+      (old self).is_correction(revision, given, new) and (old self).refutes(revision, e)
+    }
+  }
+
+  claim if fails Duplicate(e) {
+    any revision: Revision<Cell> {
+      (old self).is_correction(revision, given, new) and (old self).merges(revision, e)
+    }
+  }
+
+  claim if fails UnknownFact(_) {
+    @accepts(given) and @accepts(new) and every id: RowId { not @row_has(id, given) }
+  }
+
+  claim if fails RepeatedColumn(e) {
+    is_given_twice(given, e.column) or is_given_twice(new, e.column)
+  }
+
+  claim if fails UnknownColumn(e) {
+    @is_undeclared(given, e.column) or @is_undeclared(new, e.column)
+  }
+
   wanted = @schema.arrange(given)
   replacements = @schema.arrange(new)
   revision = Revision {
@@ -315,6 +348,9 @@ pub fn Table.correct(edit self, given: [(Text, Cell)], new: [(Text, Cell)]) -> i
     kept: List.filled(wanted.size, true),
   }
 
+  proof names_match_positions(self, given)
+  prove @is_correction(revision, given, new)
+  proof keeping_all_overwrites(revision, @store.whole)
   @revise(revision) catch Incomplete(_) { panic("a correction blanks no cell") }
   revision.picked.size
 }
@@ -325,9 +361,54 @@ pub fn Table.correct(edit self, given: [(Text, Cell)], new: [(Text, Cell)]) -> i
 // one.
 pub fn Table.reassign(edit self, given: [(Text, Cell)], new: [(Text, Cell)]) -> ignorable Size
     fails Conflict | Incomplete | Duplicate | UnknownFact | RepeatedColumn | UnknownColumn {
+  claim never panics
+  claim terminates
+  claim if fails { identical(self, old self) } else { @remembers_ids(old self) }
+  claim if succeeds {
+    any revision: Revision<Cell> {
+      (old self).is_reassignment(revision, given, new) and @is_revised_from(old self, revision)
+    }
+  }
+
+  claim if succeeds {
+    @accepts(given) and @accepts(new) and result > 0 and (old self).is_row_count(result, given)
+  }
+
+  // It's only refused for a reason that's true.
+  claim if fails Conflict(e) {
+    any revision: Revision<Cell> {
+      (old self).is_reassignment(revision, given, new) and (old self).refutes(revision, e)
+    }
+  }
+
+  claim if fails Incomplete(e) {
+    any revision: Revision<Cell> {
+      (old self).is_reassignment(revision, given, new)
+        and (old self).leaves_blank(revision, e.columns)
+    }
+  }
+
+  claim if fails Duplicate(e) {
+    any revision: Revision<Cell> {
+      (old self).is_reassignment(revision, given, new) and (old self).merges(revision, e)
+    }
+  }
+
+  claim if fails UnknownFact(_) {
+    @accepts(given) and @accepts(new) and every id: RowId { not @row_has(id, given) }
+  }
+
+  claim if fails RepeatedColumn(e) {
+    is_given_twice(given, e.column) or is_given_twice(new, e.column)
+  }
+
+  claim if fails UnknownColumn(e) {
+    @is_undeclared(given, e.column) or @is_undeclared(new, e.column)
+  }
+
   wanted = @schema.arrange(given)
   replacements = @schema.arrange(new)
-  kept = List.filled_by(wanted.size, at => wanted[at] is not none or replacements[at] is not none)
+  kept = in_either(wanted, replacements)
   revision = Revision {
     rules: @schema.dependencies,
     picked: @pick(wanted),
@@ -335,6 +416,8 @@ pub fn Table.reassign(edit self, given: [(Text, Cell)], new: [(Text, Cell)]) -> 
     kept,
   }
 
+  proof names_match_positions(self, given)
+  prove @is_reassignment(revision, given, new)
   @revise(revision)
   revision.picked.size
 }
@@ -342,27 +425,103 @@ pub fn Table.reassign(edit self, given: [(Text, Cell)], new: [(Text, Cell)]) -> 
 // Reassigns just this row, with no given columns.
 pub fn Table.reassign_row(edit self, id: RowId, new: [(Text, Cell)])
     fails Conflict | Incomplete | Duplicate | UnknownRow | RepeatedColumn | UnknownColumn {
+  claim never panics
+  claim terminates
+  claim if fails { identical(self, old self) } else { @remembers_ids(old self) }
+  claim if succeeds {
+    any revision: Revision<Cell> {
+      (old self).is_row_reassignment(revision, id, new) and @is_revised_from(old self, revision)
+    }
+  }
+
+  // It's only refused for a reason that's true.
+  claim if fails Conflict(e) {
+    any revision: Revision<Cell> {
+      (old self).is_row_reassignment(revision, id, new) and (old self).refutes(revision, e)
+    }
+  }
+
+  claim if fails Incomplete(e) {
+    any revision: Revision<Cell> {
+      (old self).is_row_reassignment(revision, id, new)
+        and (old self).leaves_blank(revision, e.columns)
+    }
+  }
+
+  claim if fails Duplicate(e) {
+    any revision: Revision<Cell> {
+      (old self).is_row_reassignment(revision, id, new) and (old self).merges(revision, e)
+    }
+  }
+
+  claim if fails UnknownRow(e) { @accepts(new) and e.row == id and not @has_row(id) }
+  claim if fails RepeatedColumn(e) { is_given_twice(new, e.column) }
+  claim if fails UnknownColumn(e) { @is_undeclared(new, e.column) }
+
   replacements = @schema.arrange(new)
   if not @store.has(id) { fail UnknownRow { row: id } }
   kept = replacements.map(cell => cell is not none)
-  @revise(Revision { rules: @schema.dependencies, picked: Set.of([id]), new: replacements, kept })
+  revision = Revision { rules: @schema.dependencies, picked: Set.of([id]), new: replacements, kept }
+  prove @is_row_reassignment(revision, id, new)
+  @revise(revision)
 }
 
 fn Table.pick(self, wanted: [Cell?]) -> Set<RowId> fails UnknownFact {
+  proved require wanted.size == @store.width
+  claim fails == every _, row in @store.whole { not matches(row, wanted) }
+  claim if succeeds {
+    result.size > 0 and are_matches(result.keys(), @store.whole, wanted)
+  }
+
   ids = @store.find(wanted)
   if ids.is_empty() { fail UnknownFact {} }
   Set.of(ids)
 }
 
+// Says, for each column, whether one of these partial rows has it.
+fn in_either<Cell>(a: [Cell?], b: [Cell?]) -> List<Bool> {
+  proved require a.size == b.size
+  claim never panics
+  claim result.size == a.size
+  claim every column in 0..a.size {
+    result[column] == (a[column] is not none or b[column] is not none)
+  }
+
+  List.filled_by(a.size, column => a[column] is not none or b[column] is not none)
+}
+
 fn Table.revise(edit self, revision: Revision<Cell>) fails Conflict | Incomplete | Duplicate {
+  proved require revision.rules == @schema.dependencies, @store.suits(revision)
+  claim if fails {
+    identical(self, old self)
+  } else {
+    @is_revised_from(old self, revision) and @remembers_ids(old self)
+  }
+
+  claim if fails Conflict(e) { (old self).refutes(revision, e) }
+  claim if fails Incomplete(e) { (old self).leaves_blank(revision, e.columns) }
+  claim if fails Duplicate(e) { (old self).merges(revision, e) }
+
   @store.revise(revision) catch e {
     match e {
-      Clash(clash) => fail @conflict(clash)
+      Clash(clash) => {
+        declared = @traced(clash)
+        proof traced_clash_refutes(self, revision, clash, declared)
+        fail @declared_conflict(declared)
+      }
       DeclaredClash(declared) => fail @declared_conflict(declared.clash)
-      Gaps(gaps) => fail Incomplete { columns: gaps.columns.map(column => @schema.name_of(column)) }
+      Gaps(gaps) => fail @incomplete(gaps)
       Duplicate(pair) => fail pair
     }
   }
+}
+
+fn Table.incomplete(self, gaps: Gaps) -> Incomplete {
+  proved require dependencies.are_within(gaps.columns, @schema.columns.size)
+  claim never panics
+  claim are_named(@schema.columns, gaps.columns, result.columns)
+
+  Incomplete { columns: gaps.columns.map(column => @schema.name_of(column)) }
 }
 
 // Gives a clash its names, with the declared rule that the store's rule came from.
@@ -389,12 +548,20 @@ fn Table.conflict(self, clash: Clash) -> Conflict {
     }
   }
 
-  rule = origin(@schema.dependencies, @store.rules[clash.rule].determining, clash.column)
-  declared = Clash { ..clash, rule }
+  declared = @traced(clash)
   conflict = @declared_conflict(declared)
   prove @spells(conflict, declared)
   proof traced_clash_is_fair(self, clash, declared)
   conflict
+}
+
+// Returns the same clash, under the declared rule that the store's rule came from.
+fn Table.traced(self, clash: Clash) -> Clash {
+  proved require @store.rules.get(clash.rule) is some(rule) and rule.determined.has(clash.column)
+  claim @is_traced(clash, result)
+
+  rule = origin(@schema.dependencies, @store.rules[clash.rule].determining, clash.column)
+  Clash { ..clash, rule }
 }
 
 // Gives its names to a clash under a declared rule.

@@ -27,14 +27,17 @@ pub data Clash { rule: Size, row: RowId, column: Size }
 // Some of a table's facts: for a rule's position, their determining cells.
 pub data FactSet<Cell: Key + Copy + Owned> { by_rule: Map<Size, Set<List<Cell>>> = Map() }
 
-pub fn FactSet.has(self, rule: Size, determining: [Cell]) -> Bool {
+pub inline fn FactSet.has(self, rule: Size, determining: [Cell]) -> Bool {
+  claim result == @holds(rule, determining)
+
   @by_rule.get(rule) is some(facts) and facts.has(determining)
 }
 
 pub fn FactSet.add(edit self, rule: Size, take determining: List<Cell>) {
   claim every at: Size {
     every cells: List<Cell> {
-      @has(at, cells) == ((old self).has(at, cells) or (at == rule and cells == old determining))
+      @holds(at, cells)
+        == ((old self).holds(at, cells) or (at == rule and cells == old determining))
     }
   }
 
@@ -42,7 +45,9 @@ pub fn FactSet.add(edit self, rule: Size, take determining: List<Cell>) {
 }
 
 pub fn cells_at<Cell: Key + Copy>(row: [Cell], columns: [Size]) -> List<Cell> {
-  claim if are_within(columns, row.size) { identical(result, project(row, columns)) }
+  proved require are_within(columns, row.size)
+  claim never panics
+  claim identical(result, project(row, columns))
 
   columns.map(column => row[column])
 }
@@ -55,6 +60,20 @@ pub fn known_cells_at<Cell: Key + Copy>(partial: [Cell?], columns: [Size]) -> Li
 
   if columns.any(column => partial[column] is none) { return none }
   columns.map(column => partial[column] else panic("the gaps were ruled out"))
+}
+
+// Returns the rows that support the same fact as this one.
+pub fn Index.supporters(
+  self,
+  id: RowId,
+  row: [Cell],
+  rows: ProofOnly<Rows<Cell>>,
+) -> read Set<RowId> {
+  proved require @describes(rows), rows.get(id) == row
+  claim result.has(id) and result.size > 0
+  claim @facts.get(project(row, @rule.determining)) is some(fact) and identical(result, fact.rows)
+
+  @facts[cells_at(row, @rule.determining)].rows
 }
 
 // Records that a row supports its fact, which it mustn't contradict.
@@ -195,7 +214,7 @@ pub fn fill<Cell: Key + Copy + Owned>(
   claim if fails Clash(clash) {
     indexes.get(clash.rule) is some(index)
       and rows.get(clash.row) is some(row)
-      and not ignored.has(clash.rule, project(row, index.rule.determining))
+      and not ignored.holds(clash.rule, project(row, index.rule.determining))
   }
 
   var partial = given, is_consulted = List.filled(indexes.size, false)
@@ -221,6 +240,13 @@ pub fn fill<Cell: Key + Copy + Owned>(
     var has_advanced = false
     spec at_start = is_consulted.count_of(true)
     for rule, index in indexes {
+      // A program that adds the package doesn't find this invariant by itself (test/importer.sh).
+      invariant is_consulted.size == indexes.size and every at, done in indexes {
+        if is_consulted[at] {
+          is_known(partial, done.rule.determining) and heeds(partial, at, done.rule, rows, ignored)
+        }
+      }
+
       invariant every other: List<Cell?> {
         if grows_to(old given, other) and heeds_all(other, indexes, rows, ignored) {
           grows_to(partial, other)
@@ -244,6 +270,7 @@ pub fn fill<Cell: Key + Copy + Owned>(
       is_consulted[rule] = true
       has_advanced = true
       objection = if ignored.has(rule, determining) {
+        proof ignored_fact_is_heeded(partial, rule, index.rule, determining, rows, ignored)
         none
       } else {
         index.apply(determining, edit partial, rows)
@@ -251,7 +278,11 @@ pub fn fill<Cell: Key + Copy + Owned>(
 
       proof one_more_round(old given, earlier, partial, rules_of(indexes), rule, rows, stages)
       spec stages = stages + [earlier]
-      if objection is some((row, column)) { fail Clash { rule, row, column } }
+      if objection is some((row, column)) {
+        // A program that adds the package needs this step (test/importer.sh).
+        prove comes_to_contradict(old given, rows[row], index.rule, column, rules_of(indexes), rows)
+        fail Clash { rule, row, column }
+      }
     }
 
     if not has_advanced { return partial }
@@ -315,6 +346,11 @@ pub spec fn Index.describes(self, rows: Rows<Cell>) -> Bool {
     }
 }
 
+// The same as `has`. A claim can't call that, since hashing a cell that contains itself may panic.
+pub spec fn FactSet.holds(self, rule: Size, determining: [Cell]) -> Bool {
+  @by_rule.get(rule) is some(facts) and facts.has(determining)
+}
+
 // Whether a partial row has all that the rule at this position implies for it, by the facts that
 // aren't ignored.
 pub spec fn heeds<Cell: Key + Copy + Owned>(
@@ -326,7 +362,7 @@ pub spec fn heeds<Cell: Key + Copy + Owned>(
 ) -> Bool {
   every _, row in rows {
     if shares(partial, row, rule.determining) {
-      shares(partial, row, rule.determined) or ignored.has(at, project(row, rule.determining))
+      shares(partial, row, rule.determined) or ignored.holds(at, project(row, rule.determining))
     }
   }
 }
@@ -386,6 +422,24 @@ pub spec fn Clash.objects<Cell: Key>(
           and changed.get(@column) != other.get(@column)
       }
     }
+}
+
+proof fn ignored_fact_is_heeded<Cell: Key + Copy + Owned>(
+  partial: [Cell?],
+  at: Size,
+  rule: Dependency,
+  determining: [Cell],
+  rows: Rows<Cell>,
+  ignored: FactSet<Cell>,
+) {
+  require is_projection(determining, partial, rule.determining), ignored.holds(at, determining)
+  claim heeds(partial, at, rule, rows, ignored)
+
+  prove every _, row in rows {
+    if shares(partial, row, rule.determining) { ignored.holds(at, project(row, rule.determining)) }
+  } by {
+    prove project(row, rule.determining) == determining
+  }
 }
 
 pub proof fn described_rows_obey<Cell: Key + Copy + Owned>(index: Index<Cell>, rows: Rows<Cell>) {

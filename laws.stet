@@ -90,6 +90,62 @@ pub proof fn supported_facts_are_known<Cell: Key + Copy + Owned>(
   }
 }
 
+// Editing rows in place never loses a row, and never alters a cell for no reason. A cell that
+// differs afterward is in a picked row, and is either new or comes from a fact that wasn't
+// overturned.
+internal proof fn revising_never_guesses<Cell: Key + Copy + Owned>(
+  before: Table<Cell>,
+  after: Table<Cell>,
+  revision: Revision<Cell>,
+  new: [(Text, Cell)],
+  id: RowId,
+  column: Text,
+) {
+  require before.puts_in(revision, new), after.is_revised_from(before, revision)
+  claim after.has_row(id) == before.has_row(id)
+  claim if before.has_row(id) and revision.picked.has(id) and is_given(new, column) {
+    after.cell(id, column) == given_cell(new, column)
+  } else {
+    after.cell(id, column) == before.cell(id, column)
+      or (revision.picked.has(id) and before.vouches_for(after, revision, id, column))
+  }
+
+  spec rows = before.store.whole
+  if after.store.whole.get(id) is some(row) and before.schema.columns.position(column) is some(at) {
+    prove revision.turns_into(rows, id, row)
+    prove every draft: List<Cell?> {
+      if revision.drafts(rows, rows[id], draft)
+          and matches(row, draft)
+          and draft[at] is not none
+          and revision.blanks(rows[id], at) {
+        before.vouches_for(after, revision, id, column)
+      }
+    } by {
+      filled_blank_has_support(revision, rows, rows[id], draft, at)
+    }
+  }
+}
+
+// Whether a row of this table agrees with one of `after` on this column, and on others that
+// determine it, by a fact that the revision doesn't overturn.
+internal spec fn Table.vouches_for(
+  self,
+  after: Table<Cell>,
+  revision: Revision<Cell>,
+  id: RowId,
+  column: Text,
+) -> Bool {
+  any at, rule in @schema.rules {
+    rule.determined.has(column)
+      and not rule.determining.has(column)
+      and any witness, row in @store.whole {
+        @cell(witness, column) == after.cell(id, column)
+          and (every other in rule.determining { @cell(witness, other) == after.cell(id, other) })
+          and not revision.overturns(@store.whole, row, @schema.dependencies[at].determining)
+      }
+  }
+}
+
 // Whether some row agrees with these cells on this column, and on some that determine it.
 pub spec fn Table.supports(self, cells: Map<Text, Cell>, column: Text) -> Bool {
   any rule in @schema.rules {

@@ -1,9 +1,11 @@
 // Moves the rows that a change affects from one fact to another.
 
-import ./dependencies { Dependency }
+import ./dependencies { Dependency, has_one_of }
 import ./facts { Clash, Fact, Index, cells_at, described_rows_obey }
 import ./row_keys { RowId }
-import ./terms { Rows, admits, agree, differ_within, is_replaced, keep_rule, obey, project }
+import ./terms {
+  Rows, admits, agree, differ_within, is_replaced, keep_rule, obey, project, replaced_rows_obey,
+}
 
 // What a change does to one rule's index. The two indexes here have just the changing rows, as they
 // are and as they will be. So a fact is held once, however many of those rows support it.
@@ -50,11 +52,15 @@ pub fn empty_moves<Cell: Key + Copy + Owned>(
   proved require every rule in rules { rule.fits(may_change.size) }
   claim are_moves(result, rules, may_change, SpecMap(), SpecMap())
 
-  rules.map(rule => {
-    is_affected = rule.determining.any(column => may_change[column])
-      or rule.determined.any(column => may_change[column])
-    if is_affected { some(Move<Cell>.new(rule)) } else { none }
-  })
+  rules.map(rule => empty_move<Cell>(rule, may_change))
+}
+
+fn empty_move<Cell: Key + Copy + Owned>(rule: Dependency, may_change: [Bool]) -> Move<Cell>? {
+  proved require rule.fits(may_change.size)
+  claim is_move(result, rule, may_change, SpecMap(), SpecMap())
+
+  is_affected = has_one_of(may_change, rule.determining) or has_one_of(may_change, rule.determined)
+  if is_affected { Move.new(rule) } else { none }
 }
 
 // Adds a row to each move. It fails if the row, once it's changed, contradicts an earlier one.
@@ -453,6 +459,7 @@ pub proof fn move_keeps_rule<Cell: Key + Copy + Owned>(
   if planned is some(move) {
     described_rows_obey(index, rows)
     described_rows_obey(move.arriving, move.after)
+    replaced_rows_obey(rows, changed, move.before, move.after, index.rule)
   } else {
     prove every id, row in changed {
       rows.get(id) is some(was)

@@ -18,6 +18,9 @@ fn call_everything<Cell: Key + Copy + Owned>(cell: Cell) {
   _ = table.complete([("a", cell)])
   _ = table.identifies(["a"])
   table.change([("a", cell)], [("b", cell)])
+  table.correct([("a", cell)], [("b", cell)])
+  table.reassign([("a", cell)], [("a", cell)])
+  table.reassign_row(id, [("a", cell)])
   table.remove(id)
 }
 

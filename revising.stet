@@ -69,7 +69,7 @@ fn Store.plan_revision(self, revision: Revision<Cell>, guide: Guide<Cell>) -> Pl
   }
 
   reach = revision.reach(guide.blanking)
-  reaches_key = @key_columns.any(column => reach[column])
+  reaches_key = has_one_of(reach, @key_columns)
   var moves = empty_moves<Cell>(@rules, reach), keys = Map<RowId, List<Cell>>()
   var before: ProofOnly<Rows<Cell>> = proof_only(SpecMap()), after = before
   for id in revision.picked {
@@ -123,7 +123,7 @@ fn Store.overturned(self, revision: Revision<Cell>) -> FactSet<Cell> {
   for id in revision.picked {
     invariant every at: Size {
       at >= @indexes.size or every determining, fact in @indexes[at].facts {
-        overturned.has(at, determining)
+        overturned.holds(at, determining)
           == (@is_overturned(revision, at, fact) and not _rest.has(fact.rows.key_at(0)))
       }
     }
@@ -134,7 +134,7 @@ fn Store.overturned(self, revision: Revision<Cell>) -> FactSet<Cell> {
   prove every at: Size {
     every id: RowId {
       if at < @rules.size and @whole.get(id) is some(row) {
-        overturned.has(at, project(row, @rules[at].determining))
+        overturned.holds(at, project(row, @rules[at].determining))
           == revision.overturns(@whole, row, @rules[at].determining)
       }
     }
@@ -170,9 +170,10 @@ fn Store.note_overturned(
 
     prove overlap(implied[rule], changed) == revision.upsets(row, index.rule.determining)
     if not overlap(implied[rule], changed) { continue }
-    determining = cells_at(row, index.rule.determining)
-    rows = index.facts[determining].rows
-    if rows.key_at(0) == id and revision.picked.has_all(rows) { overturned.add(rule, determining) }
+    rows = index.supporters(id, row, @whole)
+    if rows.key_at(0) == id and revision.picked.has_all(rows) {
+      overturned.add(rule, cells_at(row, index.rule.determining))
+    }
   }
 }
 
@@ -213,8 +214,7 @@ fn Store.blame(self, clash: Clash, picked: Set<RowId>) -> Clash {
 
   if not picked.has(clash.row) { return clash }
   row = @get(clash.row) else panic("a picked row is there")
-  index = @indexes[clash.rule]
-  for id in index.facts[cells_at(row, index.rule.determining)].rows {
+  for id in @indexes[clash.rule].supporters(clash.row, row, @whole) {
     if not picked.has(id) { return Clash { ..clash, row: id } }
   }
 
@@ -280,7 +280,7 @@ fn Store.compare_drafts(
     determining = known_cells_at(draft, rule.determining) else continue
     spec shared_cells = determining
     edit others = witnesses.get_or_insert((at, determining), [])
-    var unseen = rule.determined.filter(column => draft[column] is not none)
+    var unseen = copy rule.determined
     for other in others {
       invariant are_within(unseen, @width)
 
@@ -293,11 +293,19 @@ fn Store.compare_drafts(
         fail DeclaredClash { clash: Clash { rule: at, row: other, column } }
       }
 
-      unseen.retain(column => rival[column] is none)
+      unseen = gaps_among(rival, unseen)
     }
 
-    if not unseen.is_empty() { others.push(id) }
+    if has_any(draft, unseen) { others.push(id) }
   }
+}
+
+fn gaps_among<Cell>(partial: [Cell?], columns: [Size]) -> List<Size> {
+  proved require are_within(columns, partial.size)
+  claim never panics
+  claim are_within(result, partial.size)
+
+  columns.filter(column => partial[column] is none)
 }
 
 // Returns the first of these columns in which two partial rows both have cells, and those differ.

@@ -44,8 +44,8 @@ spec fn Store.has_noted(
 ) -> Bool {
   every at: Size {
     at >= @indexes.size or every determining, fact in @indexes[at].facts {
-      after.has(at, determining)
-        == (before.has(at, determining)
+      after.holds(at, determining)
+        == (before.holds(at, determining)
           or (at < count and @is_overturned(revision, at, fact) and fact.rows.key_at(0) == id))
     }
   }
@@ -58,7 +58,7 @@ spec fn Store.are_overturned(self, set: FactSet<Cell>, revision: Revision<Cell>)
   every at: Size {
     at >= @rules.size or every _, row in @whole {
       are_within(@rules[at].determining, row.size)
-        and set.has(at, project(row, @rules[at].determining))
+        and set.holds(at, project(row, @rules[at].determining))
           == revision.overturns(@whole, row, @rules[at].determining)
     }
   }
@@ -340,6 +340,7 @@ proof fn row_can_join<Cell: Key + Copy + Owned>(
     if planned is some(move) { admits(move.rule, move.before, store.whole[id]) }
   } by {
     described_rows_obey(store.indexes[at], store.whole)
+    if planned is some(move) { subset_admits_row(store.whole, move.before, id, move.rule) }
   }
 
   claim every clash: Clash {

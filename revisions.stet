@@ -4,7 +4,7 @@
 import ./dependencies { Dependency, closure, includes, is_closed, leads_to, max_list_size }
 import ./facts { Clash }
 import ./row_keys { RowId }
-import ./terms { Rows, agree, dispute, grows_to, is_projection, matches, shares }
+import ./terms { Rows, agree, dispute, grows_to, is_overwritten, is_projection, matches, shares }
 
 // The picked rows are to get the cells of `new`. The `kept` columns are never blanked, and include
 // the new ones. So a correction is a revision that keeps every column.
@@ -358,4 +358,48 @@ pub proof fn draft_is_unique<Cell: Key + Copy + Owned>(
   claim every column: Size {
     revision.leaves_blank(rows, id, column) == (column < draft.size and draft[column] is none)
   }
+}
+
+// A correction blanks nothing, so it just puts the new cells in.
+pub proof fn keeping_all_overwrites<Cell: Key + Copy + Owned>(
+  revision: Revision<Cell>,
+  rows: Rows<Cell>,
+) {
+  require every is_kept in revision.kept { is_kept }
+  claim not revision.is_incomplete(rows)
+  claim every id: RowId {
+    every after: List<Cell> {
+      if revision.turns_into(rows, id, after) {
+        rows.get(id) is some(row)
+          and if revision.picked.has(id) {
+            is_overwritten(row, after, revision.new)
+          } else {
+            after == row
+          }
+      }
+    }
+  }
+}
+
+// A blank is only filled from a standing fact, or else the draft without it would be a lesser one.
+pub proof fn filled_blank_has_support<Cell: Key + Copy + Owned>(
+  revision: Revision<Cell>,
+  rows: Rows<Cell>,
+  row: [Cell],
+  draft: List<Cell?>,
+  column: Size,
+) {
+  require revision.drafts(rows, row, draft), column < draft.size <= max_list_size
+  require revision.blanks(row, column), draft[column] is not none
+  claim any rule in revision.rules {
+    rule.determined.has(column) and not rule.determining.has(column) and any _, witness in rows {
+      shares(draft, witness, rule.determining)
+        and shares(draft, witness, rule.determined)
+        and not revision.overturns(rows, witness, rule.determining)
+    }
+  }
+
+  spec lesser = draft.with_item_at(column, none)
+  prove revision.allows(rows, row, draft) and not revision.allows(rows, row, lesser)
+  prove any rule in revision.rules { not revision.heeds(rows, lesser, rule) }
 }

@@ -128,7 +128,7 @@ pub spec fn Rule.mentions(self, column: Text) -> Bool {
 }
 
 // Whether the columns at these positions have these names.
-spec fn are_named(columns: Set<Text>, positions: [Size], names: [Text]) -> Bool {
+pub spec fn are_named(columns: Set<Text>, positions: [Size], names: [Text]) -> Bool {
   positions.size == names.size and every at, position in positions {
     position < columns.size and columns.key_at(position) == names[at]
   }

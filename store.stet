@@ -5,8 +5,8 @@
 
 import ./cover { cover_allows_the_same, is_cover, is_same_set, rules_imply_cover }
 import ./dependencies {
-  Dependency, are_within, closure, closure_of, covers, determines, includes, is_closed, is_key_list,
-  is_minimal_key, leads_to, max_list_size, minimal_key, overlap,
+  Dependency, are_within, closure, closure_of, covers, determines, has_one_of, includes, is_closed,
+  is_key_list, is_minimal_key, leads_to, max_list_size, minimal_key, overlap,
 }
 import ./facts {
   Clash, Fact, FactSet, Index, admit, cells_at, described_rows_obey, fill, heeds, heeds_all,
@@ -22,7 +22,7 @@ import ./terms {
   changed_keys_are_free, changed_rows_keep_together, contradicts, differ_within, dispute, grows_to,
   have_own_keys, is_changed, is_completion, is_known, is_match_count, is_one_fact, is_overwritten,
   is_projection, is_replaced, keep_rule, keep_together, key_settles_row, leaves_alone, matches,
-  obey, project, shares, with_change,
+  obey, project, shares, subset_admits_row, with_change,
 }
 
 part revising, revising_terms

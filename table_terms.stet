@@ -132,6 +132,85 @@ pub spec fn Table.is_objection(
   }
 }
 
+// Whether a revision is to put these cells in, under the declared rules.
+internal spec fn Table.puts_in(self, revision: Revision<Cell>, new: [(Text, Cell)]) -> Bool {
+  @accepts(new)
+    and revision.rules == @schema.dependencies
+    and revision.new == @schema.arranged(new)
+    and revision.is_well_formed()
+}
+
+// Whether some rows have the given cells, and a revision picks just those.
+internal spec fn Table.picks(self, revision: Revision<Cell>, given: [(Text, Cell)]) -> Bool {
+  @accepts(given)
+    and revision.picked.size > 0
+    and every id: RowId { revision.picked.has(id) == @row_has(id, given) }
+}
+
+// Whether this is the revision that `correct` is asked for.
+internal spec fn Table.is_correction(
+  self,
+  revision: Revision<Cell>,
+  given: [(Text, Cell)],
+  new: [(Text, Cell)],
+) -> Bool {
+  @picks(revision, given) and @puts_in(revision, new) and every is_kept in revision.kept { is_kept }
+}
+
+// The same for `reassign`.
+internal spec fn Table.is_reassignment(
+  self,
+  revision: Revision<Cell>,
+  given: [(Text, Cell)],
+  new: [(Text, Cell)],
+) -> Bool {
+  @picks(revision, given) and @puts_in(revision, new) and every at, is_kept in revision.kept {
+    is_kept
+      == (is_given(given, @schema.columns.key_at(at)) or is_given(new, @schema.columns.key_at(at)))
+  }
+}
+
+// The same for `reassign_row`.
+internal spec fn Table.is_row_reassignment(
+  self,
+  revision: Revision<Cell>,
+  id: RowId,
+  new: [(Text, Cell)],
+) -> Bool {
+  @has_row(id)
+    and (every other: RowId { revision.picked.has(other) == (other == id) })
+    and @puts_in(revision, new)
+    and every at, is_kept in revision.kept { is_kept == is_given(new, @schema.columns.key_at(at)) }
+}
+
+// Whether this table has the same ids as `before`, and each row as the revision leaves it.
+internal spec fn Table.is_revised_from(
+  self,
+  before: Table<Cell>,
+  revision: Revision<Cell>,
+) -> Bool {
+  identical(@schema, before.schema) and revision.gives(before.store.whole, @store.whole)
+}
+
+// Whether a revision would make a picked row break the named rule with the named row, or its fact.
+internal spec fn Table.refutes(self, revision: Revision<Cell>, conflict: Conflict) -> Bool {
+  any clash: Clash {
+    @spells(conflict, clash) and revision.is_refuted(@store.whole, @schema.dependencies, clash)
+  }
+}
+
+// Whether a revision would leave some columns blank, and these are they.
+internal spec fn Table.leaves_blank(self, revision: Revision<Cell>, columns: [Text]) -> Bool {
+  revision.is_incomplete(@store.whole) and any positions: List<Size> {
+    revision.leaves_just(@store.whole, positions) and are_named(@schema.columns, positions, columns)
+  }
+}
+
+// Whether a revision would make these two rows identical, and the older is named first.
+internal spec fn Table.merges(self, revision: Revision<Cell>, pair: Duplicate) -> Bool {
+  pair.row < pair.other and revision.merges(@store.whole, pair.row, pair.other)
+}
+
 // Whether a clash under one of the store's rules is the same as this one under a declared rule.
 spec fn Table.is_traced(self, stored: Clash, declared: Clash) -> Bool {
   stored.row == declared.row
@@ -172,6 +251,42 @@ proof fn traced_clash_is_fair<Cell: Key + Copy + Owned>(
       }
     } by {
       cover_implies_no_more(cover, rules, given, filled, rows, stages)
+    }
+  }
+}
+
+proof fn traced_clash_refutes<Cell: Key + Copy + Owned>(
+  table: Table<Cell>,
+  revision: Revision<Cell>,
+  stored: Clash,
+  declared: Clash,
+) {
+  spec rows = table.store.whole
+
+  require table.is_traced(stored, declared), revision.is_refuted(rows, table.store.rules, stored)
+
+  claim revision.is_refuted(rows, table.schema.dependencies, declared)
+
+  spec kept = table.store.rules[stored.rule].determining
+  spec determining = table.schema.dependencies[declared.rule].determining
+  spec named = rows[stored.row]
+  traced_clash_is_fair(table, stored, declared)
+  prove every column in 0..revision.new.size {
+    dependencies.leads_to(revision.rules, kept, column, revision.new.size)
+      == dependencies.leads_to(revision.rules, determining, column, revision.new.size)
+  }
+
+  prove revision.picks_all(rows, named, kept) == revision.picks_all(rows, named, determining)
+  prove revision.overturns(rows, named, kept) == revision.overturns(rows, named, determining)
+  prove every _, row in rows {
+    if revision.runs_into(rows, table.store.rules, row, stored) {
+      revision.runs_into(rows, table.schema.dependencies, row, declared)
+    }
+  }
+
+  prove every _, row in rows {
+    if revision.sets_at_odds(rows, row, named, kept, stored.column) {
+      revision.sets_at_odds(rows, row, named, determining, stored.column)
     }
   }
 }

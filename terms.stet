@@ -399,6 +399,55 @@ pub proof fn change_keeps_rule<Cell: Key>(
   claim obey(after, rule)
 }
 
+// The same for rows that are replaced by any that keep the rule with each other.
+pub proof fn replaced_rows_obey<Cell: Key>(
+  rows: Rows<Cell>,
+  changed: Rows<Cell>,
+  before: Rows<Cell>,
+  after: Rows<Cell>,
+  rule: Dependency,
+) {
+  require obey(rows, rule), obey(after, rule), is_replaced(rows, changed, before, after)
+  require every _, row in after {
+    every id, other in rows { before.has(id) or keep_rule(row, other, rule) }
+  }
+
+  claim obey(changed, rule)
+
+  prove every a, first in changed {
+    every b, second in changed { keep_rule(first, second, rule) }
+  } by {
+    if after.has(a) and after.has(b) {
+      pair_keeps_rule(after, a, b, rule)
+    } else if after.has(a) {
+      prove keep_rule(after[a], rows[b], rule)
+    } else if after.has(b) {
+      prove keep_rule(after[b], rows[a], rule)
+    } else {
+      pair_keeps_rule(rows, a, b, rule)
+    }
+  }
+}
+
+proof fn pair_keeps_rule<Cell: Key>(rows: Rows<Cell>, a: RowId, b: RowId, rule: Dependency) {
+  require obey(rows, rule), rows.has(a), rows.has(b)
+  claim keep_rule(rows[a], rows[b], rule)
+}
+
+pub proof fn subset_admits_row<Cell: Key>(
+  rows: Rows<Cell>,
+  subset: Rows<Cell>,
+  id: RowId,
+  rule: Dependency,
+) {
+  require obey(rows, rule), rows.has(id), every other, row in subset { rows.get(other) == row }
+  claim admits(rule, subset, rows[id])
+
+  prove every other, row in subset { keep_rule(rows[id], row, rule) } by {
+    pair_keeps_rule(rows, id, other, rule)
+  }
+}
+
 // A changed row's key is one that no other row has, before the change or after it. So the keys can
 // be replaced one at a time.
 pub proof fn changed_keys_are_free<Cell: Key>(

@@ -27,11 +27,32 @@ fn add(edit book: Table<Cell>, cells: [(Text, Cell)]) -> RowId {
   book.insert(cells)
 }
 
-fn correct(edit book: Table<Cell>, given: [(Text, Cell)], new: [(Text, Cell)]) -> Size {
+fn amend(edit book: Table<Cell>, given: [(Text, Cell)], new: [(Text, Cell)]) -> Size {
   claim never panics except ["deep values"]
   claim every id: RowId { book.ids().has(id) == (old book).ids().has(id) }
 
   book.change(given, new)
+}
+
+fn rename(edit book: Table<Cell>, given: [(Text, Cell)], new: [(Text, Cell)]) {
+  claim never panics except ["deep values"]
+  claim every id: RowId { book.ids().has(id) == (old book).ids().has(id) }
+
+  book.correct(given, new)
+}
+
+fn move_all(edit book: Table<Cell>, given: [(Text, Cell)], new: [(Text, Cell)]) -> Size {
+  claim never panics except ["deep values"]
+  claim if succeeds { result > 0 } else { identical(book, old book) }
+
+  book.reassign(given, new)
+}
+
+fn move_one(edit book: Table<Cell>, id: RowId, new: [(Text, Cell)]) {
+  claim never panics except ["deep values"]
+  claim every other: RowId { book.ids().has(other) == (old book).ids().has(other) }
+
+  book.reassign_row(id, new)
 }
 
 fn forget(edit book: Table<Cell>, id: RowId) {
@@ -51,13 +72,16 @@ fn main() {
   var book = Table<Cell>.new(["house", "zip", "town"], [Rule(["zip"], ["town"])])
   first = add(edit book, [("house", :code(1)), ("zip", :code(9000)), ("town", :name("Gand"))])
   second = add(edit book, [("house", :parts([:code(1), :name("b")])), ("zip", :code(9000))])
-  changed = correct(edit book, [("zip", :code(9000))], [("town", :name("Ghent"))])
+  changed = amend(edit book, [("zip", :code(9000))], [("town", :name("Ghent"))])
+  rename(edit book, [("town", :name("Ghent"))], [("town", :name("Gent"))])
+  moved = move_all(edit book, [("house", :code(1))], [("zip", :code(2000)), ("town", :name("Antwerp"))])
+  move_one(edit book, first, [("zip", :code(9000))])
   forget(edit book, first)
   objects = objector(book, [("zip", :code(9000)), ("town", :name("Gand"))]) == second
-  Console.print("{changed} {objects} {book.size()} {book.identifies(["zip"])}")
+  Console.print("{changed} {moved} {objects} {book.size()} {book.identifies(["zip"])}")
 }
 END
 
 stet prove
 stet run > printed
-echo '2 true 1 false' | diff - printed
+echo '2 1 true 1 false' | diff - printed
