@@ -34,7 +34,7 @@ pub Conflict is Shown {
   }
 }
 
-// These columns were neither given nor implied by what the table knows.
+// These columns were left out or blanked, and what the table knows doesn't imply them.
 pub data Incomplete { columns: List<Text> }
 
 pub Incomplete is Shown {

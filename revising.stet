@@ -17,9 +17,8 @@ type Plan<Cell: Key + Copy + Owned> {
 }
 
 // For a declared rule's position and some determining cells, picked rows whose drafts have those. A
-// row is only listed if it has a determined cell that the earlier ones lack, so there are few.
-// Drafts are worked out again when they're needed, since keeping them would copy shared cells for
-// each row.
+// row is only listed if it has a determined cell that the earlier ones lack, so there are few. The
+// drafts aren't kept, since that would copy a shared cell for each row.
 type Witnesses<Cell> = Map<(Size, List<Cell>), List<RowId>>
 
 pub fn Store.revise(edit self, revision: Revision<Cell>)
@@ -30,7 +29,6 @@ pub fn Store.revise(edit self, revision: Revision<Cell>)
 
   // A revision is only refused for a reason that's true.
   claim if fails Clash(clash) { revision.is_refuted(old @whole, old @rules, clash) }
-
   claim if fails DeclaredClash(e) { revision.is_refuted(old @whole, revision.rules, e.clash) }
   claim if fails Gaps(gaps) { revision.leaves_just(old @whole, gaps.columns) }
   claim if fails Duplicate(e) {

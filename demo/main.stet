@@ -28,6 +28,18 @@ fn main() {
   book.change([("zip", "9000")], [("town", "Ghent")])
   print_rows(book, book.find([("town", "Ghent")]))
 
+  Console.print("A correction can mend any cell:")
+  book.correct([("street", "Graslei")], [("street", "Korenlei")])
+  print_rows(book, book.find([("street", "Korenlei")]))
+
+  Console.print("A reassigned row takes the facts of its new cells, and never a guess:")
+  book.reassign([("street", "Kouter")], [("zip", "7000")]) catch e { Console.print("  {e}") }
+  book.reassign([("street", "Kouter")], [("zip", "7000"), ("town", "Mons"), ("country", "Belgium")])
+  kouter = book.ids()[0]
+  print_rows(book, [kouter])
+  book.reassign_row(kouter, [("zip", "9000")])
+  print_rows(book, [kouter])
+
   Console.print("A fact lasts as long as its last row:")
   for id in book.ids() {
     book.remove(id)

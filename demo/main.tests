@@ -13,6 +13,12 @@ test "the demo prints what it promises" {
     "One change reaches every row:",
     "  row 1: Kouter, 9000, Ghent, Belgium",
     "  row 2: Graslei, 9000, Ghent, Belgium",
+    "A correction can mend any cell:",
+    "  row 2: Korenlei, 9000, Ghent, Belgium",
+    "A reassigned row takes the facts of its new cells, and never a guess:",
+    "  nothing is known for town, country",
+    "  row 1: Kouter, 7000, Mons, Belgium",
+    "  row 1: Kouter, 9000, Ghent, Belgium",
     "A fact lasts as long as its last row:",
     "  without row 1, the town for 9000 is Ghent",
     "  without row 2, the town for 9000 is unknown",
