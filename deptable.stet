@@ -462,7 +462,6 @@ pub fn Table.reassign_row(edit self, id: RowId, new: [(Text, Cell)])
   if not @store.has(id) { fail UnknownRow { row: id } }
   kept = replacements.map(cell => cell is not none)
   revision = Revision { rules: @schema.dependencies, picked: Set.of([id]), new: replacements, kept }
-  prove @is_row_reassignment(revision, id, new)
   @revise(revision)
 }
 

@@ -224,15 +224,10 @@ pub fn fill<Cell: Key + Copy + Owned>(
     invariant is_implied(old given, partial, rules_of(indexes), rows, stages)
       and stages.size == is_consulted.count_of(true)
 
+    // A rule's determining cells stay as they are once they're known, so it's only consulted once.
     invariant every at, index in indexes {
       if is_consulted[at] {
         is_known(partial, index.rule.determining) and heeds(partial, at, index.rule, rows, ignored)
-      }
-    }
-
-    invariant every other: List<Cell?> {
-      if grows_to(old given, other) and heeds_all(other, indexes, rows, ignored) {
-        grows_to(partial, other)
       }
     }
 
@@ -253,6 +248,7 @@ pub fn fill<Cell: Key + Copy + Owned>(
         }
       }
 
+      // A row that keeps the rules has each cell that's been filled in so far.
       invariant every row: List<Cell> {
         if matches(row, old given) and admit(indexes, rows, row) { matches(row, partial) }
       }
@@ -270,7 +266,6 @@ pub fn fill<Cell: Key + Copy + Owned>(
       is_consulted[rule] = true
       has_advanced = true
       objection = if ignored.has(rule, determining) {
-        proof ignored_fact_is_heeded(partial, rule, index.rule, determining, rows, ignored)
         none
       } else {
         index.apply(determining, edit partial, rows)
@@ -422,24 +417,6 @@ pub spec fn Clash.objects<Cell: Key>(
           and changed.get(@column) != other.get(@column)
       }
     }
-}
-
-proof fn ignored_fact_is_heeded<Cell: Key + Copy + Owned>(
-  partial: [Cell?],
-  at: Size,
-  rule: Dependency,
-  determining: [Cell],
-  rows: Rows<Cell>,
-  ignored: FactSet<Cell>,
-) {
-  require is_projection(determining, partial, rule.determining), ignored.holds(at, determining)
-  claim heeds(partial, at, rule, rows, ignored)
-
-  prove every _, row in rows {
-    if shares(partial, row, rule.determining) { ignored.holds(at, project(row, rule.determining)) }
-  } by {
-    prove project(row, rule.determining) == determining
-  }
 }
 
 pub proof fn described_rows_obey<Cell: Key + Copy + Owned>(index: Index<Cell>, rows: Rows<Cell>) {

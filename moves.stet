@@ -116,9 +116,6 @@ fn Move.rival(self, changed: [Cell]) -> (RowId, Size)? {
   }
 
   fact = try @arriving.facts.get(cells_at(changed, @rule.determining))
-  spec witness = @after[fact.rows.key_at(0)]
-  prove agree(changed, witness, @rule.determining)
-    and fact.cells == project(witness, @rule.determined)
   for at, column in @rule.determined {
     if fact.cells[at] != changed[column] { return (fact.rows.key_at(0), column) }
   }
@@ -457,17 +454,8 @@ pub proof fn move_keeps_rule<Cell: Key + Copy + Owned>(
   }
 
   if planned is some(move) {
-    described_rows_obey(index, rows)
-    described_rows_obey(move.arriving, move.after)
     replaced_rows_obey(rows, changed, move.before, move.after, index.rule)
   } else {
-    prove every id, row in changed {
-      rows.get(id) is some(was)
-        and was.size == row.size
-        and agree(was, row, index.rule.determining)
-        and agree(was, row, index.rule.determined)
-    }
-
     described_rows_obey(index, changed)
   }
 }

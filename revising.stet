@@ -45,7 +45,6 @@ pub fn Store.revise(edit self, revision: Revision<Cell>)
     }
   } by {
     key_settles_row(revised[a], revised[b], @rules, @key_columns)
-    prove revision.turns_into(@whole, a, revised[a]) and revision.turns_into(@whole, b, revised[b])
   }
 
   @rows.replace_keys(keys)

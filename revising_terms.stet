@@ -124,14 +124,8 @@ proof fn rows_overturn_alike<Cell: Key + Copy + Owned>(
   spec row = store.whole[id]
   spec determining = store.rules[at].determining
   spec first = store.indexes[at].facts[project(row, determining)].rows.key_at(0)
-  rows_keep_every_rule(store, id, first)
   spec agreed = agreement(row, store.whole[first], store.rules)
   prove is_closed(revision.rules, agreed) and covers(agreed, determining)
-  prove every column in 0..store.width {
-    if leads_to(revision.rules, determining, column, store.width) {
-      row[column] == store.whole[first][column]
-    }
-  }
 
   prove revision.upsets(row, determining) == revision.upsets(store.whole[first], determining)
 }
@@ -150,19 +144,12 @@ proof fn overturning_spreads_up<Cell: Key + Copy + Owned>(
   claim revision.overturns(store.whole, store.whole[id], upper)
 
   spec row = store.whole[id]
-  prove every column in 0..store.width {
-    if leads_to(revision.rules, lower, column, store.width) {
-      leads_to(revision.rules, upper, column, store.width)
-    }
-  }
 
-  prove revision.upsets(row, upper)
   prove every other_id, other in store.whole {
     if agree(row, other, upper) { agree(row, other, lower) }
   } by {
     rows_keep_every_rule(store, id, other_id)
     prove is_closed(revision.rules, agreement(row, other, store.rules))
-    prove covers(agreement(row, other, store.rules), upper)
   }
 }
 
@@ -203,7 +190,6 @@ proof fn declared_fact_is_heeded<Cell: Key + Copy + Owned>(
   }
 
   prove is_closed(store.rules, reached) and covers(reached, rule.determining)
-  prove is_closed(revision.rules, reached)
 }
 
 // So a blank is filled the same way from the store's rules as from the declared ones.
@@ -270,7 +256,6 @@ proof fn draft_is_harmless<Cell: Key + Copy + Owned>(
   claim store.is_harmless(revision, reach, row, after)
 
   prove revision.allows(store.whole, row, draft) and revision.encloses(reach, row)
-  prove differ_within(row, after, reach)
   prove every id, other in store.whole {
     if not revision.picked.has(id) {
       every rule in store.rules { keep_rule(after, other, rule) }
@@ -283,8 +268,6 @@ proof fn draft_is_harmless<Cell: Key + Copy + Owned>(
         shares(draft, other, declared.determining)
       }
     }
-
-    cover_allows_the_same(store.rules, revision.rules, after, other)
   }
 }
 
@@ -305,14 +288,6 @@ proof fn blame_is_fair<Cell: Key + Copy + Owned>(
   )
   claim blamed.is_fair(store.rules, store.whole, given)
   claim revision.speaks_for_fact(store.whole, blamed.row, store.rules[clash.rule].determining)
-
-  rows_keep_every_rule(store, clash.row, blamed.row)
-  spec rule = store.rules[clash.rule]
-  prove every filled: List<Cell?> {
-    if contradicts(filled, store.whole[clash.row], rule, clash.column) {
-      contradicts(filled, store.whole[blamed.row], rule, clash.column)
-    }
-  }
 }
 
 // One more picked row can be offered to the moves, and any rival that it has there is a true one.

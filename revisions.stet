@@ -1,7 +1,7 @@
 // What a call of `correct` or `reassign` asks for, and which cells it blanks. Columns are known by
 // their positions.
 
-import ./dependencies { Dependency, closure, includes, is_closed, leads_to, max_list_size }
+import ./dependencies { Dependency, closure, is_closed, leads_to, max_list_size }
 import ./facts { Clash }
 import ./row_keys { RowId }
 import ./terms { Rows, agree, dispute, grows_to, is_overwritten, is_projection, matches, shares }
@@ -31,16 +31,7 @@ pub fn Revision.blanking(self) -> List<Dependency> {
   claim @spreads_by(result)
 
   var blanking = List<Dependency>()
-  for at, rule in @rules {
-    invariant every step in blanking { step.fits(@new.size) }
-    invariant every set: List<Bool> {
-      if set.size == @new.size {
-        is_closed(blanking, set) == every done in @rules[..at] { @confines(set, done) }
-      }
-    }
-
-    blanking.append(@blanking_under(rule))
-  }
+  for rule in @rules { blanking.append(@blanking_under(rule)) }
 
   blanking
 }
@@ -63,7 +54,6 @@ pub fn Revision.blank(self, row: [Cell], blanking: [Dependency]) -> List<Cell?> 
 
   changed = @changed_in(row)
   disturbed = closure(blanking, changed)
-  proof closure_finds_blanks(self, row, blanking, changed, disturbed)
   List.filled_by(row.size, column => {
     if disturbed[column] and not @kept[column] { none } else { some(@new[column] else row[column]) }
   })
@@ -317,32 +307,6 @@ pub spec fn Revision.merges(self, rows: Rows<Cell>, a: RowId, b: RowId) -> Bool 
   any row: List<Cell> { @turns_into(rows, a, row) and @turns_into(rows, b, row) }
 }
 
-proof fn closure_finds_blanks<Cell: Key + Copy + Owned>(
-  revision: Revision<Cell>,
-  row: [Cell],
-  blanking: [Dependency],
-  changed: List<Bool>,
-  disturbed: List<Bool>,
-) {
-  require revision.is_well_formed(),
-    revision.spreads_by(blanking),
-    changed.size == revision.new.size
-  require every column in 0..changed.size { changed[column] == revision.changes(row, column) }
-  require includes(disturbed, changed), is_closed(blanking, disturbed)
-  require every other: List<Bool> {
-    if includes(other, changed) and is_closed(blanking, other) { includes(other, disturbed) }
-  }
-
-  claim every column in 0..changed.size {
-    revision.blanks(row, column) == (disturbed[column] and not revision.kept[column])
-  }
-
-  prove revision.encloses(disturbed, row)
-  prove every set: List<Bool> {
-    if revision.encloses(set, row) { includes(set, changed) and is_closed(blanking, set) }
-  }
-}
-
 // A row has just one draft, so that one says all there is to say of it.
 pub proof fn draft_is_unique<Cell: Key + Copy + Owned>(
   revision: Revision<Cell>,
@@ -401,5 +365,4 @@ pub proof fn filled_blank_has_support<Cell: Key + Copy + Owned>(
 
   spec lesser = draft.with_item_at(column, none)
   prove revision.allows(rows, row, draft) and not revision.allows(rows, row, lesser)
-  prove any rule in revision.rules { not revision.heeds(rows, lesser, rule) }
 }

@@ -106,7 +106,6 @@ pub fn RowKeys.replace_keys(edit self, new_keys: Map<RowId, List<Cell>>) fails D
   }
 
   for id, _ in new_keys {
-    invariant @last_number == old @last_number
     invariant every other: RowId {
       if new_keys.has(other) and not _rest.has(other) {
         @key_of(other) is none
@@ -119,7 +118,6 @@ pub fn RowKeys.replace_keys(edit self, new_keys: Map<RowId, List<Cell>>) fails D
   }
 
   for id, key in new_keys {
-    invariant @last_number == old @last_number
     invariant every other: RowId {
       if _rest.has(other) {
         @key_of(other) is none

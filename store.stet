@@ -3,7 +3,7 @@
 // Only a row's key is stored for it: the cells of a minimal set of columns that determine the rest.
 // Its other cells are stored once for each fact, and are looked up when the row is read.
 
-import ./cover { cover_allows_the_same, is_cover, is_same_set, rules_imply_cover }
+import ./cover { is_cover, is_same_set, rules_imply_cover }
 import ./dependencies {
   Dependency, are_within, closure, closure_of, covers, determines, has_one_of, includes, is_closed,
   is_key_list, is_minimal_key, leads_to, max_list_size, minimal_key, overlap,
@@ -323,6 +323,7 @@ fn Store.change_rows(edit self, wanted: [Cell?], new: [Cell?]) -> Size fails Cla
   // These rows all had the same cells in the changed columns, since `wanted` determines those. So
   // they can't come to contradict or equal each other, and only the other rows can object.
   for rule, index in @indexes {
+    // The rules that raised no objection hold after the change.
     invariant every at in 0..rule { obey(changed, @rules[at]) }
 
     if moves[rule] is some(move) and move.objection(index, @whole) is some((row, column)) {

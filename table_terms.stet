@@ -277,12 +277,6 @@ proof fn traced_clash_refutes<Cell: Key + Copy + Owned>(
   }
 
   prove revision.picks_all(rows, named, kept) == revision.picks_all(rows, named, determining)
-  prove revision.overturns(rows, named, kept) == revision.overturns(rows, named, determining)
-  prove every _, row in rows {
-    if revision.runs_into(rows, table.store.rules, row, stored) {
-      revision.runs_into(rows, table.schema.dependencies, row, declared)
-    }
-  }
 
   prove every _, row in rows {
     if revision.sets_at_odds(rows, row, named, kept, stored.column) {

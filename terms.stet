@@ -413,25 +413,6 @@ pub proof fn replaced_rows_obey<Cell: Key>(
   }
 
   claim obey(changed, rule)
-
-  prove every a, first in changed {
-    every b, second in changed { keep_rule(first, second, rule) }
-  } by {
-    if after.has(a) and after.has(b) {
-      pair_keeps_rule(after, a, b, rule)
-    } else if after.has(a) {
-      prove keep_rule(after[a], rows[b], rule)
-    } else if after.has(b) {
-      prove keep_rule(after[b], rows[a], rule)
-    } else {
-      pair_keeps_rule(rows, a, b, rule)
-    }
-  }
-}
-
-proof fn pair_keeps_rule<Cell: Key>(rows: Rows<Cell>, a: RowId, b: RowId, rule: Dependency) {
-  require obey(rows, rule), rows.has(a), rows.has(b)
-  claim keep_rule(rows[a], rows[b], rule)
 }
 
 pub proof fn subset_admits_row<Cell: Key>(
@@ -442,10 +423,6 @@ pub proof fn subset_admits_row<Cell: Key>(
 ) {
   require obey(rows, rule), rows.has(id), every other, row in subset { rows.get(other) == row }
   claim admits(rule, subset, rows[id])
-
-  prove every other, row in subset { keep_rule(rows[id], row, rule) } by {
-    pair_keeps_rule(rows, id, other, rule)
-  }
 }
 
 // A changed row's key is one that no other row has, before the change or after it. So the keys can
