@@ -84,7 +84,7 @@ A row stores only the cells of a minimal key. Each set of determining columns ha
 
 `insert`, `complete`, `get` and `remove` look up at most a few facts for each rule, however many rows there are. Now and then an edit also resizes a hash table, which adds little on average. `change` takes the same short time if it's given just a rule's determining columns, and the changed ones are in that rule's index, and in no other, nor in the key. Otherwise it visits the fact's rows, as `find` does. Both read those rows one at a time, so they take time for each row's cells, but don't hold a copy of a shared cell for each row. `find` only scans the table if its cells cover neither that key nor a rule's determining columns.
 
-`correct` and `reassign` look at the rows that `find` would, and then read the picked ones again, one at a time. `reassign_row` reads just its own row, however many there are. They hold the facts that the rows leave and join, and each row's new key if that may change, but no copy of a shared fact for each row. A call that ends in `Incomplete` may read a picked row again for each rule.
+`correct` and `reassign` look at the rows that `find` would, and then read the picked ones again, one at a time. `reassign_row` reads just its own row, however many there are. They hold the facts that the rows leave and join, and each row's new key if that may change, but no copy of a shared fact for each row. A call that can't fill a blank also compares each picked row with earlier ones, a few for each rule at most.
 
 Making a table takes time that grows with the square of the number of columns and rules, such as 0.1 s for a chain of 1000. So does the start of each correction or reassignment. Reading or completing a row goes through the rules again for each link of a chain that's declared backward, so it's quickest if each rule comes after those that it waits for.
 

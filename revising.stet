@@ -271,7 +271,12 @@ fn Store.compare_drafts(
   claim if fails Clash(clash) { revision.is_refuted(@whole, @rules, clash) }
   claim if fails DeclaredClash(e) { revision.is_refuted(@whole, revision.rules, e.clash) }
 
+  // One row is often the witness for many rules in turn, so the latest draft is kept.
+  var rival_id = id, rival = copy draft
   for at, rule in revision.rules {
+    invariant rival.size == @width
+      and @whole.get(rival_id) is some(row)
+      and revision.drafts(@whole, row, rival)
     invariant are_witnesses(witnesses, revision, @whole)
 
     determining = known_cells_at(draft, rule.determining) else continue
@@ -280,8 +285,15 @@ fn Store.compare_drafts(
     var unseen = copy rule.determined
     for other in others {
       invariant are_within(unseen, @width)
+      invariant rival.size == @width
+        and @whole.get(rival_id) is some(row)
+        and revision.drafts(@whole, row, rival)
 
-      rival = @draft(@get(other) else panic("a picked row is there"), revision, guide)
+      if other != rival_id {
+        rival = @draft(@get(other) else panic("a picked row is there"), revision, guide)
+        rival_id = other
+      }
+
       if first_dispute(draft, rival, rule.determined) is some(column) {
         proof draft_is_unique(revision, @whole, other, rival)
         prove is_projection(shared_cells, rival, rule.determining)

@@ -227,6 +227,19 @@ pub fn declare_chain(width: Size) {
   )
 }
 
+// Ten rows share each fact of a chain that's declared backward, and its last column is left blank.
+pub fn blank_end_of_chain(width: Size) {
+  columns = List.filled_by(width, at => "c{at}")
+  rules = List.filled_by(width - 1, at => Rule([columns[at]], [columns[at + 1]])).reversed()
+  var chain = Table<Int>.new(columns + ["item"], rules)
+  for item in 0..10 {
+    _ = chain.insert(columns.map(column => (column, 0)) + [("item", item)])
+  }
+
+  chain.reassign([], [(columns[width - 2], 1)]) catch Incomplete(_) { return }
+  panic("the last column isn't known")
+}
+
 // Each column is determined by a few others, which are near it in some order that isn't the
 // declared one. The rules come in any order too, and may form cycles.
 pub fn declare_at_random(width: Size) {
@@ -319,4 +332,5 @@ fn main() {
   check_rounds("ship_box")
   check_widths("declare_at_random")
   check_widths("declare_chain")
+  check_widths("blank_end_of_chain")
 }
