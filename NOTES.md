@@ -1,7 +1,7 @@
 # Notes
 
 ## Open questions about the spec
-None.
+- What should `undo_remove` do if later edits leave no room for the row? The ticket says that it comes back with its old cells and that no other row changes, but those cells may now contradict a row, or equal one. Rules 1 and 12 outrank the ticket, so the call fails with `Conflict` or `Duplicate`. By rule 2, the removal can still be undone once the other row has been edited.
 
 ## Rules that must always hold
 1. Rows that agree on a rule's determining columns agree on its determined ones.
@@ -19,6 +19,9 @@ None.
 13. Reassigning never guesses. A blanked cell only ever gets a cell from a fact that the table knew before the call, and that the call didn't overturn.
 14. Correcting or reassigning changes only the picked rows, and only their new and blanked cells.
 15. `correct` and `reassign` look at no more rows than `find` would for the given cells, and `reassign_row` takes the same short time however many rows there are.
+16. A row that's put back has just the id and the cells that it had when it was removed.
+17. Undoing a removal changes no other row.
+18. `undo_remove` takes the same short time however many rows there are.
 
 ## Other rules
 - A table's columns and rules are fixed when it's made.
@@ -32,4 +35,5 @@ None.
 - If a call has both an unknown and a repeated column, the refusal is for whichever comes first, with the given cells before the new ones.
 - `change` doesn't spread to the columns further down. If a postal code moves to a town that's known to be in another country, it's refused unless it names that country too.
 - `change` refuses a column that's among both its given and its new cells, so it can't rename a determining value by that value.
-- A table never gives out an id twice, and a row that's changed, corrected or reassigned keeps its id. An id from another table isn't detected.
+- The table keeps one whole copy of the latest removed row, for `undo_remove` alone. That's a record of the past and not a fact: it fills no gap, refuses no edit, and doesn't follow a later change.
+- A table never gives one id to two rows, and a row that's changed, corrected, reassigned or put back keeps its id. An id from another table isn't detected.
