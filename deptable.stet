@@ -62,7 +62,22 @@ pub UnknownRow is Shown {
   fn text(self) -> Text { "the table has no {@row}" }
 }
 
-pub type Table<Cell: Key + Copy + Owned> { schema: Schema, store: Store<Cell> }
+// No row has been removed, or the latest removal has already been undone.
+pub data NothingRemoved {}
+
+pub NothingRemoved is Shown {
+  fn text(self) -> Text { "there's no removal to undo" }
+}
+
+// A row as it was when it was removed. It has every cell, since its facts may change or be
+// forgotten.
+type Removal<Cell: Key + Copy + Owned> { id: RowId, row: List<Cell> }
+
+pub type Table<Cell: Key + Copy + Owned> {
+  schema: Schema,
+  store: Store<Cell>,
+  last_removal: Removal<Cell>? = none,  // It's none again once it's been undone.
+}
   claim @store.width == @schema.columns.size
   claim is_cover(@store.rules, @schema.dependencies, @store.width)
 
@@ -249,7 +264,20 @@ pub fn Table.remove(edit self, id: RowId) -> ignorable Bool {
   claim result == (old self).has_row(id)
   claim not @has_row(id) and @is_same_except(old self, id) and @remembers_ids(old self)
 
-  @store.remove(id)
+  row = @store.remove(id) else return false
+  @last_removal = Removal { id, row }
+  true
+}
+
+// Puts back the row that was removed most recently, with the id and the cells that it had, and
+// returns that id. It's refused if later edits have left a row that this one contradicts or equals,
+// and can then be tried again.
+pub fn Table.undo_remove(edit self) -> ignorable RowId fails Conflict | Duplicate | NothingRemoved {
+  removal = @last_removal else fail NothingRemoved {}
+  id = removal.id
+  @store.put_back(id, removal.row) catch Clash(clash) { fail @conflict(clash) }
+  @last_removal = none
+  id
 }
 
 // Changes a fact: each row that has the `given` cells gets the `new` ones, and keeps its id and its

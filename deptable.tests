@@ -42,7 +42,9 @@ fn line(book: Table<Text>, id: RowId) -> Text? { (try book.get(id)).values().joi
 
 // Compares all that an edit can change.
 fn is_same(a: Table<Text>, b: Table<Text>) -> Bool {
-  a.store.rows == b.store.rows and a.store.indexes == b.store.indexes
+  a.store.rows == b.store.rows
+    and a.store.indexes == b.store.indexes
+    and a.last_removal == b.last_removal
 }
 
 test "a row reads back in the order of the columns" {
@@ -337,6 +339,7 @@ test "each refusal can be shown to a person" {
   ids = four_streets().ids()
   expect "{Duplicate { row: ids[0], other: ids[2] }}" == "row 1 and row 3 would be identical"
   expect "{UnknownRow { row: ids[3] }}" == "the table has no row 4"
+  expect "{NothingRemoved {}}" == "there's no removal to undo"
 }
 
 test "a fact can't be changed for only some of its rows" {
@@ -594,4 +597,115 @@ fn ann_with(text: Str) -> Text? {
 test ann_with {
   "zip=9050"         => "ann 9050 09 Ghent"  // The town comes from her own fact for area 09.
   "zip=2000 area=03" => "ann 2000 03 Antwerp"
+}
+
+// Returns a table, and the ids of Kouter, Graslei and Meir.
+fn three_streets() -> (Table<Text>, RowId, RowId, RowId) {
+  book = table_of(
+    "street zip town country",
+    [Rule(["zip"], ["town"]), Rule(["town"], ["country"])],
+    ["Kouter 9000 Ghent BE", "Graslei 9000 Ghent BE", "Meir 2000 Antwerp BE"],
+  )
+
+  ids = book.ids()
+  (book, ids[0], ids[1], ids[2])
+}
+
+test "a row that's put back has its old id, cells and place" {
+  var (book, kouter, graslei, meir) = three_streets()
+  book.remove(kouter)
+  expect book.undo_remove() == kouter and line(book, kouter) == "Kouter 9000 Ghent BE"
+  expect book.size() == 3 and book.ids() == [kouter, graslei, meir]
+  expect book.find(cells("zip=9000")) == [kouter, graslei]
+}
+
+test "a removed row's facts are forgotten until it's put back" {
+  var (book, _, _, meir) = three_streets()
+  book.remove(meir)
+  expect book.get(meir) is none and completed(book, "zip=2000") == "zip=2000"
+  expect book.undo_remove() == meir
+  keyserlei = book.insert(cells("street=Keyserlei zip=2000"))
+  expect keyserlei.number == 4 and line(book, keyserlei) == "Keyserlei 2000 Antwerp BE"
+}
+
+test "only the latest removal can be undone, and only once" {
+  var (book, kouter, graslei, meir) = three_streets()
+  expect book.undo_remove() fails NothingRemoved {}
+  book.remove(kouter)
+  book.remove(graslei)
+  expect book.undo_remove() == graslei
+  expect book.undo_remove() fails NothingRemoved {}
+  expect book.ids() == [graslei, meir]
+}
+
+test "a remove that finds no row isn't a removal, and a row can be put back again" {
+  var (book, _, graslei, _) = three_streets()
+  book.remove(graslei)
+  expect not book.remove(graslei)
+  expect book.undo_remove() == graslei
+  expect book.remove(graslei)
+  expect book.undo_remove() == graslei
+}
+
+test "other edits don't use up the undo, and it uses up no id" {
+  var (book, kouter, _, meir) = three_streets()
+  book.remove(meir)
+  _ = book.insert(cells("street=Nimy zip=7000 town=Mons country=BE"))
+  book.correct(cells("street=Kouter"), cells("street=Korenmarkt"))
+  expect book.undo_remove() == meir
+  expect book.ids().map(id => id.number) == [1, 2, 3, 4]
+  expect line(book, kouter) == "Korenmarkt 9000 Ghent BE"
+  expect book.insert(cells("street=Veldstraat zip=9000")).number == 5
+}
+
+test "a row comes back as it was last edited, and follows later changes" {
+  var (book, _, graslei, _) = three_streets()
+  book.reassign_row(graslei, cells("zip=2000"))
+  book.remove(graslei)
+  book.undo_remove()
+  expect line(book, graslei) == "Graslei 2000 Antwerp BE"
+  expect book.change(cells("zip=2000"), cells("town=Anvers")) == 2
+  expect lines(book) == "Kouter 9000 Ghent BE, Graslei 2000 Anvers BE, Meir 2000 Anvers BE"
+}
+
+test "a row isn't put back against a fact that has changed, until that's changed back" {
+  var (book, kouter, row, _) = three_streets()
+  book.remove(kouter)
+  book.change(cells("town=Ghent"), cells("country=NL"))
+  (rule, before) = (book.rules()[1], copy book)
+  expect book.undo_remove() fails Conflict { rule, row, column: "country" }
+  expect is_same(book, before)
+
+  book.change(cells("town=Ghent"), cells("country=BE"))
+  expect book.undo_remove() == kouter and line(book, kouter) == "Kouter 9000 Ghent BE"
+}
+
+test "a removed row doesn't stop a new fact, which then keeps it out" {
+  var (book, _, _, meir) = three_streets()
+  book.remove(meir)
+
+  // This has the same key as the removed row, but isn't the same row.
+  row = book.insert(cells("street=Meir zip=2000 town=Anvers country=BE"))
+  rule = book.rules()[0]
+  expect book.undo_remove() fails Conflict { rule, row, column: "town" }
+
+  // Removing the row that's in the way makes that the latest removal.
+  book.remove(row)
+  expect book.undo_remove() == row and book.get(meir) is none
+}
+
+test "a row isn't put back while a newer or an older one is the same" {
+  var (book, kouter, graslei, _) = three_streets()
+  book.remove(graslei)
+  again = book.insert(cells("street=Graslei zip=9000"))
+  before = copy book
+  expect book.undo_remove() fails Duplicate { row: graslei, other: again }
+  expect is_same(book, before)
+
+  book.reassign_row(again, cells("street=Korenlei"))
+  book.reassign_row(kouter, cells("street=Graslei"))
+  expect book.undo_remove() fails Duplicate { row: kouter, other: graslei }
+
+  book.reassign_row(kouter, cells("street=Kouter"))
+  expect book.undo_remove() == graslei
 }

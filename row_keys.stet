@@ -1,6 +1,6 @@
 // The ids of a table's rows, and the few cells that are stored for each row.
 
-// Refers to a row for as long as it's in its table. A table never gives out the same id twice, but
+// Refers to a row for as long as it's in its table. A table never gives one id to two rows, but
 // nothing ties an id to one table, so use it only with the table that it came from.
 pub type RowId { pub readonly number: Int }
 
@@ -12,6 +12,10 @@ pub RowId is Shown {
 
 // An edit would make these two rows identical. `row` is the older one.
 pub data Duplicate { row: RowId, other: RowId }
+
+pub fn Duplicate.between(a: RowId, b: RowId) -> Duplicate {
+  if a < b { Duplicate { row: a, other: b } } else { Duplicate { row: b, other: a } }
+}
 
 pub Duplicate is Shown {
   fn text(self) -> Text { "{@row} and {@other} would be identical" }
@@ -101,9 +105,7 @@ pub fn RowKeys.replace_keys(edit self, new_keys: Map<RowId, List<Cell>>) fails D
     every id: RowId { @key_of(id) == (old self).next_key(new_keys, id) }
   }
 
-  if @sharers(new_keys) is some((a, b)) {
-    fail if a < b { Duplicate { row: a, other: b } } else { Duplicate { row: b, other: a } }
-  }
+  if @sharers(new_keys) is some((a, b)) { fail Duplicate.between(a, b) }
 
   for id, _ in new_keys {
     invariant every other: RowId {
@@ -130,7 +132,8 @@ pub fn RowKeys.replace_keys(edit self, new_keys: Map<RowId, List<Cell>>) fails D
   }
 }
 
-fn RowKeys.put_back(edit self, id: RowId, take key: List<Cell>) {
+// Adds a key under an id that was given out before.
+pub fn RowKeys.put_back(edit self, id: RowId, take key: List<Cell>) {
   proved require @key_of(id) is none, id.number <= @last_number
   proved require every other: RowId { @key_of(other) != key }
   claim @key_of(id) == old key and @last_number == old @last_number

@@ -231,16 +231,31 @@ pub fn Store.insert(edit self, take partial: List<Cell?>) -> RowId fails Clash |
   id
 }
 
-pub fn Store.remove(edit self, id: RowId) -> Bool {
-  claim result == (old @whole).has(id) and not @whole.has(id)
+// Returns the cells that the row had, or none if there's no such row.
+pub fn Store.remove(edit self, id: RowId) -> List<Cell>? {
+  claim result == (old @whole).get(id) and not @whole.has(id)
   claim every other: RowId { other == id or @whole.get(other) == (old @whole).get(other) }
   claim @last_number() == (old self).last_number()
 
-  row = @get(id) else return false
+  row = try @get(id)
   for edit index in @indexes { index.detach(id, row, @whole) }
   @rows.remove(id)
   @whole = proof_only(@whole.without(id))
-  true
+  row
+}
+
+// Adds a row under an id that was given out before, and that no row has now.
+pub fn Store.put_back(edit self, id: RowId, row: List<Cell>) fails Clash | Duplicate {
+  proved require row.size == @width, not @whole.has(id), id.number <= @last_number()
+
+  // There's no gap to fill, but the facts may have changed since the row was here.
+  _ = fill(@indexes, row.map(cell => some(cell)), @whole)
+  key = cells_at(row, @key_columns)
+  if @rows.id_of(key) is some(twin) { fail Duplicate.between(id, twin) }
+
+  @rows.put_back(id, key)
+  for edit index in @indexes { index.attach(id, row, @whole) }
+  @whole = proof_only(@whole.with_entry(id, row))
 }
 
 // Puts the cells of `new` in each row that has those of `wanted`, and returns how many rows that
