@@ -2,14 +2,20 @@
 // start. Each run has random rules, which may be cyclic, repeated, trivial or empty on either side.
 
 import deptable {
-  Conflict, Duplicate, Incomplete, NotDetermined, RepeatedColumn, RowId, Rule, Table, UnknownColumn,
-  UnknownFact, UnknownRow,
+  Conflict, Duplicate, Incomplete, NotDetermined, NothingRemoved, RepeatedColumn, RowId, Rule,
+  Table, UnknownColumn, UnknownFact, UnknownRow,
 }
 import random
 
 type Cells = Map<Text, Int>
 
-type Model { columns: List<Text>, rules: List<Rule>, rows: List<(RowId, Cells)> = [] }
+type Model {
+  columns: List<Text>,
+  rules: List<Rule>,
+  rows: List<(RowId, Cells)> = [],
+  inserted: Int = 0,
+  last_removed: (RowId, Cells)? = none,
+}
 
 fn agree(a: Cells, b: Cells, columns: [Text]) -> Bool {
   columns.all(column => a.has(column) and a.get(column) == b.get(column))
@@ -118,9 +124,42 @@ fn check_insert(edit table: Table<Int>, edit model: Model, cells: Cells) {
   if model.having(filled).first() is some(same) {
     expect id == same
   } else {
-    expect model.row(id) is none
+    model.inserted += 1
+    expect model.row(id) is none and id.number == model.inserted
     model.rows.push((id, filled))
   }
+}
+
+fn check_remove(edit table: Table<Int>, edit model: Model, id: RowId) {
+  at = model.rows.find_where(entry => entry.0 == id)
+  expect table.remove(id) == (at is not none)
+  if at is some(found) { model.last_removed = model.rows.remove(found) }
+}
+
+fn check_undo(edit table: Table<Int>, edit model: Model) {
+  (id, row) = model.last_removed else {
+    expect table.undo_remove() fails NothingRemoved {}
+    return
+  }
+
+  returned = table.undo_remove() catch e {
+    match e {
+      Conflict(conflict) => {
+        other = model.row(conflict.row) else panic("a conflict names an existing row")
+        expect model.rules.has(conflict.rule) and conflict.rule.determined.has(conflict.column)
+        expect breaks(row, other, Rule(conflict.rule.determining, [conflict.column]))
+      }
+      Duplicate(pair) => expect (model.having(row) + [id]).sorted() == [pair.row, pair.other]
+      NothingRemoved(_) => panic("a row was removed")
+    }
+
+    return
+  }
+
+  expect returned == id and model.admits(row) and model.having(row) == []
+  model.rows.push((id, row))
+  model.rows.sort_by(entry => entry.0)
+  model.last_removed = none
 }
 
 fn check_change(edit table: Table<Int>, edit model: Model, given: Cells, new: Cells) {
@@ -402,6 +441,40 @@ test "rows that are edited in place agree with a plain list of rows" (seed: u64)
     }
 
     check_state(table, model)
+    cells = some_cells(edit rng, model.columns, 50)
+    check_complete(table, model, cells)
+    expect table.find(cells.into_list()) == model.having(cells)
+  }
+}
+
+test "removals that are undone after other edits agree with a plain list of rows" (seed: u64) {
+  var rng = random.new(seed)
+  var model = if rng.below(2) == 0 {
+    random_model(edit rng)
+  } else {
+    model_with_short_rules(edit rng)
+  }
+
+  var table = Table<Int>.new(model.columns, model.rules), seen = Set<RowId>()
+  for _ in 0..80 {
+    given = some_cells(edit rng, model.columns, 25)
+    new = some_cells(edit rng, model.columns.filter(column => not given.has(column)), 30)
+    match rng.below(12) {
+      0..=3 => check_insert(edit table, edit model, some_cells(edit rng, model.columns, 95))
+      4 => check_change(edit table, edit model, given, new)
+      5 => check_correct(edit table, edit model, given, new)
+      6 => check_reassign(edit table, edit model, given, new)
+      7 => if rng.choice(table.ids()) is some(id) {
+        check_reassign_row(edit table, edit model, id, new)
+      }
+
+      // This may be a row that's gone already.
+      8..=9 => if rng.choice(seen.keys()) is some(id) { check_remove(edit table, edit model, id) }
+      else => check_undo(edit table, edit model)
+    }
+
+    check_state(table, model)
+    seen.extend(table.ids())
     cells = some_cells(edit rng, model.columns, 50)
     check_complete(table, model, cells)
     expect table.find(cells.into_list()) == model.having(cells)
