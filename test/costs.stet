@@ -29,6 +29,9 @@ pub type Call =
   | reassign_to_unknown_fact
   | reassign_row
   | refuse_reassign_row
+  | undo_remove
+  | undo_remove_against_fact
+  | undo_remove_with_twin
 
 // A zip always has ten rows, but a town has half of them all.
 fn addresses(size: Size, more_rules: List<Rule>) -> Table<Int> {
@@ -82,6 +85,20 @@ pub fn make(call: Call?, size: Size) {
     }
     :reassign_row => book.reassign_row(ids[0], [("zip", 1)])
     :refuse_reassign_row => book.reassign_row(ids[0], [("country", 1)]) catch Conflict(_) { return }
+    :undo_remove => {
+      book.remove(ids[0])
+      book.undo_remove()
+    }
+    :undo_remove_against_fact => {
+      book.remove(ids[0])
+      book.change([("zip", 0)], [("town", 1)])
+      book.undo_remove() catch Conflict(_) { return }
+    }
+    :undo_remove_with_twin => {
+      book.remove(ids[0])
+      _ = book.insert([("house", 0), ("zip", 0)])
+      book.undo_remove() catch Duplicate(_) { return }
+    }
   }
 }
 
@@ -127,6 +144,7 @@ pub fn make_every_call(history_size: Size) {
         }
 
         edited.remove(id)
+        edited.undo_remove()
       }
     }
   }

@@ -41,6 +41,7 @@ fn many_columns(width: Size) {
     ensure(chain.correct([], [("c1", 8)]) == 1, "the corrected chain")
     chain.reassign_row(id, [("c0", 8), ("c1", 8)])
     ensure(chain.get(id) == chain.complete([("c0", 8)]), "the reassigned chain")
+    ensure(chain.remove(id) and chain.undo_remove() == id, "the chain's undone removal")
   })
 }
 
@@ -106,6 +107,15 @@ fn many_rows(size: Int) {
   timed("reassign every row to one zip", () => {
     ensure(book.reassign([], [("zip", 0)]) == size, "the reassigned rows")
     ensure(book.find([("zip", 0), ("town", -2), ("country", 2)]).size == size, "the zip's rows")
+  })
+
+  timed("remove each row and put it back", () => {
+    ids = book.ids()
+    for id in ids {
+      ensure(book.remove(id) and book.undo_remove() == id, "an undone removal")
+    }
+
+    ensure(book.find([("zip", 0), ("town", -2), ("country", 2)]) == ids, "the rows put back")
   })
 
   timed("remove each row", () => {
