@@ -80,6 +80,16 @@ pub type Table<Cell: Key + Copy + Owned> {
 }
   claim @store.width == @schema.columns.size
   claim is_cover(@store.rules, @schema.dependencies, @store.width)
+  claim if @last_removal is some(removal) {
+    removal.row.size == @store.width
+      and removal.id.number <= @store.last_number()
+      and not @store.whole.has(removal.id)
+  }
+
+  // No other call uses up the undo, or alters what it puts back.
+  claim every pub method except [remove, undo_remove] {
+    identical(@last_removal, old @last_removal)
+  }
 
 // Returns an empty table. Its columns and rules never change.
 pub fn Table.new(columns: [Text], take rules: List<Rule>) -> Table<Cell>
@@ -90,6 +100,7 @@ pub fn Table.new(columns: [Text], take rules: List<Rule>) -> Table<Cell>
     result.columns() == columns and result.rules() == rules and result.store.whole.is_empty()
   }
 
+  claim if succeeds { result.removed_id() is none }
   claim if fails RepeatedColumn(e) { columns.count_of(e.column) > 1 }
   claim if fails UnknownColumn(e) {
     not columns.has(e.column) and any rule in rules { rule.mentions(e.column) }
@@ -263,6 +274,12 @@ pub fn Table.remove(edit self, id: RowId) -> ignorable Bool {
   claim terminates
   claim result == (old self).has_row(id)
   claim not @has_row(id) and @is_same_except(old self, id) and @remembers_ids(old self)
+  claim if result {
+    @removed_id() == id
+      and every column: Text { @removed_cell(column) == (old self).cell(id, column) }
+  } else {
+    identical(self, old self)
+  }
 
   row = @store.remove(id) else return false
   @last_removal = Removal { id, row }
@@ -273,6 +290,26 @@ pub fn Table.remove(edit self, id: RowId) -> ignorable Bool {
 // returns that id. It's refused if later edits have left a row that this one contradicts or equals,
 // and can then be tried again.
 pub fn Table.undo_remove(edit self) -> ignorable RowId fails Conflict | Duplicate | NothingRemoved {
+  claim never panics
+  claim terminates
+  claim if fails { identical(self, old self) }
+  claim if succeeds {
+    (old self).removed_id() == result
+      and @has_row(result)
+      and every column: Text { @cell(result, column) == (old self).removed_cell(column) }
+  }
+
+  claim if succeeds {
+    not (old self).has_row(result) and @is_same_except(old self, result) and @removed_id() is none
+  }
+
+  claim every id: RowId { @has_used(id) == (old self).has_used(id) }
+
+  // It's only refused for a reason that's true.
+  claim (fails NothingRemoved(_)) == ((old self).removed_id() is none)
+  claim if fails Conflict(conflict) { (old self).contradicts_removed(conflict) }
+  claim if fails Duplicate(pair) { (old self).duplicates_removed(pair) }
+
   removal = @last_removal else fail NothingRemoved {}
   id = removal.id
   @store.put_back(id, removal.row) catch Clash(clash) { fail @conflict(clash) }

@@ -398,6 +398,20 @@ pub spec fn Clash.is_fair<Cell: Key>(
     and comes_to_contradict(given, row, rule, @column, rules, rows)
 }
 
+// Whether this names an existing row, and a rule that a whole row would break with it.
+pub spec fn Clash.rules_out<Cell: Key>(
+  self,
+  rules: [Dependency],
+  rows: Rows<Cell>,
+  row: [Cell],
+) -> Bool {
+  rules.get(@rule) is some(rule)
+    and rule.determined.has(@column)
+    and rows.get(@row) is some(other)
+    and agree(row, other, rule.determining)
+    and row.get(@column) != other.get(@column)
+}
+
 // Whether the named row is one that a change leaves alone, and that a changed row would contradict.
 pub spec fn Clash.objects<Cell: Key>(
   self,

@@ -22,6 +22,7 @@ fn call_everything<Cell: Key + Copy + Owned>(cell: Cell) {
   table.reassign([("a", cell)], [("a", cell)])
   table.reassign_row(id, [("a", cell)])
   table.remove(id)
+  table.undo_remove()
 }
 
 pub fn use_each_kind_of_cell() {

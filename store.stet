@@ -247,11 +247,23 @@ pub fn Store.remove(edit self, id: RowId) -> List<Cell>? {
 // Adds a row under an id that was given out before, and that no row has now.
 pub fn Store.put_back(edit self, id: RowId, row: List<Cell>) fails Clash | Duplicate {
   proved require row.size == @width, not @whole.has(id), id.number <= @last_number()
+  claim if fails { identical(self, old self) } else { @whole.get(id) == row }
+  claim every other: RowId { other == id or @whole.get(other) == (old @whole).get(other) }
+  claim @last_number() == (old self).last_number()
+
+  // A row is only refused for a reason that's true.
+  claim if fails Clash(clash) { clash.rules_out(old @rules, old @whole, row) }
+  claim if fails Duplicate(e) {
+    any twin, other in old @whole { other == row and e == Duplicate.between(id, twin) }
+  }
 
   // There's no gap to fill, but the facts may have changed since the row was here.
   _ = fill(@indexes, row.map(cell => some(cell)), @whole)
   key = cells_at(row, @key_columns)
-  if @rows.id_of(key) is some(twin) { fail Duplicate.between(id, twin) }
+  if @rows.id_of(key) is some(twin) {
+    proof key_settles_row(row, @whole[twin], @rules, @key_columns)
+    fail Duplicate.between(id, twin)
+  }
 
   @rows.put_back(id, key)
   for edit index in @indexes { index.attach(id, row, @whole) }

@@ -24,6 +24,34 @@ pub spec fn Table.cell(self, id: RowId, column: Text) -> Cell? {
   some(try (try @store.whole.get(id)).get(try @schema.columns.position(column)))
 }
 
+// The row whose removal can be undone.
+pub spec fn Table.removed_id(self) -> RowId? { @last_removal?.id }
+
+// The cell that it had in this column.
+pub spec fn Table.removed_cell(self, column: Text) -> Cell? {
+  some(try (try @last_removal).row.get(try @schema.columns.position(column)))
+}
+
+// Whether the removed row would break the named rule with the named row.
+pub spec fn Table.contradicts_removed(self, conflict: Conflict) -> Bool {
+  @has_row(conflict.row)
+    and @schema.rules.has(conflict.rule)
+    and conflict.rule.determined.has(conflict.column)
+    and (every column in conflict.rule.determining {
+      @cell(conflict.row, column) == @removed_cell(column)
+    })
+    and @cell(conflict.row, conflict.column) != @removed_cell(conflict.column)
+}
+
+// Whether these are the removed row and one that has the same cells, and the older is named first.
+pub spec fn Table.duplicates_removed(self, pair: Duplicate) -> Bool {
+  twin = if @removed_id() == pair.row { pair.other } else { pair.row }
+  pair.row < pair.other
+    and (@removed_id() == pair.row or @removed_id() == pair.other)
+    and @has_row(twin)
+    and every column: Text { @cell(twin, column) == @removed_cell(column) }
+}
+
 pub spec fn Table.row_has(self, id: RowId, cells: [(Text, Cell)]) -> Bool {
   @has_row(id) and every pair in cells { @cell(id, pair.0) == some(pair.1) }
 }
