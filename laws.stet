@@ -126,6 +126,23 @@ internal proof fn revising_never_guesses<Cell: Key + Copy + Owned>(
   }
 }
 
+// Only a later edit can stand in the way of an undo.
+internal proof fn nothing_keeps_out_a_row_just_removed<Cell: Key + Copy + Owned>(
+  before: Table<Cell>,
+  after: Table<Cell>,
+  id: RowId,
+) {
+  require before.has_row(id), after.is_same_except(before, id), after.removed_id() == id
+  require every column: Text { after.removed_cell(column) == before.cell(id, column) }
+  claim every conflict: Conflict { not after.contradicts_removed(conflict) } by {
+    rows_keep_the_rules(before, id, conflict.row)
+  }
+
+  claim every pair: Duplicate { not after.duplicates_removed(pair) } by {
+    no_row_is_there_twice(before.store, pair.row, pair.other)
+  }
+}
+
 // Whether a row of this table agrees with one of `after` on this column, and on others that
 // determine it, by a fact that the revision doesn't overturn.
 internal spec fn Table.vouches_for(

@@ -3,7 +3,7 @@
 // A claim is proved afresh for each type of cell, including a user's own. So a proof that only
 // works for some kinds of type should fail here, and not in their program.
 
-import ./deptable { Rule, Table }
+import ./deptable { RowId, Rule, Table, nothing_keeps_out_a_row_just_removed }
 
 pub type Variant = number(Int) | word(Text) | blank
 pub data Record { number: Int, words: List<Text> }
@@ -32,4 +32,19 @@ pub fn use_each_kind_of_cell() {
   call_everything<(Int, Bool)>((1, true))
   call_everything<Variant>(:blank)
   call_everything<Record>(Record { number: 1, words: [] })
+}
+
+// A removal that's undone at once is never refused, and loses nothing.
+pub fn remove_by_mistake(edit table: Table<Int>, id: RowId) {
+  require table.get(id) is not none
+  claim succeeds
+  claim every kept: RowId {
+    table.has_row(kept) == (old table).has_row(kept)
+      and every column: Text { table.cell(kept, column) == (old table).cell(kept, column) }
+  }
+
+  spec before = table
+  table.remove(id)
+  proof nothing_keeps_out_a_row_just_removed(before, table, id)
+  table.undo_remove()
 }

@@ -61,6 +61,14 @@ fn forget(edit book: Table<Cell>, id: RowId) {
   book.remove(id)
 }
 
+fn recall(edit book: Table<Cell>) -> RowId {
+  claim never panics except ["deep values"]
+  claim if succeeds { book.get(result) is not none } else { identical(book, old book) }
+  claim every id: RowId { book.ids().has(id) or not (old book).ids().has(id) }
+
+  book.undo_remove()
+}
+
 fn objector(book: Table<Cell>, cells: [(Text, Cell)]) -> RowId? {
   claim if result is some(id) { book.get(id) is not none }
 
@@ -76,12 +84,14 @@ fn main() {
   rename(edit book, [("town", :name("Ghent"))], [("town", :name("Gent"))])
   moved = move_all(edit book, [("house", :code(1))], [("zip", :code(2000)), ("town", :name("Antwerp"))])
   move_one(edit book, first, [("zip", :code(9000))])
+  forget(edit book, second)
+  is_back = recall(edit book) == second
   forget(edit book, first)
   objects = objector(book, [("zip", :code(9000)), ("town", :name("Gand"))]) == second
-  Console.print("{changed} {moved} {objects} {book.size()} {book.identifies(["zip"])}")
+  Console.print("{changed} {moved} {is_back} {objects} {book.size()} {book.identifies(["zip"])}")
 }
 END
 
 stet prove
 stet run > printed
-echo '2 1 true 1 false' | diff - printed
+echo '2 1 true true 1 false' | diff - printed
