@@ -1,6 +1,6 @@
 # deptable
 
-A table of dependent columns: a collection of rows that enforces rules such as "one postal code, one town". It stores each determined fact once, completes partial rows from what it knows, and can change a fact in all of its rows at once. Rows can also be corrected or reassigned in place.
+A table of dependent columns: a collection of rows that enforces rules such as "one postal code, one town". It stores each determined fact once, completes partial rows from what it knows, and can change a fact in all of its rows at once. Rows can also be corrected or reassigned in place, and the latest removal can be undone.
 
 Add it to your program with `stet add DIR local/deptable`, where DIR is this folder. The first `stet prove` there takes about 30 s, since it proves some of the package's claims again for your type of cell.
 
@@ -47,6 +47,16 @@ orders.reassign_row(id, [("customer", "cy")])  // Just this row gets Cy's zip, t
 
 In each picked row, `reassign` *blanks* a cell if a declared rule determines it, and one of that rule's determining cells is changed or blanked. Given and new columns are never blanked, and a rule doesn't blank its own determining columns. It then fills the blanks from the facts as they stood before the call, apart from those that the call *overturns*. A fact is overturned if only picked rows support it, and its determining cells imply a cell that differs from a new one.
 
+## Undoing a removal
+`undo_remove` puts back the row that was removed most recently, with the id and the cells that it had. Other calls in between don't use it up, but only the latest removal can be undone, and only once.
+```stet
+book.remove(graslei)
+book.undo_remove()  // Returns graslei, which is back in its old place.
+book.undo_remove()  // NothingRemoved
+```
+
+**Be ready for it to be refused.** If later edits have left a row that the removed one contradicts, it fails with `Conflict`, and if they've left one that's identical, with `Duplicate`. Nothing changes then, so you can edit the other row and try again. Removing that row won't help, since that becomes the latest removal.
+
 ## Calls
 Cells are given as `(column, cell)` pairs, in any order. A cell can be of any type that a Map takes as a key, which leaves out floats. For columns of different types, use a variant, and for cells that may be blank, an optional.
 
@@ -60,6 +70,7 @@ Cells are given as `(column, cell)` pairs, in any order. A cell can be of any ty
 | `reassign(given, new)` | Does what `correct` does, but dependent cells follow. |
 | `reassign_row(id, new)` | Reassigns just this row, with no given columns. It returns nothing. |
 | `remove(id)` | Removes a row, and forgets the facts that only it supported. Returns false if there's no such row. |
+| `undo_remove()` | Puts back the row that was removed most recently, and returns its id. A `remove` that returned false doesn't count. |
 | `get(id)` | Returns a row as a Map, or none if it has been removed. |
 | `find(cells)`, `ids()` | Return the ids of the rows that have these cells, or of all rows, oldest first. |
 | `identifies(columns)` | Says whether, by the rules alone, no two rows can agree on all of these columns. |
@@ -71,27 +82,28 @@ Cells are given as `(column, cell)` pairs, in any order. A cell can be of any ty
 |-|-|
 | `Conflict { rule, row, column }` | The cells agree with an existing row on the rule's determining columns, but not on `column`. For a correction or a reassignment, `row` is the unpicked one of the two, or either if both are picked. If two facts offer different cells for a blank, it's a row of either fact. |
 | `Incomplete { columns }` | A row to insert still lacks these columns after it's been filled in, or they'd be left blank in some reassigned row. They're in the table's order. |
-| `Duplicate { row, other }` | Correcting or reassigning would make these two rows identical. `row` is the older. |
+| `Duplicate { row, other }` | Correcting, reassigning or undoing a removal would make these two rows identical. `row` is the older. |
 | `NotDetermined { column }` | The columns given to `change` don't determine this one, directly or through others. |
 | `UnknownFact` | No row has the cells given to `change`, `correct` or `reassign`. |
 | `UnknownRow { row }` | The table doesn't have the row given to `reassign_row`. |
+| `NothingRemoved` | No row has been removed, or the latest removal has already been undone. |
 | `UnknownColumn { column }`, `RepeatedColumn { column }` | A column wasn't declared, or is declared twice or given two cells in one list. For `change`, the two lists count as one. |
 
 A correction or a reassignment is judged by the table that it would leave, with all the picked rows edited at once. The first of these that applies is its failure: `UnknownColumn` or `RepeatedColumn`, then `UnknownFact` or `UnknownRow`, then `Conflict`, `Incomplete` and `Duplicate`.
 
 ## Cost
-A row stores only the cells of a minimal key. Each set of determining columns has one hash index, however many rules share it. For each fact, that holds the determining cells, the ids of its rows, and those determined cells that the other indexes don't imply. So beside `zip -> town` and `town -> country`, it costs no memory to declare `zip -> country` too. An implied rule with determining columns of its own, such as `street, zip -> town`, still costs an index. A fact gives back memory as its rows leave, though the table as a whole keeps room for the most rows and facts that it has had at once.
+A row stores only the cells of a minimal key. Each set of determining columns has one hash index, however many rules share it. For each fact, that holds the determining cells, the ids of its rows, and those determined cells that the other indexes don't imply. So beside `zip -> town` and `town -> country`, it costs no memory to declare `zip -> country` too. An implied rule with determining columns of its own, such as `street, zip -> town`, still costs an index. A fact gives back memory as its rows leave, though the table as a whole keeps room for the most rows and facts that it has had at once. It also keeps all the cells of the latest removed row, until that's put back or another is removed.
 
-`insert`, `complete`, `get` and `remove` look up at most a few facts for each rule, however many rows there are. Now and then an edit also resizes a hash table, which adds little on average. `change` takes the same short time if it's given just a rule's determining columns, and the changed ones are in that rule's index, and in no other, nor in the key. Otherwise it visits the fact's rows, as `find` does. Both read those rows one at a time, so they take time for each row's cells, but don't hold a copy of a shared cell for each row. `find` only scans the table if its cells cover neither that key nor a rule's determining columns.
+`insert`, `complete`, `get`, `remove` and `undo_remove` look up at most a few facts for each rule, however many rows there are. Now and then an edit also resizes a hash table, which adds little on average. `change` takes the same short time if it's given just a rule's determining columns, and the changed ones are in that rule's index, and in no other, nor in the key. Otherwise it visits the fact's rows, as `find` does. Both read those rows one at a time, so they take time for each row's cells, but don't hold a copy of a shared cell for each row. `find` only scans the table if its cells cover neither that key nor a rule's determining columns.
 
 `correct` and `reassign` look at the rows that `find` would, and then read the picked ones again, one at a time. `reassign_row` reads just its own row, however many there are. They hold the facts that the rows leave and join, and each row's new key if that may change, but no copy of a shared fact for each row. A call that can't fill a blank also compares each picked row with earlier ones, a few for each rule at most.
 
 Making a table takes time that grows with the square of the number of columns and rules, such as 0.1 s for a chain of 1000. So does the start of each correction or reassignment. Reading or completing a row goes through the rules again for each link of a chain that's declared backward, so it's quickest if each rule comes after those that it waits for.
 
-With a million rows of four Ints under two rules, an insert or a removal took about 1 µs, a read 0.2 µs, and correcting or reassigning 1 to 2 µs for each row (test/large.stet).
+With a million rows of four Ints under two rules, an insert, a removal or an undo took up to about 1 µs, a read 0.2 µs, and correcting or reassigning 1 to 2 µs for each row (test/large.stet).
 
 ## What's proved
-These are proved of the calls that you make, for the columns and rules that you declared (deptable.stet and laws.stet).
+These are proved of the calls that you make, for the columns and rules that you declared (deptable.stet, laws.stet and proved.stet).
 - Rows that agree on a rule's determining columns agree on its determined ones.
 - A refused edit of any kind leaves the table exactly as it was.
 - A `Conflict` from `insert`, `complete` or `change` names a declared rule, an existing row and a column in which the edit really contradicts that row under that rule. For a partial row, that rests only on the cells that were given and those that the rules and rows imply for its gaps. Cells never conflict if there's a way to finish them that keeps the rules.
@@ -101,6 +113,9 @@ These are proved of the calls that you make, for the columns and rules that you 
 - A row reads back as it went in. An insert or a removal leaves the other rows alone. A change sets the new cells in just the rows that have the given ones, and returns how many those are.
 - `correct` sets the new cells in just the rows that have the given ones. `reassign` and `reassign_row` change only the picked rows' new and blanked cells. Every row keeps its id, and the counts are right.
 - Reassigning never guesses. A blank only gets the cell that's forced by the facts from before the call, leaving out those that it overturns.
+- A row that's put back has just the id and the cells that it had when it was removed. Undoing changes no other row, and uses up no id.
+- Only the latest removal can be undone, and only once. No other call uses it up or alters it, and nor does a `remove` that returns false.
+- A `Conflict` from `undo_remove` names a declared rule, an existing row and a column in which the removed row really contradicts that row. An undo that comes right after its removal is never refused.
 - `find` returns each row that has the cells once, and no others. `ids` and `size` list and count all the rows.
 - A new row's id comes after that of every row that the table has ever had. So a removed row's id never finds another row, and `ids` and `find` list the oldest first.
 - `identifies` is true exactly when the rules leave no way for two different rows to agree on those columns. No row is stored twice, so such columns never lead to two rows.
@@ -112,7 +127,7 @@ These are proved of the code inside the table (cover.stet, dependencies.stet and
 - The rows that are picked for `find` to look at come from the key, or else from the smallest fact that applies. That it looks at no others is only tested.
 - In the quick case that Cost describes, `change` doesn't call the function that moves rows. That it visits them in no other way is only tested.
 
-The proofs are checked for cells of Int and Text, and of the types in proved.stet. Those in laws.stet, which restate some of the rules, are checked for Int. The package's proofs don't go through for cells of `()`, so `stet prove` refuses a program that has such a table.
+The proofs are checked for cells of Int and Text, and of the types in proved.stet. Those in laws.stet, which restate some of the rules, are checked for Int, as is the one about an undo right after its removal. The package's proofs don't go through for cells of `()`, so `stet prove` refuses a program that has such a table.
 
 ## What's only tested
 - **The costs.** test/costs.stet counts the work of each kind of call that shouldn't grow with the table, at two sizes, and of making a table, at two widths. It checks that editing every row in place takes work in proportion to the rows. It also counts the memory under repeated and implied rules, that of each call where many rows share a large cell, and what's kept after many rows have left a fact. The times above were measured by hand.

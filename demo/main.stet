@@ -47,6 +47,11 @@ fn main() {
     Console.print("  without {id}, the town for 9000 is {town}")
   }
 
+  Console.print("The latest removal can be undone, once:")
+  restored = book.undo_remove()
+  print_rows(book, [restored])
+  book.undo_remove() catch e { Console.print("  {e}") }
+
   Console.print("Is this enough to identify a row?")
   Console.print("  zip: {book.identifies(["zip"])}")
   Console.print("  street and zip: {book.identifies(["street", "zip"])}")

@@ -22,6 +22,9 @@ test "the demo prints what it promises" {
     "A fact lasts as long as its last row:",
     "  without row 1, the town for 9000 is Ghent",
     "  without row 2, the town for 9000 is unknown",
+    "The latest removal can be undone, once:",
+    "  row 2: Korenlei, 9000, Ghent, Belgium",
+    "  there's no removal to undo",
     "Is this enough to identify a row?",
     "  zip: false",
     "  street and zip: true",
