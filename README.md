@@ -104,30 +104,36 @@ With a million rows of four Ints under two rules, an insert, a removal or an und
 
 ## What's proved
 These are proved of the calls that you make, for the columns and rules that you declared (deptable.stet, laws.stet and proved.stet).
+
+**Rows and facts**
 - Rows that agree on a rule's determining columns agree on its determined ones.
-- A refused edit of any kind leaves the table exactly as it was.
-- A `Conflict` from `insert`, `complete` or `change` names a declared rule, an existing row and a column in which the edit really contradicts that row under that rule. For a partial row, that rests only on the cells that were given and those that the rules and rows imply for its gaps. Cells never conflict if there's a way to finish them that keeps the rules.
-- A `Conflict` from correcting or reassigning names a declared rule, an existing row and a column. Either it's one of two picked rows that would break the rule there, or a picked row contradicts the named row's fact, which isn't overturned, and no way of filling its blanks agrees with the facts that stand. In that case the named row is unpicked, if any of the fact's rows is.
-- The other failures only happen for the reasons above, and `Incomplete` lists just the columns that are left open.
 - A fact is known while some row supports it, and no longer. A partial row gets every cell that the current rows imply, and no other.
-- A row reads back as it went in. An insert or a removal leaves the other rows alone. A change sets the new cells in just the rows that have the given ones, and returns how many those are.
-- `correct` sets the new cells in just the rows that have the given ones. `reassign` and `reassign_row` change only the picked rows' new and blanked cells. Every row keeps its id, and the counts are right.
-- Reassigning never guesses. A blank only gets the cell that's forced by the facts from before the call, leaving out those that it overturns.
-- A row that's put back has just the id and the cells that it had when it was removed. Undoing changes no other row, and uses up no id.
-- Only the latest removal can be undone, and only once. No other call uses it up or alters it, and nor does a `remove` that returns false.
-- A `Conflict` from `undo_remove` names a declared rule, an existing row and a column in which the removed row really contradicts that row. An undo that comes right after its removal is never refused.
 - `find` returns each row that has the cells once, and no others. `ids` and `size` list and count all the rows.
 - A new row's id comes after that of every row that the table has ever had. So a removed row's id never finds another row, and `ids` and `find` list the oldest first.
 - `identifies` is true exactly when the rules leave no way for two different rows to agree on those columns. No row is stored twice, so such columns never lead to two rows.
-- These calls always end, and don't panic, unless `insert` has given out all 2^63 - 1 ids. That leaves out running out of memory, or of stack if a type of cell contains itself.
 
-These are proved of the code inside the table (cover.stet, dependencies.stet and store.stet). The choice of key and indexes is proved where the table is made.
-- None of the columns that a row stores is determined by the others, and no two rows are stored under the same key.
-- Every rule's determining columns have exactly one index, which holds each of its facts once. No determined column could be left out of any index without losing a rule.
-- The rows that are picked for `find` to look at come from the key, or else from the smallest fact that applies. That it looks at no others is only tested.
-- In the quick case that Cost describes, `change` doesn't call the function that moves rows. That it visits them in no other way is only tested.
+**Edits**
+- A row reads back as it went in. An insert or a removal leaves the other rows alone.
+- `change` and `correct` set the new cells in just the rows that have the given ones. `reassign` and `reassign_row` change only the picked rows' new and blanked cells. Every row keeps its id, and the counts are right.
+- Reassigning never guesses. A blank only gets the cell that's forced by the facts from before the call, leaving out those that it overturns.
+- A row that's put back has just the id and the cells that it had when it was removed. Undoing changes no other row, and uses up no id.
+- Only the latest removal can be undone, and only once. No other call uses it up or alters it, and nor does a `remove` that returns false. An undo that comes right after its removal is never refused.
 
-The proofs are checked for cells of Int and Text, and of the types in proved.stet. Those in laws.stet, which restate some of the rules, are checked for Int, as is the one about an undo right after its removal. The package's proofs don't go through for cells of `()`, so `stet prove` refuses a program that has such a table.
+**Refusals**
+- A refused edit of any kind leaves the table exactly as it was.
+- A `Conflict` is never a false alarm. `insert` and `complete` never give one if there's a way to finish the cells that keeps the rules. Correcting or reassigning only gives one if two picked rows would break a rule, or if a picked row can't agree with the facts that aren't overturned.
+- A `Conflict` names a declared rule, an existing row and a column in which the edit contradicts that row under that rule. That may rest on cells that the table filled in. For a reassignment, it's only tested that none of those came from an overturned fact.
+- The other failures only happen for the reasons listed under Calls, and `Incomplete` lists just the columns that are left open.
+
+Every call ends, and doesn't panic, unless `insert` has given out all 2^63 - 1 ids. That leaves out running out of memory, or of stack if a type of cell contains itself.
+
+**Storage.** These are proved of the code inside the table (cover.stet, dependencies.stet and store.stet). They don't prove how much time or memory it takes.
+- When a table is made, it chooses one key: the columns to store for each row. None of them is determined by the others, and no two rows ever agree on them all.
+- It also makes exactly one index for each rule's determining columns, which holds each of its facts once. No determined column could be left out of any index without losing a rule. That doesn't stop a shared cell from being copied for each row, which can happen where two columns determine each other (REVIEWS.md).
+- `find` chooses at most one row to look at if it's given the cells of that key. Otherwise it chooses no more rows than the smallest fact that applies has, even if `identifies` is true of its columns. That it looks at no others is only tested.
+- `change` takes its shortcut in the quick case that Cost describes. That the shortcut visits no rows is only tested.
+
+**Types of cell.** The proofs are checked for cells of Int, and most of them for Text and the types in proved.stet too. The one about an undo right after its removal is only checked for Int, as are those in laws.stet, which restate some of the rules. The proofs don't go through for cells of `()`, so `stet prove` refuses a program that has such a table.
 
 ## What's only tested
 - **The costs.** test/costs.stet counts the work of each kind of call that shouldn't grow with the table, at two sizes, and of making a table, at two widths. It checks that editing every row in place takes work in proportion to the rows. It also counts the memory under repeated and implied rules, that of each call where many rows share a large cell, and what's kept after many rows have left a fact. The times above were measured by hand.
