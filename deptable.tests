@@ -159,6 +159,52 @@ test "of two rules that imply each other, one stores the fact and both are index
   expect completed(atlas, "code=LA") == "code=LA name=Laos capital=Vientiane"
 }
 
+// Each of these is declared along with hash -> text and text -> hash.
+fn file_rules() -> List<List<Rule>> {
+  [
+    [],
+    [Rule(["file"], ["hash"])],
+    [Rule(["file"], ["hash"]), Rule(["file"], ["text"])],
+    [Rule(["file"], ["hash", "text"])],
+    [Rule(["file"], ["text", "hash"])],
+  ]
+}
+
+fn two_files(rules: [Rule]) -> Table<Text> {
+  var files = table_of("file hash text", rules, ["0 h long"])
+  _ = files.insert(cells("file=1 hash=h"))
+  files
+}
+
+test "a file keeps its hash and not its text, whatever the order of the rules" {
+  var rules = file_rules()[each(0..5)] + [Rule(["hash"], ["text"]), Rule(["text"], ["hash"])]
+  for at in 1..rules.size { rules.swap(at, each(0..at + 1)) }
+  files = two_files(rules)
+  expect not files.store.key_columns.has(2)
+  expect stored_facts(files).filter(fact => fact.contains("long")).sorted()
+    == ["h: long", "long: h"]
+  expect lines(files) == "0 h long, 1 h long"
+}
+
+test "a text that's only kept under its hash is still enforced, and can be changed" {
+  var files = two_files([
+    Rule(["file"], ["hash"]),
+    Rule(["hash"], ["text"]),
+    Rule(["text"], ["hash"]),
+    Rule(["file"], ["text"]),
+  ])
+
+  row = files.ids()[0]
+  expect files.insert(cells("file=0 hash=g text=other")) fails Conflict {
+    rule: Rule { determining: ["file"], .. },
+    row,
+    ..,
+  }
+
+  expect files.change(cells("hash=h"), cells("text=short")) == 2
+  expect lines(files) == "0 h short, 1 h short"
+}
+
 test "rules that share an index are still named as they were declared" {
   rules: List<Rule> = [Rule(["x", "y"], ["height"]), Rule(["y", "x"], ["soil"])]
   var survey = Table<Text>.new(["x", "y", "height", "soil"], rules)
