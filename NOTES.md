@@ -11,7 +11,7 @@
 5. A partial row gets every cell that the rules and rows imply, and never a guess.
 6. Changing a fact changes it in all of its rows, and touches no other cell.
 7. Columns are said to identify a row exactly when the rules leave no way for two rows to share them.
-8. A determined fact is stored once, however many rows support it, and however often the rules repeat or imply it. No call holds a copy of it for each row. A row itself stores no cell that its other stored cells determine.
+8. A determined fact is stored once, however many rows support it, and however often the rules repeat or imply it. No call holds a copy of it for each row. A row itself stores no cell that its other stored cells determine. Where two columns determine each other, and the declared rules let a row or another fact keep either, it keeps the one that's listed first, whatever the order of the rules or of the names in them. So a long cell may still be repeated if its column is listed first, if the rules leave no choice, or if it's one of several determining columns, even in a rule that says nothing.
 9. Every rule's determining columns are indexed, so a call that gives them never scans the table.
 10. Memory depends on how many rows there have been at once, and not on how many have come and gone.
 11. No stored row has a gap, so a later row never rewrites an earlier one.
@@ -27,6 +27,7 @@
 - A table's columns and rules are fixed when it's made.
 - A cell may be of any type that can be the key of a Map, since the rules are indexed. That leaves out floats, Maps and Sets.
 - A rule that the others imply stores no determined cells, but its determining columns still have an index. An index keeps the cells that it's looked up by, so those may be in several places.
+- If either of two rules could store a column that determines nothing, the one that's declared later does, so that's the one whose `change` is quick.
 - Blanking goes by the rules as they were declared. So a rule that the others imply can blank a cell that they wouldn't, by reaching past a given or new column.
 - A rule with no determining columns keeps its determined ones the same in every row. A rule that's repeated or says nothing, such as a column determining itself, is accepted.
 - If an edit breaks several rules or contradicts several rows, the refusal names just one of each.

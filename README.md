@@ -94,6 +94,11 @@ A correction or a reassignment is judged by the table that it would leave, with 
 ## Cost
 A row stores only the cells of a minimal key. Each set of determining columns has one hash index, however many rules share it. For each fact, that holds the determining cells, the ids of its rows, and those determined cells that the other indexes don't imply. So beside `zip -> town` and `town -> country`, it costs no memory to declare `zip -> country` too. An implied rule with determining columns of its own, such as `street, zip -> town`, still costs an index. A fact gives back memory as its rows leave, though the table as a whole keeps room for the most rows and facts that it has had at once. It also keeps all the cells of the latest removed row, until that's put back or another is removed.
 
+**If two columns determine each other, list the short one first.** Where the declared rules let the table keep either one for a row or for another fact, it keeps the one that comes first in its list of columns, whatever the order of the rules or of the names in them. So with the columns file, hash and text, and the rules `hash -> text`, `text -> hash` and `file -> hash, text`, each file keeps just its hash. A long cell may still be repeated:
+- if its column is listed first;
+- if the rules leave no choice, as with `file -> text` in place of that last rule; or
+- if it's one of several determining columns, even in a rule that says nothing, such as `file, text -> file`.
+
 `insert`, `complete`, `get`, `remove` and `undo_remove` look up at most a few facts for each rule, however many rows there are. Now and then an edit also resizes a hash table, which adds little on average. `change` takes the same short time if it's given just a rule's determining columns, and the changed ones are in that rule's index, and in no other, nor in the key. Otherwise it visits the fact's rows, as `find` does. Both read those rows one at a time, so they take time for each row's cells, but don't hold a copy of a shared cell for each row. `find` only scans the table if its cells cover neither that key nor a rule's determining columns.
 
 `correct` and `reassign` look at the rows that `find` would, and then read the picked ones again, one at a time. `reassign_row` reads just its own row, however many there are. They hold the facts that the rows leave and join, and each row's new key if that may change, but no copy of a shared fact for each row. A call that can't fill a blank also compares each picked row with earlier ones, a few for each rule at most.
@@ -129,7 +134,7 @@ Every call ends, and doesn't panic, unless `insert` has given out all 2^63 - 1 i
 
 **Storage.** These are proved of the code inside the table (cover.stet, dependencies.stet and store.stet). They don't prove how much time or memory it takes.
 - When a table is made, it chooses one key: the columns to store for each row. None of them is determined by the others, and no two rows ever agree on them all.
-- It also makes exactly one index for each rule's determining columns, which holds each of its facts once. No determined column could be left out of any index without losing a rule. That doesn't stop a shared cell from being copied for each row, which can happen where two columns determine each other (REVIEWS.md).
+- It also makes exactly one index for each rule's determining columns, which holds each of its facts once. No determined column could be left out of any index without losing a rule. That doesn't stop a long cell from being repeated, in the cases that Cost lists.
 - `find` chooses at most one row to look at if it's given the cells of that key. Otherwise it chooses no more rows than the smallest fact that applies has, even if `identifies` is true of its columns. That it looks at no others is only tested.
 - `change` takes its shortcut in the quick case that Cost describes. That the shortcut visits no rows is only tested.
 
@@ -137,6 +142,7 @@ Every call ends, and doesn't panic, unless `insert` has given out all 2^63 - 1 i
 
 ## What's only tested
 - **The costs.** test/costs.stet counts the work of each kind of call that shouldn't grow with the table, at two sizes, and of making a table, at two widths. It checks that editing every row in place takes work in proportion to the rows. It also counts the memory under repeated and implied rules, that of each call where many rows share a large cell, and what's kept after many rows have left a fact. The times above were measured by hand.
+- **Which of two columns that determine each other is kept.** cover.tests checks it under random rules, written in random ways.
 - **Orders and messages:** the order of the columns from `complete` and in `Incomplete`, and the failures' texts.
 - **Which refusal wins** when correcting or reassigning: that a `Conflict` comes before `Incomplete`, and both before `Duplicate`.
 - **That the proofs hold for your type of cell.** test/importer.sh adds the package to a new program, whose cells contain themselves, and proves claims of that program's own.

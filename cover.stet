@@ -13,13 +13,15 @@ pub fn minimal_cover(rules: [Dependency], width: Size) -> List<Dependency> {
 
   var cover = merged(rules, proof_only(width))
   spec full = cover
-  for at in 0..cover.size {
+
+  // The last column goes first, so that an earlier one is kept wherever either would do.
+  for column in reverse 0..width {
     invariant is_trimmed(cover, full, width)
-    invariant every done in 0..at {
-      every column in cover[done].determined { is_essential(cover, done, column, width) }
+    invariant every at, rule in cover {
+      every kept in rule.determined { kept < column or is_essential(cover, at, kept, width) }
     }
 
-    trim(edit cover, at, width)
+    trim(edit cover, column, width)
   }
 
   cover
@@ -67,24 +69,57 @@ fn declared_for(rules: [Dependency], determining: [Size]) -> List<Size> {
   columns.keys()
 }
 
-// Takes out of one rule each column that would be determined anyway.
-fn trim(edit cover: List<Dependency>, at: Size, width: Size) {
-  proved require at < cover.size,
+// Takes a column out of each rule that would determine it anyway.
+fn trim(edit cover: List<Dependency>, column: Size, width: Size) {
+  proved require column < width,
     every rule in cover { rule.fits(width) and has_no_repeats(rule.determined) }
   claim is_trimmed(cover, old cover, width)
-  claim every column in cover[at].determined { is_essential(cover, at, column, width) }
+  claim every at, rule in cover {
+    if rule.determined.has(column) { is_essential(cover, at, column, width) }
+  }
 
-  rule = copy cover[at]
-  given = List.filled_by(width, column => rule.determining.has(column))
-  for done, column in rule.determined {
+  order = trimming_order(cover, column)
+  for done, at in order {
     invariant is_trimmed(cover, old cover, width)
-    invariant every kept in cover[at].determined {
-      rule.determined[done..].has(kept) or is_essential(cover, at, kept, width)
+    invariant every other, rule in cover {
+      if rule.determined.has(column) {
+        order[done..].has(other) or is_essential(cover, other, column, width)
+      }
     }
 
+    rule = copy cover[at]
+    given = List.filled_by(width, other => rule.determining.has(other))
     cover[at].determined.retain(other => other != column)
-    if not closure(cover, given)[column] { cover[at].determined.push(column) }
+    if not closure(cover, given)[column] { cover[at] = rule }
   }
+}
+
+// Returns the positions of the rules that determine a column. If any of several could store it, the
+// last of those will.
+fn trimming_order(cover: [Dependency], column: Size) -> List<Size> {
+  claim every at: Size {
+    result.has(at) == (at < cover.size and cover[at].determined.has(column))
+  }
+
+  var order = List<Size>()
+  for at, rule in cover {
+    if rule.determined.has(column) { order.push(at) }
+  }
+
+  // Where a determining column is stored affects which others are needed, so that mustn't depend on
+  // how the rules were written. For any other column, their order says which `change` is quick.
+  if cover.any(rule => rule.determining.has(column)) {
+    order.sort_by(at => rank(cover[at].determining))
+    order.reverse()
+  }
+
+  order
+}
+
+// Orders sets of columns by their sizes, and then by their earliest columns.
+fn rank(columns: [Size]) -> (Size, List<Size>) {
+  distinct = Set.of(columns).keys().sorted()
+  (distinct.size, distinct)
 }
 
 // Returns the position of the first declared rule that puts this column in a rule of the cover.

@@ -159,6 +159,12 @@ test "of two rules that imply each other, one stores the fact and both are index
   expect completed(atlas, "code=LA") == "code=LA name=Laos capital=Vientiane"
 }
 
+test "if either of two rules could store a column that determines nothing, the later one does" {
+  rules: List<Rule> = [Rule(["name"], ["code", "capital"]), Rule(["code"], ["name", "capital"])]
+  atlas = table_of("code name capital", rules, ["LA Laos Vientiane"])
+  expect stored_facts(atlas) == ["Laos: LA", "LA: Laos Vientiane"]
+}
+
 // Each of these is declared along with hash -> text and text -> hash.
 fn file_rules() -> List<List<Rule>> {
   [

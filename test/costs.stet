@@ -192,6 +192,26 @@ pub fn leave_blanks(history_size: Size) {
   panic("a cap has no price")
 }
 
+// A thousand files share a hash and a text, which determine each other.
+pub fn share_text(text_size: Size) {
+  cycle: List<Rule> = [Rule(["hash"], ["text"]), Rule(["text"], ["hash"])]
+  wordings: List<List<Rule>> = [
+    [],
+    [Rule(["file"], ["hash"])],
+    [Rule(["file"], ["hash"]), Rule(["file"], ["text"])],
+    [Rule(["file"], ["hash", "text"])],
+    [Rule(["file"], ["text", "hash"])],
+  ]
+
+  for rules in wordings {
+    var files = Table<Text>.new(["file", "hash", "text"], rules + cycle)
+    var id = files.insert([("file", "0"), ("hash", "h"), ("text", "t".repeat(text_size))])
+    for file in 1..1000 { id = files.insert([("file", "{file}"), ("hash", "h")]) }
+    row = files.get(id) else panic("the last file is there")
+    if row["text"].size != text_size { panic("the last file has the whole text") }
+  }
+}
+
 fn subsets(columns: [Text]) -> List<List<Text>> {
   var all: List<List<Text>> = [[]]
   for column in columns { all += all.map(subset => subset + [column]) }
@@ -346,6 +366,7 @@ fn main() {
   check_copies("rename_town")
   check_copies("edit_in_place")
   check_copies("leave_blanks")
+  check_copies("share_text")
   check_rounds("come_and_go")
   check_rounds("ship_box")
   check_widths("declare_at_random")
