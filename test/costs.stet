@@ -294,6 +294,63 @@ pub fn declare_at_random(width: Size) {
   }
 }
 
+// What's done once a table is full: nothing, or a reassignment of every row.
+pub type Attempt = skipped | known | mistyped
+
+// The `known` cells are ones that the table has facts for, and the `mistyped` ones leave `blanks`.
+fn reassign_all<Cell: Key + Copy + Owned>(
+  edit book: Table<Cell>,
+  attempt: Attempt,
+  known: [(Text, Cell)],
+  mistyped: [(Text, Cell)],
+  blanks: [Text],
+) {
+  match attempt {
+    :skipped => {}
+    :known => if book.reassign([], known) != book.size() { panic("every row is picked") }
+    :mistyped => {
+      book.reassign([], mistyped) catch Incomplete(e) {
+        if e.columns == blanks { return }
+      }
+
+      panic("just those columns are left blank")
+    }
+  }
+}
+
+// An id determines forty columns, by one rule or by forty.
+pub fn move_to_zip(attempt: Attempt, is_split: Bool) {
+  columns = List.filled_by(40, at => "c{at}")
+  rules = columns.chunks(if is_split { 1 } else { 40 }).map(piece => Rule(["id"], piece))
+  var book = Table<Int>.new(columns + ["id", "zip", "town"], rules + [Rule(["zip"], ["town"])])
+  for id in 0..1000 {
+    place: List<(Text, Int)> = [("id", id), ("zip", id % 2), ("town", id % 2)]
+    _ = book.insert(columns.map(column => (column, id)) + place)
+  }
+
+  reassign_all(edit book, attempt, [("zip", 1)], [("zip", 7)], ["town"])
+}
+
+// Each person gives a random code for each question, and each code has a label.
+pub fn recode_survey(attempt: Attempt, question_count: Size) {
+  rules = List.filled_by(question_count, at => Rule(["code{at}"], ["label{at}"]))
+  columns: List<Text> = ["person"]
+  var survey =
+    Table<Text>.new(columns + rules.flat_map(rule => rule.determining + rule.determined), rules)
+  var rng = random.new(1)
+  for person in 0..500 {
+    var cells: List<(Text, Text)> = [("person", "{person}")]
+    for at in 0..question_count {
+      code = rng.below(100)
+      cells += [("code{at}", "{code}"), ("label{at}", "label {code}")]
+    }
+
+    _ = survey.insert(cells)
+  }
+
+  reassign_all(edit survey, attempt, [("code0", "1")], [("code0", "typo")], ["label0"])
+}
+
 // The parts of eval's report that are needed here.
 data Report is Json { lines: List<Line> }
 data Line is Json { cases: List<Case> }
@@ -342,6 +399,18 @@ fn check_widths(function: Text) {
   if wide > 20 * narrow { fail Wrong { what: "the work of {function}" } }
 }
 
+// A refusal may take twice the work of the edit itself, and a tenth more memory in all.
+fn check_refusal(function: Text, argument: Text) {
+  filling = measure("{function}(Attempt.skipped, {argument})")
+  edited = measure("{function}(Attempt.known, {argument})")
+  refused = measure("{function}(Attempt.mistyped, {argument})")
+  work = 100 * (refused.work - filling.work) / (edited.work - filling.work)
+  memory = 100 * refused.peak_bytes / edited.peak_bytes
+  what = "{function}({argument}): refusing takes {work}% of the work, and {memory}% of the memory"
+  Console.print(what)
+  if work > 200 or memory > 110 { fail Wrong { what } }
+}
+
 fn main() {
   small = work_of_calls(1000)
   large = work_of_calls(20_000)
@@ -372,4 +441,6 @@ fn main() {
   check_widths("declare_at_random")
   check_widths("declare_chain")
   check_widths("blank_end_of_chain")
+  for is_split in [false, true] { check_refusal("move_to_zip", "{is_split}") }
+  for count in [25, 50, 100] { check_refusal("recode_survey", "{count}") }
 }
