@@ -22,6 +22,7 @@
 16. A row that's put back has just the id and the cells that it had when it was removed.
 17. Undoing a removal changes no other row.
 18. `undo_remove` takes the same short time however many rows there are.
+19. Refusing a mistyped cell costs about what the same reassignment to a known cell does, whether the rules are joined or split.
 
 ## Other rules
 - A table's columns and rules are fixed when it's made.

@@ -101,7 +101,7 @@ A row stores only the cells of a minimal key. Each set of determining columns ha
 
 `insert`, `complete`, `get`, `remove` and `undo_remove` look up at most a few facts for each rule, however many rows there are. Now and then an edit also resizes a hash table, which adds little on average. `change` takes the same short time if it's given just a rule's determining columns, and the changed ones are in that rule's index, and in no other, nor in the key. Otherwise it visits the fact's rows, as `find` does. Both read those rows one at a time, so they take time for each row's cells, but don't hold a copy of a shared cell for each row. `find` only scans the table if its cells cover neither that key nor a rule's determining columns.
 
-`correct` and `reassign` look at the rows that `find` would, and then read the picked ones again, one at a time. `reassign_row` reads just its own row, however many there are. They hold the facts that the rows leave and join, and each row's new key if that may change, but no copy of a shared fact for each row. A call that can't fill a blank also compares each picked row with earlier ones, a few for each rule at most.
+`correct` and `reassign` look at the rows that `find` would, and then read the picked ones again, one at a time. `reassign_row` reads just its own row, however many there are. They hold the facts that the rows leave and join, and each row's new key if that may change, but no copy of a shared fact for each row. Refusing a mistyped cell as `Incomplete` takes about the time and memory of the same reassignment to a known one, whether the rules are joined or split. If the cells that it could fill in might set two picked rows at odds, it reads the rows once more to compare them.
 
 Making a table takes time that grows with the square of the number of columns and rules, such as 0.1 s for a chain of 1000. So does the start of each correction or reassignment. Reading or completing a row goes through the rules again for each link of a chain that's declared backward, so it's quickest if each rule comes after those that it waits for.
 
@@ -141,7 +141,7 @@ Every call ends, and doesn't panic, unless `insert` has given out all 2^63 - 1 i
 **Types of cell.** The proofs are checked for cells of Int, and most of them for Text and the types in proved.stet too. The one about an undo right after its removal is only checked for Int, as are those in laws.stet, which restate some of the rules. The proofs don't go through for cells of `()`, so `stet prove` refuses a program that has such a table.
 
 ## What's only tested
-- **The costs.** test/costs.stet counts the work of each kind of call that shouldn't grow with the table, at two sizes, and of making a table, at two widths. It checks that editing every row in place takes work in proportion to the rows. It also counts the memory under repeated and implied rules, that of each call where many rows share a large cell, and what's kept after many rows have left a fact. The times above were measured by hand.
+- **The costs.** test/costs.stet counts the work of each kind of call that shouldn't grow with the table, at two sizes, and of making a table, at two widths. It checks that editing every row in place takes work in proportion to the rows. It compares refusing a mistyped cell with making the edit, under random mixes of rules. It also counts the memory under repeated and implied rules, that of each call where many rows share a large cell, and what's kept after many rows have left a fact. The times above were measured by hand.
 - **Which of two columns that determine each other is kept.** cover.tests checks it under random rules, written in random ways.
 - **Orders and messages:** the order of the columns from `complete` and in `Incomplete`, and the failures' texts.
 - **Which refusal wins** when correcting or reassigning: that a `Conflict` comes before `Incomplete`, and both before `Duplicate`.

@@ -28,7 +28,7 @@ pub fn minimal_cover(rules: [Dependency], width: Size) -> List<Dependency> {
 }
 
 // Joins the rules that have the same determining columns.
-fn merged(rules: [Dependency], width: ProofOnly<Int>) -> List<Dependency> {
+pub fn merged(rules: [Dependency], width: ProofOnly<Int>) -> List<Dependency> {
   proved require every rule in rules { rule.fits(width) }
   claim is_cover(result, rules, width), indexes_each_once(result, rules)
   claim every rule in result { has_no_repeats(rule.determined) }

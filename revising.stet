@@ -16,11 +16,6 @@ type Plan<Cell: Key + Copy + Owned> {
   revised: ProofOnly<Rows<Cell>>,
 }
 
-// For a declared rule's position and some determining cells, picked rows whose drafts have those. A
-// row is only listed if it has a determined cell that the earlier ones lack, so there are few. The
-// drafts aren't kept, since that would copy a shared cell for each row.
-type Witnesses<Cell> = Map<(Size, List<Cell>), List<RowId>>
-
 pub fn Store.revise(edit self, revision: Revision<Cell>)
     fails Clash | DeclaredClash | Gaps | Duplicate {
   proved require @suits(revision)
@@ -227,9 +222,8 @@ fn Store.gaps(self, revision: Revision<Cell>, guide: Guide<Cell>) -> Gaps
   claim if fails Clash(clash) { revision.is_refuted(@whole, @rules, clash) }
   claim if fails DeclaredClash(e) { revision.is_refuted(@whole, revision.rules, e.clash) }
 
-  var blanks = Set<Size>(), witnesses = Witnesses<Cell>()
+  var blanks = Set<Size>(), summary = Summary<Cell>.new(@width)
   for id in revision.picked {
-    invariant are_witnesses(witnesses, revision, @whole)
     invariant every column in blanks {
       any done in revision.picked { revision.leaves_blank(@whole, done, column) }
     }
@@ -242,94 +236,41 @@ fn Store.gaps(self, revision: Revision<Cell>, guide: Guide<Cell>) -> Gaps
       }
     }
 
-    draft = @draft(@get(id) else panic("a picked row is there"), revision, guide)
-    @compare_drafts(id, draft, edit witnesses, revision, guide)
+    row = @get(id) else panic("a picked row is there")
+    draft = @draft(row, revision, guide)
+    summary.add(row, draft)
     proof draft_is_unique(revision, @whole, id, draft)
     _ = without_gaps(draft) catch Gaps(gaps) { blanks.extend(gaps.columns) }
   }
 
+  at_risk = summary.rules_at_risk(revision.rules)
+  if not at_risk.is_empty() { @compare_drafts(at_risk, revision, guide) }
   Gaps { columns: blanks.keys().sorted() }
 }
 
-// Fails if a picked row's draft breaks a rule with an earlier one's. It goes by the declared rules,
-// since a gap can cut the chain through which the store's rules imply one.
-fn Store.compare_drafts(
-  self,
-  id: RowId,
-  draft: List<Cell?>,
-  edit witnesses: Witnesses<Cell>,
-  revision: Revision<Cell>,
-  guide: Guide<Cell>,
-) fails Clash | DeclaredClash {
-  proved require @suits(revision),
-    @is_guide(guide, revision),
-    are_witnesses(witnesses, revision, @whole)
-  proved require revision.picked.has(id),
-    draft.size == @width,
-    revision.drafts(@whole, @whole[id], draft)
-  claim if succeeds { are_witnesses(witnesses, revision, @whole) }
+// Fails if two picked rows' drafts break one of these rules.
+fn Store.compare_drafts(self, rules: [Dependency], revision: Revision<Cell>, guide: Guide<Cell>)
+    fails Clash | DeclaredClash {
+  proved require @suits(revision), @is_guide(guide, revision)
+  proved require every rule in rules { is_declared(rule, revision.rules, @width) }
   claim if fails Clash(clash) { revision.is_refuted(@whole, @rules, clash) }
   claim if fails DeclaredClash(e) { revision.is_refuted(@whole, revision.rules, e.clash) }
 
-  // One row is often the witness for many rules in turn, so the latest draft is kept.
-  var rival_id = id, rival = copy draft
-  for at, rule in revision.rules {
-    invariant rival.size == @width
-      and @whole.get(rival_id) is some(row)
-      and revision.drafts(@whole, row, rival)
-    invariant are_witnesses(witnesses, revision, @whole)
-
-    determining = known_cells_at(draft, rule.determining) else continue
-    spec shared_cells = determining
-    edit others = witnesses.get_or_insert((at, determining), [])
-    var unseen = copy rule.determined
-    for other in others {
-      invariant are_within(unseen, @width)
-      invariant rival.size == @width
-        and @whole.get(rival_id) is some(row)
-        and revision.drafts(@whole, row, rival)
-
-      if other != rival_id {
-        rival = @draft(@get(other) else panic("a picked row is there"), revision, guide)
-        rival_id = other
-      }
-
-      if first_dispute(draft, rival, rule.determined) is some(column) {
-        proof draft_is_unique(revision, @whole, other, rival)
-        prove is_projection(shared_cells, rival, rule.determining)
-        prove dispute(draft, rival, rule.determining, column)
-        prove revision.sets_at_odds(@whole, @whole[id], @whole[other], rule.determining, column)
-        fail DeclaredClash { clash: Clash { rule: at, row: other, column } }
-      }
-
-      unseen = gaps_among(rival, unseen)
+  var witnesses = Witnesses<Cell>.new(rules)
+  for id in revision.picked {
+    invariant witnesses.rules == rules and every done, drafted in witnesses.drafts {
+      revision.picked.has(done)
+        and not _rest.has(done)
+        and drafted.size == @width
+        and revision.drafts(@whole, @whole[done], drafted)
     }
 
-    if has_any(draft, unseen) { others.push(id) }
+    draft = @draft(@get(id) else panic("a picked row is there"), revision, guide)
+    clash = witnesses.add(id, draft) else continue
+    rule = origin(revision.rules, rules[clash.rule].determining, clash.column)
+    spec determining = revision.rules[rule].determining
+    prove dispute(draft, witnesses.drafts[clash.row], determining, clash.column)
+    prove revision.sets_at_odds(@whole, @whole[id], @whole[clash.row], determining, clash.column)
+    fail DeclaredClash { clash: Clash { ..clash, rule } }
   }
-}
-
-fn gaps_among<Cell>(partial: [Cell?], columns: [Size]) -> List<Size> {
-  proved require are_within(columns, partial.size)
-  claim never panics
-  claim are_within(result, partial.size)
-
-  columns.filter(column => partial[column] is none)
-}
-
-// Returns the first of these columns in which two partial rows both have cells, and those differ.
-fn first_dispute<Cell: Key>(a: [Cell?], b: [Cell?], columns: [Size]) -> Size? {
-  proved require a.size == b.size, are_within(columns, a.size)
-  claim if result is some(column) {
-    columns.has(column)
-      and a[column] is not none
-      and b[column] is not none
-      and a[column] != b[column]
-  }
-
-  for column in columns {
-    if a[column] is some(cell) and b[column] is some(other) and cell != other { return column }
-  }
-
-  none
 }

@@ -83,16 +83,6 @@ spec fn Store.is_harmless(
   }
 }
 
-spec fn are_witnesses<Cell: Key + Copy + Owned>(
-  witnesses: Witnesses<Cell>,
-  revision: Revision<Cell>,
-  rows: Rows<Cell>,
-) -> Bool {
-  every fact, ids in witnesses {
-    every id in ids { revision.is_witness(rows, id, fact.0, fact.1) }
-  }
-}
-
 // Whether the revised rows keep the rules, and the plan would store just them.
 spec fn Store.can_follow(self, plan: Plan<Cell>) -> Bool {
   (every rule in @rules { obey(plan.revised, rule) })

@@ -286,22 +286,6 @@ pub spec fn Revision.leaves_just(self, rows: Rows<Cell>, columns: [Size]) -> Boo
   }
 }
 
-// Whether a picked row's draft has these determining cells, for the rule at this position.
-pub spec fn Revision.is_witness(
-  self,
-  rows: Rows<Cell>,
-  id: RowId,
-  at: Int,
-  determining: [Cell],
-) -> Bool {
-  @picked.has(id)
-    and @rules.get(at) is some(rule)
-    and rows.get(id) is some(row)
-    and any draft: List<Cell?> {
-      @drafts(rows, row, draft) and is_projection(determining, draft, rule.determining)
-    }
-}
-
 // Whether these two rows would become identical.
 pub spec fn Revision.merges(self, rows: Rows<Cell>, a: RowId, b: RowId) -> Bool {
   any row: List<Cell> { @turns_into(rows, a, row) and @turns_into(rows, b, row) }

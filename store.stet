@@ -3,11 +3,12 @@
 // Only a row's key is stored for it: the cells of a minimal set of columns that determine the rest.
 // Its other cells are stored once for each fact, and are looked up when the row is read.
 
-import ./cover { is_cover, is_same_set, rules_imply_cover }
+import ./cover { is_cover, is_same_set, origin, rules_imply_cover }
 import ./dependencies {
   Dependency, are_within, closure, closure_of, covers, determines, has_one_of, includes, is_closed,
   is_key_list, is_minimal_key, leads_to, max_list_size, minimal_key, overlap,
 }
+import ./disputes { Summary, Witnesses, is_declared }
 import ./facts {
   Clash, Fact, FactSet, Index, admit, cells_at, described_rows_obey, fill, heeds, heeds_all,
   known_cells_at, unaffected_index_holds,

@@ -192,6 +192,32 @@ pub fn leave_blanks(history_size: Size) {
   panic("a cap has no price")
 }
 
+// The same, but each order also gets one of two new histories, so the orders have to be compared.
+pub fn compare_histories(history_size: Size) {
+  var book = Table<Text>.new(
+    ["order", "sku", "price", "town", "year", "history"],
+    [
+      Rule(["order"], ["town", "year", "history"]),
+      Rule(["town", "year"], ["history"]),
+      Rule(["sku"], ["price"]),
+    ],
+  )
+
+  for order in 0..1000 {
+    _ = book.insert([
+      ("order", "{order}"),
+      ("sku", "pen"),
+      ("price", "2"),
+      ("town", "{order % 2}"),
+      ("year", "{order / 2 % 2}"),
+      ("history", "{order % 4}".repeat(1 + history_size)),
+    ])
+  }
+
+  book.reassign([], [("year", "1"), ("sku", "cap")]) catch Incomplete(_) { return }
+  panic("a cap has no price")
+}
+
 // A thousand files share a hash and a text, which determine each other.
 pub fn share_text(text_size: Size) {
   cycle: List<Rule> = [Rule(["hash"], ["text"]), Rule(["text"], ["hash"])]
@@ -513,6 +539,7 @@ fn main() {
   check_copies("rename_town")
   check_copies("edit_in_place")
   check_copies("leave_blanks")
+  check_copies("compare_histories")
   check_copies("share_text")
   check_rounds("come_and_go")
   check_rounds("ship_box")
