@@ -370,6 +370,20 @@ test "only a fact that's determined and known can be changed" {
   expect is_same(book, four_streets())
 }
 
+test "a change is refused for the first bad column in its two lists" {
+  var book = addresses()
+  _ = book.insert(cells("street=Kouter zip=9000 town=Ghent country=BE"))
+  (zip, before) = (cells("zip=9000"), copy book)
+  repeating = each("zip=9050 city=Gent", "zip=9050 town=Gent town=Gand", "street=Meir zip=9050")
+  expect book.change(zip, cells(repeating)) fails RepeatedColumn { column: "zip" }
+  expect book.change(zip, cells("city=Gent zip=9050")) fails UnknownColumn { column: "city" }
+  expect book.change(zip, cells("street=Meir")) fails NotDetermined { column: "street" }
+
+  // A correction's lists count as two.
+  expect book.correct(zip, cells("zip=9050 city=Gent")) fails UnknownColumn { column: "city" }
+  expect is_same(book, before)
+}
+
 test "a change can reach the cells that a row is stored under" {
   var codes =
     Table<Text>.new(["code", "name"], [Rule(["code"], ["name"]), Rule(["name"], ["code"])])
