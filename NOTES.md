@@ -23,6 +23,7 @@
 17. Undoing a removal changes no other row.
 18. `undo_remove` takes the same short time however many rows there are.
 19. Refusing a mistyped cell costs about what the same reassignment to a known cell does, whether the rules are joined or split.
+20. A call with several unknown or repeated columns is refused for the first of them, ahead of any other failure. The given cells come before the new ones, and a column is repeated where it comes for the second time.
 
 ## Other rules
 - A table's columns and rules are fixed when it's made.
@@ -34,7 +35,6 @@
 - If an edit breaks several rules or contradicts several rows, the refusal names just one of each.
 - If two facts offer different cells for a blank, and one of those cells would contradict a row further down the chain, the `Conflict` may be for that instead.
 - A row that's both contradictory and incomplete is refused as a conflict.
-- If a call has both an unknown and a repeated column, the refusal is for whichever comes first, with the given cells before the new ones.
 - `change` doesn't spread to the columns further down. If a postal code moves to a town that's known to be in another country, it's refused unless it names that country too.
 - `change` refuses a column that's among both its given and its new cells, so it can't rename a determining value by that value.
 - The table keeps one whole copy of the latest removed row, for `undo_remove` alone. That's a record of the past and not a fact: it fills no gap, refuses no edit, and doesn't follow a later change.

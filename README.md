@@ -87,7 +87,7 @@ Cells are given as `(column, cell)` pairs, in any order. A cell can be of any ty
 | `UnknownFact` | No row has the cells given to `change`, `correct` or `reassign`. |
 | `UnknownRow { row }` | The table doesn't have the row given to `reassign_row`. |
 | `NothingRemoved` | No row has been removed, or the latest removal has already been undone. |
-| `UnknownColumn { column }`, `RepeatedColumn { column }` | A column wasn't declared, or is declared twice or given two cells in one list. For `change`, the two lists count as one. |
+| `UnknownColumn { column }`, `RepeatedColumn { column }` | A column wasn't declared, or is declared twice or given two cells in one list. For `change`, the two lists count as one. The first bad column is named, ahead of any other failure. |
 
 A correction or a reassignment is judged by the table that it would leave, with all the picked rows edited at once. The first of these that applies is its failure: `UnknownColumn` or `RepeatedColumn`, then `UnknownFact` or `UnknownRow`, then `Conflict`, `Incomplete` and `Duplicate`.
 
@@ -145,6 +145,7 @@ Every call ends, and doesn't panic, unless `insert` has given out all 2^63 - 1 i
 - **Which of two columns that determine each other is kept.** cover.tests checks it under random rules, written in random ways.
 - **Orders and messages:** the order of the columns from `complete` and in `Incomplete`, and the failures' texts.
 - **Which refusal wins** when correcting or reassigning: that a `Conflict` comes before `Incomplete`, and both before `Duplicate`.
+- **That the first bad column is the one named.** tests/columns.tests checks it for each call.
 - **That the proofs hold for your type of cell.** test/importer.sh adds the package to a new program, whose cells contain themselves, and proves claims of that program's own.
 
 tests/model.tests also compares the table with a plain list of rows, under random rules. The bounds of lists are still checked at run time, though they're proved to hold.

@@ -354,13 +354,12 @@ pub fn Table.change(edit self, given: [(Text, Cell)], new: [(Text, Cell)]) -> ig
   }
 
   wanted = @schema.arrange(given)
-  replacements = @schema.arrange(new)
+  replacements = @schema.arrange(new, earlier: wanted)
   proof names_match_positions(self, given)
   proof rules_imply_cover(@store.rules, @schema.dependencies, @store.width)
   @store.change(wanted, replacements) catch e {
     match e {
       Clash(clash) => fail @conflict(clash)
-      NotAChange(:on_both_sides(column)) => fail RepeatedColumn { column: @schema.name_of(column) }
       NotAChange(:not_determined(column)) => fail NotDetermined { column: @schema.name_of(column) }
       NotAChange(:unknown_fact) => fail UnknownFact {}
     }

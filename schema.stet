@@ -75,11 +75,19 @@ pub fn Schema.mark(self, names: [Text]) -> List<Bool> {
   marked
 }
 
-// Puts each cell at its column's position, and leaves gaps at the others.
-pub fn Schema.arrange<Cell: Key + Copy>(self, cells: [(Text, Cell)]) -> List<Cell?> {
-  claim succeeds == @accepts(cells)
+// Puts each cell at its column's position, and leaves gaps at the others. If these cells continue
+// another list, `earlier` is what this returned for that one, and its columns can't be repeated.
+pub fn Schema.arrange<Cell: Key + Copy>(
+  self,
+  cells: [(Text, Cell)],
+  earlier: [Cell?] = [],
+) -> List<Cell?> {
+  claim succeeds == (@accepts(cells) and every pair in cells { not @has_cell(earlier, pair.0) })
   claim if succeeds { identical(result, @arranged(cells)) }
-  claim if fails RepeatedColumn(e) { is_given_twice(cells, e.column) }
+  claim if fails RepeatedColumn(e) {
+    is_given_twice(cells, e.column) or (is_given(cells, e.column) and @has_cell(earlier, e.column))
+  }
+
   claim if fails UnknownColumn(e) { is_given(cells, e.column) and not @columns.has(e.column) }
 
   var partial = List<Cell?>.filled(@columns.size, none)
@@ -89,7 +97,10 @@ pub fn Schema.arrange<Cell: Key + Copy>(self, cells: [(Text, Cell)]) -> List<Cel
     }
 
     position = position_in(@columns, column)
-    if partial[position] is not none { fail RepeatedColumn { column } }
+    if partial[position] is not none or earlier.get(position) is some(some(_)) {
+      fail RepeatedColumn { column }
+    }
+
     partial[position] = some(cell)
   }
 
@@ -144,6 +155,11 @@ pub spec fn is_given<Cell>(cells: [(Text, Cell)], column: Text) -> Bool {
 
 pub spec fn is_given_twice<Cell>(cells: [(Text, Cell)], column: Text) -> Bool {
   any at, pair in cells { pair.0 == column and is_given(cells[..at], column) }
+}
+
+// Whether a partial row has a cell in the column with this name.
+pub spec fn Schema.has_cell<Cell>(self, partial: [Cell?], column: Text) -> Bool {
+  @columns.position(column) is some(at) and partial.get(at) is some(some(_))
 }
 
 // Whether each cell is for a declared column, and no two are for the same one.

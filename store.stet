@@ -53,7 +53,7 @@ pub type Store<Cell: Key + Copy + Owned> {
 pub data Gaps { columns: List<Size> }
 
 // The ways that some cells can fail to describe a change to a fact.
-pub type NotAChange = on_both_sides(Size) | not_determined(Size) | unknown_fact
+pub type NotAChange = not_determined(Size) | unknown_fact
 
 pub fn Store.new(width: Size, rules: [Dependency]) -> Store<Cell> {
   proved require every rule in rules { rule.fits(width) }
@@ -275,6 +275,7 @@ pub fn Store.put_back(edit self, id: RowId, row: List<Cell>) fails Clash | Dupli
 // is.
 pub fn Store.change(edit self, wanted: [Cell?], new: [Cell?]) -> Size fails Clash | NotAChange {
   require wanted.size == @width, new.size == @width
+  proved require are_apart(wanted, new)
   claim if fails { identical(self, old self) } else { is_changed(old @whole, @whole, wanted, new) }
   claim if succeeds { result > 0 and is_match_count(result, old @whole, wanted) }
   claim if succeeds { (old self).is_a_change(wanted, new) }
@@ -460,7 +461,7 @@ fn replace_keys<Cell: Key + Copy + Owned>(
 }
 
 fn Store.check_determined(self, wanted: [Cell?], new: [Cell?]) fails NotAChange {
-  proved require wanted.size == @width, new.size == @width
+  proved require wanted.size == @width, are_apart(wanted, new)
   claim if fails NotAChange(reason) { @is_true(reason, wanted, new) }
   claim if succeeds {
     is_one_fact(@whole, wanted, new) and @is_a_change(wanted, new)
@@ -469,9 +470,7 @@ fn Store.check_determined(self, wanted: [Cell?], new: [Cell?]) fails NotAChange 
   given = wanted.map(cell => cell is not none)
   determined = closure(@rules, given)
   for column, cell in new {
-    if cell is none { continue }
-    if wanted[column] is not none { fail :on_both_sides(column) }
-    if not determined[column] { fail :not_determined(column) }
+    if cell is not none and not determined[column] { fail :not_determined(column) }
   }
 
   prove every _, a in @whole {
@@ -618,8 +617,6 @@ pub spec fn Store.is_a_change(self, wanted: [Cell?], new: [Cell?]) -> Bool {
 
 pub spec fn Store.is_true(self, reason: NotAChange, wanted: [Cell?], new: [Cell?]) -> Bool {
   match reason {
-    :on_both_sides(column) =>
-      wanted.get(column) is some(some(_)) and new.get(column) is some(some(_))
     :not_determined(column) => new.get(column) is some(some(_)) and not @settles(wanted, column)
     :unknown_fact => every _, row in @whole { not matches(row, wanted) }
   }
