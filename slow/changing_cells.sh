@@ -20,6 +20,10 @@ prove_with() {
   cat > src/main.stet <<END
 import local/deptable { Rule, Table }
 
+pub type Reading = number(Int) | word(Text) | blank
+pub data Record { number: Int, words: List<Text> }
+pub type Tree = leaf(u32) | branches(List<Tree>)
+
 fn main() {
   cell: $1 = $2
   var table = Table<$1>.new(["a", "b", "c"], [Rule(["b"], ["c"])])
@@ -47,3 +51,12 @@ prove_with Int 1
 prove_with Text '"x"'
 prove_with u32 1
 prove_with 'Text?' none
+
+# One of each other kind of type, and then one that has been proved before.
+prove_with Bool true
+prove_with 'List<u8>' '[1]'
+prove_with '(Int, Text)' '(1, "x")'
+prove_with Reading :blank
+prove_with Record 'Record { number: 1, words: [] }'
+prove_with Tree ':leaf(1)'
+prove_with Int 1
