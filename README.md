@@ -146,6 +146,6 @@ Every call ends, and doesn't panic, unless `insert` has given out all 2^63 - 1 i
 - **Orders and messages:** the order of the columns from `complete` and in `Incomplete`, and the failures' texts.
 - **Which refusal wins** when correcting or reassigning: that a `Conflict` comes before `Incomplete`, and both before `Duplicate`.
 - **That the first bad column is the one named.** tests/columns.tests checks it for each call.
-- **That the proofs hold for your type of cell.** test/importer.sh adds the package to a new program, whose cells contain themselves, and proves claims of that program's own.
+- **That the proofs hold for your type of cell.** test/importer.sh adds the package to a new program, whose cells contain themselves, and proves claims of that program's own. slow/changing_cells.sh, which the gate doesn't run, checks that a program's first `stet prove` still passes after each of ten changes to its type of cell.
 
 tests/model.tests also compares the table with a plain list of rows, under random rules. The bounds of lists are still checked at run time, though they're proved to hold.

@@ -318,8 +318,7 @@ fn Store.sole_fact(self, wanted: [Cell?], new: [Cell?]) -> (Size, List<Cell>)? {
   }
 
   if has_any(new, @key_columns) { return none }
-  rule = try @indexes.find_where(index => affects(new, index.rule))
-  if @indexes[rule + 1..].any(index => affects(new, index.rule)) { return none }
+  rule = try @sole_rule(new)
 
   // Any other wanted cell might pick only some of the fact's rows.
   columns = @indexes[rule].rule.determining
@@ -328,6 +327,29 @@ fn Store.sole_fact(self, wanted: [Cell?], new: [Cell?]) -> (Size, List<Cell>)? {
   }
 
   (rule, try known_cells_at(wanted, columns))
+}
+
+// Returns the position of the rule that uses a column of `new`, if there's just one.
+fn Store.sole_rule(self, new: [Cell?]) -> Size? {
+  proved require new.size == @width
+  claim if result is some(rule) {
+    @is_sole_rule(rule, new)
+  } else {
+    every rule in 0..@rules.size { not @is_sole_rule(rule, new) }
+  }
+
+  // If a closure calls `affects`, an importer's proof can fail (slow/changing_cells.sh).
+  var found: Size? = none
+  for at, index in @indexes {
+    invariant if found is some(rule) { rule < at }
+    invariant every done in 0..at { (found == done) != spares(new, @rules[done]) }
+
+    if not affects(new, index.rule) { continue }
+    if found is not none { return none }
+    found = at
+  }
+
+  found
 }
 
 fn Store.change_rows(edit self, wanted: [Cell?], new: [Cell?]) -> Size fails Clash | NotAChange {
@@ -398,7 +420,7 @@ fn Store.plan(
   claim result.size == @rules.size
     and every at, rule in @rules { is_planned(result[at], rule, ids, new, @whole, changed) }
 
-  var moves = @rules.map(rule => if affects(new, rule) { some(Move<Cell>.new(rule)) } else { none })
+  var moves = empty_moves<Cell>(@rules, new.map(cell => cell is not none))
   for done, id in ids {
     invariant moves.size == @rules.size and every at, rule in @rules {
       is_planned(moves[at], rule, ids[..done], new, @whole, changed)
@@ -491,6 +513,7 @@ fn has_any<Cell>(partial: [Cell?], columns: [Size]) -> Bool {
 
 fn affects<Cell>(new: [Cell?], rule: Dependency) -> Bool {
   proved require rule.fits(new.size)
+  claim result != spares(new, rule)
 
   has_any(new, rule.determining) or has_any(new, rule.determined)
 }
@@ -598,12 +621,18 @@ pub spec fn Store.allows(self, row: [Cell]) -> Bool {
 // Whether `wanted` has just this rule's determining columns, and neither the key nor any other rule
 // uses a column of `new`.
 pub spec fn Store.is_sole_fact(self, at: Int, wanted: [Cell?], new: [Cell?]) -> Bool {
-  0 <= at < @rules.size
+  @is_sole_rule(at, new)
     and (every column, cell in wanted { (cell is not none) == @rules[at].determining.has(column) })
     and leaves_alone(new, @key_columns)
-    and every other, rule in @rules {
-      (other != at) == (leaves_alone(new, rule.determining) and leaves_alone(new, rule.determined))
-    }
+}
+
+// Whether this rule uses a column of `new`, and no other does.
+spec fn Store.is_sole_rule(self, at: Int, new: [Cell?]) -> Bool {
+  0 <= at < @rules.size and every other, rule in @rules { (other != at) == spares(new, rule) }
+}
+
+spec fn spares<Cell>(new: [Cell?], rule: Dependency) -> Bool {
+  leaves_alone(new, rule.determining) and leaves_alone(new, rule.determined)
 }
 
 // Whether the columns that `wanted` has determine this one.
