@@ -1,7 +1,7 @@
 # Notes
 
 ## Open questions about the spec
-- What should `undo_remove` do if later edits leave no room for the row? The ticket says that it comes back with its old cells and that no other row changes, but those cells may now contradict a row, or equal one. Rules 1 and 12 outrank the ticket, so the call fails with `Conflict` or `Duplicate`. By rule 2, the removal can still be undone once the other row has been edited.
+None.
 
 ## Rules that must always hold
 1. Rows that agree on a rule's determining columns agree on its determined ones.
@@ -38,4 +38,5 @@
 - `change` doesn't spread to the columns further down. If a postal code moves to a town that's known to be in another country, it's refused unless it names that country too.
 - `change` refuses a column that's among both its given and its new cells, so it can't rename a determining value by that value.
 - The table keeps one whole copy of the latest removed row, for `undo_remove` alone. That's a record of the past and not a fact: it fills no gap, refuses no edit, and doesn't follow a later change.
+- An undo that would contradict or equal a row is refused with `Conflict` or `Duplicate`, and can be tried again.
 - A table never gives one id to two rows, and a row that's changed, corrected, reassigned or put back keeps its id. An id from another table isn't detected.

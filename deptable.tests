@@ -746,6 +746,22 @@ test "a row isn't put back against a fact that has changed, until that's changed
   expect book.undo_remove() == kouter and line(book, kouter) == "Kouter 9000 Ghent BE"
 }
 
+test "a row isn't put back while its town has another name" {
+  var book = table_of(
+    "street zip town country",
+    [Rule(["zip"], ["town"]), Rule(["town"], ["country"])],
+    ["Kouter 9000 Ghent BE", "Graslei 9000 Ghent BE"],
+  )
+
+  (kouter, row, rule) = (book.ids()[0], book.ids()[1], book.rules()[0])
+  book.remove(kouter)
+  book.change(cells("zip=9000"), cells("town=Gent"))
+  expect book.undo_remove() fails Conflict { rule, row, column: "town" }
+
+  book.change(cells("zip=9000"), cells("town=Ghent"))
+  expect book.undo_remove() == kouter
+}
+
 test "a removed row doesn't stop a new fact, which then keeps it out" {
   var (book, _, _, meir) = three_streets()
   book.remove(meir)
