@@ -1,7 +1,7 @@
 // Decides which facts a table stores. Declared rules may repeat or imply each other, so the table
 // keeps a *cover* of them: rules that allow just the same rows, but say nothing twice.
 
-import ./dependencies { Dependency, closure, covers, has_no_repeats, is_closed, max_list_size }
+import ./dependencies { Dependency, covers, has_no_repeats, is_closed, max_list_size, spread }
 import ./terms { Rows, agreement, is_completion, is_implied, is_inferred, is_settled, keep_rule }
 
 // Returns one rule for each set of determining columns, with only the determined columns that
@@ -90,7 +90,7 @@ fn trim(edit cover: List<Dependency>, column: Size, width: Size) {
     rule = copy cover[at]
     given = List.filled_by(width, other => rule.determining.has(other))
     cover[at].determined.retain(other => other != column)
-    if not closure(cover, given)[column] { cover[at] = rule }
+    if not spread(cover, given, column)[column] { cover[at] = rule }
   }
 }
 

@@ -16,6 +16,21 @@ pub fn closure(dependencies: [Dependency], given: [Bool]) -> List<Bool> {
     if includes(other, given) and is_closed(dependencies, other) { includes(other, result) }
   }
 
+  spread(dependencies, given, none)
+}
+
+// Returns the closure, or just a part of it if that has the `goal` column.
+pub fn spread(dependencies: [Dependency], given: [Bool], goal: Size?) -> List<Bool> {
+  proved require every dependency in dependencies { dependency.fits(given.size) }
+  proved require if goal is some(column) { column < given.size }
+  claim never panics
+  claim terminates
+  claim includes(result, given)
+  claim is_closed(dependencies, result) or (goal is some(column) and result.get(column) == true)
+  claim every other: List<Bool> {
+    if includes(other, given) and is_closed(dependencies, other) { includes(other, result) }
+  }
+
   // Making a table takes a closure for each column. So after its first try, a rule is only tried
   // again when one of its own determining columns becomes known.
   users = users_by_column(dependencies, given.size)
@@ -25,6 +40,7 @@ pub fn closure(dependencies: [Dependency], given: [Bool]) -> List<Bool> {
     invariant are_within(to_try, dependencies.size)
     invariant every at, rule in dependencies { to_try.has(at) or not adds_to(rule, known) }
 
+    if goal is some(column) and known[column] { return known }
     if not dependencies[next].determining.all(column => known[column]) { continue }
     spec before = known
     spec waiting = to_try.size
