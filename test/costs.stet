@@ -218,8 +218,8 @@ pub fn compare_histories(history_size: Size) {
   panic("a cap has no price")
 }
 
-// A thousand files share a hash and a text, which determine each other.
-pub fn share_text(text_size: Size) {
+// The files share a hash and a text, which determine each other.
+pub fn share_text(text_size: Size, size: Size = 1000) {
   cycle: List<Rule> = [Rule(["hash"], ["text"]), Rule(["text"], ["hash"])]
   wordings: List<List<Rule>> = [
     [],
@@ -232,9 +232,10 @@ pub fn share_text(text_size: Size) {
   for rules in wordings {
     var files = Table<Text>.new(["file", "hash", "text"], rules + cycle)
     var id = files.insert([("file", "0"), ("hash", "h"), ("text", "t".repeat(text_size))])
-    for file in 1..1000 { id = files.insert([("file", "{file}"), ("hash", "h")]) }
+    for file in 1..size { id = files.insert([("file", "{file}"), ("hash", "h")]) }
     row = files.get(id) else panic("the last file is there")
     if row["text"].size != text_size { panic("the last file has the whole text") }
+    if files.change([("hash", "h")], [("text", "short")]) != size { panic("each file is changed") }
   }
 }
 
@@ -344,11 +345,11 @@ fn reassign_all<Cell: Key + Copy + Owned>(
 }
 
 // An id determines forty columns, by one rule or by forty.
-pub fn move_to_zip(attempt: Attempt, is_split: Bool) {
+pub fn move_to_zip(attempt: Attempt, is_split: Bool, size: Size = 1000) {
   columns = List.filled_by(40, at => "c{at}")
   rules = columns.chunks(if is_split { 1 } else { 40 }).map(piece => Rule(["id"], piece))
   var book = Table<Int>.new(columns + ["id", "zip", "town"], rules + [Rule(["zip"], ["town"])])
-  for id in 0..1000 {
+  for id in 0..size {
     place: List<(Text, Int)> = [("id", id), ("zip", id % 2), ("town", id % 2)]
     _ = book.insert(columns.map(column => (column, id)) + place)
   }
@@ -358,13 +359,13 @@ pub fn move_to_zip(attempt: Attempt, is_split: Bool) {
 }
 
 // Each person gives a random code for each question, and each code has a label.
-pub fn recode_survey(attempt: Attempt, question_count: Size) {
+pub fn recode_survey(attempt: Attempt, question_count: Size, size: Size = 500) {
   rules = List.filled_by(question_count, at => Rule(["code{at}"], ["label{at}"]))
   columns: List<Text> = ["person"]
   var survey =
     Table<Text>.new(columns + rules.flat_map(rule => rule.determining + rule.determined), rules)
   var rng = random.new(1)
-  for person in 0..500 {
+  for person in 0..size {
     var cells: List<(Text, Text)> = [("person", "{person}")]
     for at in 0..question_count {
       code = rng.below(100)

@@ -1,0 +1,11 @@
+// Runs some of test/costs.stet's tables at full size. Each checks its own answers.
+
+import ../test/costs { Attempt, move_to_zip, recode_survey, share_text }
+
+fn main() {
+  share_text(10_000, 100_000)
+  for attempt in [Attempt.known, Attempt.mistyped] {
+    for is_split in [false, true] { move_to_zip(attempt, is_split, 200_000) }
+    recode_survey(attempt, 50, 100_000)
+  }
+}
