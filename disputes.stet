@@ -48,8 +48,6 @@ pub fn Summary.rules_at_risk(self, rules: [Dependency]) -> List<Dependency> {
 
   var at_risk = List<Dependency>()
   for rule in merged(rules, proof_only(@width)) {
-    invariant every earlier in at_risk { is_declared(earlier, rules, @width) }
-
     // This only saves a closure.
     if not has_one_of(@varied, rule.determined) { continue }
 

@@ -179,6 +179,7 @@ proof fn declared_fact_is_heeded<Cell: Key + Copy + Owned>(
     }
   }
 
+  // So `reached` has all that the rule determines, since the cover implies the rule.
   prove is_closed(store.rules, reached) and covers(reached, rule.determining)
 }
 
