@@ -1,12 +1,18 @@
-fn addresses() -> Table<Text> {
-  // The rules are out of order, so that one pass over them isn't enough.
-  rules: List<Rule> = [Rule(["town"], ["country"]), Rule(["zip"], ["town"])]
-  Table<Text>.new(["street", "zip", "town", "country"], rules)
+import ./tests/helpers {
+  addresses, carts, cells, completed, line, lines, orders, table_of, town_rule, zip_rule,
+}
+
+// Compares all that an edit can change.
+fn is_same(a: Table<Text>, b: Table<Text>) -> Bool {
+  a.store.rows == b.store.rows
+    and a.store.indexes == b.store.indexes
+    and a.last_removal == b.last_removal
 }
 
 test "a table keeps its columns and rules as they were declared" {
-  expect addresses().columns() == ["street", "zip", "town", "country"]
-  expect addresses().rules().map(rule => "{rule}") == ["(town) -> (country)", "(zip) -> (town)"]
+  book = Table<Text>.new(["street", "zip", "town", "country"], [town_rule, zip_rule])
+  expect book.columns() == ["street", "zip", "town", "country"]
+  expect book.rules().map(rule => "{rule}") == ["(town) -> (country)", "(zip) -> (town)"]
 }
 
 test "a declaration can't repeat a column or use one that isn't there" {
@@ -30,23 +36,6 @@ test "a rule needs all of its determining columns, and rules may form a cycle" {
   expect not book.identifies(["street"]) and not book.identifies(["town", "zip"])
 }
 
-// Reads cells that are written as "zip=9000 town=Ghent".
-fn cells(text: Str) -> List<(Text, Text)> {
-  text.words().map(word => {
-    (column, cell) = word.cut('=')
-    (Text(column), Text(cell else panic("a cell is written as column=value")))
-  })
-}
-
-fn line(book: Table<Text>, id: RowId) -> Text? { (try book.get(id)).values().join(" ") }
-
-// Compares all that an edit can change.
-fn is_same(a: Table<Text>, b: Table<Text>) -> Bool {
-  a.store.rows == b.store.rows
-    and a.store.indexes == b.store.indexes
-    and a.last_removal == b.last_removal
-}
-
 test "a row reads back in the order of the columns" {
   var book = addresses()
   id = book.insert(cells("country=BE zip=9000 street=Kouter town=Ghent"))
@@ -55,8 +44,7 @@ test "a row reads back in the order of the columns" {
 }
 
 test "a partial row is filled in through a chain of rules" {
-  var book = addresses()
-  _ = book.insert(cells("street=Kouter zip=9000 town=Ghent country=BE"))
+  var book = addresses("Kouter")
   graslei = book.insert(cells("street=Graslei zip=9000"))
   dorp = book.insert(cells("street=Dorp zip=9030 town=Ghent"))
   expect line(book, graslei) == "Graslei 9000 Ghent BE" and line(book, dorp) == "Dorp 9030 Ghent BE"
@@ -69,14 +57,14 @@ test "a refused row says why, and leaves no trace" {
 
   // The first rule would have learned where Lille is.
   expect book.insert(cells("street=Dorp zip=9000 town=Lille country=FR")) fails Conflict {
-    rule: Rule { determining: ["zip"], .. },
+    rule: zip_rule,
     row,
     column: "town",
   }
 
   // This is only wrong once its town has been filled in.
   expect book.insert(cells("street=Dorp zip=9000 country=FR")) fails Conflict {
-    rule: Rule { determining: ["town"], .. },
+    rule: town_rule,
     row,
     column: "country",
   }
@@ -145,7 +133,7 @@ fn stored_facts(book: Table<Text>) -> List<Text> {
 test "a repeated or implied rule stores nothing more, wherever it's declared" {
   var rules = wordy_rules()
   rules.swap(each(0..4), each(0..4))
-  var book = Table<Text>.new(addresses().columns(), rules)
+  var book = table_of("street zip town country", rules, [])
   id = book.insert(cells("street=Kouter zip=9000 town=Ghent country=BE"))
   expect stored_facts(book).sorted() == ["9000: Ghent", "Ghent: BE"]
   expect line(book, id) == "Kouter 9000 Ghent BE" and book.rules() == rules
@@ -230,10 +218,6 @@ test "a cell can be of any type that a Map takes as a key, even an optional" {
   expect log.insert([("sensor", :label("a")), ("unit", :label("kg"))]) fails Conflict { .. }
 }
 
-fn completed(book: Table<Text>, text: Str) -> Text {
-  book.complete(cells(text)).map((column, cell) => "{column}={cell}").join(" ")
-}
-
 test "complete gives what some cells imply, and doesn't guess the rest" {
   var book = addresses()
   row = book.insert(cells("street=Kouter zip=9000 town=Ghent country=BE"))
@@ -244,7 +228,7 @@ test "complete gives what some cells imply, and doesn't guess the rest" {
   expect completed(book, "street=Kouter country=BE") == "street=Kouter country=BE"
   expect completed(book, "zip=2000") == "zip=2000" and completed(book, "") == ""
   expect completed(book, "zip=9000 country=FR") fails Conflict {
-    rule: Rule { determining: ["town"], .. },
+    rule: town_rule,
     row,
     column: "country",
   }
@@ -289,18 +273,8 @@ test "a removed row's id finds nothing, even once the same row is back" {
   expect book.ids() == [second, third, again] and line(book, third) == "Korenlei 9000 Ghent BE"
 }
 
-// Kouter and Graslei share a postal code, Dorp shares their town, and Meir shares only the country.
-fn four_streets() -> Table<Text> {
-  var book = addresses()
-  _ = book.insert(cells("street=Kouter zip=9000 town=Ghent country=BE"))
-  _ = book.insert(cells("street=Graslei zip=9000"))
-  _ = book.insert(cells("street=Dorp zip=9030 town=Ghent"))
-  _ = book.insert(cells("street=Meir zip=2000 town=Antwerp country=BE"))
-  book
-}
-
 fn streets_with(text: Str) -> Text {
-  book = four_streets()
+  book = addresses("Kouter Graslei Dorp Meir")
   book.find(cells(text)).filter_map(id => (try book.get(id))["street"]).join(" ")
 }
 
@@ -316,17 +290,15 @@ test streets_with {
   "zip=1000"                => ""
 }
 
-fn lines(book: Table<Text>) -> Text { book.ids().filter_map(id => line(book, id)).join(", ") }
-
 test "a fact changes in all of its rows, and in no others" {
-  var book = four_streets()
+  var book = addresses("Kouter Graslei Dorp Meir")
   expect book.change(cells("town=Ghent"), cells("country=NL")) == 3
   expect lines(book)
     == "Kouter 9000 Ghent NL, Graslei 9000 Ghent NL, Dorp 9030 Ghent NL, Meir 2000 Antwerp BE"
 }
 
 test "the facts further down move with a changed cell" {
-  var book = four_streets()
+  var book = addresses("Kouter Graslei Dorp Meir")
   expect book.change(cells("zip=9000"), cells("town=Gent")) == 2
   expect completed(book, "zip=9000") == "zip=9000 town=Gent country=BE"
   expect completed(book, "town=Ghent") == "town=Ghent country=BE"
@@ -338,20 +310,20 @@ test "the facts further down move with a changed cell" {
 }
 
 test "a change that contradicts another row names that row, and changes nothing" {
-  var book = four_streets()
+  var book = addresses("Kouter Graslei Dorp Meir")
   dorp = book.ids()[2]
   lille = book.insert(cells("street=Rue zip=59000 town=Lille country=FR"))
   before = copy book
 
   // Ghent's first two rows are changing, so it's the third that objects.
   expect book.change(cells("zip=9000"), cells("country=NL")) fails Conflict {
-    rule: Rule { determining: ["town"], .. },
+    rule: town_rule,
     row: dorp,
     column: "country",
   }
 
   expect book.change(cells("zip=9000"), cells("town=Lille")) fails Conflict {
-    rule: Rule { determining: ["town"], .. },
+    rule: town_rule,
     row: lille,
     column: "country",
   }
@@ -361,18 +333,18 @@ test "a change that contradicts another row names that row, and changes nothing"
 }
 
 test "only a fact that's determined and known can be changed" {
-  var book = four_streets()
+  var book = addresses("Kouter Graslei Dorp Meir")
+  before = copy book
   expect book.change(cells("town=Ghent"), cells("zip=1")) fails NotDetermined { column: "zip" }
   expect book.change(cells("zip=9000"), cells("zip=1")) fails RepeatedColumn { column: "zip" }
   expect book.change(cells("zip=9000"), cells("city=A")) fails UnknownColumn { column: "city" }
   expect book.change(cells("zip=1000"), cells("town=Brussels")) fails UnknownFact {}
   expect book.change(cells("town=Lille"), cells("country=FR")) fails UnknownFact {}
-  expect is_same(book, four_streets())
+  expect is_same(book, before)
 }
 
 test "a change is refused for the first bad column in its two lists" {
-  var book = addresses()
-  _ = book.insert(cells("street=Kouter zip=9000 town=Ghent country=BE"))
+  var book = addresses("Kouter")
   (zip, before) = (cells("zip=9000"), copy book)
   repeating = each("zip=9050 city=Gent", "zip=9050 town=Gent town=Gand", "street=Meir zip=9050")
   expect book.change(zip, cells(repeating)) fails RepeatedColumn { column: "zip" }
@@ -402,14 +374,14 @@ test "each refusal can be shown to a person" {
   expect "{UnknownFact {}}" == "no row has the given cells"
   expect "{UnknownColumn { column: "city" }}" == "the table has no column named city"
   expect "{RepeatedColumn { column: "zip" }}" == "the column zip is given twice"
-  ids = four_streets().ids()
+  ids = addresses("Kouter Graslei Dorp Meir").ids()
   expect "{Duplicate { row: ids[0], other: ids[2] }}" == "row 1 and row 3 would be identical"
   expect "{UnknownRow { row: ids[3] }}" == "the table has no row 4"
   expect "{NothingRemoved {}}" == "there's no removal to undo"
 }
 
 test "a fact can't be changed for only some of its rows" {
-  var book = four_streets()
+  var book = addresses("Kouter Graslei Dorp Meir")
   graslei = book.ids()[1]
   expect book.change(cells("town=Ghent street=Kouter"), cells("country=NL")) fails Conflict {
     row: graslei,
@@ -417,42 +389,6 @@ test "a fact can't be changed for only some of its rows" {
   }
 
   expect book.change(cells("town=Antwerp street=Meir"), cells("country=NL")) == 1
-}
-
-// Makes a table from words, with rows such as "ann 9000 Ghent".
-fn table_of(columns: Str, rules: [Rule], rows: [Str]) -> Table<Text> {
-  names = columns.words().map(word => Text(word))
-  var book = Table<Text>.new(names, rules)
-  for row in rows {
-    words = row.words().list()
-    _ = book.insert(List.filled_by(names.size, at => (names[at], Text(words[at]))))
-  }
-
-  book
-}
-
-fn orders(more_rules: List<Rule> = []) -> Table<Text> {
-  chain: List<Rule> = [
-    Rule(["order"], ["customer"]),
-    Rule(["customer"], ["zip"]),
-    Rule(["zip"], ["town"]),
-    Rule(["town"], ["country"]),
-  ]
-
-  table_of("order customer zip town country", chain + more_rules, [
-    "o1 ann 9000 Gand BE",
-    "o2 ann 9000 Gand BE",
-    "o3 bob 9050 Gand BE",
-    "o4 cy 59000 Lille FR",
-  ])
-}
-
-fn carts() -> Table<Text> {
-  table_of(
-    "cart region sku qty price",
-    [Rule(["region", "sku"], ["price"])],
-    ["c1 EU pen 1 2", "c1 EU ink 1 5", "c2 US pen 4 3", "c3 US ink 1 6"],
-  )
 }
 
 test "a correction renames or merges a determining cell, and its facts go with it" {
@@ -665,20 +601,14 @@ test ann_with {
   "zip=2000 area=03" => "ann 2000 03 Antwerp"
 }
 
-// Returns a table, and the ids of Kouter, Graslei and Meir.
-fn three_streets() -> (Table<Text>, RowId, RowId, RowId) {
-  book = table_of(
-    "street zip town country",
-    [Rule(["zip"], ["town"]), Rule(["town"], ["country"])],
-    ["Kouter 9000 Ghent BE", "Graslei 9000 Ghent BE", "Meir 2000 Antwerp BE"],
-  )
-
+fn three_ids(book: Table<Text>) -> (RowId, RowId, RowId) {
   ids = book.ids()
-  (book, ids[0], ids[1], ids[2])
+  (ids[0], ids[1], ids[2])
 }
 
 test "a row that's put back has its old id, cells and place" {
-  var (book, kouter, graslei, meir) = three_streets()
+  var book = addresses("Kouter Graslei Meir")
+  (kouter, graslei, meir) = three_ids(book)
   book.remove(kouter)
   expect book.undo_remove() == kouter and line(book, kouter) == "Kouter 9000 Ghent BE"
   expect book.size() == 3 and book.ids() == [kouter, graslei, meir]
@@ -686,7 +616,8 @@ test "a row that's put back has its old id, cells and place" {
 }
 
 test "a removed row's facts are forgotten until it's put back" {
-  var (book, _, _, meir) = three_streets()
+  var book = addresses("Kouter Graslei Meir")
+  (_, _, meir) = three_ids(book)
   book.remove(meir)
   expect book.get(meir) is none and completed(book, "zip=2000") == "zip=2000"
   expect book.undo_remove() == meir
@@ -695,7 +626,8 @@ test "a removed row's facts are forgotten until it's put back" {
 }
 
 test "only the latest removal can be undone, and only once" {
-  var (book, kouter, graslei, meir) = three_streets()
+  var book = addresses("Kouter Graslei Meir")
+  (kouter, graslei, meir) = three_ids(book)
   expect book.undo_remove() fails NothingRemoved {}
   book.remove(kouter)
   book.remove(graslei)
@@ -705,7 +637,8 @@ test "only the latest removal can be undone, and only once" {
 }
 
 test "a remove that finds no row isn't a removal, and a row can be put back again" {
-  var (book, _, graslei, _) = three_streets()
+  var book = addresses("Kouter Graslei Meir")
+  (_, graslei, _) = three_ids(book)
   book.remove(graslei)
   expect not book.remove(graslei)
   expect book.undo_remove() == graslei
@@ -714,7 +647,8 @@ test "a remove that finds no row isn't a removal, and a row can be put back agai
 }
 
 test "other edits don't use up the undo, and it uses up no id" {
-  var (book, kouter, _, meir) = three_streets()
+  var book = addresses("Kouter Graslei Meir")
+  (kouter, _, meir) = three_ids(book)
   book.remove(meir)
   _ = book.insert(cells("street=Nimy zip=7000 town=Mons country=BE"))
   book.correct(cells("street=Kouter"), cells("street=Korenmarkt"))
@@ -725,7 +659,8 @@ test "other edits don't use up the undo, and it uses up no id" {
 }
 
 test "a row comes back as it was last edited, and follows later changes" {
-  var (book, _, graslei, _) = three_streets()
+  var book = addresses("Kouter Graslei Meir")
+  (_, graslei, _) = three_ids(book)
   book.reassign_row(graslei, cells("zip=2000"))
   book.remove(graslei)
   book.undo_remove()
@@ -735,11 +670,12 @@ test "a row comes back as it was last edited, and follows later changes" {
 }
 
 test "a row isn't put back against a fact that has changed, until that's changed back" {
-  var (book, kouter, row, _) = three_streets()
+  var book = addresses("Kouter Graslei Meir")
+  (kouter, row, _) = three_ids(book)
   book.remove(kouter)
   book.change(cells("town=Ghent"), cells("country=NL"))
-  (rule, before) = (book.rules()[1], copy book)
-  expect book.undo_remove() fails Conflict { rule, row, column: "country" }
+  before = copy book
+  expect book.undo_remove() fails Conflict { rule: town_rule, row, column: "country" }
   expect is_same(book, before)
 
   book.change(cells("town=Ghent"), cells("country=BE"))
@@ -747,29 +683,24 @@ test "a row isn't put back against a fact that has changed, until that's changed
 }
 
 test "a row isn't put back while its town has another name" {
-  var book = table_of(
-    "street zip town country",
-    [Rule(["zip"], ["town"]), Rule(["town"], ["country"])],
-    ["Kouter 9000 Ghent BE", "Graslei 9000 Ghent BE"],
-  )
-
-  (kouter, row, rule) = (book.ids()[0], book.ids()[1], book.rules()[0])
+  var book = addresses("Kouter Graslei")
+  (kouter, row) = (book.ids()[0], book.ids()[1])
   book.remove(kouter)
   book.change(cells("zip=9000"), cells("town=Gent"))
-  expect book.undo_remove() fails Conflict { rule, row, column: "town" }
+  expect book.undo_remove() fails Conflict { rule: zip_rule, row, column: "town" }
 
   book.change(cells("zip=9000"), cells("town=Ghent"))
   expect book.undo_remove() == kouter
 }
 
 test "a removed row doesn't stop a new fact, which then keeps it out" {
-  var (book, _, _, meir) = three_streets()
+  var book = addresses("Kouter Graslei Meir")
+  (_, _, meir) = three_ids(book)
   book.remove(meir)
 
   // This has the same key as the removed row, but isn't the same row.
   row = book.insert(cells("street=Meir zip=2000 town=Anvers country=BE"))
-  rule = book.rules()[0]
-  expect book.undo_remove() fails Conflict { rule, row, column: "town" }
+  expect book.undo_remove() fails Conflict { rule: zip_rule, row, column: "town" }
 
   // Removing the row that's in the way makes that the latest removal.
   book.remove(row)
@@ -777,7 +708,8 @@ test "a removed row doesn't stop a new fact, which then keeps it out" {
 }
 
 test "a row isn't put back while a newer or an older one is the same" {
-  var (book, kouter, graslei, _) = three_streets()
+  var book = addresses("Kouter Graslei Meir")
+  (kouter, graslei, _) = three_ids(book)
   book.remove(graslei)
   again = book.insert(cells("street=Graslei zip=9000"))
   before = copy book
