@@ -1,7 +1,9 @@
 // Changing a fact in all of its rows.
 
-import deptable { Conflict, NotDetermined, RepeatedColumn, UnknownColumn, UnknownFact, is_same }
-import ./helpers { addresses, cells, completed, lines, town_rule }
+import deptable {
+  Conflict, Incomplete, NotDetermined, RepeatedColumn, Rule, UnknownColumn, UnknownFact, is_same,
+}
+import ./helpers { addresses, cells, completed, lines, table_of, three_ids, town_rule }
 
 test "a fact changes in all of its rows, and in no others" {
   var book = addresses("Kouter Graslei Dorp Meir")
@@ -78,4 +80,21 @@ test "a change is refused for the first bad column in its two lists" {
   // A correction's lists count as two.
   expect book.correct(zip, cells("zip=9050 city=Gent")) fails UnknownColumn { column: "city" }
   expect is_same(book, before)
+}
+
+test "rows whose code is changed are found by the new one, and not by the old" {
+  rule = Rule(["code"], ["name"])
+  var goods = table_of(
+    "item code name",
+    [rule, Rule(["name"], ["code"])],
+    ["tea BU Myanmar", "rice BU Myanmar", "tea LA Laos"],
+  )
+
+  (tea, rice, row) = three_ids(goods)
+  myanmar = cells("name=Myanmar")
+  expect goods.change(myanmar, cells("code=LA")) fails Conflict { rule, row, column: "name" }
+  expect goods.change(myanmar, cells("code=MM")) == 2
+  expect goods.find(cells("item=rice code=MM")) == [rice]
+  expect goods.insert(cells("item=tea name=Myanmar")) == tea
+  expect goods.insert(cells("item=tea code=BU")) fails Incomplete { columns: ["name"] }
 }

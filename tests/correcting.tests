@@ -1,7 +1,9 @@
 // Correcting cells in place.
 
-import deptable { Conflict, Duplicate, RepeatedColumn, UnknownColumn, UnknownFact, is_same }
-import ./helpers { carts, cells, completed, lines, orders }
+import deptable {
+  Conflict, Duplicate, NotDetermined, RepeatedColumn, UnknownColumn, UnknownFact, is_same,
+}
+import ./helpers { addresses, carts, cells, completed, lines, orders }
 
 test "a correction renames or merges a determining cell, and its facts go with it" {
   var book = orders()
@@ -62,4 +64,12 @@ test "a correction's columns are checked before its rows are looked for" {
   expect book.correct(cells("sku=cap sku=cap"), []) fails RepeatedColumn { column: "sku" }
   expect book.correct(cells("sku=cap"), cells("qty=1")) fails UnknownFact {}
   expect book.correct([], []) == 4 and is_same(book, carts())
+}
+
+test "with no given cells, a correction edits every row, where a change is refused" {
+  var book = addresses("Kouter Graslei Meir")
+  expect book.change([], cells("town=Mons")) fails NotDetermined { column: "town" }
+  expect book.correct([], cells("town=Mons")) == 3
+  expect completed(book, "zip=2000") == "zip=2000 town=Mons country=BE"
+  expect completed(book, "town=Ghent") == "town=Ghent"
 }

@@ -19,6 +19,11 @@ pub fn line(book: Table<Text>, id: RowId) -> Text? { (try book.get(id)).values()
 
 pub fn lines(book: Table<Text>) -> Text { book.ids().filter_map(id => line(book, id)).join(", ") }
 
+pub fn three_ids(book: Table<Text>) -> (RowId, RowId, RowId) {
+  ids = book.ids()
+  (ids[0], ids[1], ids[2])
+}
+
 // Makes a table from words, with rows such as "ann 9000 Ghent".
 pub fn table_of(columns: Str, rules: [Rule], rows: [Str]) -> Table<Text> {
   names = columns.words().map(word => Text(word))

@@ -80,3 +80,17 @@ test "a cell can be of any type that a Map takes as a key, even an optional" {
   expect log.get(id)?.values() == [:count(2), :label("a"), none]
   expect log.insert([("sensor", :label("a")), ("unit", :label("kg"))]) fails Conflict { .. }
 }
+
+test "a blank cell is a value like any other, and isn't a gap" {
+  var book = Table<Text?>.new(["name", "zip", "town"], [zip_rule])
+  row = book.insert([("name", "ann"), ("zip", none), ("town", "Ghent")])
+  bob = book.insert([("name", "bob"), ("zip", none)])
+  expect book.get(bob)?.values() == ["bob", none, "Ghent"]
+  expect book.insert([("name", "cy"), ("zip", none), ("town", "Mons")]) fails Conflict {
+    rule: zip_rule,
+    row,
+    column: "town",
+  }
+
+  expect book.insert([("name", "cy"), ("town", "Mons")]) fails Incomplete { columns: ["zip"] }
+}

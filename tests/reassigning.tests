@@ -4,7 +4,9 @@ import deptable {
   Conflict, Duplicate, Incomplete, RepeatedColumn, Rule, Table, UnknownColumn, UnknownFact,
   UnknownRow, is_same,
 }
-import ./helpers { carts, cells, completed, line, lines, orders, table_of }
+import ./helpers {
+  addresses, carts, cells, completed, line, lines, orders, table_of, three_ids, zip_rule,
+}
 
 // A rule that the others imply, and whose facts only a customer's own rows support.
 fn customer_places() -> List<Rule> { [Rule(["customer"], ["town", "country"])] }
@@ -153,4 +155,31 @@ fn ann_with(text: Str) -> Text? {
 test ann_with {
   "zip=9050"         => "ann 9050 09 Ghent"  // The town comes from her own fact for area 09.
   "zip=2000 area=03" => "ann 2000 03 Antwerp"
+}
+
+test "reassigning a zip's only row to another town takes the zip with it" {
+  var book = addresses("Kouter Graslei Meir")
+  (kouter, graslei, meir) = three_ids(book)
+  expect book.reassign_row(kouter, cells("town=Antwerp")) fails Conflict {
+    rule: zip_rule,
+    row: graslei,
+    column: "town",
+  }
+
+  book.reassign_row(meir, cells("town=Ghent"))
+  expect completed(book, "zip=2000") == "zip=2000 town=Ghent country=BE"
+  expect completed(book, "town=Antwerp") == "town=Antwerp"
+}
+
+test "a rule that the others imply can blank a cell that they wouldn't" {
+  rules: List<Rule> = [Rule(["order"], ["customer"]), Rule(["customer"], ["zip", "phone"])]
+  (columns, rows) = ("order customer zip phone", ["o1 ann 9000 555"])
+  (given, new) = (cells("customer=ann"), cells("order=o2 zip=2000"))
+  var plain = table_of(columns, rules, rows)
+  expect plain.reassign(given, new) == 1 and lines(plain) == "o2 ann 2000 555"
+
+  var wordy = table_of(columns, rules + [Rule(["order"], ["phone"])], rows)
+  before = copy wordy
+  expect wordy.reassign(given, new) fails Incomplete { columns: ["phone"] }
+  expect is_same(wordy, before)
 }

@@ -1,12 +1,7 @@
 // Removing a row, and undoing that.
 
-import deptable { Conflict, Duplicate, NothingRemoved, RowId, Table, is_same }
-import ./helpers { addresses, cells, completed, line, lines, town_rule, zip_rule }
-
-fn three_ids(book: Table<Text>) -> (RowId, RowId, RowId) {
-  ids = book.ids()
-  (ids[0], ids[1], ids[2])
-}
+import deptable { Conflict, Duplicate, NothingRemoved, is_same }
+import ./helpers { addresses, cells, completed, line, lines, three_ids, town_rule, zip_rule }
 
 test "a removed row's id finds nothing, even once the same row is back" {
   var book = addresses()
@@ -135,4 +130,26 @@ test "a row isn't put back while a newer or an older one is the same" {
 
   book.reassign_row(kouter, cells("street=Kouter"))
   expect book.undo_remove() == graslei
+}
+
+test "an undo can bring back a cell that has since been corrected everywhere else" {
+  var book = addresses("Kouter Graslei Meir")
+  (kouter, _, meir) = three_ids(book)
+  book.remove(meir)
+  expect book.correct(cells("country=BE"), cells("country=Belgium")) == 2
+  expect book.undo_remove() == meir
+  expect line(book, meir) == "Meir 2000 Antwerp BE"
+  expect line(book, kouter) == "Kouter 9000 Ghent Belgium"
+}
+
+test "a copy of a table has an undo of its own" {
+  var book = addresses("Kouter Graslei Meir")
+  (_, graslei, _) = three_ids(book)
+  book.remove(graslei)
+  var other = copy book
+  expect other.undo_remove() == graslei
+  expect other.size() == 3 and book.size() == 2
+
+  other.change(cells("zip=9000"), cells("town=Gent"))
+  expect book.undo_remove() == graslei and line(book, graslei) == "Graslei 9000 Ghent BE"
 }
