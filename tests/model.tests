@@ -388,97 +388,96 @@ fn model_with_short_rules(edit rng: random.Rng) -> Model {
   Model { columns, rules }
 }
 
-test "a table agrees with a plain list of rows" (seed: u64) {
-  var rng = random.new(seed), model = random_model(edit rng), removed = List<RowId>()
-  var table = Table<Int>.new(model.columns, model.rules)
-  for _ in 0..80 {
-    match rng.below(10) {
-      0..=4 => check_insert(edit table, edit model, some_cells(edit rng, model.columns, 85))
-      5..=8 => {
-        given = some_cells(edit rng, model.columns, 40)
-        new = some_cells(edit rng, model.columns.filter(column => not given.has(column)), 40)
-        check_change(edit table, edit model, given, new)
-      }
-      else => if not model.rows.is_empty() {
-        (id, _) = model.rows.remove(rng.below(model.rows.size))
-        expect table.remove(id)
-        removed.push(id)
-      }
-    }
+type Call = insert | change | correct | reassign | reassign_row | remove | remove_any | undo_remove
 
-    check_state(table, model)
-    expect removed.all(id => table.get(id) is none)
-    cells = some_cells(edit rng, model.columns, 50)
-    check_complete(table, model, cells)
-    expect table.find(cells.into_list()) == model.having(cells)
-  }
+// What a run of random calls is drawn from. A percent is each column's chance of having a cell.
+type Mix {
+  weights: List<(Call, Size)>,
+  first_inserts: Size = 0,
+  call_count: Size = 80,
+  insert_percent: Int = 95,
+  given_percent: Int = 25,
+  new_percent: Int = 30,
 }
 
-test "rows that are edited in place agree with a plain list of rows" (seed: u64) {
-  var rng = random.new(seed)
-  var model = if rng.below(3) == 0 {
-    random_model(edit rng)
-  } else {
-    model_with_short_rules(edit rng)
-  }
-
-  var table = Table<Int>.new(model.columns, model.rules)
-
-  // The fewer the rows, the likelier it is that only picked ones support a fact.
-  for _ in 0..=rng.below(20) {
-    check_insert(edit table, edit model, some_cells(edit rng, model.columns, 95))
-  }
-
-  for _ in 0..40 {
-    given = some_cells(edit rng, model.columns, 25)
-    new = some_cells(edit rng, model.columns, 30)
-    match rng.below(4) {
-      0 => check_correct(edit table, edit model, given, new)
-      1..=2 => check_reassign(edit table, edit model, given, new)
-      else => if rng.choice(table.ids()) is some(id) {
-        check_reassign_row(edit table, edit model, id, new)
-      }
-    }
-
-    check_state(table, model)
-    cells = some_cells(edit rng, model.columns, 50)
-    check_complete(table, model, cells)
-    expect table.find(cells.into_list()) == model.having(cells)
-  }
-}
-
-test "removals that are undone after other edits agree with a plain list of rows" (seed: u64) {
-  var rng = random.new(seed)
-  var model = if rng.below(2) == 0 {
-    random_model(edit rng)
-  } else {
-    model_with_short_rules(edit rng)
-  }
-
+// Makes random calls on an empty table and its model, and compares the two after each.
+fn check_calls(edit rng: random.Rng, take model: Model, mix: Mix) {
+  choices = mix.weights.flat_map(((call, weight)) => List.filled(weight, call))
+  drawn = List.filled_by(mix.call_count, _ => choices[rng.below(choices.size)])
   var table = Table<Int>.new(model.columns, model.rules), seen = Set<RowId>()
-  for _ in 0..80 {
-    given = some_cells(edit rng, model.columns, 25)
-    new = some_cells(edit rng, model.columns.filter(column => not given.has(column)), 30)
-    match rng.below(12) {
-      0..=3 => check_insert(edit table, edit model, some_cells(edit rng, model.columns, 95))
-      4 => check_change(edit table, edit model, given, new)
-      5 => check_correct(edit table, edit model, given, new)
-      6 => check_reassign(edit table, edit model, given, new)
-      7 => if rng.choice(table.ids()) is some(id) {
+  for call in List.filled(mix.first_inserts, Call.insert) + drawn {
+    given = some_cells(edit rng, model.columns, mix.given_percent)
+    new = some_cells(edit rng, model.columns, mix.new_percent)
+    match call {
+      :insert => {
+        cells = some_cells(edit rng, model.columns, mix.insert_percent)
+        check_insert(edit table, edit model, cells)
+      }
+      :change => {
+        apart = new.filter((column, _) => not given.has(column))
+        check_change(edit table, edit model, given, apart)
+      }
+      :correct => check_correct(edit table, edit model, given, new)
+      :reassign => check_reassign(edit table, edit model, given, new)
+      :reassign_row => if rng.choice(table.ids()) is some(id) {
         check_reassign_row(edit table, edit model, id, new)
       }
+      :remove => if rng.choice(table.ids()) is some(id) { check_remove(edit table, edit model, id) }
 
       // This may be a row that's gone already.
-      8..=9 => if rng.choice(seen.keys()) is some(id) { check_remove(edit table, edit model, id) }
-      else => check_undo(edit table, edit model)
+      :remove_any => if rng.choice(seen.keys()) is some(id) {
+        check_remove(edit table, edit model, id)
+      }
+      :undo_remove => check_undo(edit table, edit model)
     }
 
     check_state(table, model)
     seen.extend(table.ids())
+    expect seen.all(id => table.get(id) == model.row(id))
     cells = some_cells(edit rng, model.columns, 50)
     check_complete(table, model, cells)
     expect table.find(cells.into_list()) == model.having(cells)
   }
+}
+
+test "a table agrees with a plain list of rows" (seed: u64) {
+  var rng = random.new(seed)
+  model = random_model(edit rng)
+  check_calls(edit rng, model, Mix {
+    weights: [(:insert, 5), (:change, 4), (:remove, 1)],
+    insert_percent: 85,
+    given_percent: 40,
+    new_percent: 40,
+  })
+}
+
+test "rows that are edited in place agree with a plain list of rows" (seed: u64) {
+  var rng = random.new(seed)
+  model = if rng.below(3) == 0 { random_model(edit rng) } else { model_with_short_rules(edit rng) }
+
+  // The fewer the rows, the likelier it is that only picked ones support a fact.
+  first_inserts = 1 + rng.below(20)
+  check_calls(edit rng, model, Mix {
+    weights: [(:correct, 1), (:reassign, 2), (:reassign_row, 1)],
+    first_inserts,
+    call_count: 40,
+  })
+}
+
+test "removals that are undone after other edits agree with a plain list of rows" (seed: u64) {
+  var rng = random.new(seed)
+  model = if rng.below(2) == 0 { random_model(edit rng) } else { model_with_short_rules(edit rng) }
+  check_calls(edit rng, model, Mix {
+    weights: [
+      (:insert, 4),
+      (:change, 1),
+      (:correct, 1),
+      (:reassign, 1),
+      (:reassign_row, 1),
+      (:remove_any, 2),
+      (:undo_remove, 2),
+    ],
+  })
 }
 
 test "columns identify a row exactly when no two rows could share them" (seed: u64) {
