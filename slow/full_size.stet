@@ -1,6 +1,7 @@
-// Runs some of test/costs.stet's tables at full size. Each checks its own answers.
+// Runs some of the workloads at full size. Each checks its own answers.
 
-import ../test/costs { Attempt, move_to_zip, recode_survey, share_text }
+import ../test/workloads/shared_cells { share_text }
+import ../test/workloads/typos { Attempt, move_to_zip, recode_survey }
 
 fn main() {
   share_text(10_000, 100_000)

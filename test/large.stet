@@ -2,6 +2,7 @@
 // The number of rows may be given as an argument.
 
 import deptable { Conflict, Incomplete, Rule, Table }
+import ./workloads/wide_tables { chain_rules, numbered_columns }
 
 const zip_count = 1000
 const town_count = 100
@@ -31,8 +32,8 @@ fn main() {
 
 // Each column determines the next, and the rules are in the slowest order for filling in a row.
 fn many_columns(width: Size) {
-  columns = List.filled_by(width, at => "c{at}")
-  rules = List.filled_by(width - 1, at => Rule([columns[at]], [columns[at + 1]])).reversed()
+  columns = numbered_columns(width)
+  rules = chain_rules(columns).reversed()
   timed("declare and use a chain of {width} columns", () => {
     var chain = Table<Int>.new(columns, rules)
     id = chain.insert(columns.map(column => (column, 7)))
