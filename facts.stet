@@ -1,8 +1,8 @@
 // The facts that a table knows, with an index for each of its rules.
 
-import ./dependencies { Dependency, are_within }
+import ./rules/dependencies { Dependency, are_within }
 import ./row_keys { RowId }
-import ./terms {
+import ./row_terms {
   Rows, admits, agree, comes_to_contradict, contradicts, grows_to, is_changed, is_completion,
   is_implied, is_inferred, is_known, is_overwritten, is_projection, is_settled, leaves_alone,
   matches, obey, one_more_round, project, shares,

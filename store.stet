@@ -3,22 +3,22 @@
 // Only a row's key is stored for it: the cells of a minimal set of columns that determine the rest.
 // Its other cells are stored once for each fact, and are looked up when the row is read.
 
-import ./cover { is_cover, is_same_set, origin, rules_imply_cover }
-import ./dependencies {
+import ./rules/cover { is_cover, is_same_set, origin, rules_imply_cover }
+import ./rules/dependencies {
   Dependency, are_within, closure, closure_of, covers, determines, has_one_of, includes, is_closed,
   is_key_list, is_minimal_key, leads_to, max_list_size, minimal_key, overlap,
 }
-import ./disputes { Summary, Witnesses, is_declared }
+import ./edits/revise/draft_conflicts { Summary, Witnesses, is_declared }
 import ./facts {
   Clash, Fact, FactSet, Index, admit, cells_at, described_rows_obey, fill, heeds, heeds_all,
   known_cells_at, unaffected_index_holds,
 }
-import ./moves {
+import ./edits/moves {
   Move, add_to_moves, apply_moves, are_moves, can_apply_all, empty_moves, move_keeps_rule,
 }
-import ./revisions { Revision, draft_is_unique }
+import ./edits/revise/request { Revision, draft_is_unique }
 import ./row_keys { Duplicate, RowId, RowKeys }
-import ./terms {
+import ./row_terms {
   Rows, admits, agree, agreement, are_apart, are_matches, are_overwritten, change_keeps_rule,
   changed_keys_are_free, changed_rows_keep_together, contradicts, differ_within, dispute, grows_to,
   have_own_keys, is_changed, is_completion, is_known, is_match_count, is_one_fact, is_overwritten,
@@ -26,7 +26,7 @@ import ./terms {
   obey, project, shares, subset_admits_row, with_change,
 }
 
-part revising, revising_terms
+part edits/revise/revise, edits/revise/lemmas
 
 pub type Store<Cell: Key + Copy + Owned> {
   pub readonly width: Size,

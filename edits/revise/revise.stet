@@ -1,5 +1,6 @@
-// Edits rows in place. The whole edit is planned before any of it is made, and the rows are read
-// one at a time, since whole rows repeat the facts that they share.
+// Carries out a *revision*, which is a call of `correct`, `reassign` or `reassign_row`. The whole
+// edit is planned before any of it is made, and the rows are read one at a time, since whole rows
+// repeat the facts that they share.
 
 part of store
 

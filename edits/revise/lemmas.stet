@@ -1,4 +1,4 @@
-// The terms and lemmas for the claims in revising.stet. None of this is compiled.
+// The terms and lemmas for the claims in revise.stet. None of this is compiled.
 
 part of store
 

@@ -2,7 +2,7 @@
 // reassignments seldom have both a gap and a dispute, so these drafts are drawn directly.
 
 import random
-import ./row_keys { RowKeys }
+import ../../row_keys { RowKeys }
 
 const column_count = 5
 

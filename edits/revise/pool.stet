@@ -1,6 +1,6 @@
 // Numbers lists of items, and keeps each different item and each different list just once.
 
-import ./dependencies { are_within }
+import ../../rules/dependencies { are_within }
 
 pub type Pool<Item: Key + Copy + Owned> {
   items: Set<Item> = Set(),

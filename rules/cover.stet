@@ -2,7 +2,9 @@
 // keeps a *cover* of them: rules that allow just the same rows, but say nothing twice.
 
 import ./dependencies { Dependency, covers, has_no_repeats, is_closed, max_list_size, spread }
-import ./terms { Rows, agreement, is_completion, is_implied, is_inferred, is_settled, keep_rule }
+import ../row_terms {
+  Rows, agreement, is_completion, is_implied, is_inferred, is_settled, keep_rule,
+}
 
 // Returns one rule for each set of determining columns, with only the determined columns that
 // nothing else implies. A rule that's left with none is kept, since its index still finds rows.

@@ -1,9 +1,9 @@
 // Moves the rows that a change affects from one fact to another.
 
-import ./dependencies { Dependency, has_one_of }
-import ./facts { Clash, Fact, Index, cells_at, described_rows_obey }
-import ./row_keys { RowId }
-import ./terms {
+import ../rules/dependencies { Dependency, has_one_of }
+import ../facts { Clash, Fact, Index, cells_at, described_rows_obey }
+import ../row_keys { RowId }
+import ../row_terms {
   Rows, admits, agree, differ_within, is_replaced, keep_rule, obey, project, replaced_rows_obey,
 }
 

@@ -1,6 +1,6 @@
 // The terms that claims about rows are written in. None of this is compiled.
 
-import ./dependencies {
+import ./rules/dependencies {
   Dependency, are_within, is_closed, is_key_list, key_covers_all, max_list_size,
 }
 import ./row_keys { RowId }
