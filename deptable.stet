@@ -2,20 +2,20 @@
 
 pub module
 
+import ./edits/revise/request { Revision, filled_blank_has_support, keeping_all_overwrites }
+import ./facts { Clash }
+import ./row_keys { out_of_ids }
+import ./row_terms {
+  admits, agreement, are_matches, is_completion, is_implied, is_supported, matches,
+}
 import ./rules/cover {
   cover_allows_the_same, cover_completes_the_same, cover_implies_no_more, indexes_each_once,
   is_cover, is_same_set, minimal_cover, origin, repeats_nothing, rules_imply_cover,
 }
 import ./rules/dependencies
-import ./facts { Clash }
-import ./edits/revise/request { Revision, filled_blank_has_support, keeping_all_overwrites }
-import ./row_keys { out_of_ids }
 import ./rules/schema { Schema, are_named, given_cell, is_given, is_given_twice }
 import ./store {
   DeclaredClash, Gaps, NotAChange, Store, no_row_is_there_twice, rows_keep_every_rule,
-}
-import ./row_terms {
-  admits, agreement, are_matches, is_completion, is_implied, is_supported, matches,
 }
 
 part laws, table_terms

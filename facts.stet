@@ -1,12 +1,12 @@
 // The facts that a table knows, with an index for each of its rules.
 
-import ./rules/dependencies { Dependency, are_within }
 import ./row_keys { RowId }
 import ./row_terms {
-  Rows, admits, agree, comes_to_contradict, contradicts, grows_to, is_changed, is_completion,
-  is_implied, is_inferred, is_known, is_overwritten, is_projection, is_settled, leaves_alone,
-  matches, obey, one_more_round, project, shares,
+  Rows, admits, agree, comes_to_contradict, contradicts, grows_to, is_completion, is_implied,
+  is_inferred, is_known, is_overwritten, is_projection, is_settled, leaves_alone, matches, obey,
+  one_more_round, project, shares,
 }
+import ./rules/dependencies { Dependency, are_within }
 
 // The determined cells that go with some determining ones, and the rows that say so.
 pub data Fact<Cell: Key + Copy + Owned> {
@@ -436,16 +436,4 @@ pub spec fn Clash.objects<Cell: Key>(
 pub proof fn described_rows_obey<Cell: Key + Copy + Owned>(index: Index<Cell>, rows: Rows<Cell>) {
   require index.describes(rows)
   claim obey(rows, index.rule)
-}
-
-pub proof fn unaffected_index_holds<Cell: Key + Copy + Owned>(
-  index: Index<Cell>,
-  before: Rows<Cell>,
-  after: Rows<Cell>,
-  wanted: [Cell?],
-  new: [Cell?],
-) {
-  require index.describes(before), is_changed(before, after, wanted, new)
-  require leaves_alone(new, index.rule.determining), leaves_alone(new, index.rule.determined)
-  claim index.describes(after)
 }

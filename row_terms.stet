@@ -1,9 +1,9 @@
 // The terms that claims about rows are written in. None of this is compiled.
 
+import ./row_keys { RowId }
 import ./rules/dependencies {
   Dependency, are_within, is_closed, is_key_list, key_covers_all, max_list_size,
 }
-import ./row_keys { RowId }
 
 // A table as its user thinks of it, with every row written out in full.
 pub type Rows<Cell> = SpecMap<RowId, List<Cell>>
@@ -261,59 +261,8 @@ pub spec fn are_matches<Cell: Key>(ids: [RowId], rows: Rows<Cell>, wanted: [Cell
   }
 }
 
-pub spec fn is_match_count<Cell: Key>(count: Int, rows: Rows<Cell>, wanted: [Cell?]) -> Bool {
-  any ids: List<RowId> { ids.size == count and are_matches(ids, rows, wanted) }
-}
-
-// Whether the rows that have the cells of `wanted` all agree in the columns that `new` has.
-pub spec fn is_one_fact<Cell: Key>(rows: Rows<Cell>, wanted: [Cell?], new: [Cell?]) -> Bool {
-  wanted.size == new.size and every _, a in rows {
-    every _, b in rows {
-      if matches(a, wanted) and matches(b, wanted) {
-        every column in 0..new.size { new[column] is none or a[column] == b[column] }
-      }
-    }
-  }
-}
-
-// Whether no column is in both of two partial rows.
-pub spec fn are_apart<Cell>(a: [Cell?], b: [Cell?]) -> Bool {
-  a.size == b.size and every column in 0..a.size { a[column] is none or b[column] is none }
-}
-
 pub spec fn leaves_alone<Cell>(new: [Cell?], columns: [Size]) -> Bool {
   every column in columns { column < new.size and new[column] is none }
-}
-
-pub spec fn overwrite<Cell: Key>(row: List<Cell>, new: [Cell?]) -> List<Cell> {
-  require row.size == new.size
-  claim is_overwritten(row, result, new)
-
-  range_list(0, row.size).map(column => new[column] else row[column])
-}
-
-pub spec fn with_change<Cell: Key>(rows: Rows<Cell>, wanted: [Cell?], new: [Cell?]) -> Rows<Cell> {
-  opaque
-
-  require wanted.size == new.size
-  claim is_changed(rows, result, wanted, new)
-
-  var changed = rows
-  for at, id in rows.keys() {
-    invariant every other: RowId {
-      if rows.keys()[..at].has(other) and rows.get(other) is some(row) and matches(row, wanted) {
-        changed.get(other) is some(done) and is_overwritten(row, done, new)
-      } else {
-        changed.get(other) == rows.get(other)
-      }
-    }
-
-    if rows.get(id) is some(row) and matches(row, wanted) {
-      changed = changed.with_entry(id, overwrite(row, new))
-    }
-  }
-
-  changed
 }
 
 // Two rows that keep the rules agree on a closed set of columns, which this returns.
@@ -339,82 +288,6 @@ pub proof fn key_settles_row<Cell: Key>(
   key_covers_all(rules, key, agreement(a, b, rules))
 }
 
-// Whether these rows are all there, and keep this rule with each other.
-pub spec fn keep_together<Cell: Key>(ids: [RowId], rows: Rows<Cell>, rule: Dependency) -> Bool {
-  every a in ids {
-    every b in ids {
-      rows.get(a) is some(first) and rows.get(b) is some(second) and keep_rule(first, second, rule)
-    }
-  }
-}
-
-// Whether each of these rows is in `before`, and has been given the cells of `new` in `after`.
-pub spec fn are_overwritten<Cell: Key>(
-  ids: [RowId],
-  before: Rows<Cell>,
-  after: Rows<Cell>,
-  new: [Cell?],
-) -> Bool {
-  every id in ids {
-    before.get(id) is some(row)
-      and after.get(id) is some(changed)
-      and is_overwritten(row, changed, new)
-  }
-}
-
-// The changed rows all had the same cells in the changed columns, so they still keep each rule.
-pub proof fn changed_rows_keep_together<Cell: Key>(
-  ids: [RowId],
-  before: Rows<Cell>,
-  after: Rows<Cell>,
-  wanted: [Cell?],
-  new: [Cell?],
-  rule: Dependency,
-) {
-  require obey(before, rule), is_one_fact(before, wanted, new), rule.fits(new.size)
-  require are_matches(ids, before, wanted), are_overwritten(ids, before, after, new)
-  claim keep_together(ids, before, rule) and keep_together(ids, after, rule)
-}
-
-// The changed rows can't come to contradict each other, so it's enough that no other row objects.
-pub proof fn change_keeps_rule<Cell: Key>(
-  before: Rows<Cell>,
-  after: Rows<Cell>,
-  wanted: [Cell?],
-  new: [Cell?],
-  rule: Dependency,
-) {
-  require obey(before, rule),
-    is_changed(before, after, wanted, new),
-    is_one_fact(before, wanted, new)
-  require rule.fits(new.size)
-  require every id, a in before {
-    every _, b in before {
-      if matches(a, wanted) and not matches(b, wanted) {
-        after.get(id) is some(changed) and keep_rule(changed, b, rule)
-      }
-    }
-  }
-
-  claim obey(after, rule)
-}
-
-// The same for rows that are replaced by any that keep the rule with each other.
-pub proof fn replaced_rows_obey<Cell: Key>(
-  rows: Rows<Cell>,
-  changed: Rows<Cell>,
-  before: Rows<Cell>,
-  after: Rows<Cell>,
-  rule: Dependency,
-) {
-  require obey(rows, rule), obey(after, rule), is_replaced(rows, changed, before, after)
-  require every _, row in after {
-    every id, other in rows { before.has(id) or keep_rule(row, other, rule) }
-  }
-
-  claim obey(changed, rule)
-}
-
 pub proof fn subset_admits_row<Cell: Key>(
   rows: Rows<Cell>,
   subset: Rows<Cell>,
@@ -423,39 +296,6 @@ pub proof fn subset_admits_row<Cell: Key>(
 ) {
   require obey(rows, rule), rows.has(id), every other, row in subset { rows.get(other) == row }
   claim admits(rule, subset, rows[id])
-}
-
-// A changed row's key is one that no other row has, before the change or after it. So the keys can
-// be replaced one at a time.
-pub proof fn changed_keys_are_free<Cell: Key>(
-  before: Rows<Cell>,
-  after: Rows<Cell>,
-  wanted: [Cell?],
-  new: [Cell?],
-  rules: [Dependency],
-  key: [Size],
-) {
-  require is_changed(before, after, wanted, new), is_one_fact(before, wanted, new)
-  require every _, row in before { row.size == new.size }
-  require are_apart(wanted, new)
-  require new.size <= max_list_size, is_key_list(rules, key, new.size), have_own_keys(before, key)
-  require every rule in rules { obey(after, rule) }
-  claim have_own_keys(after, key)
-  claim every id, row in after {
-    every other, rival in before { other == id or not agree(row, rival, key) }
-  }
-
-  prove every a: RowId {
-    every b: RowId {
-      if after.get(a) is some(first)
-          and after.get(b) is some(second)
-          and agree(first, second, key) {
-        a == b
-      }
-    }
-  } by {
-    key_settles_row(after[a], after[b], rules, key)
-  }
 }
 
 pub spec fn have_own_keys<Cell: Key>(rows: Rows<Cell>, key: [Size]) -> Bool {

@@ -3,29 +3,28 @@
 // Only a row's key is stored for it: the cells of a minimal set of columns that determine the rest.
 // Its other cells are stored once for each fact, and are looked up when the row is read.
 
+import ./edits/moves {
+  Move, add_to_moves, apply_moves, are_moves, can_apply_all, empty_moves, move_keeps_rule,
+}
+import ./edits/revise/draft_conflicts { Summary, Witnesses, is_declared }
+import ./edits/revise/request { Revision, draft_is_unique }
+import ./facts {
+  Clash, Fact, FactSet, Index, admit, cells_at, described_rows_obey, fill, heeds, heeds_all,
+  known_cells_at,
+}
+import ./row_keys { Duplicate, RowId, RowKeys }
+import ./row_terms {
+  Rows, admits, agree, agreement, are_matches, differ_within, dispute, grows_to, have_own_keys,
+  is_changed, is_completion, is_known, is_overwritten, is_projection, is_replaced, keep_rule,
+  key_settles_row, leaves_alone, matches, obey, project, shares, subset_admits_row,
+}
 import ./rules/cover { is_cover, is_same_set, origin, rules_imply_cover }
 import ./rules/dependencies {
   Dependency, are_within, closure, closure_of, covers, determines, has_one_of, includes, is_closed,
   is_key_list, is_minimal_key, leads_to, max_list_size, minimal_key, overlap,
 }
-import ./edits/revise/draft_conflicts { Summary, Witnesses, is_declared }
-import ./facts {
-  Clash, Fact, FactSet, Index, admit, cells_at, described_rows_obey, fill, heeds, heeds_all,
-  known_cells_at, unaffected_index_holds,
-}
-import ./edits/moves {
-  Move, add_to_moves, apply_moves, are_moves, can_apply_all, empty_moves, move_keeps_rule,
-}
-import ./edits/revise/request { Revision, draft_is_unique }
-import ./row_keys { Duplicate, RowId, RowKeys }
-import ./row_terms {
-  Rows, admits, agree, agreement, are_apart, are_matches, are_overwritten, change_keeps_rule,
-  changed_keys_are_free, changed_rows_keep_together, contradicts, differ_within, dispute, grows_to,
-  have_own_keys, is_changed, is_completion, is_known, is_match_count, is_one_fact, is_overwritten,
-  is_projection, is_replaced, keep_rule, keep_together, key_settles_row, leaves_alone, matches,
-  obey, project, shares, subset_admits_row, with_change,
-}
 
+part edits/change/change, edits/change/lemmas
 part edits/revise/revise, edits/revise/lemmas
 
 pub type Store<Cell: Key + Copy + Owned> {
@@ -51,9 +50,6 @@ pub type Store<Cell: Key + Copy + Owned> {
 
 // Nothing gives these columns a value.
 pub data Gaps { columns: List<Size> }
-
-// The ways that some cells can fail to describe a change to a fact.
-pub type NotAChange = not_determined(Size) | unknown_fact
 
 pub fn Store.new(width: Size, rules: [Dependency]) -> Store<Cell> {
   proved require every rule in rules { rule.fits(width) }
@@ -271,260 +267,6 @@ pub fn Store.put_back(edit self, id: RowId, row: List<Cell>) fails Clash | Dupli
   @whole = proof_only(@whole.with_entry(id, row))
 }
 
-// Puts the cells of `new` in each row that has those of `wanted`, and returns how many rows that
-// is.
-pub fn Store.change(edit self, wanted: [Cell?], new: [Cell?]) -> Size fails Clash | NotAChange {
-  require wanted.size == @width, new.size == @width
-  proved require are_apart(wanted, new)
-  claim if fails { identical(self, old self) } else { is_changed(old @whole, @whole, wanted, new) }
-  claim if succeeds { result > 0 and is_match_count(result, old @whole, wanted) }
-  claim if succeeds { (old self).is_a_change(wanted, new) }
-  claim @last_number() == (old self).last_number()
-
-  // A change is only refused for a reason that's true.
-  claim if fails Clash(clash) { clash.objects(old @rules, old @whole, wanted, new) }
-  claim if fails NotAChange(reason) { (old self).is_true(reason, wanted, new) }
-
-  // A fact that's stored in one place is changed there, without a visit to its rows.
-  claim if any rule in 0..old @rules.size { (old self).is_sole_fact(rule, wanted, new) } {
-    Store.change_rows never called
-  }
-
-  @check_determined(wanted, new)
-  (rule, determining) = @sole_fact(wanted, new) else return @change_rows(wanted, new)
-  changed: ProofOnly<Rows<Cell>> = proof_only(with_change(@whole, wanted, new))
-  prove every at, index in @indexes { at == rule or index.describes(changed) } by {
-    if at != rule { unaffected_index_holds(index, @whole, changed, wanted, new) }
-  }
-
-  prove if @indexes[rule].facts.get(determining) is some(fact) {
-    are_matches(fact.rows.keys(), @whole, wanted)
-  }
-
-  count =
-    @indexes[rule].rewrite(determining, new, @whole, changed) else fail NotAChange.unknown_fact
-  @whole = changed
-  count
-}
-
-// If a change is to just one fact, and its columns are stored nowhere else, no row has to be
-// visited and none can object. Returns that fact's rule and its determining cells.
-fn Store.sole_fact(self, wanted: [Cell?], new: [Cell?]) -> (Size, List<Cell>)? {
-  proved require wanted.size == @width, new.size == @width
-  claim (result is not none) == any rule in 0..@rules.size { @is_sole_fact(rule, wanted, new) }
-  claim if result is some((rule, determining)) {
-    @is_sole_fact(rule, wanted, new)
-      and is_projection(determining, wanted, @rules[rule].determining)
-  }
-
-  if has_any(new, @key_columns) { return none }
-  rule = try @sole_rule(new)
-
-  // Any other wanted cell might pick only some of the fact's rows.
-  columns = @indexes[rule].rule.determining
-  for column, cell in wanted {
-    if cell is not none and not columns.has(column) { return none }
-  }
-
-  (rule, try known_cells_at(wanted, columns))
-}
-
-// Returns the position of the rule that uses a column of `new`, if there's just one.
-fn Store.sole_rule(self, new: [Cell?]) -> Size? {
-  proved require new.size == @width
-  claim if result is some(rule) {
-    @is_sole_rule(rule, new)
-  } else {
-    every rule in 0..@rules.size { not @is_sole_rule(rule, new) }
-  }
-
-  // If a closure calls `affects`, an importer's proof can fail (slow/changing_cells.sh).
-  var found: Size? = none
-  for at, index in @indexes {
-    invariant if found is some(rule) { rule < at }
-    invariant every done in 0..at { (found == done) != spares(new, @rules[done]) }
-
-    if not affects(new, index.rule) { continue }
-    if found is not none { return none }
-    found = at
-  }
-
-  found
-}
-
-fn Store.change_rows(edit self, wanted: [Cell?], new: [Cell?]) -> Size fails Clash | NotAChange {
-  proved require wanted.size == @width, is_one_fact(@whole, wanted, new), are_apart(wanted, new)
-  claim if fails { identical(self, old self) } else { is_changed(old @whole, @whole, wanted, new) }
-  claim if succeeds { result > 0 and is_match_count(result, old @whole, wanted) }
-  claim if fails Clash(clash) { clash.objects(old @rules, old @whole, wanted, new) }
-  claim if fails NotAChange(reason) { (old self).is_true(reason, wanted, new) }
-  claim @last_number() == (old self).last_number()
-
-  ids = @find(wanted)
-  if ids.is_empty() { fail NotAChange.unknown_fact }
-  changed: ProofOnly<Rows<Cell>> = proof_only(with_change(@whole, wanted, new))
-  prove every rule in @rules {
-    keep_together(ids, @whole, rule) and keep_together(ids, changed, rule)
-  } by {
-    changed_rows_keep_together(ids, @whole, changed, wanted, new, rule)
-  }
-
-  moves = @plan(ids, new, changed)
-
-  // These rows all had the same cells in the changed columns, since `wanted` determines those. So
-  // they can't come to contradict or equal each other, and only the other rows can object.
-  for rule, index in @indexes {
-    // The rules that raised no objection hold after the change.
-    invariant every at in 0..rule { obey(changed, @rules[at]) }
-
-    if moves[rule] is some(move) and move.objection(index, @whole) is some((row, column)) {
-      fail Clash { rule, row, column }
-    }
-
-    proof described_rows_obey(index, @whole)
-    proof change_keeps_rule(@whole, changed, wanted, new, index.rule)
-  }
-
-  prove are_free(@rows, changed, @key_columns) by {
-    rows_have_own_keys(self)
-    changed_keys_are_free(@whole, changed, wanted, new, @rules, @key_columns)
-  }
-
-  prove every at, index in @indexes { moves[at] is not none or index.describes(changed) } by {
-    if moves[at] is none { unaffected_index_holds(index, @whole, changed, wanted, new) }
-  }
-
-  apply_moves(moves, edit @indexes, @whole, changed)
-  if has_any(new, @key_columns) {
-    replace_keys(edit @rows, ids, new, @key_columns, @whole, changed)
-  }
-
-  @whole = changed
-  ids.size
-}
-
-// Works out what it would do to each index to put the cells of `new` in these rows. It reads them
-// one at a time, since whole rows repeat the facts that they share.
-fn Store.plan(
-  self,
-  ids: [RowId],
-  new: [Cell?],
-  changed: ProofOnly<Rows<Cell>>,
-) -> List<Move<Cell>?> {
-  proved require new.size == @width, ids.all_distinct(id => id)
-  proved require are_overwritten(ids, @whole, changed, new)
-  proved require every rule in @rules {
-    keep_together(ids, @whole, rule) and keep_together(ids, changed, rule)
-  }
-
-  claim result.size == @rules.size
-    and every at, rule in @rules { is_planned(result[at], rule, ids, new, @whole, changed) }
-
-  var moves = empty_moves<Cell>(@rules, new.map(cell => cell is not none))
-  for done, id in ids {
-    invariant moves.size == @rules.size and every at, rule in @rules {
-      is_planned(moves[at], rule, ids[..done], new, @whole, changed)
-    }
-
-    row = @get(id) else panic("a row that was found is there")
-    after = overwritten(row, new)
-    prove changed.get(id) == after and not ids[..done].has(id)
-    for next, edit planned in moves {
-      invariant moves.size == @rules.size and every at, rule in @rules {
-        if at < next {
-          is_planned(moves[at], rule, ids[..done + 1], new, @whole, changed)
-        } else {
-          is_planned(moves[at], rule, ids[..done], new, @whole, changed)
-        }
-      }
-
-      if edit planned is some(move) { move.add(id, row, after) }
-    }
-  }
-
-  moves
-}
-
-// Puts the cells of `new` in the keys of these rows.
-fn replace_keys<Cell: Key + Copy + Owned>(
-  edit keys: RowKeys<Cell>,
-  ids: [RowId],
-  new: [Cell?],
-  columns: [Size],
-  rows: ProofOnly<Rows<Cell>>,
-  changed: ProofOnly<Rows<Cell>>,
-) {
-  proved require ids.all_distinct(id => id), are_overwritten(ids, rows, changed, new)
-  proved require are_within(columns, new.size), are_free(keys, changed, columns)
-  proved require every id in ids { keys.key_of(id) == project(rows[id], columns) }
-  claim keys.last_number == (old keys).last_number
-  claim every id: RowId {
-    if ids.has(id) {
-      keys.key_of(id) == project(changed[id], columns)
-    } else {
-      keys.key_of(id) == (old keys).key_of(id)
-    }
-  }
-
-  for done, id in ids {
-    invariant every other: RowId {
-      if ids[..done].has(other) {
-        keys.key_of(other) == project(changed[other], columns)
-      } else {
-        keys.key_of(other) == (old keys).key_of(other)
-      }
-    }
-
-    key = keys.key_of(id) else panic("a row that was found is there")
-    new_key = List.filled_by(columns.size, at => new[columns[at]] else key[at])
-    prove new_key == project(changed[id], columns)
-    keys.replace_key(id, new_key)
-  }
-}
-
-fn Store.check_determined(self, wanted: [Cell?], new: [Cell?]) fails NotAChange {
-  proved require wanted.size == @width, are_apart(wanted, new)
-  claim if fails NotAChange(reason) { @is_true(reason, wanted, new) }
-  claim if succeeds {
-    is_one_fact(@whole, wanted, new) and @is_a_change(wanted, new)
-  }
-
-  given = wanted.map(cell => cell is not none)
-  determined = closure(@rules, given)
-  for column, cell in new {
-    if cell is not none and not determined[column] { fail :not_determined(column) }
-  }
-
-  prove every _, a in @whole {
-    every _, b in @whole {
-      if matches(a, wanted) and matches(b, wanted) {
-        includes(agreement(a, b, @rules), given) and includes(agreement(a, b, @rules), determined)
-      }
-    }
-  }
-}
-
-fn has_any<Cell>(partial: [Cell?], columns: [Size]) -> Bool {
-  proved require are_within(columns, partial.size)
-  claim never panics
-
-  columns.any(column => partial[column] is not none)
-}
-
-fn affects<Cell>(new: [Cell?], rule: Dependency) -> Bool {
-  proved require rule.fits(new.size)
-  claim result != spares(new, rule)
-
-  has_any(new, rule.determining) or has_any(new, rule.determined)
-}
-
-fn overwritten<Cell: Key + Copy + Owned>(row: [Cell], new: [Cell?]) -> List<Cell> {
-  require row.size == new.size
-  claim is_overwritten(row, result, new)
-
-  List.filled_by(row.size, column => new[column] else row[column])
-}
-
 fn without_gaps<Cell: Key + Owned>(take partial: List<Cell?>) -> List<Cell> fails Gaps {
   claim fails == (old partial).any(cell => cell is none)
   claim if succeeds { matches(result, old partial) }
@@ -567,39 +309,6 @@ proof fn rows_have_own_keys<Cell: Key + Copy + Owned>(store: Store<Cell>) {
   prove every id, row in store.whole { store.rows.id_of(project(row, store.key_columns)) == id }
 }
 
-// Whether no other row has the key that one of these rows is to get, or is to get it too.
-spec fn are_free<Cell: Key + Copy + Owned>(
-  keys: RowKeys<Cell>,
-  rows: Rows<Cell>,
-  columns: [Size],
-) -> Bool {
-  opaque
-
-  every id, row in rows {
-    are_within(columns, row.size) and every other: RowId {
-      other == id
-        or (keys.key_of(other) != project(row, columns)
-          and not (rows.get(other) is some(rival) and agree(row, rival, columns)))
-    }
-  }
-}
-
-// Whether this moves just these rows under a rule, or else `new` has none of the rule's columns.
-spec fn is_planned<Cell: Key + Copy + Owned>(
-  planned: Move<Cell>?,
-  rule: Dependency,
-  ids: [RowId],
-  new: [Cell?],
-  rows: Rows<Cell>,
-  changed: Rows<Cell>,
-) -> Bool {
-  if planned is some(move) {
-    move.rule == rule and move.has_just(ids, rows, changed)
-  } else {
-    leaves_alone(new, rule.determining) and leaves_alone(new, rule.determined)
-  }
-}
-
 pub spec fn Gaps.are_those_of<Cell>(self, partial: [Cell?]) -> Bool {
   not @columns.is_empty() and every column: Size {
     @columns.has(column) == (column < partial.size and partial[column] is none)
@@ -616,37 +325,4 @@ pub spec fn Store.last_number(self) -> Int {
 // Whether a row could be added without breaking a rule.
 pub spec fn Store.allows(self, row: [Cell]) -> Bool {
   every rule in @rules { admits(rule, @whole, row) }
-}
-
-// Whether `wanted` has just this rule's determining columns, and neither the key nor any other rule
-// uses a column of `new`.
-pub spec fn Store.is_sole_fact(self, at: Int, wanted: [Cell?], new: [Cell?]) -> Bool {
-  @is_sole_rule(at, new)
-    and (every column, cell in wanted { (cell is not none) == @rules[at].determining.has(column) })
-    and leaves_alone(new, @key_columns)
-}
-
-// Whether this rule uses a column of `new`, and no other does.
-spec fn Store.is_sole_rule(self, at: Int, new: [Cell?]) -> Bool {
-  0 <= at < @rules.size and every other, rule in @rules { (other != at) == spares(new, rule) }
-}
-
-spec fn spares<Cell>(new: [Cell?], rule: Dependency) -> Bool {
-  leaves_alone(new, rule.determining) and leaves_alone(new, rule.determined)
-}
-
-// Whether the columns that `wanted` has determine this one.
-pub spec fn Store.settles(self, wanted: [Cell?], column: Int) -> Bool {
-  determines(@rules, wanted.map(cell => cell is not none), column)
-}
-
-pub spec fn Store.is_a_change(self, wanted: [Cell?], new: [Cell?]) -> Bool {
-  are_apart(wanted, new) and every column, cell in new { cell is none or @settles(wanted, column) }
-}
-
-pub spec fn Store.is_true(self, reason: NotAChange, wanted: [Cell?], new: [Cell?]) -> Bool {
-  match reason {
-    :not_determined(column) => new.get(column) is some(some(_)) and not @settles(wanted, column)
-    :unknown_fact => every _, row in @whole { not matches(row, wanted) }
-  }
 }

@@ -1,11 +1,9 @@
 // Moves the rows that a change affects from one fact to another.
 
-import ../rules/dependencies { Dependency, has_one_of }
 import ../facts { Clash, Fact, Index, cells_at, described_rows_obey }
 import ../row_keys { RowId }
-import ../row_terms {
-  Rows, admits, agree, differ_within, is_replaced, keep_rule, obey, project, replaced_rows_obey,
-}
+import ../row_terms { Rows, admits, agree, differ_within, is_replaced, keep_rule, obey, project }
+import ../rules/dependencies { Dependency, has_one_of }
 
 // What a change does to one rule's index. The two indexes here have just the changing rows, as they
 // are and as they will be. So a fact is held once, however many of those rows support it.
@@ -458,4 +456,20 @@ pub proof fn move_keeps_rule<Cell: Key + Copy + Owned>(
   } else {
     described_rows_obey(index, changed)
   }
+}
+
+// The new rows keep the rule with each other, so it's enough that they keep it with the rest.
+proof fn replaced_rows_obey<Cell: Key>(
+  rows: Rows<Cell>,
+  changed: Rows<Cell>,
+  before: Rows<Cell>,
+  after: Rows<Cell>,
+  rule: Dependency,
+) {
+  require obey(rows, rule), obey(after, rule), is_replaced(rows, changed, before, after)
+  require every _, row in after {
+    every id, other in rows { before.has(id) or keep_rule(row, other, rule) }
+  }
+
+  claim obey(changed, rule)
 }

@@ -1,10 +1,10 @@
 // Decides which facts a table stores. Declared rules may repeat or imply each other, so the table
 // keeps a *cover* of them: rules that allow just the same rows, but say nothing twice.
 
-import ./dependencies { Dependency, covers, has_no_repeats, is_closed, max_list_size, spread }
 import ../row_terms {
   Rows, agreement, is_completion, is_implied, is_inferred, is_settled, keep_rule,
 }
+import ./dependencies { Dependency, covers, has_no_repeats, is_closed, max_list_size, spread }
 
 // Returns one rule for each set of determining columns, with only the determined columns that
 // nothing else implies. A rule that's left with none is kept, since its index still finds rows.

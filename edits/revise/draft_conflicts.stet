@@ -3,12 +3,12 @@
 // This goes by the declared rules, since a gap can cut the chain through which the store's rules
 // imply one. There may be many of those, so a Summary first rules out all that can't be broken.
 
-import ../../rules/cover { declares, merged }
-import ../../rules/dependencies { Dependency, closure_of, has_one_of }
 import ../../facts { Clash, cells_at, known_cells_at }
-import ./pool { Pool }
 import ../../row_keys { RowId }
 import ../../row_terms { dispute, is_projection, project }
+import ../../rules/cover { declares, merged }
+import ../../rules/dependencies { Dependency, closure_of, has_one_of }
+import ./pool { Pool }
 
 // What the drafts have in each column. A gap counts for nothing here.
 pub type Summary<Cell: Key + Copy + Owned> {

@@ -1,12 +1,10 @@
 // What a call of `correct` or `reassign` asks for, and which cells it blanks. Columns are known by
 // their positions.
 
-import ../../rules/dependencies { Dependency, closure, is_closed, leads_to, max_list_size }
 import ../../facts { Clash }
 import ../../row_keys { RowId }
-import ../../row_terms {
-  Rows, agree, dispute, grows_to, is_overwritten, is_projection, matches, shares,
-}
+import ../../row_terms { Rows, agree, dispute, grows_to, is_overwritten, matches, shares }
+import ../../rules/dependencies { Dependency, closure, is_closed, leads_to, max_list_size }
 
 // The picked rows are to get the cells of `new`. The `kept` columns are never blanked, and include
 // the new ones. So a correction is a revision that keeps every column.

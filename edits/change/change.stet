@@ -1,0 +1,260 @@
+// Carries out a call of `change`.
+
+part of store
+
+// The ways that some cells can fail to describe a change to a fact.
+pub type NotAChange = not_determined(Size) | unknown_fact
+
+// Puts the cells of `new` in each row that has those of `wanted`, and returns how many rows that
+// is.
+pub fn Store.change(edit self, wanted: [Cell?], new: [Cell?]) -> Size fails Clash | NotAChange {
+  require wanted.size == @width, new.size == @width
+  proved require are_apart(wanted, new)
+  claim if fails { identical(self, old self) } else { is_changed(old @whole, @whole, wanted, new) }
+  claim if succeeds { result > 0 and is_match_count(result, old @whole, wanted) }
+  claim if succeeds { (old self).is_a_change(wanted, new) }
+  claim @last_number() == (old self).last_number()
+
+  // A change is only refused for a reason that's true.
+  claim if fails Clash(clash) { clash.objects(old @rules, old @whole, wanted, new) }
+  claim if fails NotAChange(reason) { (old self).is_true(reason, wanted, new) }
+
+  // A fact that's stored in one place is changed there, without a visit to its rows.
+  claim if any rule in 0..old @rules.size { (old self).is_sole_fact(rule, wanted, new) } {
+    Store.change_rows never called
+  }
+
+  @check_determined(wanted, new)
+  (rule, determining) = @sole_fact(wanted, new) else return @change_rows(wanted, new)
+  changed: ProofOnly<Rows<Cell>> = proof_only(with_change(@whole, wanted, new))
+  prove every at, index in @indexes { at == rule or index.describes(changed) } by {
+    if at != rule { unaffected_index_holds(index, @whole, changed, wanted, new) }
+  }
+
+  prove if @indexes[rule].facts.get(determining) is some(fact) {
+    are_matches(fact.rows.keys(), @whole, wanted)
+  }
+
+  count =
+    @indexes[rule].rewrite(determining, new, @whole, changed) else fail NotAChange.unknown_fact
+  @whole = changed
+  count
+}
+
+fn Store.check_determined(self, wanted: [Cell?], new: [Cell?]) fails NotAChange {
+  proved require wanted.size == @width, are_apart(wanted, new)
+  claim if fails NotAChange(reason) { @is_true(reason, wanted, new) }
+  claim if succeeds {
+    is_one_fact(@whole, wanted, new) and @is_a_change(wanted, new)
+  }
+
+  given = wanted.map(cell => cell is not none)
+  determined = closure(@rules, given)
+  for column, cell in new {
+    if cell is not none and not determined[column] { fail :not_determined(column) }
+  }
+
+  prove every _, a in @whole {
+    every _, b in @whole {
+      if matches(a, wanted) and matches(b, wanted) {
+        includes(agreement(a, b, @rules), given) and includes(agreement(a, b, @rules), determined)
+      }
+    }
+  }
+}
+
+// If a change is to just one fact, and its columns are stored nowhere else, no row has to be
+// visited and none can object. Returns that fact's rule and its determining cells.
+fn Store.sole_fact(self, wanted: [Cell?], new: [Cell?]) -> (Size, List<Cell>)? {
+  proved require wanted.size == @width, new.size == @width
+  claim (result is not none) == any rule in 0..@rules.size { @is_sole_fact(rule, wanted, new) }
+  claim if result is some((rule, determining)) {
+    @is_sole_fact(rule, wanted, new)
+      and is_projection(determining, wanted, @rules[rule].determining)
+  }
+
+  if has_any(new, @key_columns) { return none }
+  rule = try @sole_rule(new)
+
+  // Any other wanted cell might pick only some of the fact's rows.
+  columns = @indexes[rule].rule.determining
+  for column, cell in wanted {
+    if cell is not none and not columns.has(column) { return none }
+  }
+
+  (rule, try known_cells_at(wanted, columns))
+}
+
+// Returns the position of the rule that uses a column of `new`, if there's just one.
+fn Store.sole_rule(self, new: [Cell?]) -> Size? {
+  proved require new.size == @width
+  claim if result is some(rule) {
+    @is_sole_rule(rule, new)
+  } else {
+    every rule in 0..@rules.size { not @is_sole_rule(rule, new) }
+  }
+
+  // If a closure calls `affects`, an importer's proof can fail (slow/changing_cells.sh).
+  var found: Size? = none
+  for at, index in @indexes {
+    invariant if found is some(rule) { rule < at }
+    invariant every done in 0..at { (found == done) != spares(new, @rules[done]) }
+
+    if not affects(new, index.rule) { continue }
+    if found is not none { return none }
+    found = at
+  }
+
+  found
+}
+
+fn Store.change_rows(edit self, wanted: [Cell?], new: [Cell?]) -> Size fails Clash | NotAChange {
+  proved require wanted.size == @width, is_one_fact(@whole, wanted, new), are_apart(wanted, new)
+  claim if fails { identical(self, old self) } else { is_changed(old @whole, @whole, wanted, new) }
+  claim if succeeds { result > 0 and is_match_count(result, old @whole, wanted) }
+  claim if fails Clash(clash) { clash.objects(old @rules, old @whole, wanted, new) }
+  claim if fails NotAChange(reason) { (old self).is_true(reason, wanted, new) }
+  claim @last_number() == (old self).last_number()
+
+  ids = @find(wanted)
+  if ids.is_empty() { fail NotAChange.unknown_fact }
+  changed: ProofOnly<Rows<Cell>> = proof_only(with_change(@whole, wanted, new))
+  prove every rule in @rules {
+    keep_together(ids, @whole, rule) and keep_together(ids, changed, rule)
+  } by {
+    changed_rows_keep_together(ids, @whole, changed, wanted, new, rule)
+  }
+
+  moves = @plan(ids, new, changed)
+
+  // These rows all had the same cells in the changed columns, since `wanted` determines those. So
+  // they can't come to contradict or equal each other, and only the other rows can object.
+  for rule, index in @indexes {
+    // The rules that raised no objection hold after the change.
+    invariant every at in 0..rule { obey(changed, @rules[at]) }
+
+    if moves[rule] is some(move) and move.objection(index, @whole) is some((row, column)) {
+      fail Clash { rule, row, column }
+    }
+
+    proof described_rows_obey(index, @whole)
+    proof change_keeps_rule(@whole, changed, wanted, new, index.rule)
+  }
+
+  prove are_free(@rows, changed, @key_columns) by {
+    rows_have_own_keys(self)
+    changed_keys_are_free(@whole, changed, wanted, new, @rules, @key_columns)
+  }
+
+  prove every at, index in @indexes { moves[at] is not none or index.describes(changed) } by {
+    if moves[at] is none { unaffected_index_holds(index, @whole, changed, wanted, new) }
+  }
+
+  apply_moves(moves, edit @indexes, @whole, changed)
+  if has_any(new, @key_columns) {
+    replace_keys(edit @rows, ids, new, @key_columns, @whole, changed)
+  }
+
+  @whole = changed
+  ids.size
+}
+
+// Works out what it would do to each index to put the cells of `new` in these rows. It reads them
+// one at a time, since whole rows repeat the facts that they share.
+fn Store.plan(
+  self,
+  ids: [RowId],
+  new: [Cell?],
+  changed: ProofOnly<Rows<Cell>>,
+) -> List<Move<Cell>?> {
+  proved require new.size == @width, ids.all_distinct(id => id)
+  proved require are_overwritten(ids, @whole, changed, new)
+  proved require every rule in @rules {
+    keep_together(ids, @whole, rule) and keep_together(ids, changed, rule)
+  }
+
+  claim result.size == @rules.size
+    and every at, rule in @rules { is_planned(result[at], rule, ids, new, @whole, changed) }
+
+  var moves = empty_moves<Cell>(@rules, new.map(cell => cell is not none))
+  for done, id in ids {
+    invariant moves.size == @rules.size and every at, rule in @rules {
+      is_planned(moves[at], rule, ids[..done], new, @whole, changed)
+    }
+
+    row = @get(id) else panic("a row that was found is there")
+    after = overwritten(row, new)
+    prove changed.get(id) == after and not ids[..done].has(id)
+    for next, edit planned in moves {
+      invariant moves.size == @rules.size and every at, rule in @rules {
+        if at < next {
+          is_planned(moves[at], rule, ids[..done + 1], new, @whole, changed)
+        } else {
+          is_planned(moves[at], rule, ids[..done], new, @whole, changed)
+        }
+      }
+
+      if edit planned is some(move) { move.add(id, row, after) }
+    }
+  }
+
+  moves
+}
+
+// Puts the cells of `new` in the keys of these rows.
+fn replace_keys<Cell: Key + Copy + Owned>(
+  edit keys: RowKeys<Cell>,
+  ids: [RowId],
+  new: [Cell?],
+  columns: [Size],
+  rows: ProofOnly<Rows<Cell>>,
+  changed: ProofOnly<Rows<Cell>>,
+) {
+  proved require ids.all_distinct(id => id), are_overwritten(ids, rows, changed, new)
+  proved require are_within(columns, new.size), are_free(keys, changed, columns)
+  proved require every id in ids { keys.key_of(id) == project(rows[id], columns) }
+  claim keys.last_number == (old keys).last_number
+  claim every id: RowId {
+    if ids.has(id) {
+      keys.key_of(id) == project(changed[id], columns)
+    } else {
+      keys.key_of(id) == (old keys).key_of(id)
+    }
+  }
+
+  for done, id in ids {
+    invariant every other: RowId {
+      if ids[..done].has(other) {
+        keys.key_of(other) == project(changed[other], columns)
+      } else {
+        keys.key_of(other) == (old keys).key_of(other)
+      }
+    }
+
+    key = keys.key_of(id) else panic("a row that was found is there")
+    new_key = List.filled_by(columns.size, at => new[columns[at]] else key[at])
+    prove new_key == project(changed[id], columns)
+    keys.replace_key(id, new_key)
+  }
+}
+
+fn has_any<Cell>(partial: [Cell?], columns: [Size]) -> Bool {
+  proved require are_within(columns, partial.size)
+  claim never panics
+
+  columns.any(column => partial[column] is not none)
+}
+
+fn affects<Cell>(new: [Cell?], rule: Dependency) -> Bool {
+  proved require rule.fits(new.size)
+  claim result != spares(new, rule)
+
+  has_any(new, rule.determining) or has_any(new, rule.determined)
+}
+
+fn overwritten<Cell: Key + Copy + Owned>(row: [Cell], new: [Cell?]) -> List<Cell> {
+  require row.size == new.size
+  claim is_overwritten(row, result, new)
+
+  List.filled_by(row.size, column => new[column] else row[column])
+}

@@ -1,0 +1,225 @@
+// The terms and lemmas for the claims in change.stet. None of this is compiled.
+
+part of store
+
+// Whether the columns that `wanted` has determine this one.
+pub spec fn Store.settles(self, wanted: [Cell?], column: Int) -> Bool {
+  determines(@rules, wanted.map(cell => cell is not none), column)
+}
+
+pub spec fn Store.is_a_change(self, wanted: [Cell?], new: [Cell?]) -> Bool {
+  are_apart(wanted, new) and every column, cell in new { cell is none or @settles(wanted, column) }
+}
+
+pub spec fn Store.is_true(self, reason: NotAChange, wanted: [Cell?], new: [Cell?]) -> Bool {
+  match reason {
+    :not_determined(column) => new.get(column) is some(some(_)) and not @settles(wanted, column)
+    :unknown_fact => every _, row in @whole { not matches(row, wanted) }
+  }
+}
+
+// Whether `wanted` has just this rule's determining columns, and neither the key nor any other rule
+// uses a column of `new`.
+pub spec fn Store.is_sole_fact(self, at: Int, wanted: [Cell?], new: [Cell?]) -> Bool {
+  @is_sole_rule(at, new)
+    and (every column, cell in wanted { (cell is not none) == @rules[at].determining.has(column) })
+    and leaves_alone(new, @key_columns)
+}
+
+// Whether this rule uses a column of `new`, and no other does.
+spec fn Store.is_sole_rule(self, at: Int, new: [Cell?]) -> Bool {
+  0 <= at < @rules.size and every other, rule in @rules { (other != at) == spares(new, rule) }
+}
+
+spec fn spares<Cell>(new: [Cell?], rule: Dependency) -> Bool {
+  leaves_alone(new, rule.determining) and leaves_alone(new, rule.determined)
+}
+
+// Whether this moves just these rows under a rule, or else `new` has none of the rule's columns.
+spec fn is_planned<Cell: Key + Copy + Owned>(
+  planned: Move<Cell>?,
+  rule: Dependency,
+  ids: [RowId],
+  new: [Cell?],
+  rows: Rows<Cell>,
+  changed: Rows<Cell>,
+) -> Bool {
+  if planned is some(move) {
+    move.rule == rule and move.has_just(ids, rows, changed)
+  } else {
+    leaves_alone(new, rule.determining) and leaves_alone(new, rule.determined)
+  }
+}
+
+// Whether no other row has the key that one of these rows is to get, or is to get it too.
+spec fn are_free<Cell: Key + Copy + Owned>(
+  keys: RowKeys<Cell>,
+  rows: Rows<Cell>,
+  columns: [Size],
+) -> Bool {
+  opaque
+
+  every id, row in rows {
+    are_within(columns, row.size) and every other: RowId {
+      other == id
+        or (keys.key_of(other) != project(row, columns)
+          and not (rows.get(other) is some(rival) and agree(row, rival, columns)))
+    }
+  }
+}
+
+pub spec fn is_match_count<Cell: Key>(count: Int, rows: Rows<Cell>, wanted: [Cell?]) -> Bool {
+  any ids: List<RowId> { ids.size == count and are_matches(ids, rows, wanted) }
+}
+
+// Whether the rows that have the cells of `wanted` all agree in the columns that `new` has.
+spec fn is_one_fact<Cell: Key>(rows: Rows<Cell>, wanted: [Cell?], new: [Cell?]) -> Bool {
+  wanted.size == new.size and every _, a in rows {
+    every _, b in rows {
+      if matches(a, wanted) and matches(b, wanted) {
+        every column in 0..new.size { new[column] is none or a[column] == b[column] }
+      }
+    }
+  }
+}
+
+// Whether no column is in both of two partial rows.
+pub spec fn are_apart<Cell>(a: [Cell?], b: [Cell?]) -> Bool {
+  a.size == b.size and every column in 0..a.size { a[column] is none or b[column] is none }
+}
+
+// Whether these rows are all there, and keep this rule with each other.
+spec fn keep_together<Cell: Key>(ids: [RowId], rows: Rows<Cell>, rule: Dependency) -> Bool {
+  every a in ids {
+    every b in ids {
+      rows.get(a) is some(first) and rows.get(b) is some(second) and keep_rule(first, second, rule)
+    }
+  }
+}
+
+// Whether each of these rows is in `before`, and has been given the cells of `new` in `after`.
+spec fn are_overwritten<Cell: Key>(
+  ids: [RowId],
+  before: Rows<Cell>,
+  after: Rows<Cell>,
+  new: [Cell?],
+) -> Bool {
+  every id in ids {
+    before.get(id) is some(row)
+      and after.get(id) is some(changed)
+      and is_overwritten(row, changed, new)
+  }
+}
+
+spec fn overwrite<Cell: Key>(row: List<Cell>, new: [Cell?]) -> List<Cell> {
+  require row.size == new.size
+  claim is_overwritten(row, result, new)
+
+  range_list(0, row.size).map(column => new[column] else row[column])
+}
+
+spec fn with_change<Cell: Key>(rows: Rows<Cell>, wanted: [Cell?], new: [Cell?]) -> Rows<Cell> {
+  opaque
+
+  require wanted.size == new.size
+  claim is_changed(rows, result, wanted, new)
+
+  var changed = rows
+  for at, id in rows.keys() {
+    invariant every other: RowId {
+      if rows.keys()[..at].has(other) and rows.get(other) is some(row) and matches(row, wanted) {
+        changed.get(other) is some(done) and is_overwritten(row, done, new)
+      } else {
+        changed.get(other) == rows.get(other)
+      }
+    }
+
+    if rows.get(id) is some(row) and matches(row, wanted) {
+      changed = changed.with_entry(id, overwrite(row, new))
+    }
+  }
+
+  changed
+}
+
+// The changed rows all had the same cells in the changed columns, so they still keep each rule.
+proof fn changed_rows_keep_together<Cell: Key>(
+  ids: [RowId],
+  before: Rows<Cell>,
+  after: Rows<Cell>,
+  wanted: [Cell?],
+  new: [Cell?],
+  rule: Dependency,
+) {
+  require obey(before, rule), is_one_fact(before, wanted, new), rule.fits(new.size)
+  require are_matches(ids, before, wanted), are_overwritten(ids, before, after, new)
+  claim keep_together(ids, before, rule) and keep_together(ids, after, rule)
+}
+
+// The changed rows can't come to contradict each other, so it's enough that no other row objects.
+proof fn change_keeps_rule<Cell: Key>(
+  before: Rows<Cell>,
+  after: Rows<Cell>,
+  wanted: [Cell?],
+  new: [Cell?],
+  rule: Dependency,
+) {
+  require obey(before, rule),
+    is_changed(before, after, wanted, new),
+    is_one_fact(before, wanted, new)
+  require rule.fits(new.size)
+  require every id, a in before {
+    every _, b in before {
+      if matches(a, wanted) and not matches(b, wanted) {
+        after.get(id) is some(changed) and keep_rule(changed, b, rule)
+      }
+    }
+  }
+
+  claim obey(after, rule)
+}
+
+// A changed row's key is one that no other row has, before the change or after it. So the keys can
+// be replaced one at a time.
+proof fn changed_keys_are_free<Cell: Key>(
+  before: Rows<Cell>,
+  after: Rows<Cell>,
+  wanted: [Cell?],
+  new: [Cell?],
+  rules: [Dependency],
+  key: [Size],
+) {
+  require is_changed(before, after, wanted, new), is_one_fact(before, wanted, new)
+  require every _, row in before { row.size == new.size }
+  require are_apart(wanted, new)
+  require new.size <= max_list_size, is_key_list(rules, key, new.size), have_own_keys(before, key)
+  require every rule in rules { obey(after, rule) }
+  claim have_own_keys(after, key)
+  claim every id, row in after {
+    every other, rival in before { other == id or not agree(row, rival, key) }
+  }
+
+  prove every a: RowId {
+    every b: RowId {
+      if after.get(a) is some(first)
+          and after.get(b) is some(second)
+          and agree(first, second, key) {
+        a == b
+      }
+    }
+  } by {
+    key_settles_row(after[a], after[b], rules, key)
+  }
+}
+
+proof fn unaffected_index_holds<Cell: Key + Copy + Owned>(
+  index: Index<Cell>,
+  before: Rows<Cell>,
+  after: Rows<Cell>,
+  wanted: [Cell?],
+  new: [Cell?],
+) {
+  require index.describes(before), is_changed(before, after, wanted, new)
+  require leaves_alone(new, index.rule.determining), leaves_alone(new, index.rule.determined)
+  claim index.describes(after)
+}
