@@ -52,23 +52,27 @@ pub fn RowKeys.id_of(self, key: [Cell]) -> RowId? {
   @ids.key_at(try @keys.position(key))
 }
 
-pub fn RowKeys.add(edit self, take key: List<Cell>) -> RowId {
-  proved require every other: RowId { @key_of(other) != key }
-  claim (old self).key_of(result) is none and @key_of(result) == old key
+pub fn RowKeys.new_id(edit self) -> RowId {
   claim result.number == @last_number and @last_number > old @last_number
-  claim every other: RowId {
-    other == result or @key_of(other) == (old self).key_of(other)
-  }
+  claim @key_of(result) is none and every id: RowId { @key_of(id) == (old self).key_of(id) }
 
-  prove @id_of(key) is none
   @last_number = @last_number.checked_add(1) else out_of_ids()
-  id = RowId { number: @last_number }
-  @keys.put(key)
-  @ids.put(id)
-  id
+  RowId { number: @last_number }
 }
 
 pub fn out_of_ids() -> never { panic("a table has given out every id") }
+
+// Adds a key under an id that has been given out, and that no row has now.
+pub fn RowKeys.add(edit self, id: RowId, take key: List<Cell>) {
+  proved require @key_of(id) is none, id.number <= @last_number
+  proved require every other: RowId { @key_of(other) != key }
+  claim @key_of(id) == old key and @last_number == old @last_number
+  claim every other: RowId { other == id or @key_of(other) == (old self).key_of(other) }
+
+  prove @id_of(key) is none
+  @keys.put(key)
+  @ids.put(id)
+}
 
 pub fn RowKeys.remove(edit self, id: RowId) {
   proved require @key_of(id) is not none
@@ -89,7 +93,7 @@ pub fn RowKeys.replace_key(edit self, id: RowId, take key: List<Cell>) {
   claim every other: RowId { other == id or @key_of(other) == (old self).key_of(other) }
 
   @remove(id)
-  @put_back(id, key)
+  @add(id, key)
 }
 
 // Gives these rows new keys all at once, so one may take a key that another gives up.
@@ -128,20 +132,8 @@ pub fn RowKeys.replace_keys(edit self, new_keys: Map<RowId, List<Cell>>) fails D
       }
     }
 
-    @put_back(id, key)
+    @add(id, key)
   }
-}
-
-// Adds a key under an id that was given out before.
-pub fn RowKeys.put_back(edit self, id: RowId, take key: List<Cell>) {
-  proved require @key_of(id) is none, id.number <= @last_number
-  proved require every other: RowId { @key_of(other) != key }
-  claim @key_of(id) == old key and @last_number == old @last_number
-  claim every other: RowId { other == id or @key_of(other) == (old self).key_of(other) }
-
-  prove @id_of(key) is none
-  @keys.put(key)
-  @ids.put(id)
 }
 
 // Looks for two rows that would have the same key, if these rows had these keys.

@@ -214,18 +214,7 @@ pub fn Store.insert(edit self, take partial: List<Cell?>) -> RowId fails Clash |
   }
 
   row = without_gaps(fill(@indexes, partial, @whole))
-
-  // The row contradicts no fact, so a row that has the same key has the same cells throughout.
-  key = cells_at(row, @key_columns)
-  if @rows.id_of(key) is some(id) {
-    proof key_settles_row(row, @whole[id], @rules, @key_columns)
-    return id
-  }
-
-  id = @rows.add(key)
-  for edit index in @indexes { index.attach(id, row, @whole) }
-  @whole = proof_only(@whole.with_entry(id, row))
-  id
+  @add_if_absent(row, none)
 }
 
 // Returns the cells that the row had, or none if there's no such row.
@@ -256,15 +245,40 @@ pub fn Store.put_back(edit self, id: RowId, row: List<Cell>) fails Clash | Dupli
 
   // There's no gap to fill, but the facts may have changed since the row was here.
   _ = fill(@indexes, row.map(cell => some(cell)), @whole)
+  stored = @add_if_absent(row, id)
+  if stored != id { fail Duplicate.between(id, stored) }
+}
+
+// Adds a row that contradicts no fact, under its `old_id` or else a new one, and returns that id.
+// If the same row is there already, it just returns that row's id.
+fn Store.add_if_absent(edit self, row: List<Cell>, old_id: RowId?) -> RowId {
+  proved require row.size == @width, @allows(row)
+  proved require if old_id is some(id) { not @whole.has(id) and id.number <= @last_number() }
+  claim @whole.get(result) == row
+  claim every other: RowId {
+    other == result or @whole.get(other) == (old @whole).get(other)
+  }
+
+  claim if (old @whole).has(result) {
+    identical(self, old self)
+  } else if old_id is some(id) {
+    result == id and @last_number() == (old self).last_number()
+  } else {
+    (old self).last_number() < result.number == @last_number()
+  }
+
+  // The row contradicts no fact, so a row that has the same key has the same cells throughout.
   key = cells_at(row, @key_columns)
   if @rows.id_of(key) is some(twin) {
     proof key_settles_row(row, @whole[twin], @rules, @key_columns)
-    fail Duplicate.between(id, twin)
+    return twin
   }
 
-  @rows.put_back(id, key)
+  id = old_id else @rows.new_id()
+  @rows.add(id, key)
   for edit index in @indexes { index.attach(id, row, @whole) }
   @whole = proof_only(@whole.with_entry(id, row))
+  id
 }
 
 fn without_gaps<Cell: Key + Owned>(take partial: List<Cell?>) -> List<Cell> fails Gaps {

@@ -41,7 +41,7 @@ fn check_search(edit rng: random.Rng) {
 
   var witnesses = Witnesses<Int>.new(summary.rules_at_risk(rules)), keys = RowKeys<Int>.new()
   for at, draft in drafts {
-    found = witnesses.add(keys.add([at]), draft)
+    found = witnesses.add(keys.new_id(), draft)
     expect (found is not none) == breaks_any(draft, drafts[..at], rules)
     if found is some(clash) {
       named = Dependency { ..witnesses.rules[clash.rule], determined: [clash.column] }
