@@ -3,7 +3,7 @@
 pub module
 
 import ./edits/revise/request { Revision, filled_blank_has_support, keeping_all_overwrites }
-import ./facts { Clash }
+import ./facts { Clash, known_columns }
 import ./row_keys { out_of_ids }
 import ./row_terms {
   admits, agreement, are_matches, is_completion, is_implied, is_supported, matches,
@@ -526,7 +526,7 @@ pub fn Table.reassign_row(edit self, id: RowId, new: [(Text, Cell)])
 
   replacements = @schema.arrange(new)
   if not @store.has(id) { fail UnknownRow { row: id } }
-  kept = replacements.map(cell => cell is not none)
+  kept = known_columns(replacements)
   revision = Revision { rules: @schema.dependencies, picked: Set.of([id]), new: replacements, kept }
   @revise(revision)
 }

@@ -2,9 +2,9 @@
 
 import ./row_keys { RowId }
 import ./row_terms {
-  Rows, admits, agree, comes_to_contradict, contradicts, grows_to, is_completion, is_implied,
-  is_inferred, is_known, is_overwritten, is_projection, is_settled, leaves_alone, matches, obey,
-  one_more_round, project, shares,
+  Rows, admits, agree, are_columns_of, comes_to_contradict, contradicts, differ_within, grows_to,
+  is_completion, is_implied, is_inferred, is_known, is_overwritten, is_projection, is_settled,
+  leaves_alone, matches, obey, one_more_round, project, shares,
 }
 import ./rules/dependencies { Dependency, are_within }
 
@@ -62,6 +62,14 @@ pub fn known_cells_at<Cell: Key + Copy>(partial: [Cell?], columns: [Size]) -> Li
   columns.map(column => partial[column] else panic("the gaps were ruled out"))
 }
 
+// Says, for each column, whether a partial row has a cell there.
+pub fn known_columns<Cell>(partial: [Cell?]) -> List<Bool> {
+  claim never panics
+  claim are_columns_of(result, partial)
+
+  partial.map(cell => cell is not none)
+}
+
 // Returns the rows that support the same fact as this one.
 pub fn Index.supporters(
   self,
@@ -74,6 +82,26 @@ pub fn Index.supporters(
   claim @facts.get(project(row, @rule.determining)) is some(fact) and identical(result, fact.rows)
 
   @facts[cells_at(row, @rule.determining)].rows
+}
+
+// Looks for a row that this one contradicts. Returns it with the column where they differ.
+pub fn Index.conflict_with(self, row: [Cell], rows: ProofOnly<Rows<Cell>>) -> (RowId, Size)? {
+  proved require @describes(rows), @rule.fits(row.size)
+  claim if result is some((id, column)) {
+    rows.get(id) is some(other)
+      and @rule.determined.has(column)
+      and agree(row, other, @rule.determining)
+      and row.get(column) != other.get(column)
+  } else {
+    admits(@rule, rows, row)
+  }
+
+  fact = try @facts.get(cells_at(row, @rule.determining))
+  for at, column in @rule.determined {
+    if fact.cells[at] != row[column] { return (fact.rows.key_at(0), column) }
+  }
+
+  none
 }
 
 // Records that a row supports its fact, which it mustn't contradict.
@@ -436,4 +464,23 @@ pub spec fn Clash.objects<Cell: Key>(
 pub proof fn described_rows_obey<Cell: Key + Copy + Owned>(index: Index<Cell>, rows: Rows<Cell>) {
   require index.describes(rows)
   claim obey(rows, index.rule)
+}
+
+// An index stays right if the rows are only altered in columns that its rule doesn't have.
+pub proof fn unreached_index_holds<Cell: Key + Copy + Owned>(
+  index: Index<Cell>,
+  rows: Rows<Cell>,
+  edited: Rows<Cell>,
+  reach: [Bool],
+) {
+  require index.describes(rows), index.rule.avoids(reach)
+  require every id: RowId {
+    if rows.get(id) is some(row) {
+      edited.get(id) is some(after) and (after == row or differ_within(row, after, reach))
+    } else {
+      not edited.has(id)
+    }
+  }
+
+  claim index.describes(edited)
 }

@@ -169,6 +169,12 @@ pub spec fn is_known<Cell>(partial: [Cell?], columns: [Size]) -> Bool {
   every column in columns { column < partial.size and partial[column] is not none }
 }
 
+// Whether a set has just the columns in which a partial row has a cell.
+pub spec fn are_columns_of<Cell>(set: [Bool], partial: [Cell?]) -> Bool {
+  set.size == partial.size
+    and every column in 0..set.size { set[column] == (partial[column] is not none) }
+}
+
 pub proof fn projections_are_equal<Cell: Key>(a: [Cell], b: [Cell], columns: [Size]) {
   about project(a, columns), project(b, columns)
 
@@ -231,22 +237,6 @@ pub spec fn is_changed<Cell: Key>(
   }
 }
 
-// Whether `changed` is `rows` with those in `before` replaced by those in `after`.
-pub spec fn is_replaced<Cell: Key>(
-  rows: Rows<Cell>,
-  changed: Rows<Cell>,
-  before: Rows<Cell>,
-  after: Rows<Cell>,
-) -> Bool {
-  every id: RowId {
-    if before.has(id) {
-      after.has(id) and before.get(id) == rows.get(id) and after.get(id) == changed.get(id)
-    } else {
-      not after.has(id) and rows.get(id) == changed.get(id)
-    }
-  }
-}
-
 // Whether two rows only differ in this set of columns.
 pub spec fn differ_within<Cell: Key>(a: [Cell], b: [Cell], set: [Bool]) -> Bool {
   a.size == set.size
@@ -286,16 +276,6 @@ pub proof fn key_settles_row<Cell: Key>(
   claim a == b
 
   key_covers_all(rules, key, agreement(a, b, rules))
-}
-
-pub proof fn subset_admits_row<Cell: Key>(
-  rows: Rows<Cell>,
-  subset: Rows<Cell>,
-  id: RowId,
-  rule: Dependency,
-) {
-  require obey(rows, rule), rows.has(id), every other, row in subset { rows.get(other) == row }
-  claim admits(rule, subset, rows[id])
 }
 
 pub spec fn have_own_keys<Cell: Key>(rows: Rows<Cell>, key: [Size]) -> Bool {

@@ -3,25 +3,23 @@
 // Only a row's key is stored for it: the cells of a minimal set of columns that determine the rest.
 // Its other cells are stored once for each fact, and are looked up when the row is read.
 
-import ./edits/moves {
-  Move, add_to_moves, apply_moves, are_moves, can_apply_all, empty_moves, move_keeps_rule,
-}
+import ./edits/moves { Moves, moves_keep_rules }
 import ./edits/revise/draft_conflicts { Summary, Witnesses, is_declared }
 import ./edits/revise/request { Revision, draft_is_unique }
 import ./facts {
-  Clash, Fact, FactSet, Index, admit, cells_at, described_rows_obey, fill, heeds, heeds_all,
-  known_cells_at,
+  Clash, Fact, FactSet, Index, admit, cells_at, fill, heeds, heeds_all, known_cells_at,
+  known_columns, unreached_index_holds,
 }
 import ./row_keys { Duplicate, RowId, RowKeys }
 import ./row_terms {
-  Rows, admits, agree, agreement, are_matches, differ_within, dispute, grows_to, have_own_keys,
-  is_changed, is_completion, is_known, is_overwritten, is_projection, is_replaced, keep_rule,
-  key_settles_row, leaves_alone, matches, obey, project, shares, subset_admits_row,
+  Rows, admits, agree, agreement, are_columns_of, are_matches, differ_within, dispute, grows_to,
+  have_own_keys, is_changed, is_completion, is_known, is_overwritten, is_projection, keep_rule,
+  key_settles_row, matches, obey, project, shares,
 }
 import ./rules/cover { is_cover, is_same_set, origin, rules_imply_cover }
 import ./rules/dependencies {
-  Dependency, are_within, closure, closure_of, covers, determines, has_one_of, includes, is_closed,
-  is_key_list, is_minimal_key, leads_to, max_list_size, minimal_key, overlap,
+  Dependency, are_within, closure, closure_of, covers, determines, has_none_of, has_one_of,
+  includes, is_closed, is_key_list, is_minimal_key, leads_to, max_list_size, minimal_key, overlap,
 }
 
 part edits/change/change, edits/change/lemmas

@@ -1,163 +1,210 @@
-// Moves the rows that a change affects from one fact to another.
+// Keeps the indexes right when many rows are edited at once, by moving those rows from the facts
+// that they supported to those that they will. `change`, `correct`, `reassign` and `reassign_row`
+// all make a Moves, add each row to it, check it for conflicts, and only then apply it.
 
-import ../facts { Clash, Fact, Index, cells_at, described_rows_obey }
+import ../facts { Clash, Fact, Index, described_rows_obey, rules_of, unreached_index_holds }
 import ../row_keys { RowId }
-import ../row_terms { Rows, admits, agree, differ_within, is_replaced, keep_rule, obey, project }
-import ../rules/dependencies { Dependency, has_one_of }
+import ../row_terms { Rows, admits, agree, differ_within, keep_rule, obey, project }
+import ../rules/dependencies { Dependency }
 
-// What a change does to one rule's index. The two indexes here have just the changing rows, as they
+// What an edit does to one rule's index. The two indexes here have just the edited rows, as they
 // are and as they will be. So a fact is held once, however many of those rows support it.
-pub type Move<Cell: Key + Copy + Owned> {
-  pub readonly rule: Dependency,
-  leaving: Index<Cell>,
-  arriving: Index<Cell>,
+type Move<Cell: Key + Copy + Owned> { leaving: Index<Cell>, arriving: Index<Cell> }
+
+// What an edit does to each index. `rows` is the whole table, and `before` and `after` have just
+// the rows that have been added. Those only differ within `reach`.
+pub type Moves<Cell: Key + Copy + Owned> {
+  by_index: List<Move<Cell>?>,  // There's none for an index that the edit can't reach.
+  pub readonly rules: ProofOnly<List<Dependency>>,
+  pub readonly reach: ProofOnly<List<Bool>>,
+  pub readonly rows: ProofOnly<Rows<Cell>>,
   pub readonly before: ProofOnly<Rows<Cell>> = proof_only(SpecMap()),
   pub readonly after: ProofOnly<Rows<Cell>> = proof_only(SpecMap()),
 }
-  claim @leaving.rule == @rule and @leaving.describes(@before)
-  claim @arriving.rule == @rule and @arriving.describes(@after)
-
-pub fn Move.new(take rule: Dependency) -> Move<Cell> {
-  claim result.rule == rule and result.before.is_empty() and result.after.is_empty()
-
-  Move { rule, leaving: Index { rule }, arriving: Index { rule } }
-}
-
-// Notes that a row is to change from `row` to `changed`.
-pub fn Move.add(edit self, id: RowId, row: [Cell], changed: [Cell]) {
-  proved require not @before.has(id), @rule.fits(row.size), admits(@rule, @before, row)
-  proved require not @after.has(id), @rule.fits(changed.size), admits(@rule, @after, changed)
-  claim @rule == old @rule and every other: RowId {
-    if other == id {
-      @before.get(other) == row and @after.get(other) == changed
-    } else {
-      @before.get(other) == (old @before).get(other)
-        and @after.get(other) == (old @after).get(other)
-    }
-  }
-
-  @leaving.attach(id, row, @before)
-  @arriving.attach(id, changed, @after)
-  @before = proof_only(@before.with_entry(id, row))
-  @after = proof_only(@after.with_entry(id, changed))
-}
-
-// Returns an empty move for each rule that has a column that may change.
-pub fn empty_moves<Cell: Key + Copy + Owned>(
-  rules: [Dependency],
-  may_change: [Bool],
-) -> List<Move<Cell>?> {
-  proved require every rule in rules { rule.fits(may_change.size) }
-  claim are_moves(result, rules, may_change, SpecMap(), SpecMap())
-
-  rules.map(rule => empty_move<Cell>(rule, may_change))
-}
-
-fn empty_move<Cell: Key + Copy + Owned>(rule: Dependency, may_change: [Bool]) -> Move<Cell>? {
-  proved require rule.fits(may_change.size)
-  claim is_move(result, rule, may_change, SpecMap(), SpecMap())
-
-  is_affected = has_one_of(may_change, rule.determining) or has_one_of(may_change, rule.determined)
-  if is_affected { Move.new(rule) } else { none }
-}
-
-// Adds a row to each move. It fails if the row, once it's changed, contradicts an earlier one.
-pub fn add_to_moves<Cell: Key + Copy + Owned>(
-  edit moves: List<Move<Cell>?>,
-  id: RowId,
-  row: [Cell],
-  changed: [Cell],
-) fails Clash {
-  proved require row.size == changed.size and every planned in moves {
+  claim every rule in @rules { rule.fits(@reach.size) and obey(@rows, rule) }
+  claim are_edited_within(@rows, @before, @after, @reach)
+  claim @by_index.size == @rules.size and every at, planned in @by_index {
     if planned is some(move) {
-      not move.before.has(id)
-        and not move.after.has(id)
-        and move.rule.fits(row.size)
-        and admits(move.rule, move.before, row)
+      move.describes(@rules[at], @before, @after)
+    } else {
+      @rules[at].avoids(@reach)
     }
   }
 
-  claim if succeeds {
-    moves.size == old moves.size
-      and every at, planned in moves { has_added(planned, (old moves)[at], id, row, changed) }
+// `reach` says, for each column, whether the edit may alter it.
+pub fn Moves.new(
+  indexes: [Index<Cell>],
+  reach: [Bool],
+  rows: ProofOnly<Rows<Cell>>,
+) -> Moves<Cell> {
+  proved require every index in indexes { index.rule.fits(reach.size) and index.describes(rows) }
+  claim result.are_for(indexes) and result.reach == reach and identical(result.rows, rows)
+  claim result.before.is_empty() and result.after.is_empty()
+
+  prove every index in indexes { obey(rows, index.rule) } by { described_rows_obey(index, rows) }
+  Moves {
+    by_index: indexes.map(index => empty_move<Cell>(index.rule, reach)),
+    rules: proof_only(rules_of(indexes)),
+    reach: proof_only(reach),
+    rows,
+  }
+}
+
+fn empty_move<Cell: Key + Copy + Owned>(rule: Dependency, reach: [Bool]) -> Move<Cell>? {
+  proved require rule.fits(reach.size)
+  claim if result is some(move) {
+    move.describes(rule, SpecMap(), SpecMap())
+  } else {
+    rule.avoids(reach)
   }
 
-  claim if fails Clash(clash) {
-    (old moves).get(clash.rule) is some(some(move))
-      and move.is_rival(changed, clash.row, clash.column)
+  if rule.touches(reach) {
+    Move { leaving: Index { rule }, arriving: Index { rule } }
+  } else {
+    none
+  }
+}
+
+// Notes that a row is to become `edited`, which mustn't contradict a row that's been added.
+pub fn Moves.add(edit self, id: RowId, row: [Cell], edited: [Cell]) {
+  proved require @rows.get(id) == row, not @after.has(id)
+  proved require differ_within(row, edited, @reach), @admit(edited)
+  claim @rules == old @rules and @reach == old @reach and identical(@rows, old @rows)
+  claim @after.get(id) == edited
+  claim every other: RowId { other == id or @after.get(other) == (old @after).get(other) }
+
+  prove every rule in @rules { admits(rule, @before, row) } by {
+    subset_admits_row(@rows, @before, id, rule)
   }
 
-  for rule, edit planned in moves {
-    invariant moves.size == old moves.size and every at, other in moves {
-      if at < rule {
-        has_added(other, (old moves)[at], id, row, changed)
+  for next, edit planned in @by_index {
+    invariant @by_index.size == @rules.size and every at, other in @by_index {
+      if other is some(move) {
+        if at < next {
+          move.describes(@rules[at], @before.with_entry(id, row), @after.with_entry(id, edited))
+        } else {
+          move.describes(@rules[at], @before, @after) and admits(@rules[at], @after, edited)
+        }
       } else {
-        identical(other, (old moves)[at])
+        @rules[at].avoids(@reach)
       }
     }
 
     if edit planned is some(move) {
-      if move.rival(changed) is some((other, column)) { fail Clash { rule, row: other, column } }
-      move.add(id, row, changed)
+      move.leaving.attach(id, row, @before)
+      move.arriving.attach(id, edited, @after)
+    }
+  }
+
+  @before = proof_only(@before.with_entry(id, row))
+  @after = proof_only(@after.with_entry(id, edited))
+}
+
+// Fails if an edited row would contradict one that's been added.
+pub fn Moves.check_against_added(self, edited: [Cell]) fails Clash {
+  proved require edited.size == @reach.size
+  claim if succeeds { @admit(edited) }
+  claim if fails Clash(clash) { clash.rules_out(@rules, @after, edited) }
+
+  for rule, planned in @by_index {
+    invariant every at in 0..rule { @by_index[at] is none or admits(@rules[at], @after, edited) }
+
+    move = planned else continue
+    if move.arriving.conflict_with(edited, @after) is some((row, column)) {
+      fail Clash { rule, row, column }
     }
   }
 }
 
-// Looks for a row in this move that another changed row would contradict. Returns it with the
-// column where they differ.
-fn Move.rival(self, changed: [Cell]) -> (RowId, Size)? {
-  proved require @rule.fits(changed.size)
-  claim if result is some((id, column)) {
-    @is_rival(changed, id, column)
-  } else {
-    admits(@rule, @after, changed)
+// Fails if a row that's been added would contradict one that isn't edited.
+pub fn Moves.check_against_unedited(self, indexes: [Index<Cell>]) fails Clash {
+  proved require @are_for(indexes)
+  claim if succeeds {
+    every rule in @rules { unedited_rows_admit(rule, @rows, @after) }
   }
 
-  fact = try @arriving.facts.get(cells_at(changed, @rule.determining))
-  for at, column in @rule.determined {
-    if fact.cells[at] != changed[column] { return (fact.rows.key_at(0), column) }
+  claim if fails Clash(clash) {
+    not @after.has(clash.row) and any _, edited in @after { clash.rules_out(@rules, @rows, edited) }
   }
 
-  none
+  for rule, index in indexes {
+    invariant every at in 0..rule { unedited_rows_admit(@rules[at], @rows, @after) }
+
+    move = @by_index[rule] else {
+      proof unreached_rule_is_kept(index.rule, @rows, @before, @after, @reach)
+      continue
+    }
+
+    if move.conflict_with_unedited(index, @rows, @before, @after) is some((row, column)) {
+      fail Clash { rule, row, column }
+    }
+  }
 }
 
-// Looks for a row that isn't changing, and that one of the changed rows would contradict under this
+// Brings each index up to date. `edited` is the whole table as the edit leaves it.
+pub fn Moves.apply(self, edit indexes: List<Index<Cell>>, edited: ProofOnly<Rows<Cell>>) {
+  proved require @are_for(indexes), @lead_to(edited), every rule in @rules { obey(edited, rule) }
+  claim indexes.size == old indexes.size and every at, index in indexes {
+    index.rule == (old indexes)[at].rule and index.describes(edited)
+  }
+
+  for next, edit index in indexes {
+    invariant indexes.size == @rules.size and every at, other in indexes {
+      other.rule == @rules[at]
+        and if at < next { other.describes(edited) } else { other.describes(@rows) }
+    }
+
+    if @by_index[next] is some(move) {
+      move.apply(edit index, @rows, edited, @before, @after)
+    } else {
+      proof unreached_index_holds(index, @rows, edited, @reach)
+    }
+  }
+}
+
+// Looks for a row that isn't edited, and that one of the edited rows would contradict under this
 // rule. Returns it with the column where they differ.
-pub fn Move.objection(self, index: Index<Cell>, rows: ProofOnly<Rows<Cell>>) -> (RowId, Size)? {
-  proved require index.rule == @rule, index.describes(rows)
-  proved require every id, row in @before { rows.get(id) == row }
+fn Move.conflict_with_unedited(
+  self,
+  index: Index<Cell>,
+  rows: ProofOnly<Rows<Cell>>,
+  before: ProofOnly<Rows<Cell>>,
+  after: ProofOnly<Rows<Cell>>,
+) -> (RowId, Size)? {
+  proved require @describes(index.rule, before, after), index.describes(rows)
+  proved require every id, row in before { rows.get(id) == row }
   claim if result is none {
-    every _, row in @after {
-      every id, other in rows { @before.has(id) or keep_rule(row, other, @rule) }
+    every _, row in after {
+      every id, other in rows { before.has(id) or keep_rule(row, other, index.rule) }
     }
   }
 
   claim if result is some((id, column)) {
     rows.get(id) is some(other)
-      and not @before.has(id)
-      and @rule.determined.has(column)
-      and any _, row in @after {
-        agree(row, other, @rule.determining) and row[column] != other[column]
+      and not before.has(id)
+      and index.rule.determined.has(column)
+      and any _, row in after {
+        agree(row, other, index.rule.determining) and row[column] != other[column]
       }
   }
 
   for determining, new in @arriving.facts {
     invariant every key, done in @arriving.facts {
       if not _rest.has(key) and index.facts.get(key) is some(fact) {
-        fact.cells == done.cells or every id in fact.rows { @before.has(id) }
+        fact.cells == done.cells or every id in fact.rows { before.has(id) }
       }
     }
 
     fact = index.facts.get(determining) else continue
-    spec witness = @after[new.rows.key_at(0)]
-    prove new.cells == project(witness, @rule.determined)
-      and determining == project(witness, @rule.determining)
-    prove fact.cells == project(rows[fact.rows.key_at(0)], @rule.determined)
+    spec witness = after[new.rows.key_at(0)]
+    prove new.cells == project(witness, index.rule.determined)
+      and determining == project(witness, index.rule.determining)
+    prove fact.cells == project(rows[fact.rows.key_at(0)], index.rule.determined)
     at = first_difference(fact.cells, new.cells) else continue
-    prove every id in fact.rows { @before.has(id) == lists(@leaving, determining, id) }
+    prove every id in fact.rows { before.has(id) == lists(@leaving, determining, id) }
     id = first_to_stay(fact, @leaving.facts.get(determining)) else continue
-    column = @rule.determined[at]
-    prove agree(witness, rows[id], @rule.determining) and witness[column] != rows[id][column]
+    column = index.rule.determined[at]
+    prove agree(witness, rows[id], index.rule.determining) and witness[column] != rows[id][column]
     return (id, column)
   }
 
@@ -190,37 +237,22 @@ fn first_to_stay<Cell: Key + Copy + Owned>(fact: Fact<Cell>, leaving: read Fact<
   none
 }
 
-// Carries out each index's move, if it has one. With this loop in Store.change_rows, a program that
-// adds the package can't prove that a change never panics (test/importer.sh).
-pub fn apply_moves<Cell: Key + Copy + Owned>(
-  moves: [Move<Cell>?],
-  edit indexes: List<Index<Cell>>,
-  rows: ProofOnly<Rows<Cell>>,
-  changed: ProofOnly<Rows<Cell>>,
-) {
-  proved require can_apply_all(moves, indexes, rows, changed)
-  claim indexes.size == old indexes.size and every at, index in indexes {
-    index.rule == (old indexes)[at].rule and index.describes(changed)
-  }
-
-  for next, edit index in indexes {
-    if moves[next] is some(move) { move.apply(edit index, rows, changed) }
-  }
-}
-
 // Moves the rows from the facts that they supported to those that they support now.
 fn Move.apply(
   self,
   edit index: Index<Cell>,
   rows: ProofOnly<Rows<Cell>>,
-  changed: ProofOnly<Rows<Cell>>,
+  edited: ProofOnly<Rows<Cell>>,
+  before: ProofOnly<Rows<Cell>>,
+  after: ProofOnly<Rows<Cell>>,
 ) {
-  proved require @can_apply(index, rows, changed)
-  claim index.rule == @rule and index.describes(changed)
+  proved require @describes(index.rule, before, after), index.describes(rows)
+  proved require obey(edited, index.rule), is_replaced(rows, edited, before, after)
+  claim index.rule == @leaving.rule and index.describes(edited)
 
   // The old facts have to be gone before the new ones can take their place.
   for determining, fact in @leaving.facts {
-    invariant index.rule == @rule and is_sound(index, rows)
+    invariant index.rule == @leaving.rule and is_sound(index, rows)
     invariant every key: List<Cell> {
       every id: RowId {
         lists(index, key, id)
@@ -233,21 +265,21 @@ fn Move.apply(
   }
 
   prove every key, fact in index.facts {
-    every id in fact.rows { lists(index, key, id) and not @before.has(id) }
+    every id in fact.rows { lists(index, key, id) and not before.has(id) }
   }
 
-  prove every id, row in changed {
-    @after.has(id) or lists(index, project(row, @rule.determining), id)
+  prove every id, row in edited {
+    after.has(id) or lists(index, project(row, @leaving.rule.determining), id)
   }
 
   for determining, fact in @arriving.facts {
-    invariant index.rule == @rule and is_sound(index, changed)
-    invariant every id, row in changed {
-      lists(index, project(row, @rule.determining), id)
-        or (@after.has(id) and _rest.has(project(row, @rule.determining)))
+    invariant index.rule == @leaving.rule and is_sound(index, edited)
+    invariant every id, row in edited {
+      lists(index, project(row, @leaving.rule.determining), id)
+        or (after.has(id) and _rest.has(project(row, @leaving.rule.determining)))
     }
 
-    support(edit index, determining, fact, changed)
+    support(edit index, determining, fact, edited)
   }
 }
 
@@ -304,100 +336,75 @@ fn support<Cell: Key + Copy + Owned>(
 
 // The claims are written in these terms.
 
-// Whether this move has just these rows, as they are in `rows` and in `changed`.
-pub spec fn Move.has_just(self, ids: [RowId], rows: Rows<Cell>, changed: Rows<Cell>) -> Bool {
+// Whether these are the indexes that the moves were made for, as they were then.
+pub spec fn Moves.are_for(self, indexes: [Index<Cell>]) -> Bool {
+  indexes.size == @rules.size
+    and every at, index in indexes { index.rule == @rules[at] and index.describes(@rows) }
+}
+
+pub spec fn Moves.start_from(self, rules: [Dependency], rows: Rows<Cell>) -> Bool {
+  @rules == rules and identical(@rows, rows)
+}
+
+// Whether `edited` is the whole table, with just the added rows edited.
+pub spec fn Moves.lead_to(self, edited: Rows<Cell>) -> Bool {
+  is_replaced(@rows, edited, @before, @after)
+}
+
+// Whether an edited row keeps each rule that the edit reaches with the rows that have been added.
+pub spec fn Moves.admit(self, edited: [Cell]) -> Bool {
+  every at, planned in @by_index { planned is none or admits(@rules[at], @after, edited) }
+}
+
+// Whether this moves just these rows, under this rule.
+spec fn Move.describes(self, rule: Dependency, before: Rows<Cell>, after: Rows<Cell>) -> Bool {
+  @leaving.rule == rule
+    and @leaving.describes(before)
+    and @arriving.rule == rule
+    and @arriving.describes(after)
+}
+
+// Whether `before` has some of these rows, and `after` has the same ones, altered only in `reach`.
+spec fn are_edited_within<Cell: Key>(
+  rows: Rows<Cell>,
+  before: Rows<Cell>,
+  after: Rows<Cell>,
+  reach: [Bool],
+) -> Bool {
   every id: RowId {
-    if ids.has(id) {
-      @before.get(id) == rows.get(id) and @after.get(id) == changed.get(id)
+    if before.get(id) is some(row) {
+      rows.get(id) == row and after.get(id) is some(edited) and differ_within(row, edited, reach)
     } else {
-      not @before.has(id) and not @after.has(id)
+      not after.has(id)
     }
   }
 }
 
-// Whether this move has all the rows that change, and the change keeps the index's rule.
-pub spec fn Move.can_apply(
-  self,
-  index: Index<Cell>,
+// Whether `edited` is `rows` with those in `before` replaced by those in `after`.
+spec fn is_replaced<Cell: Key>(
   rows: Rows<Cell>,
-  changed: Rows<Cell>,
+  edited: Rows<Cell>,
+  before: Rows<Cell>,
+  after: Rows<Cell>,
 ) -> Bool {
-  index.rule == @rule
-    and index.describes(rows)
-    and obey(changed, @rule)
-    and is_replaced(rows, changed, @before, @after)
-}
-
-// Whether each index either has such a move, or needs none.
-pub spec fn can_apply_all<Cell: Key + Copy + Owned>(
-  moves: [Move<Cell>?],
-  indexes: [Index<Cell>],
-  rows: Rows<Cell>,
-  changed: Rows<Cell>,
-) -> Bool {
-  moves.size == indexes.size and every at, index in indexes {
-    if moves[at] is some(move) {
-      move.can_apply(index, rows, changed)
+  every id: RowId {
+    if before.has(id) {
+      after.has(id) and before.get(id) == rows.get(id) and after.get(id) == edited.get(id)
     } else {
-      index.describes(changed)
+      not after.has(id) and rows.get(id) == edited.get(id)
     }
   }
 }
 
-// Whether this moves just these rows under a rule, or else none of the rule's columns may change.
-pub spec fn is_move<Cell: Key + Copy + Owned>(
-  planned: Move<Cell>?,
+// Whether each row in `after` keeps a rule with each of `rows` that isn't edited.
+pub spec fn unedited_rows_admit<Cell: Key>(
   rule: Dependency,
-  may_change: [Bool],
-  before: Rows<Cell>,
+  rows: Rows<Cell>,
   after: Rows<Cell>,
 ) -> Bool {
-  if planned is some(move) {
-    move.rule == rule and every id: RowId {
-      move.before.get(id) == before.get(id) and move.after.get(id) == after.get(id)
-    }
-  } else {
-    (every column in rule.determining { may_change.get(column) == false })
-      and every column in rule.determined { may_change.get(column) == false }
+  every _, row in after {
+    every id, other in rows { after.has(id) or keep_rule(row, other, rule) }
   }
-}
-
-pub spec fn are_moves<Cell: Key + Copy + Owned>(
-  moves: [Move<Cell>?],
-  rules: [Dependency],
-  may_change: [Bool],
-  before: Rows<Cell>,
-  after: Rows<Cell>,
-) -> Bool {
-  moves.size == rules.size
-    and every at, rule in rules { is_move(moves[at], rule, may_change, before, after) }
-}
-
-// Whether a move, if there is one, is an earlier one with this row added.
-pub spec fn has_added<Cell: Key + Copy + Owned>(
-  planned: Move<Cell>?,
-  earlier: Move<Cell>?,
-  id: RowId,
-  row: [Cell],
-  changed: [Cell],
-) -> Bool {
-  was = earlier else return planned is none
-  planned is some(move) and move.rule == was.rule and every other: RowId {
-    if other == id {
-      move.before.get(other) == row and move.after.get(other) == changed
-    } else {
-      move.before.get(other) == was.before.get(other)
-        and move.after.get(other) == was.after.get(other)
-    }
-  }
-}
-
-// Whether a changed row would break the rule with one in this move, in this column.
-pub spec fn Move.is_rival(self, changed: [Cell], id: RowId, column: Size) -> Bool {
-  @after.get(id) is some(other)
-    and @rule.determined.has(column)
-    and agree(changed, other, @rule.determining)
-    and changed.get(column) != other.get(column)
 }
 
 spec fn lists<Cell: Key + Copy + Owned>(
@@ -427,38 +434,25 @@ spec fn is_supported<Cell: Key + Copy + Owned>(
   }
 }
 
-// The changed rows keep a rule with each other, so it's enough that they keep it with the rest.
-pub proof fn move_keeps_rule<Cell: Key + Copy + Owned>(
-  planned: Move<Cell>?,
-  index: Index<Cell>,
-  may_change: [Bool],
-  rows: Rows<Cell>,
-  changed: Rows<Cell>,
-  before: Rows<Cell>,
-  after: Rows<Cell>,
+// The edited rows keep each rule with each other, so it's enough that they keep it with the rest.
+pub proof fn moves_keep_rules<Cell: Key + Copy + Owned>(
+  moves: Moves<Cell>,
+  indexes: [Index<Cell>],
+  edited: Rows<Cell>,
 ) {
-  require index.describes(rows), is_replaced(rows, changed, before, after)
-  require is_move(planned, index.rule, may_change, before, after)
-  require every id, row in after {
-    differ_within(rows[id], row, may_change)
-      and every kept, other in rows { before.has(kept) or keep_rule(row, other, index.rule) }
-  }
-
-  claim obey(changed, index.rule)
-  claim if planned is some(move) {
-    move.can_apply(index, rows, changed)
-  } else {
-    index.describes(changed)
-  }
-
-  if planned is some(move) {
-    replaced_rows_obey(rows, changed, move.before, move.after, index.rule)
-  } else {
-    described_rows_obey(index, changed)
+  require moves.are_for(indexes), moves.lead_to(edited)
+  require every rule in moves.rules { unedited_rows_admit(rule, moves.rows, moves.after) }
+  claim every at, rule in moves.rules { obey(edited, rule) } by {
+    if moves.by_index[at] is some(move) {
+      described_rows_obey(move.arriving, moves.after)
+      replaced_rows_obey(moves.rows, edited, moves.before, moves.after, rule)
+    } else {
+      unreached_index_holds(indexes[at], moves.rows, edited, moves.reach)
+      described_rows_obey(indexes[at], edited)
+    }
   }
 }
 
-// The new rows keep the rule with each other, so it's enough that they keep it with the rest.
 proof fn replaced_rows_obey<Cell: Key>(
   rows: Rows<Cell>,
   changed: Rows<Cell>,
@@ -472,4 +466,25 @@ proof fn replaced_rows_obey<Cell: Key>(
   }
 
   claim obey(changed, rule)
+}
+
+proof fn unreached_rule_is_kept<Cell: Key>(
+  rule: Dependency,
+  rows: Rows<Cell>,
+  before: Rows<Cell>,
+  after: Rows<Cell>,
+  reach: [Bool],
+) {
+  require obey(rows, rule), are_edited_within(rows, before, after, reach), rule.avoids(reach)
+  claim unedited_rows_admit(rule, rows, after)
+}
+
+proof fn subset_admits_row<Cell: Key>(
+  rows: Rows<Cell>,
+  subset: Rows<Cell>,
+  id: RowId,
+  rule: Dependency,
+) {
+  require obey(rows, rule), rows.has(id), every other, row in subset { rows.get(other) == row }
+  claim admits(rule, subset, rows[id])
 }

@@ -5,36 +5,36 @@
 pub data Dependency { determining: List<Size>, determined: List<Size> }
 
 // Returns the given columns, along with all that they determine, directly or through other columns.
-pub fn closure(dependencies: [Dependency], given: [Bool]) -> List<Bool> {
+pub fn closure(dependencies: [Dependency], take given: List<Bool>) -> List<Bool> {
   proved require every dependency in dependencies { dependency.fits(given.size) }
   claim never panics
   claim terminates
 
   // The result is the smallest closed set that includes the given columns.
-  claim includes(result, given) and is_closed(dependencies, result)
+  claim includes(result, old given) and is_closed(dependencies, result)
   claim every other: List<Bool> {
-    if includes(other, given) and is_closed(dependencies, other) { includes(other, result) }
+    if includes(other, old given) and is_closed(dependencies, other) { includes(other, result) }
   }
 
   spread(dependencies, given, none)
 }
 
 // Returns the closure, or just a part of it if that has the `goal` column.
-pub fn spread(dependencies: [Dependency], given: [Bool], goal: Size?) -> List<Bool> {
+pub fn spread(dependencies: [Dependency], take given: List<Bool>, goal: Size?) -> List<Bool> {
   proved require every dependency in dependencies { dependency.fits(given.size) }
   proved require if goal is some(column) { column < given.size }
   claim never panics
   claim terminates
-  claim includes(result, given)
+  claim includes(result, old given)
   claim is_closed(dependencies, result) or (goal is some(column) and result.get(column) == true)
   claim every other: List<Bool> {
-    if includes(other, given) and is_closed(dependencies, other) { includes(other, result) }
+    if includes(other, old given) and is_closed(dependencies, other) { includes(other, result) }
   }
 
   // Making a table takes a closure for each column. So after its first try, a rule is only tried
   // again when one of its own determining columns becomes known.
   users = users_by_column(dependencies, given.size)
-  var known = copy given, to_try = List<Size>.filled_by(dependencies.size, at => at)
+  var known = given, to_try = List<Size>.filled_by(dependencies.size, at => at)
   while to_try.pop() is some(next) {
     decreases (known.count_of(false), to_try.size)
     invariant are_within(to_try, dependencies.size)
@@ -144,6 +144,15 @@ pub fn has_one_of(set: [Bool], columns: [Size]) -> Bool {
   columns.any(column => set[column])
 }
 
+// Says whether this has any column of a set, on either side.
+pub fn Dependency.touches(self, set: [Bool]) -> Bool {
+  proved require @fits(set.size)
+  claim never panics
+  claim result != @avoids(set)
+
+  has_one_of(set, @determining) or has_one_of(set, @determined)
+}
+
 // The claims are written in these terms.
 
 pub spec fn are_within(columns: [Size], width: Int) -> Bool {
@@ -156,6 +165,14 @@ pub spec fn Dependency.fits(self, width: Int) -> Bool {
 
 pub spec fn covers(set: [Bool], columns: [Size]) -> Bool {
   every column in columns { column < set.size and set[column] }
+}
+
+pub spec fn has_none_of(set: [Bool], columns: [Size]) -> Bool {
+  every column in columns { column < set.size and not set[column] }
+}
+
+pub spec fn Dependency.avoids(self, set: [Bool]) -> Bool {
+  has_none_of(set, @determining) and has_none_of(set, @determined)
 }
 
 pub spec fn includes(set: [Bool], subset: [Bool]) -> Bool {

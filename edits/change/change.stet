@@ -20,15 +20,18 @@ pub fn Store.change(edit self, wanted: [Cell?], new: [Cell?]) -> Size fails Clas
   claim if fails NotAChange(reason) { (old self).is_true(reason, wanted, new) }
 
   // A fact that's stored in one place is changed there, without a visit to its rows.
-  claim if any rule in 0..old @rules.size { (old self).is_sole_fact(rule, wanted, new) } {
+  claim if any rule in 0..old @rules.size {
+    (old self).is_sole_fact(rule, wanted, new.map(cell => cell is not none))
+  } {
     Store.change_rows never called
   }
 
   @check_determined(wanted, new)
-  (rule, determining) = @sole_fact(wanted, new) else return @change_rows(wanted, new)
+  reach = known_columns(new)
+  (rule, determining) = @sole_fact(wanted, reach) else return @change_rows(wanted, new, reach)
   changed: ProofOnly<Rows<Cell>> = proof_only(with_change(@whole, wanted, new))
   prove every at, index in @indexes { at == rule or index.describes(changed) } by {
-    if at != rule { unaffected_index_holds(index, @whole, changed, wanted, new) }
+    if at != rule { unreached_index_holds(index, @whole, changed, reach) }
   }
 
   prove if @indexes[rule].facts.get(determining) is some(fact) {
@@ -48,12 +51,12 @@ fn Store.check_determined(self, wanted: [Cell?], new: [Cell?]) fails NotAChange 
     is_one_fact(@whole, wanted, new) and @is_a_change(wanted, new)
   }
 
-  given = wanted.map(cell => cell is not none)
-  determined = closure(@rules, given)
+  determined = closure(@rules, known_columns(wanted))
   for column, cell in new {
     if cell is not none and not determined[column] { fail :not_determined(column) }
   }
 
+  spec given = wanted.map(cell => cell is not none)
   prove every _, a in @whole {
     every _, b in @whole {
       if matches(a, wanted) and matches(b, wanted) {
@@ -65,16 +68,16 @@ fn Store.check_determined(self, wanted: [Cell?], new: [Cell?]) fails NotAChange 
 
 // If a change is to just one fact, and its columns are stored nowhere else, no row has to be
 // visited and none can object. Returns that fact's rule and its determining cells.
-fn Store.sole_fact(self, wanted: [Cell?], new: [Cell?]) -> (Size, List<Cell>)? {
-  proved require wanted.size == @width, new.size == @width
-  claim (result is not none) == any rule in 0..@rules.size { @is_sole_fact(rule, wanted, new) }
+fn Store.sole_fact(self, wanted: [Cell?], reach: [Bool]) -> (Size, List<Cell>)? {
+  proved require wanted.size == @width, reach.size == @width
+  claim (result is not none) == any rule in 0..@rules.size { @is_sole_fact(rule, wanted, reach) }
   claim if result is some((rule, determining)) {
-    @is_sole_fact(rule, wanted, new)
+    @is_sole_fact(rule, wanted, reach)
       and is_projection(determining, wanted, @rules[rule].determining)
   }
 
-  if has_any(new, @key_columns) { return none }
-  rule = try @sole_rule(new)
+  if has_one_of(reach, @key_columns) { return none }
+  rule = try @sole_rule(reach)
 
   // Any other wanted cell might pick only some of the fact's rows.
   columns = @indexes[rule].rule.determining
@@ -85,22 +88,22 @@ fn Store.sole_fact(self, wanted: [Cell?], new: [Cell?]) -> (Size, List<Cell>)? {
   (rule, try known_cells_at(wanted, columns))
 }
 
-// Returns the position of the rule that uses a column of `new`, if there's just one.
-fn Store.sole_rule(self, new: [Cell?]) -> Size? {
-  proved require new.size == @width
+// Returns the position of the rule that has a column of `reach`, if there's just one.
+fn Store.sole_rule(self, reach: [Bool]) -> Size? {
+  proved require reach.size == @width
   claim if result is some(rule) {
-    @is_sole_rule(rule, new)
+    @is_sole_rule(rule, reach)
   } else {
-    every rule in 0..@rules.size { not @is_sole_rule(rule, new) }
+    every rule in 0..@rules.size { not @is_sole_rule(rule, reach) }
   }
 
-  // If a closure calls `affects`, an importer's proof can fail (slow/changing_cells.sh).
+  // If a closure calls `touches`, an importer's proof can fail (slow/changing_cells.sh).
   var found: Size? = none
   for at, index in @indexes {
     invariant if found is some(rule) { rule < at }
-    invariant every done in 0..at { (found == done) != spares(new, @rules[done]) }
+    invariant every done in 0..at { (found == done) != @rules[done].avoids(reach) }
 
-    if not affects(new, index.rule) { continue }
+    if not index.rule.touches(reach) { continue }
     if found is not none { return none }
     found = at
   }
@@ -108,8 +111,10 @@ fn Store.sole_rule(self, new: [Cell?]) -> Size? {
   found
 }
 
-fn Store.change_rows(edit self, wanted: [Cell?], new: [Cell?]) -> Size fails Clash | NotAChange {
+fn Store.change_rows(edit self, wanted: [Cell?], new: [Cell?], reach: [Bool]) -> Size
+    fails Clash | NotAChange {
   proved require wanted.size == @width, is_one_fact(@whole, wanted, new), are_apart(wanted, new)
+  proved require are_columns_of(reach, new)
   claim if fails { identical(self, old self) } else { is_changed(old @whole, @whole, wanted, new) }
   claim if succeeds { result > 0 and is_match_count(result, old @whole, wanted) }
   claim if fails Clash(clash) { clash.objects(old @rules, old @whole, wanted, new) }
@@ -119,39 +124,20 @@ fn Store.change_rows(edit self, wanted: [Cell?], new: [Cell?]) -> Size fails Cla
   ids = @find(wanted)
   if ids.is_empty() { fail NotAChange.unknown_fact }
   changed: ProofOnly<Rows<Cell>> = proof_only(with_change(@whole, wanted, new))
-  prove every rule in @rules {
-    keep_together(ids, @whole, rule) and keep_together(ids, changed, rule)
-  } by {
+  prove every rule in @rules { keep_together(ids, changed, rule) } by {
     changed_rows_keep_together(ids, @whole, changed, wanted, new, rule)
   }
 
-  moves = @plan(ids, new, changed)
-
-  // These rows all had the same cells in the changed columns, since `wanted` determines those. So
-  // they can't come to contradict or equal each other, and only the other rows can object.
-  for rule, index in @indexes {
-    // The rules that raised no objection hold after the change.
-    invariant every at in 0..rule { obey(changed, @rules[at]) }
-
-    if moves[rule] is some(move) and move.objection(index, @whole) is some((row, column)) {
-      fail Clash { rule, row, column }
-    }
-
-    proof described_rows_obey(index, @whole)
-    proof change_keeps_rule(@whole, changed, wanted, new, index.rule)
-  }
-
+  moves = @plan_change(ids, new, reach, changed)
+  moves.check_against_unedited(@indexes)
+  proof moves_keep_rules(moves, @indexes, changed)
   prove are_free(@rows, changed, @key_columns) by {
     rows_have_own_keys(self)
     changed_keys_are_free(@whole, changed, wanted, new, @rules, @key_columns)
   }
 
-  prove every at, index in @indexes { moves[at] is not none or index.describes(changed) } by {
-    if moves[at] is none { unaffected_index_holds(index, @whole, changed, wanted, new) }
-  }
-
-  apply_moves(moves, edit @indexes, @whole, changed)
-  if has_any(new, @key_columns) {
+  moves.apply(edit @indexes, changed)
+  if has_one_of(reach, @key_columns) {
     replace_keys(edit @rows, ids, new, @key_columns, @whole, changed)
   }
 
@@ -161,41 +147,33 @@ fn Store.change_rows(edit self, wanted: [Cell?], new: [Cell?]) -> Size fails Cla
 
 // Works out what it would do to each index to put the cells of `new` in these rows. It reads them
 // one at a time, since whole rows repeat the facts that they share.
-fn Store.plan(
+fn Store.plan_change(
   self,
   ids: [RowId],
   new: [Cell?],
+  reach: [Bool],
   changed: ProofOnly<Rows<Cell>>,
-) -> List<Move<Cell>?> {
-  proved require new.size == @width, ids.all_distinct(id => id)
+) -> Moves<Cell> {
+  proved require new.size == @width, are_columns_of(reach, new), ids.all_distinct(id => id)
   proved require are_overwritten(ids, @whole, changed, new)
-  proved require every rule in @rules {
-    keep_together(ids, @whole, rule) and keep_together(ids, changed, rule)
+  proved require every rule in @rules { keep_together(ids, changed, rule) }
+  claim result.start_from(@rules, @whole)
+  claim every id: RowId {
+    result.after.get(id) == if ids.has(id) { changed.get(id) } else { none }
   }
 
-  claim result.size == @rules.size
-    and every at, rule in @rules { is_planned(result[at], rule, ids, new, @whole, changed) }
-
-  var moves = empty_moves<Cell>(@rules, new.map(cell => cell is not none))
+  var moves = Moves.new(@indexes, reach, @whole)
   for done, id in ids {
-    invariant moves.size == @rules.size and every at, rule in @rules {
-      is_planned(moves[at], rule, ids[..done], new, @whole, changed)
+    invariant moves.start_from(@rules, @whole) and moves.reach == reach
+    invariant every other: RowId {
+      moves.after.get(other) == if ids[..done].has(other) { changed.get(other) } else { none }
     }
 
     row = @get(id) else panic("a row that was found is there")
     after = overwritten(row, new)
     prove changed.get(id) == after and not ids[..done].has(id)
-    for next, edit planned in moves {
-      invariant moves.size == @rules.size and every at, rule in @rules {
-        if at < next {
-          is_planned(moves[at], rule, ids[..done + 1], new, @whole, changed)
-        } else {
-          is_planned(moves[at], rule, ids[..done], new, @whole, changed)
-        }
-      }
-
-      if edit planned is some(move) { move.add(id, row, after) }
-    }
+    prove every rule in @rules { admits(rule, moves.after, after) }
+    moves.add(id, row, after)
   }
 
   moves
@@ -236,20 +214,6 @@ fn replace_keys<Cell: Key + Copy + Owned>(
     prove new_key == project(changed[id], columns)
     keys.replace_key(id, new_key)
   }
-}
-
-fn has_any<Cell>(partial: [Cell?], columns: [Size]) -> Bool {
-  proved require are_within(columns, partial.size)
-  claim never panics
-
-  columns.any(column => partial[column] is not none)
-}
-
-fn affects<Cell>(new: [Cell?], rule: Dependency) -> Bool {
-  proved require rule.fits(new.size)
-  claim result != spares(new, rule)
-
-  has_any(new, rule.determining) or has_any(new, rule.determined)
 }
 
 fn overwritten<Cell: Key + Copy + Owned>(row: [Cell], new: [Cell?]) -> List<Cell> {

@@ -19,36 +19,16 @@ pub spec fn Store.is_true(self, reason: NotAChange, wanted: [Cell?], new: [Cell?
 }
 
 // Whether `wanted` has just this rule's determining columns, and neither the key nor any other rule
-// uses a column of `new`.
-pub spec fn Store.is_sole_fact(self, at: Int, wanted: [Cell?], new: [Cell?]) -> Bool {
-  @is_sole_rule(at, new)
+// has a column of `reach`.
+pub spec fn Store.is_sole_fact(self, at: Int, wanted: [Cell?], reach: [Bool]) -> Bool {
+  @is_sole_rule(at, reach)
     and (every column, cell in wanted { (cell is not none) == @rules[at].determining.has(column) })
-    and leaves_alone(new, @key_columns)
+    and has_none_of(reach, @key_columns)
 }
 
-// Whether this rule uses a column of `new`, and no other does.
-spec fn Store.is_sole_rule(self, at: Int, new: [Cell?]) -> Bool {
-  0 <= at < @rules.size and every other, rule in @rules { (other != at) == spares(new, rule) }
-}
-
-spec fn spares<Cell>(new: [Cell?], rule: Dependency) -> Bool {
-  leaves_alone(new, rule.determining) and leaves_alone(new, rule.determined)
-}
-
-// Whether this moves just these rows under a rule, or else `new` has none of the rule's columns.
-spec fn is_planned<Cell: Key + Copy + Owned>(
-  planned: Move<Cell>?,
-  rule: Dependency,
-  ids: [RowId],
-  new: [Cell?],
-  rows: Rows<Cell>,
-  changed: Rows<Cell>,
-) -> Bool {
-  if planned is some(move) {
-    move.rule == rule and move.has_just(ids, rows, changed)
-  } else {
-    leaves_alone(new, rule.determining) and leaves_alone(new, rule.determined)
-  }
+// Whether this rule has a column of `reach`, and no other does.
+spec fn Store.is_sole_rule(self, at: Int, reach: [Bool]) -> Bool {
+  0 <= at < @rules.size and every other, rule in @rules { (other != at) == rule.avoids(reach) }
 }
 
 // Whether no other row has the key that one of these rows is to get, or is to get it too.
@@ -153,30 +133,7 @@ proof fn changed_rows_keep_together<Cell: Key>(
 ) {
   require obey(before, rule), is_one_fact(before, wanted, new), rule.fits(new.size)
   require are_matches(ids, before, wanted), are_overwritten(ids, before, after, new)
-  claim keep_together(ids, before, rule) and keep_together(ids, after, rule)
-}
-
-// The changed rows can't come to contradict each other, so it's enough that no other row objects.
-proof fn change_keeps_rule<Cell: Key>(
-  before: Rows<Cell>,
-  after: Rows<Cell>,
-  wanted: [Cell?],
-  new: [Cell?],
-  rule: Dependency,
-) {
-  require obey(before, rule),
-    is_changed(before, after, wanted, new),
-    is_one_fact(before, wanted, new)
-  require rule.fits(new.size)
-  require every id, a in before {
-    every _, b in before {
-      if matches(a, wanted) and not matches(b, wanted) {
-        after.get(id) is some(changed) and keep_rule(changed, b, rule)
-      }
-    }
-  }
-
-  claim obey(after, rule)
+  claim keep_together(ids, after, rule)
 }
 
 // A changed row's key is one that no other row has, before the change or after it. So the keys can
@@ -210,16 +167,4 @@ proof fn changed_keys_are_free<Cell: Key>(
   } by {
     key_settles_row(after[a], after[b], rules, key)
   }
-}
-
-proof fn unaffected_index_holds<Cell: Key + Copy + Owned>(
-  index: Index<Cell>,
-  before: Rows<Cell>,
-  after: Rows<Cell>,
-  wanted: [Cell?],
-  new: [Cell?],
-) {
-  require index.describes(before), is_changed(before, after, wanted, new)
-  require leaves_alone(new, index.rule.determining), leaves_alone(new, index.rule.determined)
-  claim index.describes(after)
 }

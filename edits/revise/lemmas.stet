@@ -68,17 +68,11 @@ spec fn Store.is_guide(self, guide: Guide<Cell>, revision: Revision<Cell>) -> Bo
   revision.spreads_by(guide.blanking) and @are_overturned(guide.overturned, revision)
 }
 
-// Whether a picked row may become `after`, as far as the unpicked rows and the reach go.
-spec fn Store.is_harmless(
-  self,
-  revision: Revision<Cell>,
-  reach: [Bool],
-  row: [Cell],
-  after: [Cell],
-) -> Bool {
+// Whether a picked row may become `after`, as far as the unpicked rows go.
+spec fn Store.is_harmless(self, revision: Revision<Cell>, after: [Cell]) -> Bool {
   opaque
 
-  differ_within(row, after, reach) and every rule in @rules {
+  every rule in @rules {
     every id, other in @whole { revision.picked.has(id) or keep_rule(after, other, rule) }
   }
 }
@@ -86,7 +80,8 @@ spec fn Store.is_harmless(
 // Whether the revised rows keep the rules, and the plan would store just them.
 spec fn Store.can_follow(self, plan: Plan<Cell>) -> Bool {
   (every rule in @rules { obey(plan.revised, rule) })
-    and can_apply_all(plan.moves, @indexes, @whole, plan.revised)
+    and plan.moves.start_from(@rules, @whole)
+    and plan.moves.lead_to(plan.revised)
     and every id: RowId {
       if plan.revised.get(id) is some(row) {
         @whole.has(id)
@@ -244,7 +239,7 @@ proof fn draft_is_harmless<Cell: Key + Copy + Owned>(
   require store.suits(revision), revision.stays_within(reach), reach.size <= max_list_size
   require revision.drafts(store.whole, row, draft), matches(after, draft)
   require every cell in draft { cell is not none }
-  claim store.is_harmless(revision, reach, row, after)
+  claim store.is_harmless(revision, after), differ_within(row, after, reach)
 
   prove revision.allows(store.whole, row, draft) and revision.encloses(reach, row)
   prove every id, other in store.whole {
@@ -281,37 +276,24 @@ proof fn blame_is_fair<Cell: Key + Copy + Owned>(
   claim revision.speaks_for_fact(store.whole, blamed.row, store.rules[clash.rule].determining)
 }
 
-// One more picked row can be offered to the moves, and any rival that it has there is a true one.
-proof fn row_can_join<Cell: Key + Copy + Owned>(
+// A conflict between two revised rows is a true reason to refuse the revision.
+proof fn revised_rows_conflict_truly<Cell: Key + Copy + Owned>(
   store: Store<Cell>,
   revision: Revision<Cell>,
-  reach: [Bool],
-  moves: [Move<Cell>?],
-  before: Rows<Cell>,
   after: Rows<Cell>,
   id: RowId,
   revised: [Cell],
 ) {
-  require are_moves(moves, store.rules, reach, before, after)
   require revision.picked.has(id), store.whole.has(id), revised.size == store.width
   require revision.turns_into(store.whole, id, revised)
-  require every other, row in before { store.whole.get(other) == row }
   require every other, row in after {
     row.size == store.width
       and revision.picked.has(other)
       and revision.turns_into(store.whole, other, row)
   }
 
-  claim every at, planned in moves {
-    if planned is some(move) { admits(move.rule, move.before, store.whole[id]) }
-  } by {
-    described_rows_obey(store.indexes[at], store.whole)
-    if planned is some(move) { subset_admits_row(store.whole, move.before, id, move.rule) }
-  }
-
   claim every clash: Clash {
-    if moves.get(clash.rule) is some(some(move))
-        and move.is_rival(revised, clash.row, clash.column) {
+    if clash.rules_out(store.rules, after, revised) {
       revision.is_refuted(store.whole, store.rules, clash)
     }
   } by {
@@ -326,32 +308,16 @@ proof fn row_can_join<Cell: Key + Copy + Owned>(
   }
 }
 
-// `before` and `after` have just the picked rows.
 proof fn plan_is_sound<Cell: Key + Copy + Owned>(
   store: Store<Cell>,
   revision: Revision<Cell>,
-  reach: [Bool],
-  moves: [Move<Cell>?],
-  before: Rows<Cell>,
-  after: Rows<Cell>,
+  moves: Moves<Cell>,
   revised: Rows<Cell>,
 ) {
-  require are_moves(moves, store.rules, reach, before, after), reach.size == store.width
-  require is_replaced(store.whole, revised, before, after)
-  require every id: RowId { before.has(id) == revision.picked.has(id) }
-  require every id, row in after { store.is_harmless(revision, reach, store.whole[id], row) }
+  require moves.start_from(store.rules, store.whole), moves.lead_to(revised)
+  require every id: RowId { moves.after.has(id) == revision.picked.has(id) }
+  require every _, row in moves.after { store.is_harmless(revision, row) }
   claim every rule in store.rules { obey(revised, rule) }
-  claim can_apply_all(moves, store.indexes, store.whole, revised)
-  claim every id, row in after { differ_within(store.whole[id], row, reach) }
 
-  prove every at, index in store.indexes {
-    obey(revised, index.rule)
-      and if moves[at] is some(move) {
-        move.can_apply(index, store.whole, revised)
-      } else {
-        index.describes(revised)
-      }
-  } by {
-    move_keeps_rule(moves[at], index, reach, store.whole, revised, before, after)
-  }
+  moves_keep_rules(moves, store.indexes, revised)
 }

@@ -1,7 +1,7 @@
 // What a call of `correct` or `reassign` asks for, and which cells it blanks. Columns are known by
 // their positions.
 
-import ../../facts { Clash }
+import ../../facts { Clash, known_columns }
 import ../../row_keys { RowId }
 import ../../row_terms { Rows, agree, dispute, grows_to, is_overwritten, matches, shares }
 import ../../rules/dependencies { Dependency, closure, is_closed, leads_to, max_list_size }
@@ -64,7 +64,7 @@ pub fn Revision.reach(self, blanking: [Dependency]) -> List<Bool> {
   proved require @is_well_formed(), @spreads_by(blanking)
   claim @stays_within(result)
 
-  closure(blanking, @new.map(cell => cell is not none))
+  closure(blanking, known_columns(@new))
 }
 
 // The claims are written in these terms.

@@ -12,7 +12,7 @@ type Guide<Cell: Key + Copy + Owned> { blanking: List<Dependency>, overturned: F
 
 // What a revision does to each index, and to the rows' keys. What it can't affect is left out.
 type Plan<Cell: Key + Copy + Owned> {
-  moves: List<Move<Cell>?>,
+  moves: Moves<Cell>,
   keys: Map<RowId, List<Cell>>,
   revised: ProofOnly<Rows<Cell>>,
 }
@@ -44,7 +44,7 @@ pub fn Store.revise(edit self, revision: Revision<Cell>)
   }
 
   @rows.replace_keys(keys)
-  apply_moves(moves, edit @indexes, @whole, revised)
+  moves.apply(edit @indexes, revised)
   @whole = revised
 }
 
@@ -63,22 +63,22 @@ fn Store.plan_revision(self, revision: Revision<Cell>, guide: Guide<Cell>) -> Pl
 
   reach = revision.reach(guide.blanking)
   reaches_key = has_one_of(reach, @key_columns)
-  var moves = empty_moves<Cell>(@rules, reach), keys = Map<RowId, List<Cell>>()
-  var before: ProofOnly<Rows<Cell>> = proof_only(SpecMap()), after = before
+  var moves = Moves.new(@indexes, reach, @whole), keys = Map<RowId, List<Cell>>()
   for id in revision.picked {
-    invariant are_moves(moves, @rules, reach, before, after)
+    invariant moves.start_from(@rules, @whole) and moves.reach == reach
     invariant every done: RowId {
       if revision.picked.has(done) and not _rest.has(done) {
-        after.has(done) and before.get(done) == @whole.get(done) and keys.has(done) == reaches_key
+        moves.after.has(done) and keys.has(done) == reaches_key
       } else {
-        not after.has(done) and not before.has(done) and not keys.has(done)
+        not moves.after.has(done) and not keys.has(done)
       }
     }
 
-    invariant every done, cells in after {
+    invariant every done, cells in moves.after {
       cells.size == @width
         and revision.turns_into(@whole, done, cells)
-        and @is_harmless(revision, reach, @whole[done], cells)
+        and @is_harmless(revision, cells)
+        and differ_within(@whole[done], cells, reach)
         and if reaches_key { keys.get(done) == project(cells, @key_columns) }
     }
 
@@ -93,15 +93,14 @@ fn Store.plan_revision(self, revision: Revision<Cell>, guide: Guide<Cell>) -> Pl
 
     proof draft_is_harmless(self, revision, reach, row, drafted, revised)
     prove revision.turns_into(@whole, id, revised)
-    proof row_can_join(self, revision, reach, moves, before, after, id, revised)
-    add_to_moves(edit moves, id, row, revised)
+    proof revised_rows_conflict_truly(self, revision, moves.after, id, revised)
+    moves.check_against_added(revised)
+    moves.add(id, row, revised)
     if reaches_key { keys[id] = cells_at(revised, @key_columns) }
-    before = proof_only(before.with_entry(id, row))
-    after = proof_only(after.with_entry(id, revised))
   }
 
-  revised: ProofOnly<Rows<Cell>> = proof_only(@whole.union(after))
-  proof plan_is_sound(self, revision, reach, moves, before, after, revised)
+  revised: ProofOnly<Rows<Cell>> = proof_only(@whole.union(moves.after))
+  proof plan_is_sound(self, revision, moves, revised)
   Plan { moves, keys, revised }
 }
 
