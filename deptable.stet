@@ -2,8 +2,9 @@
 
 pub module
 
+import ./cells { Gaps, known_columns }
 import ./edits/revise/request { Revision, filled_blank_has_support, keeping_all_overwrites }
-import ./facts { Clash, known_columns }
+import ./facts { Clash }
 import ./row_keys { out_of_ids }
 import ./row_terms {
   admits, agreement, are_matches, is_completion, is_implied, is_supported, matches,
@@ -14,9 +15,7 @@ import ./rules/cover {
 }
 import ./rules/dependencies
 import ./rules/schema { Schema, are_named, given_cell, is_given, is_given_twice }
-import ./store {
-  DeclaredClash, Gaps, NotAChange, Store, no_row_is_there_twice, rows_keep_every_rule,
-}
+import ./store { DeclaredClash, NotAChange, Store, no_row_is_there_twice, rows_keep_every_rule }
 
 part laws, table_terms
 

@@ -1,12 +1,13 @@
 // The facts that a table knows, with an index for each of its rules.
 
+import ./cells { cells_at, known_cells_at }
 import ./row_keys { RowId }
 import ./row_terms {
-  Rows, admits, agree, are_columns_of, comes_to_contradict, contradicts, differ_within, grows_to,
-  is_completion, is_implied, is_inferred, is_known, is_overwritten, is_projection, is_settled,
-  leaves_alone, matches, obey, one_more_round, project, shares,
+  Rows, admits, agree, comes_to_contradict, contradicts, differ_within, grows_to, is_completion,
+  is_implied, is_inferred, is_known, is_overwritten, is_projection, is_settled, leaves_alone,
+  matches, obey, one_more_round, project, shares,
 }
-import ./rules/dependencies { Dependency, are_within }
+import ./rules/dependencies { Dependency }
 
 // The determined cells that go with some determining ones, and the rows that say so.
 pub data Fact<Cell: Key + Copy + Owned> {
@@ -42,32 +43,6 @@ pub fn FactSet.add(edit self, rule: Size, take determining: List<Cell>) {
   }
 
   @by_rule.get_or_insert(rule, Set()).put(determining)
-}
-
-pub fn cells_at<Cell: Key + Copy>(row: [Cell], columns: [Size]) -> List<Cell> {
-  proved require are_within(columns, row.size)
-  claim never panics
-  claim identical(result, project(row, columns))
-
-  columns.map(column => row[column])
-}
-
-// Returns none if any of these columns is still a gap.
-pub fn known_cells_at<Cell: Key + Copy>(partial: [Cell?], columns: [Size]) -> List<Cell>? {
-  proved require are_within(columns, partial.size)
-  claim (result is not none) == is_known(partial, columns)
-  claim if result is some(cells) { is_projection(cells, partial, columns) }
-
-  if columns.any(column => partial[column] is none) { return none }
-  columns.map(column => partial[column] else panic("the gaps were ruled out"))
-}
-
-// Says, for each column, whether a partial row has a cell there.
-pub fn known_columns<Cell>(partial: [Cell?]) -> List<Bool> {
-  claim never panics
-  claim are_columns_of(result, partial)
-
-  partial.map(cell => cell is not none)
 }
 
 // Returns the rows that support the same fact as this one.

@@ -1,5 +1,8 @@
 // The ids of a table's rows, and the few cells that are stored for each row.
 
+import ./cells { overwritten }
+import ./row_terms { overwrite }
+
 // Refers to a row for as long as it's in its table. A table never gives one id to two rows, but
 // nothing ties an id to one table, so use it only with the table that it came from.
 pub type RowId { pub readonly number: Int }
@@ -86,17 +89,31 @@ pub fn RowKeys.remove(edit self, id: RowId) {
   @ids.swap_remove(id)
 }
 
-pub fn RowKeys.replace_key(edit self, id: RowId, take key: List<Cell>) {
-  proved require @key_of(id) is not none
-  proved require every other: RowId { other == id or @key_of(other) != key }
-  claim @key_of(id) == old key and @last_number == old @last_number
-  claim every other: RowId { other == id or @key_of(other) == (old self).key_of(other) }
+// Puts the cells of `new` in the keys of these rows. It goes one row at a time, and so needs no
+// memory for their new keys. But each of those has to be free, both before the edit and after it.
+pub fn RowKeys.overwrite_keys(edit self, ids: [RowId], new: [Cell?]) {
+  proved require ids.all_distinct(id => id), @can_overwrite(ids, new)
+  claim @last_number == old @last_number
+  claim every id: RowId { @key_of(id) == (old self).overwritten_key(ids, new, id) }
 
-  @remove(id)
-  @add(id, key)
+  for done, id in ids {
+    invariant every other: RowId {
+      if ids[..done].has(other) {
+        @key_of(other) == (old self).overwritten_key(ids, new, other)
+      } else {
+        @key_of(other) == (old self).key_of(other)
+      }
+    }
+
+    key = overwritten(@key_of(id) else panic("a row that's edited is there"), new)
+    prove (old self).overwritten_key(ids, new, id) == key
+    @remove(id)
+    @add(id, key)
+  }
 }
 
-// Gives these rows new keys all at once, so one may take a key that another gives up.
+// Gives these rows new keys all at once, so one may take a key that another gives up. It holds
+// each new key twice while it looks for duplicates, so use `overwrite_keys` if there can't be any.
 pub fn RowKeys.replace_keys(edit self, new_keys: Map<RowId, List<Cell>>) fails Duplicate {
   proved require every id, _ in new_keys { @key_of(id) is not none }
   claim @last_number == old @last_number
@@ -160,6 +177,27 @@ fn RowKeys.sharers(self, new_keys: Map<RowId, List<Cell>>) -> (RowId, RowId)? {
   }
 
   none
+}
+
+// The claims are written in these terms.
+
+// The key that a row would have, if some rows were given the cells of `new`.
+pub spec fn RowKeys.overwritten_key(self, ids: [RowId], new: [Cell?], id: RowId) -> [Cell]? {
+  key = try @key_of(id)
+  if ids.has(id) and key.size == new.size { overwrite(key, new) } else { key }
+}
+
+// Whether each of these rows would get a key that no other row has, or is to get.
+pub spec fn RowKeys.can_overwrite(self, ids: [RowId], new: [Cell?]) -> Bool {
+  opaque
+
+  every id in ids {
+    @key_of(id)?.size == new.size and every other: RowId {
+      other == id
+        or (@overwritten_key(ids, new, id) != @key_of(other)
+          and @overwritten_key(ids, new, id) != @overwritten_key(ids, new, other))
+    }
+  }
 }
 
 // The key that a row would have, if some rows were given new ones.

@@ -221,6 +221,13 @@ pub spec fn is_overwritten<Cell: Key>(before: [Cell], after: [Cell], new: [Cell?
     and every column in 0..new.size { after[column] == (new[column] else before[column]) }
 }
 
+pub spec fn overwrite<Cell: Key>(row: List<Cell>, new: [Cell?]) -> List<Cell> {
+  require row.size == new.size
+  claim is_overwritten(row, result, new)
+
+  range_list(0, row.size).map(column => new[column] else row[column])
+}
+
 // Whether each row that has the cells of `wanted` has been given those of `new`, and that's all.
 pub spec fn is_changed<Cell: Key>(
   before: Rows<Cell>,

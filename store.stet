@@ -3,18 +3,18 @@
 // Only a row's key is stored for it: the cells of a minimal set of columns that determine the rest.
 // Its other cells are stored once for each fact, and are looked up when the row is read.
 
+import ./cells {
+  Gaps, cells_at, has_cells, known_cells_at, known_columns, overwritten, without_gaps,
+}
 import ./edits/moves { Moves, moves_keep_rules }
 import ./edits/revise/draft_conflicts { Summary, Witnesses, is_declared }
 import ./edits/revise/request { Revision, draft_is_unique }
-import ./facts {
-  Clash, Fact, FactSet, Index, admit, cells_at, fill, heeds, heeds_all, known_cells_at,
-  known_columns, unreached_index_holds,
-}
+import ./facts { Clash, Fact, FactSet, Index, admit, fill, heeds, heeds_all, unreached_index_holds }
 import ./row_keys { Duplicate, RowId, RowKeys }
 import ./row_terms {
   Rows, admits, agree, agreement, are_columns_of, are_matches, differ_within, dispute, grows_to,
   have_own_keys, is_changed, is_completion, is_known, is_overwritten, is_projection, keep_rule,
-  key_settles_row, matches, obey, project, shares,
+  key_settles_row, matches, obey, overwrite, project, shares,
 }
 import ./rules/cover { is_cover, is_same_set, origin, rules_imply_cover }
 import ./rules/dependencies {
@@ -45,9 +45,6 @@ pub type Store<Cell: Key + Copy + Owned> {
       @rows.key_of(id) is none
     }
   }
-
-// Nothing gives these columns a value.
-pub data Gaps { columns: List<Size> }
 
 pub fn Store.new(width: Size, rules: [Dependency]) -> Store<Cell> {
   proved require every rule in rules { rule.fits(width) }
@@ -151,16 +148,6 @@ fn Store.candidates(self, wanted: [Cell?]) -> List<RowId> {
   }
 
   fewest.keys()
-}
-
-fn has_cells<Cell: Key>(row: [Cell], wanted: [Cell?]) -> Bool {
-  claim if row.size == wanted.size { result == matches(row, wanted) }
-
-  for column, cell in wanted {
-    if cell is some(known) and row[column] != known { return false }
-  }
-
-  true
 }
 
 pub fn Store.complete(self, take partial: List<Cell?>) -> List<Cell?> fails Clash {
@@ -279,21 +266,6 @@ fn Store.add_if_absent(edit self, row: List<Cell>, old_id: RowId?) -> RowId {
   id
 }
 
-fn without_gaps<Cell: Key + Owned>(take partial: List<Cell?>) -> List<Cell> fails Gaps {
-  claim fails == (old partial).any(cell => cell is none)
-  claim if succeeds { matches(result, old partial) }
-  claim if fails Gaps(found) { found.are_those_of(old partial) }
-
-  var row = List<Cell>(), gaps = List<Size>()
-  row.reserve(partial.size)
-  for column, cell in take partial {
-    if take cell is some(known) { row.push(known) } else { gaps.push(column) }
-  }
-
-  if not gaps.is_empty() { fail Gaps { columns: gaps } }
-  row
-}
-
 // Rows that agree on a rule's determining columns agree on its determined ones.
 pub proof fn rows_keep_every_rule<Cell: Key + Copy + Owned>(
   store: Store<Cell>,
@@ -319,12 +291,6 @@ proof fn rows_have_own_keys<Cell: Key + Copy + Owned>(store: Store<Cell>) {
   claim have_own_keys(store.whole, store.key_columns)
 
   prove every id, row in store.whole { store.rows.id_of(project(row, store.key_columns)) == id }
-}
-
-pub spec fn Gaps.are_those_of<Cell>(self, partial: [Cell?]) -> Bool {
-  not @columns.is_empty() and every column: Size {
-    @columns.has(column) == (column < partial.size and partial[column] is none)
-  }
 }
 
 // The number in the newest id that has been given out.

@@ -1,4 +1,13 @@
 // Carries out a call of `change`.
+//
+// This shares Moves with ../revise, but isn't a revision, since it can rely on more. The given
+// columns determine the new ones, so the rows all had the same cells there, and can't come to
+// contradict each other or to equal any row. Three differences follow, and each saves time or
+// memory:
+// - A fact that's stored in one place is rewritten there, without a visit to its rows.
+// - Otherwise it looks for a conflict once for each fact, where a revision does for each row.
+// - It replaces keys one at a time, where a revision holds them all to look for duplicates. For
+//   half of 500,000 rows, that was a peak of 187 MB in place of 253 MB.
 
 part of store
 
@@ -131,16 +140,9 @@ fn Store.change_rows(edit self, wanted: [Cell?], new: [Cell?], reach: [Bool]) ->
   moves = @plan_change(ids, new, reach, changed)
   moves.check_against_unedited(@indexes)
   proof moves_keep_rules(moves, @indexes, changed)
-  prove are_free(@rows, changed, @key_columns) by {
-    rows_have_own_keys(self)
-    changed_keys_are_free(@whole, changed, wanted, new, @rules, @key_columns)
-  }
-
+  proof changed_keys_are_free(self, ids, wanted, new, changed)
   moves.apply(edit @indexes, changed)
-  if has_one_of(reach, @key_columns) {
-    replace_keys(edit @rows, ids, new, @key_columns, @whole, changed)
-  }
-
+  if has_one_of(reach, @key_columns) { @rows.overwrite_keys(ids, cells_at(new, @key_columns)) }
   @whole = changed
   ids.size
 }
@@ -177,48 +179,4 @@ fn Store.plan_change(
   }
 
   moves
-}
-
-// Puts the cells of `new` in the keys of these rows.
-fn replace_keys<Cell: Key + Copy + Owned>(
-  edit keys: RowKeys<Cell>,
-  ids: [RowId],
-  new: [Cell?],
-  columns: [Size],
-  rows: ProofOnly<Rows<Cell>>,
-  changed: ProofOnly<Rows<Cell>>,
-) {
-  proved require ids.all_distinct(id => id), are_overwritten(ids, rows, changed, new)
-  proved require are_within(columns, new.size), are_free(keys, changed, columns)
-  proved require every id in ids { keys.key_of(id) == project(rows[id], columns) }
-  claim keys.last_number == (old keys).last_number
-  claim every id: RowId {
-    if ids.has(id) {
-      keys.key_of(id) == project(changed[id], columns)
-    } else {
-      keys.key_of(id) == (old keys).key_of(id)
-    }
-  }
-
-  for done, id in ids {
-    invariant every other: RowId {
-      if ids[..done].has(other) {
-        keys.key_of(other) == project(changed[other], columns)
-      } else {
-        keys.key_of(other) == (old keys).key_of(other)
-      }
-    }
-
-    key = keys.key_of(id) else panic("a row that was found is there")
-    new_key = List.filled_by(columns.size, at => new[columns[at]] else key[at])
-    prove new_key == project(changed[id], columns)
-    keys.replace_key(id, new_key)
-  }
-}
-
-fn overwritten<Cell: Key + Copy + Owned>(row: [Cell], new: [Cell?]) -> List<Cell> {
-  require row.size == new.size
-  claim is_overwritten(row, result, new)
-
-  List.filled_by(row.size, column => new[column] else row[column])
 }

@@ -31,23 +31,6 @@ spec fn Store.is_sole_rule(self, at: Int, reach: [Bool]) -> Bool {
   0 <= at < @rules.size and every other, rule in @rules { (other != at) == rule.avoids(reach) }
 }
 
-// Whether no other row has the key that one of these rows is to get, or is to get it too.
-spec fn are_free<Cell: Key + Copy + Owned>(
-  keys: RowKeys<Cell>,
-  rows: Rows<Cell>,
-  columns: [Size],
-) -> Bool {
-  opaque
-
-  every id, row in rows {
-    are_within(columns, row.size) and every other: RowId {
-      other == id
-        or (keys.key_of(other) != project(row, columns)
-          and not (rows.get(other) is some(rival) and agree(row, rival, columns)))
-    }
-  }
-}
-
 pub spec fn is_match_count<Cell: Key>(count: Int, rows: Rows<Cell>, wanted: [Cell?]) -> Bool {
   any ids: List<RowId> { ids.size == count and are_matches(ids, rows, wanted) }
 }
@@ -91,13 +74,6 @@ spec fn are_overwritten<Cell: Key>(
   }
 }
 
-spec fn overwrite<Cell: Key>(row: List<Cell>, new: [Cell?]) -> List<Cell> {
-  require row.size == new.size
-  claim is_overwritten(row, result, new)
-
-  range_list(0, row.size).map(column => new[column] else row[column])
-}
-
 spec fn with_change<Cell: Key>(rows: Rows<Cell>, wanted: [Cell?], new: [Cell?]) -> Rows<Cell> {
   opaque
 
@@ -136,9 +112,8 @@ proof fn changed_rows_keep_together<Cell: Key>(
   claim keep_together(ids, after, rule)
 }
 
-// A changed row's key is one that no other row has, before the change or after it. So the keys can
-// be replaced one at a time.
-proof fn changed_keys_are_free<Cell: Key>(
+// A changed row's key is one that no other row has, before the change or after it.
+proof fn changed_keys_are_new<Cell: Key>(
   before: Rows<Cell>,
   after: Rows<Cell>,
   wanted: [Cell?],
@@ -166,5 +141,32 @@ proof fn changed_keys_are_free<Cell: Key>(
     }
   } by {
     key_settles_row(after[a], after[b], rules, key)
+  }
+}
+
+// So the keys can be overwritten one at a time, and are then those of the changed rows.
+proof fn changed_keys_are_free<Cell: Key + Copy + Owned>(
+  store: Store<Cell>,
+  ids: [RowId],
+  wanted: [Cell?],
+  new: [Cell?],
+  changed: Rows<Cell>,
+) {
+  require new.size == store.width <= max_list_size,
+    are_apart(wanted, new),
+    is_one_fact(store.whole, wanted, new)
+  require are_matches(ids, store.whole, wanted), is_changed(store.whole, changed, wanted, new)
+  require every rule in store.rules { obey(changed, rule) }
+  claim store.rows.can_overwrite(ids, project(new, store.key_columns))
+  claim every id, row in changed {
+    store.rows.overwritten_key(ids, project(new, store.key_columns), id)
+      == project(row, store.key_columns)
+  }
+
+  rows_have_own_keys(store)
+  changed_keys_are_new(store.whole, changed, wanted, new, store.rules, store.key_columns)
+  prove every id, row in changed {
+    store.rows.overwritten_key(ids, project(new, store.key_columns), id)
+      == project(row, store.key_columns)
   }
 }

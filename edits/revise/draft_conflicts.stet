@@ -3,7 +3,8 @@
 // This goes by the declared rules, since a gap can cut the chain through which the store's rules
 // imply one. There may be many of those, so a Summary first rules out all that can't be broken.
 
-import ../../facts { Clash, cells_at, known_cells_at }
+import ../../cells { cells_at, known_cells_at }
+import ../../facts { Clash }
 import ../../row_keys { RowId }
 import ../../row_terms { dispute, is_projection, project }
 import ../../rules/cover { declares, merged }

@@ -1,7 +1,8 @@
 // What a call of `correct` or `reassign` asks for, and which cells it blanks. Columns are known by
 // their positions.
 
-import ../../facts { Clash, known_columns }
+import ../../cells { known_columns }
+import ../../facts { Clash }
 import ../../row_keys { RowId }
 import ../../row_terms { Rows, agree, dispute, grows_to, is_overwritten, matches, shares }
 import ../../rules/dependencies { Dependency, closure, is_closed, leads_to, max_list_size }

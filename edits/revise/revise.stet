@@ -1,6 +1,10 @@
 // Carries out a *revision*, which is a call of `correct`, `reassign` or `reassign_row`. The whole
 // edit is planned before any of it is made, and the rows are read one at a time, since whole rows
 // repeat the facts that they share.
+//
+// Unlike a change's rows, the picked ones may each get different cells, and may come to contradict
+// or equal each other. So each is drafted and checked by itself. ../change/change.stet says what
+// `change` saves by not doing that.
 
 part of store
 
