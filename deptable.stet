@@ -3,19 +3,17 @@
 pub module
 
 import ./cells { Gaps, known_columns }
+import ./conflicts { RawConflict, cover_refuses_no_more }
 import ./edits/revise/request { Revision, filled_blank_has_support, keeping_all_overwrites }
-import ./facts { Clash }
 import ./row_keys { out_of_ids }
-import ./row_terms {
-  admits, agreement, are_matches, is_completion, is_implied, is_supported, matches,
-}
+import ./row_terms { admits, agreement, are_matches, is_completion, is_supported, matches }
 import ./rules/cover {
-  cover_allows_the_same, cover_completes_the_same, cover_implies_no_more, indexes_each_once,
-  is_cover, is_same_set, minimal_cover, origin, repeats_nothing, rules_imply_cover,
+  cover_allows_the_same, cover_completes_the_same, indexes_each_once, is_cover, is_same_set,
+  minimal_cover, origin, repeats_nothing, rules_imply_cover,
 }
 import ./rules/dependencies
 import ./rules/schema { Schema, are_named, given_cell, is_given, is_given_twice }
-import ./store { DeclaredClash, NotAChange, Store, no_row_is_there_twice, rows_keep_every_rule }
+import ./store { NotAChange, Store, no_row_is_there_twice, rows_keep_every_rule }
 
 part laws, table_terms
 
@@ -218,7 +216,7 @@ pub fn Table.complete(self, cells: [(Text, Cell)]) -> Map<Text, Cell>
 
   partial = @schema.arrange(cells)
   proof store_follows_rules(self, cells)
-  filled = @store.complete(partial) catch clash { fail @conflict(clash) }
+  filled = @store.complete(partial) catch raw { fail @conflict(raw) }
   @schema.named(filled)
 }
 
@@ -259,7 +257,7 @@ pub fn Table.insert(edit self, cells: [(Text, Cell)]) -> RowId
   proof store_follows_rules(self, cells)
   id = @store.insert(partial) catch e {
     match e {
-      Clash(clash) => fail @conflict(clash)
+      RawConflict(raw) => fail @conflict(raw)
       Gaps(gaps) => fail @incomplete(gaps)
     }
   }
@@ -313,7 +311,7 @@ pub fn Table.undo_remove(edit self) -> ignorable RowId fails Conflict | Duplicat
 
   removal = @last_removal else fail NothingRemoved {}
   id = removal.id
-  @store.put_back(id, removal.row) catch Clash(clash) { fail @conflict(clash) }
+  @store.put_back(id, removal.row) catch RawConflict(raw) { fail @conflict(raw) }
   @last_removal = none
   id
 }
@@ -360,7 +358,7 @@ pub fn Table.change(edit self, given: [(Text, Cell)], new: [(Text, Cell)]) -> ig
   proof rules_imply_cover(@store.rules, @schema.dependencies, @store.width)
   @store.change(wanted, replacements) catch e {
     match e {
-      Clash(clash) => fail @conflict(clash)
+      RawConflict(raw) => fail @conflict(raw)
       NotAChange(:not_determined(column)) => fail NotDetermined { column: @schema.name_of(column) }
       NotAChange(:unknown_fact) => fail UnknownFact {}
     }
@@ -568,12 +566,7 @@ fn Table.revise(edit self, revision: Revision<Cell>) fails Conflict | Incomplete
 
   @store.revise(revision) catch e {
     match e {
-      Clash(clash) => {
-        declared = @traced(clash)
-        proof traced_clash_refutes(self, revision, clash, declared)
-        fail @declared_conflict(declared)
-      }
-      DeclaredClash(declared) => fail @declared_conflict(declared.clash)
+      RawConflict(raw) => fail @conflict(raw)
       Gaps(gaps) => fail @incomplete(gaps)
       Duplicate(pair) => fail pair
     }
@@ -588,51 +581,14 @@ fn Table.incomplete(self, gaps: Gaps) -> Incomplete {
   Incomplete { columns: gaps.columns.map(column => @schema.name_of(column)) }
 }
 
-// Gives a clash its names, with the declared rule that the store's rule came from.
-fn Table.conflict(self, clash: Clash) -> Conflict {
-  proved require @store.rules.get(clash.rule) is some(rule) and rule.determined.has(clash.column)
-  claim every given: List<(Text, Cell)> {
-    every new: List<(Text, Cell)> {
-      if @accepts(given)
-          and @accepts(new)
-          and clash.objects(
-            @store.rules,
-            @store.whole,
-            @schema.arranged(given),
-            @schema.arranged(new),
-          ) {
-        @is_objection(given, new, result)
-      }
-    }
-  }
+// Gives a conflict its names, with the first declared rule that it breaks.
+fn Table.conflict(self, raw: RawConflict) -> Conflict {
+  proved require raw.is_under(@schema.dependencies)
+  claim @spells(result, raw)
 
-  claim every cells: List<(Text, Cell)> {
-    if @accepts(cells) and clash.is_fair(@store.rules, @store.whole, @schema.arranged(cells)) {
-      @is_contradicted(cells, result)
-    }
-  }
-
-  declared = @traced(clash)
-  conflict = @declared_conflict(declared)
-  prove @spells(conflict, declared)
-  proof traced_clash_is_fair(self, clash, declared)
-  conflict
-}
-
-// Returns the same clash, under the declared rule that the store's rule came from.
-fn Table.traced(self, clash: Clash) -> Clash {
-  proved require @store.rules.get(clash.rule) is some(rule) and rule.determined.has(clash.column)
-  claim @is_traced(clash, result)
-
-  rule = origin(@schema.dependencies, @store.rules[clash.rule].determining, clash.column)
-  Clash { ..clash, rule }
-}
-
-// Gives its names to a clash under a declared rule.
-fn Table.declared_conflict(self, clash: Clash) -> Conflict {
   Conflict {
-    rule: @schema.rules[clash.rule],
-    row: clash.row,
-    column: @schema.name_of(clash.column),
+    rule: @schema.rules[origin(@schema.dependencies, raw.determining, raw.column)],
+    row: raw.row,
+    column: @schema.name_of(raw.column),
   }
 }

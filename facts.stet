@@ -1,6 +1,7 @@
 // The facts that a table knows, with an index for each of its rules.
 
 import ./cells { cells_at, known_cells_at }
+import ./conflicts { RawConflict }
 import ./row_keys { RowId }
 import ./row_terms {
   Rows, admits, agree, comes_to_contradict, contradicts, differ_within, grows_to, is_completion,
@@ -21,9 +22,6 @@ pub data Index<Cell: Key + Copy + Owned> {
   rule: Dependency,
   facts: Map<List<Cell>, Fact<Cell>> = Map(),
 }
-
-// Under the rule at this position, an existing row has something else in this column.
-pub data Clash { rule: Size, row: RowId, column: Size }
 
 // Some of a table's facts: for a rule's position, their determining cells.
 pub data FactSet<Cell: Key + Copy + Owned> { by_rule: Map<Size, Set<List<Cell>>> = Map() }
@@ -184,7 +182,7 @@ pub fn fill<Cell: Key + Copy + Owned>(
   take given: List<Cell?>,
   rows: ProofOnly<Rows<Cell>>,
   ignored: FactSet<Cell> = FactSet {},
-) -> List<Cell?> fails Clash {
+) -> List<Cell?> fails RawConflict {
   proved require every index in indexes { index.rule.fits(given.size) and index.describes(rows) }
   claim never panics
   claim terminates
@@ -213,11 +211,15 @@ pub fn fill<Cell: Key + Copy + Owned>(
     is_completion(old given, result, rules_of(indexes), rows)
   }
 
-  claim if fails Clash(clash) { clash.is_fair(rules_of(indexes), rows, old given) }
-  claim if fails Clash(clash) {
-    indexes.get(clash.rule) is some(index)
-      and rows.get(clash.row) is some(row)
-      and not ignored.holds(clash.rule, project(row, index.rule.determining))
+  claim if fails RawConflict(conflict) {
+    conflict.rules_out_cells(rules_of(indexes), rows, old given)
+  }
+
+  claim if fails RawConflict(conflict) {
+    rows.get(conflict.row) is some(row) and any at, index in indexes {
+      index.rule.determining == conflict.determining
+        and not ignored.holds(at, project(row, index.rule.determining))
+    }
   }
 
   var partial = given, is_consulted = List.filled(indexes.size, false)
@@ -268,7 +270,7 @@ pub fn fill<Cell: Key + Copy + Owned>(
       spec earlier = partial
       is_consulted[rule] = true
       has_advanced = true
-      objection = if ignored.has(rule, determining) {
+      conflict = if ignored.has(rule, determining) {
         none
       } else {
         index.apply(determining, edit partial, rows)
@@ -276,10 +278,17 @@ pub fn fill<Cell: Key + Copy + Owned>(
 
       proof one_more_round(old given, earlier, partial, rules_of(indexes), rule, rows, stages)
       spec stages = stages + [earlier]
-      if objection is some((row, column)) {
+      if conflict is some((row, column)) {
         // A program that adds the package needs this step (test/importer.sh).
-        prove comes_to_contradict(old given, rows[row], index.rule, column, rules_of(indexes), rows)
-        fail Clash { rule, row, column }
+        prove comes_to_contradict(
+          old given,
+          rows[row],
+          index.rule.determining,
+          column,
+          rules_of(indexes),
+          rows,
+        )
+        fail RawConflict { determining: index.rule.determining, row, column }
       }
     }
 
@@ -312,7 +321,9 @@ fn Index.apply(
   }
 
   claim if result is some((id, column)) {
-    rows.get(id) is some(row) and contradicts(partial, row, @rule, column)
+    rows.get(id) is some(row)
+      and @rule.determined.has(column)
+      and contradicts(partial, row, @rule.determining, column)
   }
 
   fact = try @facts.get(determining)
@@ -387,53 +398,6 @@ pub spec fn admit<Cell: Key + Copy + Owned>(
 
 pub spec fn rules_of<Cell: Key + Copy + Owned>(indexes: [Index<Cell>]) -> [Dependency] {
   indexes.map(index => index.rule)
-}
-
-// Whether this names an existing row, and a rule under which the given cells contradict it.
-pub spec fn Clash.is_fair<Cell: Key>(
-  self,
-  rules: [Dependency],
-  rows: Rows<Cell>,
-  given: [Cell?],
-) -> Bool {
-  rules.get(@rule) is some(rule)
-    and rows.get(@row) is some(row)
-    and comes_to_contradict(given, row, rule, @column, rules, rows)
-}
-
-// Whether this names an existing row, and a rule that a whole row would break with it.
-pub spec fn Clash.rules_out<Cell: Key>(
-  self,
-  rules: [Dependency],
-  rows: Rows<Cell>,
-  row: [Cell],
-) -> Bool {
-  rules.get(@rule) is some(rule)
-    and rule.determined.has(@column)
-    and rows.get(@row) is some(other)
-    and agree(row, other, rule.determining)
-    and row.get(@column) != other.get(@column)
-}
-
-// Whether the named row is one that a change leaves alone, and that a changed row would contradict.
-pub spec fn Clash.objects<Cell: Key>(
-  self,
-  rules: [Dependency],
-  rows: Rows<Cell>,
-  wanted: [Cell?],
-  new: [Cell?],
-) -> Bool {
-  rules.get(@rule) is some(rule)
-    and rule.determined.has(@column)
-    and rows.get(@row) is some(other)
-    and not matches(other, wanted)
-    and any id: RowId {
-      rows.get(id) is some(row) and matches(row, wanted) and any changed: List<Cell> {
-        is_overwritten(row, changed, new)
-          and agree(changed, other, rule.determining)
-          and changed.get(@column) != other.get(@column)
-      }
-    }
 }
 
 pub proof fn described_rows_obey<Cell: Key + Copy + Owned>(index: Index<Cell>, rows: Rows<Cell>) {

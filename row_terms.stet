@@ -46,15 +46,14 @@ pub spec fn shares<Cell: Key>(partial: [Cell?], row: [Cell], columns: [Size]) ->
   }
 }
 
-// Whether a partial row and a whole one break a rule, by differing in this column.
+// Whether a partial row and a whole one have the same determining cells, and differ in this column.
 pub spec fn contradicts<Cell: Key>(
   partial: [Cell?],
   row: [Cell],
-  rule: Dependency,
+  determining: [Size],
   column: Size,
 ) -> Bool {
-  shares(partial, row, rule.determining)
-    and rule.determined.has(column)
+  shares(partial, row, determining)
     and column < partial.size
     and column < row.size
     and partial[column] is some(cell)
@@ -131,18 +130,18 @@ pub spec fn is_implied<Cell: Key>(
     and is_inferred(earlier, filled, rules, rows)
 }
 
-// Whether the given cells contradict a row under this rule, either as they are, or once some gaps
+// Whether the given cells contradict a row in that way, either as they are, or once some gaps
 // have the cells that the rules and rows imply.
 pub spec fn comes_to_contradict<Cell: Key>(
   given: [Cell?],
   row: [Cell],
-  rule: Dependency,
+  determining: [Size],
   column: Size,
   rules: [Dependency],
   rows: Rows<Cell>,
 ) -> Bool {
   any filled: List<Cell?> {
-    contradicts(filled, row, rule, column)
+    contradicts(filled, row, determining, column)
       and any stages: List<List<Cell?>> { is_implied(given, filled, rules, rows, stages) }
   }
 }

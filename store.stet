@@ -6,17 +6,18 @@
 import ./cells {
   Gaps, cells_at, has_cells, known_cells_at, known_columns, overwritten, without_gaps,
 }
+import ./conflicts { RawConflict, cover_refuses_no_more }
 import ./edits/moves { Moves, moves_keep_rules }
 import ./edits/revise/draft_conflicts { Summary, Witnesses, is_declared }
 import ./edits/revise/request { Revision, draft_is_unique }
-import ./facts { Clash, Fact, FactSet, Index, admit, fill, heeds, heeds_all, unreached_index_holds }
+import ./facts { Fact, FactSet, Index, admit, fill, heeds, heeds_all, unreached_index_holds }
 import ./row_keys { Duplicate, RowId, RowKeys }
 import ./row_terms {
-  Rows, admits, agree, agreement, are_columns_of, are_matches, differ_within, dispute, grows_to,
+  Rows, admits, agree, agreement, are_columns_of, are_matches, differ_within, grows_to,
   have_own_keys, is_changed, is_completion, is_known, is_overwritten, is_projection, keep_rule,
   key_settles_row, matches, obey, overwrite, project, shares,
 }
-import ./rules/cover { is_cover, is_same_set, origin, rules_imply_cover }
+import ./rules/cover { is_cover, is_same_set, rules_imply_cover }
 import ./rules/dependencies {
   Dependency, are_within, closure, closure_of, covers, determines, has_none_of, has_one_of,
   includes, is_closed, is_key_list, is_minimal_key, leads_to, max_list_size, minimal_key, overlap,
@@ -150,7 +151,7 @@ fn Store.candidates(self, wanted: [Cell?]) -> List<RowId> {
   fewest.keys()
 }
 
-pub fn Store.complete(self, take partial: List<Cell?>) -> List<Cell?> fails Clash {
+pub fn Store.complete(self, take partial: List<Cell?>) -> List<Cell?> fails RawConflict {
   require partial.size == @width
 
   // A fact is known while a row supports it.
@@ -161,15 +162,18 @@ pub fn Store.complete(self, take partial: List<Cell?>) -> List<Cell?> fails Clas
     if matches(row, old partial) and @allows(row) { succeeds and matches(row, result) }
   }
 
-  claim if fails Clash(clash) { clash.is_fair(@rules, @whole, old partial) }
+  claim if fails RawConflict(conflict) { conflict.rules_out_cells(@rules, @whole, old partial) }
 
   fill(@indexes, partial, @whole)
 }
 
-pub fn Store.insert(edit self, take partial: List<Cell?>) -> RowId fails Clash | Gaps {
+pub fn Store.insert(edit self, take partial: List<Cell?>) -> RowId fails RawConflict | Gaps {
   require partial.size == @width
   claim if fails { identical(self, old self) }
-  claim if fails Clash(clash) { clash.is_fair(old @rules, old @whole, old partial) }
+  claim if fails RawConflict(conflict) {
+    conflict.rules_out_cells(old @rules, old @whole, old partial)
+  }
+
   claim if fails Gaps(gaps) {
     any filled: List<Cell?> {
       is_completion(old partial, filled, old @rules, old @whole) and gaps.are_those_of(filled)
@@ -216,14 +220,14 @@ pub fn Store.remove(edit self, id: RowId) -> List<Cell>? {
 }
 
 // Adds a row under an id that was given out before, and that no row has now.
-pub fn Store.put_back(edit self, id: RowId, row: List<Cell>) fails Clash | Duplicate {
+pub fn Store.put_back(edit self, id: RowId, row: List<Cell>) fails RawConflict | Duplicate {
   proved require row.size == @width, not @whole.has(id), id.number <= @last_number()
   claim if fails { identical(self, old self) } else { @whole.get(id) == row }
   claim every other: RowId { other == id or @whole.get(other) == (old @whole).get(other) }
   claim @last_number() == (old self).last_number()
 
   // A row is only refused for a reason that's true.
-  claim if fails Clash(clash) { clash.rules_out(old @rules, old @whole, row) }
+  claim if fails RawConflict(conflict) { conflict.rules_out_row(old @rules, old @whole, row) }
   claim if fails Duplicate(e) {
     any twin, other in old @whole { other == row and e == Duplicate.between(id, twin) }
   }

@@ -92,18 +92,22 @@ pub spec fn Table.could_become(self, cells: [(Text, Cell)], row: [Cell]) -> Bool
     and every rule in @schema.dependencies { admits(rule, @store.whole, row) }
 }
 
-// Whether a conflict names the declared rule and the column that are at a clash's positions.
-spec fn Table.spells(self, conflict: Conflict, clash: Clash) -> Bool {
-  @schema.rules.get(clash.rule) == conflict.rule
-    and clash.row == conflict.row
-    and @schema.columns.position(conflict.column) == clash.column
+// Whether a conflict has the names for a raw one: its column, and a declared rule that it breaks.
+spec fn Table.spells(self, conflict: Conflict, raw: RawConflict) -> Bool {
+  raw.row == conflict.row
+    and @schema.columns.position(conflict.column) == raw.column
+    and any at, rule in @schema.dependencies {
+      @schema.rules[at] == conflict.rule
+        and is_same_set(rule.determining, raw.determining)
+        and rule.determined.has(raw.column)
+    }
 }
 
 // Whether these cells, with some that they imply, break the named rule with the named row.
 pub spec fn Table.is_contradicted(self, cells: [(Text, Cell)], conflict: Conflict) -> Bool {
-  @accepts(cells) and any clash: Clash {
-    @spells(conflict, clash)
-      and clash.is_fair(@schema.dependencies, @store.whole, @schema.arranged(cells))
+  @accepts(cells) and any raw: RawConflict {
+    @spells(conflict, raw)
+      and raw.rules_out_cells(@schema.dependencies, @store.whole, @schema.arranged(cells))
   }
 }
 
@@ -149,9 +153,9 @@ pub spec fn Table.is_objection(
   new: [(Text, Cell)],
   conflict: Conflict,
 ) -> Bool {
-  @accepts(given) and @accepts(new) and any clash: Clash {
-    @spells(conflict, clash)
-      and clash.objects(
+  @accepts(given) and @accepts(new) and any raw: RawConflict {
+    @spells(conflict, raw)
+      and raw.rules_out_change(
         @schema.dependencies,
         @store.whole,
         @schema.arranged(given),
@@ -222,8 +226,8 @@ internal spec fn Table.is_revised_from(
 
 // Whether a revision would make a picked row break the named rule with the named row, or its fact.
 internal spec fn Table.refutes(self, revision: Revision<Cell>, conflict: Conflict) -> Bool {
-  any clash: Clash {
-    @spells(conflict, clash) and revision.is_refuted(@store.whole, @schema.dependencies, clash)
+  any raw: RawConflict {
+    @spells(conflict, raw) and revision.is_refuted(@store.whole, raw)
   }
 }
 
@@ -237,80 +241,6 @@ internal spec fn Table.leaves_blank(self, revision: Revision<Cell>, columns: [Te
 // Whether a revision would make these two rows identical, and the older is named first.
 internal spec fn Table.merges(self, revision: Revision<Cell>, pair: Duplicate) -> Bool {
   pair.row < pair.other and revision.merges(@store.whole, pair.row, pair.other)
-}
-
-// Whether a clash under one of the store's rules is the same as this one under a declared rule.
-spec fn Table.is_traced(self, stored: Clash, declared: Clash) -> Bool {
-  stored.row == declared.row
-    and stored.column == declared.column
-    and @store.rules.get(stored.rule) is some(kept)
-    and @schema.dependencies.get(declared.rule) is some(rule)
-    and is_same_set(rule.determining, kept.determining)
-    and rule.determined.has(declared.column)
-}
-
-proof fn traced_clash_is_fair<Cell: Key + Copy + Owned>(
-  table: Table<Cell>,
-  stored: Clash,
-  declared: Clash,
-) {
-  spec cover = table.store.rules
-  spec rules = table.schema.dependencies
-  spec rows = table.store.whole
-
-  require table.is_traced(stored, declared)
-
-  claim every wanted: List<Cell?> {
-    every new: List<Cell?> {
-      if stored.objects(cover, rows, wanted, new) { declared.objects(rules, rows, wanted, new) }
-    }
-  }
-
-  claim every given: List<Cell?> {
-    if given.size == table.store.width and stored.is_fair(cover, rows, given) {
-      declared.is_fair(rules, rows, given)
-    }
-  } by {
-    prove every filled: List<Cell?> {
-      every stages: List<List<Cell?>> {
-        if is_implied(given, filled, cover, rows, stages) {
-          is_implied(given, filled, rules, rows, stages)
-        }
-      }
-    } by {
-      cover_implies_no_more(cover, rules, given, filled, rows, stages)
-    }
-  }
-}
-
-proof fn traced_clash_refutes<Cell: Key + Copy + Owned>(
-  table: Table<Cell>,
-  revision: Revision<Cell>,
-  stored: Clash,
-  declared: Clash,
-) {
-  spec rows = table.store.whole
-
-  require table.is_traced(stored, declared), revision.is_refuted(rows, table.store.rules, stored)
-
-  claim revision.is_refuted(rows, table.schema.dependencies, declared)
-
-  spec kept = table.store.rules[stored.rule].determining
-  spec determining = table.schema.dependencies[declared.rule].determining
-  spec named = rows[stored.row]
-  traced_clash_is_fair(table, stored, declared)
-  prove every column in 0..revision.new.size {
-    dependencies.leads_to(revision.rules, kept, column, revision.new.size)
-      == dependencies.leads_to(revision.rules, determining, column, revision.new.size)
-  }
-
-  prove revision.picks_all(rows, named, kept) == revision.picks_all(rows, named, determining)
-
-  prove every _, row in rows {
-    if revision.sets_at_odds(rows, row, named, kept, stored.column) {
-      revision.sets_at_odds(rows, row, named, determining, stored.column)
-    }
-  }
 }
 
 // The store allows the same rows as the declared rules do, and completes them in the same way.
@@ -330,6 +260,16 @@ proof fn store_follows_rules<Cell: Key + Copy + Owned>(table: Table<Cell>, cells
   } by {
     cover_completes_the_same(
       table.store.rules, table.schema.dependencies, given, filled, table.store.whole,
+    )
+  }
+
+  claim every raw: RawConflict {
+    if raw.rules_out_cells(table.store.rules, table.store.whole, given) {
+      raw.rules_out_cells(table.schema.dependencies, table.store.whole, given)
+    }
+  } by {
+    cover_refuses_no_more(
+      table.store.rules, table.schema.dependencies, table.store.whole, given, raw,
     )
   }
 }

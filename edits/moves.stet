@@ -2,7 +2,8 @@
 // that they supported to those that they will. `change`, `correct`, `reassign` and `reassign_row`
 // all make a Moves, add each row to it, check it for conflicts, and only then apply it.
 
-import ../facts { Clash, Fact, Index, described_rows_obey, rules_of, unreached_index_holds }
+import ../conflicts { RawConflict }
+import ../facts { Fact, Index, described_rows_obey, rules_of, unreached_index_holds }
 import ../row_keys { RowId }
 import ../row_terms { Rows, admits, agree, differ_within, keep_rule, obey, project }
 import ../rules/dependencies { Dependency }
@@ -101,30 +102,31 @@ pub fn Moves.add(edit self, id: RowId, row: [Cell], edited: [Cell]) {
 }
 
 // Fails if an edited row would contradict one that's been added.
-pub fn Moves.check_against_added(self, edited: [Cell]) fails Clash {
+pub fn Moves.check_against_added(self, edited: [Cell]) fails RawConflict {
   proved require edited.size == @reach.size
   claim if succeeds { @admit(edited) }
-  claim if fails Clash(clash) { clash.rules_out(@rules, @after, edited) }
+  claim if fails RawConflict(conflict) { conflict.rules_out_row(@rules, @after, edited) }
 
   for rule, planned in @by_index {
     invariant every at in 0..rule { @by_index[at] is none or admits(@rules[at], @after, edited) }
 
     move = planned else continue
     if move.arriving.conflict_with(edited, @after) is some((row, column)) {
-      fail Clash { rule, row, column }
+      fail RawConflict { determining: move.arriving.rule.determining, row, column }
     }
   }
 }
 
 // Fails if a row that's been added would contradict one that isn't edited.
-pub fn Moves.check_against_unedited(self, indexes: [Index<Cell>]) fails Clash {
+pub fn Moves.check_against_unedited(self, indexes: [Index<Cell>]) fails RawConflict {
   proved require @are_for(indexes)
   claim if succeeds {
     every rule in @rules { unedited_rows_admit(rule, @rows, @after) }
   }
 
-  claim if fails Clash(clash) {
-    not @after.has(clash.row) and any _, edited in @after { clash.rules_out(@rules, @rows, edited) }
+  claim if fails RawConflict(conflict) {
+    not @after.has(conflict.row)
+      and any _, edited in @after { conflict.rules_out_row(@rules, @rows, edited) }
   }
 
   for rule, index in indexes {
@@ -136,7 +138,7 @@ pub fn Moves.check_against_unedited(self, indexes: [Index<Cell>]) fails Clash {
     }
 
     if move.conflict_with_unedited(index, @rows, @before, @after) is some((row, column)) {
-      fail Clash { rule, row, column }
+      fail RawConflict { determining: index.rule.determining, row, column }
     }
   }
 }

@@ -16,7 +16,8 @@ pub type NotAChange = not_determined(Size) | unknown_fact
 
 // Puts the cells of `new` in each row that has those of `wanted`, and returns how many rows that
 // is.
-pub fn Store.change(edit self, wanted: [Cell?], new: [Cell?]) -> Size fails Clash | NotAChange {
+pub fn Store.change(edit self, wanted: [Cell?], new: [Cell?]) -> Size
+    fails RawConflict | NotAChange {
   require wanted.size == @width, new.size == @width
   proved require are_apart(wanted, new)
   claim if fails { identical(self, old self) } else { is_changed(old @whole, @whole, wanted, new) }
@@ -25,7 +26,10 @@ pub fn Store.change(edit self, wanted: [Cell?], new: [Cell?]) -> Size fails Clas
   claim @last_number() == (old self).last_number()
 
   // A change is only refused for a reason that's true.
-  claim if fails Clash(clash) { clash.objects(old @rules, old @whole, wanted, new) }
+  claim if fails RawConflict(conflict) {
+    conflict.rules_out_change(old @rules, old @whole, wanted, new)
+  }
+
   claim if fails NotAChange(reason) { (old self).is_true(reason, wanted, new) }
 
   // A fact that's stored in one place is changed there, without a visit to its rows.
@@ -121,12 +125,15 @@ fn Store.sole_rule(self, reach: [Bool]) -> Size? {
 }
 
 fn Store.change_rows(edit self, wanted: [Cell?], new: [Cell?], reach: [Bool]) -> Size
-    fails Clash | NotAChange {
+    fails RawConflict | NotAChange {
   proved require wanted.size == @width, is_one_fact(@whole, wanted, new), are_apart(wanted, new)
   proved require are_columns_of(reach, new)
   claim if fails { identical(self, old self) } else { is_changed(old @whole, @whole, wanted, new) }
   claim if succeeds { result > 0 and is_match_count(result, old @whole, wanted) }
-  claim if fails Clash(clash) { clash.objects(old @rules, old @whole, wanted, new) }
+  claim if fails RawConflict(conflict) {
+    conflict.rules_out_change(old @rules, old @whole, wanted, new)
+  }
+
   claim if fails NotAChange(reason) { (old self).is_true(reason, wanted, new) }
   claim @last_number() == (old self).last_number()
 

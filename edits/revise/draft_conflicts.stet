@@ -4,7 +4,7 @@
 // imply one. There may be many of those, so a Summary first rules out all that can't be broken.
 
 import ../../cells { cells_at, known_cells_at }
-import ../../facts { Clash }
+import ../../conflicts { RawConflict }
 import ../../row_keys { RowId }
 import ../../row_terms { dispute, is_projection, project }
 import ../../rules/cover { declares, merged }
@@ -96,23 +96,23 @@ pub fn Witnesses.new(take rules: List<Dependency>) -> Witnesses<Cell> {
 }
 
 // Adds a row's draft. If that breaks a rule with an earlier one, returns how.
-pub fn Witnesses.add(edit self, id: RowId, draft: [Cell?]) -> Clash? {
+pub fn Witnesses.add(edit self, id: RowId, draft: [Cell?]) -> RawConflict? {
   proved require not @drafts.has(id), @suit(draft)
   claim @drafts == (old @drafts).with_entry(id, draft)
-  claim if result is some(clash) { @is_rival(clash, draft) }
+  claim if result is some(conflict) { @is_rival(conflict, draft) }
 
   @drafts = proof_only(@drafts.with_entry(id, draft))
   for rule in 0..@rules.size {
-    if @compare(rule, id, draft) is some(clash) { return clash }
+    if @compare(rule, id, draft) is some(conflict) { return conflict }
   }
 
   none
 }
 
 // Does that for the rule at this position.
-fn Witnesses.compare(edit self, rule: Size, id: RowId, draft: [Cell?]) -> Clash? {
+fn Witnesses.compare(edit self, rule: Size, id: RowId, draft: [Cell?]) -> RawConflict? {
   proved require rule < @rules.size, @suit(draft), @drafts.get(id) == draft
-  claim if result is some(clash) { @is_rival(clash, draft) }
+  claim if result is some(conflict) { @is_rival(conflict, draft) }
 
   determined = @rules[rule].determined
   determining = try known_cells_at(draft, @rules[rule].determining)
@@ -126,7 +126,7 @@ fn Witnesses.compare(edit self, rule: Size, id: RowId, draft: [Cell?]) -> Clash?
     }
 
     if @pool.item(witness.cells, at) != draft[column] {
-      return Clash { rule, row: witness.row, column }
+      return RawConflict { determining: @rules[rule].determining, row: witness.row, column }
     }
   }
 
@@ -144,11 +144,10 @@ pub spec fn Witnesses.suit(self, draft: [Cell?]) -> Bool {
 }
 
 // Whether a draft breaks the named rule with the named row's, in the named column.
-pub spec fn Witnesses.is_rival(self, clash: Clash, draft: [Cell?]) -> Bool {
-  @rules.get(clash.rule) is some(rule)
-    and rule.determined.has(clash.column)
-    and @drafts.get(clash.row) is some(other)
-    and dispute(draft, other, rule.determining, clash.column)
+pub spec fn Witnesses.is_rival(self, conflict: RawConflict, draft: [Cell?]) -> Bool {
+  conflict.is_under(@rules)
+    and @drafts.get(conflict.row) is some(other)
+    and dispute(draft, other, conflict.determining, conflict.column)
 }
 
 // Whether a rule says no more than the declared ones do of the same determining columns.

@@ -43,9 +43,10 @@ fn check_search(edit rng: random.Rng) {
   for at, draft in drafts {
     found = witnesses.add(keys.new_id(), draft)
     expect (found is not none) == breaks_any(draft, drafts[..at], rules)
-    if found is some(clash) {
-      named = Dependency { ..witnesses.rules[clash.rule], determined: [clash.column] }
-      expect breaks(draft, drafts[clash.row.number - 1], named)
+    if found is some(conflict) {
+      expect witnesses.rules.any(rule => rule.determining == conflict.determining)
+      named = Dependency { determining: conflict.determining, determined: [conflict.column] }
+      expect breaks(draft, drafts[conflict.row.number - 1], named)
       return
     }
   }

@@ -10,17 +10,21 @@ pub spec fn Store.suits(self, revision: Revision<Cell>) -> Bool {
     and every id in revision.picked { @whole.has(id) }
 }
 
-// Whether `blamed` is the same clash with a row of the same fact, which is unpicked if any is.
-spec fn Store.is_blamed(self, clash: Clash, blamed: Clash, picked: Set<RowId>) -> Bool {
-  blamed.rule == clash.rule
-    and blamed.column == clash.column
-    and @rules.get(clash.rule) is some(rule)
-    and @whole.get(clash.row) is some(row)
+// Whether `blamed` is the same conflict with a row of the same fact, which is unpicked if any is.
+spec fn Store.is_blamed(
+  self,
+  conflict: RawConflict,
+  blamed: RawConflict,
+  picked: Set<RowId>,
+) -> Bool {
+  blamed.determining == conflict.determining
+    and blamed.column == conflict.column
+    and @whole.get(conflict.row) is some(row)
     and @whole.get(blamed.row) is some(named)
-    and agree(row, named, rule.determining)
+    and agree(row, named, conflict.determining)
     and (not picked.has(blamed.row)
-      or (blamed.row == clash.row and every id, other in @whole {
-        if agree(row, other, rule.determining) { picked.has(id) }
+      or (blamed.row == conflict.row and every id, other in @whole {
+        if agree(row, other, conflict.determining) { picked.has(id) }
       }))
 }
 
@@ -262,18 +266,14 @@ proof fn blame_is_fair<Cell: Key + Copy + Owned>(
   store: Store<Cell>,
   revision: Revision<Cell>,
   given: [Cell?],
-  clash: Clash,
-  blamed: Clash,
+  conflict: RawConflict,
+  blamed: RawConflict,
 ) {
-  require clash.is_fair(store.rules, store.whole, given),
-    store.is_blamed(clash, blamed, revision.picked)
-  require not revision.overturns(
-    store.whole,
-    store.whole[clash.row],
-    store.rules[clash.rule].determining,
-  )
-  claim blamed.is_fair(store.rules, store.whole, given)
-  claim revision.speaks_for_fact(store.whole, blamed.row, store.rules[clash.rule].determining)
+  require conflict.rules_out_cells(store.rules, store.whole, given),
+    store.is_blamed(conflict, blamed, revision.picked)
+  require not revision.overturns(store.whole, store.whole[conflict.row], conflict.determining)
+  claim blamed.rules_out_cells(store.rules, store.whole, given)
+  claim revision.speaks_for_fact(store.whole, blamed.row, conflict.determining)
 }
 
 // A conflict between two revised rows is a true reason to refuse the revision.
@@ -285,25 +285,25 @@ proof fn revised_rows_conflict_truly<Cell: Key + Copy + Owned>(
   revised: [Cell],
 ) {
   require revision.picked.has(id), store.whole.has(id), revised.size == store.width
-  require revision.turns_into(store.whole, id, revised)
+  require store.suits(revision), revision.turns_into(store.whole, id, revised)
   require every other, row in after {
     row.size == store.width
       and revision.picked.has(other)
       and revision.turns_into(store.whole, other, row)
   }
 
-  claim every clash: Clash {
-    if clash.rules_out(store.rules, after, revised) {
-      revision.is_refuted(store.whole, store.rules, clash)
+  claim every conflict: RawConflict {
+    if conflict.rules_out_row(store.rules, after, revised) {
+      revision.is_refuted(store.whole, conflict)
     }
   } by {
-    prove revision.turns_into(store.whole, clash.row, after[clash.row])
+    prove revision.turns_into(store.whole, conflict.row, after[conflict.row])
     prove revision.sets_at_odds(
       store.whole,
       store.whole[id],
-      store.whole[clash.row],
-      store.rules[clash.rule].determining,
-      clash.column,
+      store.whole[conflict.row],
+      conflict.determining,
+      conflict.column,
     )
   }
 }

@@ -2,7 +2,7 @@
 // their positions.
 
 import ../../cells { known_columns }
-import ../../facts { Clash }
+import ../../conflicts { RawConflict }
 import ../../row_keys { RowId }
 import ../../row_terms { Rows, agree, dispute, grows_to, is_overwritten, matches, shares }
 import ../../rules/dependencies { Dependency, closure, is_closed, leads_to, max_list_size }
@@ -210,32 +210,23 @@ pub spec fn Revision.gives(self, rows: Rows<Cell>, after: Rows<Cell>) -> Bool {
   }
 }
 
-// Whether a clash, under one of these rules, is a true reason to refuse the revision.
-pub spec fn Revision.is_refuted(self, rows: Rows<Cell>, rules: [Dependency], clash: Clash) -> Bool {
+// Whether a conflict is a true reason to refuse the revision.
+pub spec fn Revision.is_refuted(self, rows: Rows<Cell>, conflict: RawConflict) -> Bool {
   opaque
 
-  rules.get(clash.rule) is some(rule)
-    and rule.determined.has(clash.column)
-    and rows.get(clash.row) is some(other)
-    and any id in @picked {
-      rows.get(id) is some(row)
-        and ((@runs_into(rows, rules, row, clash)
-            and @speaks_for_fact(rows, clash.row, rule.determining))
-          or (@picked.has(clash.row)
-            and @sets_at_odds(rows, row, other, rule.determining, clash.column)))
-    }
+  conflict.is_under(@rules) and rows.get(conflict.row) is some(other) and any id in @picked {
+    rows.get(id) is some(row)
+      and ((@runs_into(rows, row, conflict)
+          and @speaks_for_fact(rows, conflict.row, conflict.determining))
+        or (@picked.has(conflict.row)
+          and @sets_at_odds(rows, row, other, conflict.determining, conflict.column)))
+  }
 }
 
 // Whether a row contradicts the standing facts however its blanks are filled, and this is one way.
-pub spec fn Revision.runs_into(
-  self,
-  rows: Rows<Cell>,
-  rules: [Dependency],
-  row: [Cell],
-  clash: Clash,
-) -> Bool {
+pub spec fn Revision.runs_into(self, rows: Rows<Cell>, row: [Cell], conflict: RawConflict) -> Bool {
   (every partial: List<Cell?> { not @allows(rows, row, partial) }) and any blanked: List<Cell?> {
-    @is_blanked(row, blanked) and clash.is_fair(rules, rows, blanked)
+    @is_blanked(row, blanked) and conflict.rules_out_cells(@rules, rows, blanked)
   }
 }
 

@@ -8,9 +8,6 @@
 
 part of store
 
-// A clash whose rule is a position among the declared rules, and not the store's.
-pub data DeclaredClash { clash: Clash }
-
 // What's worked out once for a revision, and then used for each of its rows.
 type Guide<Cell: Key + Copy + Owned> { blanking: List<Dependency>, overturned: FactSet<Cell> }
 
@@ -21,15 +18,16 @@ type Plan<Cell: Key + Copy + Owned> {
   revised: ProofOnly<Rows<Cell>>,
 }
 
-pub fn Store.revise(edit self, revision: Revision<Cell>)
-    fails Clash | DeclaredClash | Gaps | Duplicate {
+pub fn Store.revise(edit self, revision: Revision<Cell>) fails RawConflict | Gaps | Duplicate {
   proved require @suits(revision)
   claim if fails { identical(self, old self) } else { revision.gives(old @whole, @whole) }
   claim @last_number() == (old self).last_number()
 
   // A revision is only refused for a reason that's true.
-  claim if fails Clash(clash) { revision.is_refuted(old @whole, old @rules, clash) }
-  claim if fails DeclaredClash(e) { revision.is_refuted(old @whole, revision.rules, e.clash) }
+  claim if fails RawConflict(conflict) {
+    conflict.is_under(revision.rules) and revision.is_refuted(old @whole, conflict)
+  }
+
   claim if fails Gaps(gaps) { revision.leaves_just(old @whole, gaps.columns) }
   claim if fails Duplicate(e) {
     e.row < e.other and revision.merges(old @whole, e.row, e.other)
@@ -54,9 +52,9 @@ pub fn Store.revise(edit self, revision: Revision<Cell>)
 
 // Returns none if a blank can't be filled.
 fn Store.plan_revision(self, revision: Revision<Cell>, guide: Guide<Cell>) -> Plan<Cell>?
-    fails Clash {
+    fails RawConflict {
   proved require @suits(revision), @is_guide(guide, revision)
-  claim if fails Clash(clash) { revision.is_refuted(@whole, @rules, clash) }
+  claim if fails RawConflict(conflict) { revision.is_refuted(@whole, conflict) }
   claim if succeeds {
     if result is some(plan) {
       @can_follow(plan) and revision.gives(@whole, plan.revised)
@@ -176,14 +174,14 @@ fn Store.note_overturned(
 // Returns what a picked row is to become, with a gap for each blank that can't be filled. It fails
 // if that contradicts a fact that isn't overturned, which covers every fact of an unpicked row.
 fn Store.draft(self, row: [Cell], revision: Revision<Cell>, guide: Guide<Cell>) -> List<Cell?>
-    fails Clash {
+    fails RawConflict {
   proved require @suits(revision), @is_guide(guide, revision)
   proved require any id in revision.picked { @whole.get(id) == row }
   claim if succeeds {
     result.size == @width and revision.drafts(@whole, row, result)
   }
 
-  claim if fails Clash(clash) { revision.is_refuted(@whole, @rules, clash) }
+  claim if fails RawConflict(conflict) { revision.is_refuted(@whole, conflict) }
 
   blanked = revision.blank(row, guide.blanking)
   spec blanked_row = blanked
@@ -196,35 +194,38 @@ fn Store.draft(self, row: [Cell], revision: Revision<Cell>, guide: Guide<Cell>) 
     }
   }
 
-  fill(@indexes, blanked, @whole, guide.overturned) catch clash {
-    blamed = @blame(clash, revision.picked)
-    proof blame_is_fair(self, revision, blanked_row, clash, blamed)
+  fill(@indexes, blanked, @whole, guide.overturned) catch conflict {
+    spec found = conflict
+    blamed = @blame(conflict, revision.picked)
+    proof blame_is_fair(self, revision, blanked_row, found, blamed)
+    proof cover_refuses_no_more(@rules, revision.rules, @whole, blanked_row, blamed)
     fail blamed
   }
 }
 
-// Makes a clash name an unpicked row of the same fact, if there is one.
-fn Store.blame(self, clash: Clash, picked: Set<RowId>) -> Clash {
-  proved require clash.rule < @rules.size, @whole.has(clash.row)
-  claim @is_blamed(clash, result, picked)
+// Makes a conflict name an unpicked row of the same fact, if there is one.
+fn Store.blame(self, take conflict: RawConflict, picked: Set<RowId>) -> RawConflict {
+  proved require @whole.has(conflict.row)
+  proved require any index in @indexes { index.rule.determining == conflict.determining }
+  claim @is_blamed(old conflict, result, picked)
 
-  if not picked.has(clash.row) { return clash }
-  row = @get(clash.row) else panic("a picked row is there")
-  for id in @indexes[clash.rule].supporters(clash.row, row, @whole) {
-    if not picked.has(id) { return Clash { ..clash, row: id } }
+  if not picked.has(conflict.row) { return conflict }
+  row = @get(conflict.row) else panic("a picked row is there")
+  index = @indexes.first_where(other => other.rule.determining == conflict.determining)
+    else panic("the fact came from an index")
+  for id in index.supporters(conflict.row, row, @whole) {
+    if not picked.has(id) { return RawConflict { ..conflict, row: id } }
   }
 
-  clash
+  conflict
 }
 
-// Returns the columns that are left blank in any picked row, unless there's a clash to report
+// Returns the columns that are left blank in any picked row, unless there's a conflict to report
 // first.
-fn Store.gaps(self, revision: Revision<Cell>, guide: Guide<Cell>) -> Gaps
-    fails Clash | DeclaredClash {
+fn Store.gaps(self, revision: Revision<Cell>, guide: Guide<Cell>) -> Gaps fails RawConflict {
   proved require @suits(revision), @is_guide(guide, revision), revision.is_incomplete(@whole)
   claim if succeeds { revision.leaves_just(@whole, result.columns) }
-  claim if fails Clash(clash) { revision.is_refuted(@whole, @rules, clash) }
-  claim if fails DeclaredClash(e) { revision.is_refuted(@whole, revision.rules, e.clash) }
+  claim if fails RawConflict(conflict) { revision.is_refuted(@whole, conflict) }
 
   var blanks = Set<Size>(), summary = Summary<Cell>.new(@width)
   for id in revision.picked {
@@ -254,11 +255,10 @@ fn Store.gaps(self, revision: Revision<Cell>, guide: Guide<Cell>) -> Gaps
 
 // Fails if two picked rows' drafts break one of these rules.
 fn Store.compare_drafts(self, rules: [Dependency], revision: Revision<Cell>, guide: Guide<Cell>)
-    fails Clash | DeclaredClash {
+    fails RawConflict {
   proved require @suits(revision), @is_guide(guide, revision)
   proved require every rule in rules { is_declared(rule, revision.rules, @width) }
-  claim if fails Clash(clash) { revision.is_refuted(@whole, @rules, clash) }
-  claim if fails DeclaredClash(e) { revision.is_refuted(@whole, revision.rules, e.clash) }
+  claim if fails RawConflict(conflict) { revision.is_refuted(@whole, conflict) }
 
   var witnesses = Witnesses<Cell>.new(rules)
   for id in revision.picked {
@@ -270,11 +270,14 @@ fn Store.compare_drafts(self, rules: [Dependency], revision: Revision<Cell>, gui
     }
 
     draft = @draft(@get(id) else panic("a picked row is there"), revision, guide)
-    clash = witnesses.add(id, draft) else continue
-    rule = origin(revision.rules, rules[clash.rule].determining, clash.column)
-    spec determining = revision.rules[rule].determining
-    prove dispute(draft, witnesses.drafts[clash.row], determining, clash.column)
-    prove revision.sets_at_odds(@whole, @whole[id], @whole[clash.row], determining, clash.column)
-    fail DeclaredClash { clash: Clash { ..clash, rule } }
+    conflict = witnesses.add(id, draft) else continue
+    prove revision.sets_at_odds(
+      @whole,
+      @whole[id],
+      @whole[conflict.row],
+      conflict.determining,
+      conflict.column,
+    )
+    fail conflict
   }
 }
