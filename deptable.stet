@@ -6,7 +6,7 @@ import ./cells { Gaps, known_columns }
 import ./conflicts { RawConflict, cover_refuses_no_more }
 import ./edits/revise/request { Revision, filled_blank_has_support, keeping_all_overwrites }
 import ./row_keys { out_of_ids }
-import ./row_terms { admits, agreement, are_matches, is_completion, is_supported, matches }
+import ./row_terms { admits, agreement, are_matches, cell_has_support, is_completion, matches }
 import ./rules/cover {
   cover_allows_the_same, cover_completes_the_same, indexes_each_once, is_cover, is_same_set,
   minimal_cover, origin, repeats_nothing, rules_imply_cover,
@@ -336,7 +336,7 @@ pub fn Table.change(edit self, given: [(Text, Cell)], new: [(Text, Cell)]) -> ig
   }
 
   // A change is only refused for a reason that's true.
-  claim if fails Conflict(conflict) { (old self).is_objection(given, new, conflict) }
+  claim if fails Conflict(conflict) { (old self).contradicts_change(given, new, conflict) }
   claim if fails NotDetermined(e) { is_given(new, e.column) and not @determines(given, e.column) }
   claim if fails UnknownFact(_) {
     every id: RowId { not @row_has(id, given) }

@@ -198,7 +198,9 @@ pub fn fill<Cell: Key + Copy + Owned>(
 
   // Nothing is guessed, and nothing is refused that some row could have.
   claim every row: List<Cell> {
-    if matches(row, old given) and admit(indexes, rows, row) { succeeds and matches(row, result) }
+    if matches(row, old given) and all_admit(indexes, rows, row) {
+      succeeds and matches(row, result)
+    }
   }
 
   claim every other: List<Cell?> {
@@ -255,7 +257,7 @@ pub fn fill<Cell: Key + Copy + Owned>(
 
       // A row that keeps the rules has each cell that's been filled in so far.
       invariant every row: List<Cell> {
-        if matches(row, old given) and admit(indexes, rows, row) { matches(row, partial) }
+        if matches(row, old given) and all_admit(indexes, rows, row) { matches(row, partial) }
       }
 
       invariant is_implied(old given, partial, rules_of(indexes), rows, stages)
@@ -388,7 +390,7 @@ pub spec fn heeds_all<Cell: Key + Copy + Owned>(
 }
 
 // Whether a row keeps every rule with each of these rows.
-pub spec fn admit<Cell: Key + Copy + Owned>(
+pub spec fn all_admit<Cell: Key + Copy + Owned>(
   indexes: [Index<Cell>],
   rows: Rows<Cell>,
   row: [Cell],

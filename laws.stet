@@ -181,7 +181,7 @@ proof fn support_has_names<Cell: Key + Copy + Owned>(
   spec partial = table.columns().map(name => cells.get(name))
 
   require table.schema.columns.position(column) is some(at)
-    and is_supported(partial, at, partial[at], table.schema.dependencies, table.store.whole)
+    and cell_has_support(partial, at, partial[at], table.schema.dependencies, table.store.whole)
 
   claim table.supports(cells, column)
 }

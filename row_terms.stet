@@ -61,7 +61,12 @@ pub spec fn contradicts<Cell: Key>(
 }
 
 // Whether two partial rows have the same determining cells, and different cells in this column.
-pub spec fn dispute<Cell: Key>(a: [Cell?], b: [Cell?], determining: [Size], column: Size) -> Bool {
+pub spec fn partials_contradict<Cell: Key>(
+  a: [Cell?],
+  b: [Cell?],
+  determining: [Size],
+  column: Size,
+) -> Bool {
   column < a.size
     and a.size == b.size
     and (every at in determining { at < a.size and a[at] is not none and a[at] == b[at] })
@@ -84,7 +89,7 @@ pub spec fn grows_to<Cell: Key>(partial: [Cell?], fuller: [Cell?]) -> Bool {
 }
 
 // Whether some row has this cell, and a rule says that the partial row has to agree with it there.
-pub spec fn is_supported<Cell: Key>(
+pub spec fn cell_has_support<Cell: Key>(
   partial: [Cell?],
   column: Int,
   cell: Cell?,
@@ -106,7 +111,7 @@ pub spec fn is_inferred<Cell: Key>(
   rows: Rows<Cell>,
 ) -> Bool {
   grows_to(before, after) and every column in 0..before.size {
-    after[column] == before[column] or is_supported(before, column, after[column], rules, rows)
+    after[column] == before[column] or cell_has_support(before, column, after[column], rules, rows)
   }
 }
 
@@ -121,7 +126,8 @@ pub spec fn is_implied<Cell: Key>(
 ) -> Bool {
   claim if result {
     grows_to(given, filled) and every column in 0..given.size {
-      filled[column] == given[column] or is_supported(filled, column, filled[column], rules, rows)
+      filled[column] == given[column]
+        or cell_has_support(filled, column, filled[column], rules, rows)
     }
   }
 
@@ -286,6 +292,6 @@ pub proof fn key_settles_row<Cell: Key>(
 
 pub spec fn have_own_keys<Cell: Key>(rows: Rows<Cell>, key: [Size]) -> Bool {
   every id, row in rows {
-    every other, rival in rows { other == id or not agree(row, rival, key) }
+    every other_id, other in rows { other_id == id or not agree(row, other, key) }
   }
 }

@@ -10,7 +10,7 @@ import ./conflicts { RawConflict, cover_refuses_no_more }
 import ./edits/moves { Moves, moves_keep_rules }
 import ./edits/revise/draft_conflicts { Summary, Witnesses, is_declared }
 import ./edits/revise/request { Revision, draft_is_unique }
-import ./facts { Fact, FactSet, Index, admit, fill, heeds, heeds_all, unreached_index_holds }
+import ./facts { Fact, FactSet, Index, all_admit, fill, heeds, heeds_all, unreached_index_holds }
 import ./row_keys { Duplicate, RowId, RowKeys }
 import ./row_terms {
   Rows, admits, agree, agreement, are_columns_of, are_matches, differ_within, grows_to,
@@ -87,7 +87,7 @@ pub fn Store.get(self, id: RowId) -> List<Cell>? {
     partial[column] = some(key[at])
   }
 
-  prove admit(@indexes, @whole, @whole[id])
+  prove all_admit(@indexes, @whole, @whole[id])
   filled = fill(@indexes, partial, @whole) catch _ { panic("a stored row contradicts no fact") }
   spec known = filled.map(cell => cell is not none)
   prove covers(known, @key_columns) and is_closed(@rules, known)

@@ -147,7 +147,7 @@ pub spec fn Table.determines(self, cells: [(Text, Cell)], column: Text) -> Bool 
 }
 
 // Whether a change would make some row break the named rule with the named row.
-pub spec fn Table.is_objection(
+pub spec fn Table.contradicts_change(
   self,
   given: [(Text, Cell)],
   new: [(Text, Cell)],
@@ -162,6 +162,16 @@ pub spec fn Table.is_objection(
         @schema.arranged(new),
       )
   }
+}
+
+// The earlier name of `contradicts_change`, which an importer's own claims may still use.
+pub spec fn Table.is_objection(
+  self,
+  given: [(Text, Cell)],
+  new: [(Text, Cell)],
+  conflict: Conflict,
+) -> Bool {
+  @contradicts_change(given, new, conflict)
 }
 
 // Whether a revision is to put these cells in, under the declared rules.

@@ -69,7 +69,7 @@ fn empty_move<Cell: Key + Copy + Owned>(rule: Dependency, reach: [Bool]) -> Move
 // Notes that a row is to become `edited`, which mustn't contradict a row that's been added.
 pub fn Moves.add(edit self, id: RowId, row: [Cell], edited: [Cell]) {
   proved require @rows.get(id) == row, not @after.has(id)
-  proved require differ_within(row, edited, @reach), @admit(edited)
+  proved require differ_within(row, edited, @reach), @added_rows_admit(edited)
   claim @rules == old @rules and @reach == old @reach and identical(@rows, old @rows)
   claim @after.get(id) == edited
   claim every other: RowId { other == id or @after.get(other) == (old @after).get(other) }
@@ -104,7 +104,7 @@ pub fn Moves.add(edit self, id: RowId, row: [Cell], edited: [Cell]) {
 // Fails if an edited row would contradict one that's been added.
 pub fn Moves.check_against_added(self, edited: [Cell]) fails RawConflict {
   proved require edited.size == @reach.size
-  claim if succeeds { @admit(edited) }
+  claim if succeeds { @added_rows_admit(edited) }
   claim if fails RawConflict(conflict) { conflict.rules_out_row(@rules, @after, edited) }
 
   for rule, planned in @by_index {
@@ -313,7 +313,7 @@ fn support<Cell: Key + Copy + Owned>(
   fact: Fact<Cell>,
   rows: ProofOnly<Rows<Cell>>,
 ) {
-  proved require is_sound(index, rows), is_supported(fact, index.rule, determining, rows)
+  proved require is_sound(index, rows), is_stated_by_its_rows(fact, index.rule, determining, rows)
   proved require obey(rows, index.rule)
   claim index.rule == (old index).rule and is_sound(index, rows)
   claim every key: List<Cell> {
@@ -354,7 +354,7 @@ pub spec fn Moves.lead_to(self, edited: Rows<Cell>) -> Bool {
 }
 
 // Whether an edited row keeps each rule that the edit reaches with the rows that have been added.
-pub spec fn Moves.admit(self, edited: [Cell]) -> Bool {
+pub spec fn Moves.added_rows_admit(self, edited: [Cell]) -> Bool {
   every at, planned in @by_index { planned is none or admits(@rules[at], @after, edited) }
 }
 
@@ -419,10 +419,13 @@ spec fn lists<Cell: Key + Copy + Owned>(
 
 // Whether an index has only facts that these rows support. It may lack some.
 spec fn is_sound<Cell: Key + Copy + Owned>(index: Index<Cell>, rows: Rows<Cell>) -> Bool {
-  every determining, fact in index.facts { is_supported(fact, index.rule, determining, rows) }
+  every determining, fact in index.facts {
+    is_stated_by_its_rows(fact, index.rule, determining, rows)
+  }
 }
 
-spec fn is_supported<Cell: Key + Copy + Owned>(
+// Whether a fact lists some rows, and each of those has its determining and determined cells.
+spec fn is_stated_by_its_rows<Cell: Key + Copy + Owned>(
   fact: Fact<Cell>,
   rule: Dependency,
   determining: [Cell],

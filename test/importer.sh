@@ -69,7 +69,7 @@ fn recall(edit book: Table<Cell>) -> RowId {
   book.undo_remove()
 }
 
-fn objector(book: Table<Cell>, cells: [(Text, Cell)]) -> RowId? {
+fn contradicted_row(book: Table<Cell>, cells: [(Text, Cell)]) -> RowId? {
   claim if result is some(id) { book.get(id) is not none }
 
   _ = book.complete(cells) catch e { return if e is Conflict(conflict) { conflict.row } else { none } }
@@ -87,8 +87,8 @@ fn main() {
   forget(edit book, second)
   is_back = recall(edit book) == second
   forget(edit book, first)
-  objects = objector(book, [("zip", :code(9000)), ("town", :name("Gand"))]) == second
-  Console.print("{changed} {moved} {is_back} {objects} {book.size()} {book.identifies(["zip"])}")
+  is_named = contradicted_row(book, [("zip", :code(9000)), ("town", :name("Gand"))]) == second
+  Console.print("{changed} {moved} {is_back} {is_named} {book.size()} {book.identifies(["zip"])}")
 }
 END
 

@@ -30,7 +30,7 @@ test "a change that contradicts another row names that row, and changes nothing"
   lille = book.insert(cells("street=Rue zip=59000 town=Lille country=FR"))
   before = copy book
 
-  // Ghent's first two rows are changing, so it's the third that objects.
+  // Ghent's first two rows are changing, so it's the third that's named.
   expect book.change(cells("zip=9000"), cells("country=NL")) fails Conflict {
     rule: town_rule,
     row: dorp,

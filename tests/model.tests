@@ -197,10 +197,10 @@ fn check_change(edit table: Table<Int>, edit model: Model, given: Cells, new: Ce
 
 // What an edit of the picked rows would leave, if nothing refused it. A row in `after` lacks each
 // cell that's left blank.
-type Outcome { picked: List<RowId>, after: Model, disputes: List<Dispute> = [] }
+type Outcome { picked: List<RowId>, after: Model, overfilled: List<OverfilledRow> = [] }
 
 // A row that facts offer different cells for one blank, with every cell that it has or is offered.
-type Dispute { blanked: List<Text>, offered: Set<(Text, Int)> }
+type OverfilledRow { blanked: List<Text>, offered: Set<(Text, Int)> }
 
 // A fact is known by its rule and a row that supports it.
 type Fact { rule: Rule, row: Cells }
@@ -218,7 +218,7 @@ fn Model.corrected(self, picked: [RowId], new: Cells) -> Outcome {
 
 fn Model.reassigned(self, picked: [RowId], given: [Text], new: Cells) -> Outcome {
   facts = @standing_facts(picked, new)
-  var after = copy self, disputes = List<Dispute>()
+  var after = copy self, overfilled = List<OverfilledRow>()
   for edit entry in after.rows {
     if not picked.has(entry.0) { continue }
     blanked = @blanked(entry.1, given, new)
@@ -234,10 +234,10 @@ fn Model.reassigned(self, picked: [RowId], given: [Text], new: Cells) -> Outcome
     }
 
     entry.1 = Map.of_pairs(offered.keys())
-    if entry.1.size < offered.size { disputes.push(Dispute { blanked, offered }) }
+    if entry.1.size < offered.size { overfilled.push(OverfilledRow { blanked, offered }) }
   }
 
-  Outcome { picked, after, disputes }
+  Outcome { picked, after, overfilled }
 }
 
 fn Fact.applies_to(self, cells: Set<(Text, Int)>) -> Bool {
@@ -275,7 +275,7 @@ fn Model.standing_facts(self, picked: [RowId], new: Cells) -> List<Fact> {
 }
 
 fn Outcome.has_conflict(self) -> Bool {
-  not @disputes.is_empty() or @after.rows.any(entry => not @after.admits(entry.1))
+  not @overfilled.is_empty() or @after.rows.any(entry => not @after.admits(entry.1))
 }
 
 fn Outcome.blanks(self) -> List<Text> {
@@ -289,14 +289,14 @@ fn Outcome.is_fair(self, conflict: Conflict, before: Model) -> Bool {
   narrowed = Rule(rule.determining, [column])
   is_broken = @after.rows.any(entry => @picked.has(entry.0) and breaks(entry.1, other, narrowed))
 
-  // Whichever cell a disputed blank is given, the row may then contradict an unpicked one.
-  is_disputed = @disputes.any(dispute => {
-    fact.applies_to(dispute.offered)
-      and (dispute.blanked.has(column) or not @picked.has(row))
-      and dispute.offered.any(((name, cell)) => name == column and cell != fact.row[column])
+  // Whichever cell such a blank is given, the row may then contradict an unpicked one.
+  is_overfilled = @overfilled.any(draft => {
+    fact.applies_to(draft.offered)
+      and (draft.blanked.has(column) or not @picked.has(row))
+      and draft.offered.any(((name, cell)) => name == column and cell != fact.row[column])
   })
 
-  before.rules.has(rule) and rule.determined.has(column) and (is_broken or is_disputed)
+  before.rules.has(rule) and rule.determined.has(column) and (is_broken or is_overfilled)
 }
 
 // `call` makes the edit, and returns how many rows it picked. If it succeeds, it's left to

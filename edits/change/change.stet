@@ -30,7 +30,7 @@ pub fn Store.change(edit self, wanted: [Cell?], new: [Cell?]) -> Size
     conflict.rules_out_change(old @rules, old @whole, wanted, new)
   }
 
-  claim if fails NotAChange(reason) { (old self).is_true(reason, wanted, new) }
+  claim if fails NotAChange(reason) { (old self).is_reason_not_to_change(reason, wanted, new) }
 
   // A fact that's stored in one place is changed there, without a visit to its rows.
   claim if any rule in 0..old @rules.size {
@@ -59,7 +59,7 @@ pub fn Store.change(edit self, wanted: [Cell?], new: [Cell?]) -> Size
 
 fn Store.check_determined(self, wanted: [Cell?], new: [Cell?]) fails NotAChange {
   proved require wanted.size == @width, are_apart(wanted, new)
-  claim if fails NotAChange(reason) { @is_true(reason, wanted, new) }
+  claim if fails NotAChange(reason) { @is_reason_not_to_change(reason, wanted, new) }
   claim if succeeds {
     is_one_fact(@whole, wanted, new) and @is_a_change(wanted, new)
   }
@@ -80,7 +80,7 @@ fn Store.check_determined(self, wanted: [Cell?], new: [Cell?]) fails NotAChange 
 }
 
 // If a change is to just one fact, and its columns are stored nowhere else, no row has to be
-// visited and none can object. Returns that fact's rule and its determining cells.
+// visited and there can be no conflict. Returns that fact's rule and its determining cells.
 fn Store.sole_fact(self, wanted: [Cell?], reach: [Bool]) -> (Size, List<Cell>)? {
   proved require wanted.size == @width, reach.size == @width
   claim (result is not none) == any rule in 0..@rules.size { @is_sole_fact(rule, wanted, reach) }
@@ -134,7 +134,7 @@ fn Store.change_rows(edit self, wanted: [Cell?], new: [Cell?], reach: [Bool]) ->
     conflict.rules_out_change(old @rules, old @whole, wanted, new)
   }
 
-  claim if fails NotAChange(reason) { (old self).is_true(reason, wanted, new) }
+  claim if fails NotAChange(reason) { (old self).is_reason_not_to_change(reason, wanted, new) }
   claim @last_number() == (old self).last_number()
 
   ids = @find(wanted)

@@ -11,7 +11,12 @@ pub spec fn Store.is_a_change(self, wanted: [Cell?], new: [Cell?]) -> Bool {
   are_apart(wanted, new) and every column, cell in new { cell is none or @settles(wanted, column) }
 }
 
-pub spec fn Store.is_true(self, reason: NotAChange, wanted: [Cell?], new: [Cell?]) -> Bool {
+pub spec fn Store.is_reason_not_to_change(
+  self,
+  reason: NotAChange,
+  wanted: [Cell?],
+  new: [Cell?],
+) -> Bool {
   match reason {
     :not_determined(column) => new.get(column) is some(some(_)) and not @settles(wanted, column)
     :unknown_fact => every _, row in @whole { not matches(row, wanted) }
@@ -128,7 +133,7 @@ proof fn changed_keys_are_new<Cell: Key>(
   require every rule in rules { obey(after, rule) }
   claim have_own_keys(after, key)
   claim every id, row in after {
-    every other, rival in before { other == id or not agree(row, rival, key) }
+    every other_id, other in before { other_id == id or not agree(row, other, key) }
   }
 
   prove every a: RowId {

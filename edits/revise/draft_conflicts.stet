@@ -6,7 +6,7 @@
 import ../../cells { cells_at, known_cells_at }
 import ../../conflicts { RawConflict }
 import ../../row_keys { RowId }
-import ../../row_terms { dispute, is_projection, project }
+import ../../row_terms { is_projection, partials_contradict, project }
 import ../../rules/cover { declares, merged }
 import ../../rules/dependencies { Dependency, closure_of, has_one_of }
 import ./pool { Pool }
@@ -99,7 +99,7 @@ pub fn Witnesses.new(take rules: List<Dependency>) -> Witnesses<Cell> {
 pub fn Witnesses.add(edit self, id: RowId, draft: [Cell?]) -> RawConflict? {
   proved require not @drafts.has(id), @suit(draft)
   claim @drafts == (old @drafts).with_entry(id, draft)
-  claim if result is some(conflict) { @is_rival(conflict, draft) }
+  claim if result is some(conflict) { @shows_conflict(conflict, draft) }
 
   @drafts = proof_only(@drafts.with_entry(id, draft))
   for rule in 0..@rules.size {
@@ -112,7 +112,7 @@ pub fn Witnesses.add(edit self, id: RowId, draft: [Cell?]) -> RawConflict? {
 // Does that for the rule at this position.
 fn Witnesses.compare(edit self, rule: Size, id: RowId, draft: [Cell?]) -> RawConflict? {
   proved require rule < @rules.size, @suit(draft), @drafts.get(id) == draft
-  claim if result is some(conflict) { @is_rival(conflict, draft) }
+  claim if result is some(conflict) { @shows_conflict(conflict, draft) }
 
   determined = @rules[rule].determined
   determining = try known_cells_at(draft, @rules[rule].determining)
@@ -144,10 +144,10 @@ pub spec fn Witnesses.suit(self, draft: [Cell?]) -> Bool {
 }
 
 // Whether a draft breaks the named rule with the named row's, in the named column.
-pub spec fn Witnesses.is_rival(self, conflict: RawConflict, draft: [Cell?]) -> Bool {
+pub spec fn Witnesses.shows_conflict(self, conflict: RawConflict, draft: [Cell?]) -> Bool {
   conflict.is_under(@rules)
     and @drafts.get(conflict.row) is some(other)
-    and dispute(draft, other, conflict.determining, conflict.column)
+    and partials_contradict(draft, other, conflict.determining, conflict.column)
 }
 
 // Whether a rule says no more than the declared ones do of the same determining columns.

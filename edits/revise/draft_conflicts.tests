@@ -1,5 +1,5 @@
 // Compares the search with one that tries every declared rule on every pair of drafts. Whole
-// reassignments seldom have both a gap and a dispute, so these drafts are drawn directly.
+// reassignments seldom have both a gap and a conflict, so these drafts are drawn directly.
 
 import random
 import ../../row_keys { RowKeys }

@@ -298,7 +298,7 @@ proof fn revised_rows_conflict_truly<Cell: Key + Copy + Owned>(
     }
   } by {
     prove revision.turns_into(store.whole, conflict.row, after[conflict.row])
-    prove revision.sets_at_odds(
+    prove revision.drafts_contradict(
       store.whole,
       store.whole[id],
       store.whole[conflict.row],

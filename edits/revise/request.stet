@@ -4,7 +4,9 @@
 import ../../cells { known_columns }
 import ../../conflicts { RawConflict }
 import ../../row_keys { RowId }
-import ../../row_terms { Rows, agree, dispute, grows_to, is_overwritten, matches, shares }
+import ../../row_terms {
+  Rows, agree, grows_to, is_overwritten, matches, partials_contradict, shares,
+}
 import ../../rules/dependencies { Dependency, closure, is_closed, leads_to, max_list_size }
 
 // The picked rows are to get the cells of `new`. The `kept` columns are never blanked, and include
@@ -219,7 +221,7 @@ pub spec fn Revision.is_refuted(self, rows: Rows<Cell>, conflict: RawConflict) -
       and ((@runs_into(rows, row, conflict)
           and @speaks_for_fact(rows, conflict.row, conflict.determining))
         or (@picked.has(conflict.row)
-          and @sets_at_odds(rows, row, other, conflict.determining, conflict.column)))
+          and @drafts_contradict(rows, row, other, conflict.determining, conflict.column)))
   }
 }
 
@@ -243,17 +245,17 @@ pub spec fn Revision.speaks_for_fact(
 }
 
 // Whether two rows' drafts agree on the determining columns, and have different cells in this one.
-pub spec fn Revision.sets_at_odds(
+pub spec fn Revision.drafts_contradict(
   self,
   rows: Rows<Cell>,
   row: [Cell],
-  rival: [Cell],
+  other: [Cell],
   determining: [Size],
   column: Size,
 ) -> Bool {
   any first: List<Cell?> {
     @drafts(rows, row, first) and any second: List<Cell?> {
-      @drafts(rows, rival, second) and dispute(first, second, determining, column)
+      @drafts(rows, other, second) and partials_contradict(first, second, determining, column)
     }
   }
 }

@@ -34,7 +34,8 @@ pub fn Store.revise(edit self, revision: Revision<Cell>) fails RawConflict | Gap
   }
 
   guide = Guide { blanking: revision.blanking(), overturned: @overturned(revision) }
-  Plan { moves, keys, revised } = @plan_revision(revision, guide) else fail @gaps(revision, guide)
+  Plan { moves, keys, revised } =
+    @plan_revision(revision, guide) else @fail_with_conflict_or_gaps(revision, guide)
 
   // The revised rows keep the rules, so two that have the same key are the same throughout.
   prove every a: RowId {
@@ -220,11 +221,12 @@ fn Store.blame(self, take conflict: RawConflict, picked: Set<RowId>) -> RawConfl
   conflict
 }
 
-// Returns the columns that are left blank in any picked row, unless there's a conflict to report
-// first.
-fn Store.gaps(self, revision: Revision<Cell>, guide: Guide<Cell>) -> Gaps fails RawConflict {
+// Refuses a revision that leaves a blank unfilled. A conflict is reported ahead of that, so this
+// looks for one, and otherwise fails with the columns that are left blank in any picked row.
+fn Store.fail_with_conflict_or_gaps(self, revision: Revision<Cell>, guide: Guide<Cell>) -> never
+    fails RawConflict | Gaps {
   proved require @suits(revision), @is_guide(guide, revision), revision.is_incomplete(@whole)
-  claim if succeeds { revision.leaves_just(@whole, result.columns) }
+  claim if fails Gaps(found) { revision.leaves_just(@whole, found.columns) }
   claim if fails RawConflict(conflict) { revision.is_refuted(@whole, conflict) }
 
   var blanks = Set<Size>(), summary = Summary<Cell>.new(@width)
@@ -250,7 +252,7 @@ fn Store.gaps(self, revision: Revision<Cell>, guide: Guide<Cell>) -> Gaps fails 
 
   at_risk = summary.rules_at_risk(revision.rules)
   if not at_risk.is_empty() { @compare_drafts(at_risk, revision, guide) }
-  Gaps { columns: blanks.keys().sorted() }
+  fail Gaps { columns: blanks.keys().sorted() }
 }
 
 // Fails if two picked rows' drafts break one of these rules.
@@ -271,7 +273,7 @@ fn Store.compare_drafts(self, rules: [Dependency], revision: Revision<Cell>, gui
 
     draft = @draft(@get(id) else panic("a picked row is there"), revision, guide)
     conflict = witnesses.add(id, draft) else continue
-    prove revision.sets_at_odds(
+    prove revision.drafts_contradict(
       @whole,
       @whole[id],
       @whole[conflict.row],
