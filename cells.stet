@@ -25,7 +25,7 @@ pub fn known_cells_at<Cell: Key + Copy>(partial: [Cell?], columns: [Size]) -> Li
 }
 
 // Says, for each column, whether a partial row has a cell there.
-pub fn known_columns<Cell>(partial: [Cell?]) -> List<Bool> {
+pub inline fn known_columns<Cell>(partial: [Cell?]) -> List<Bool> {
   claim never panics
   claim are_columns_of(result, partial)
 

@@ -58,7 +58,11 @@ pub fn Index.supporters(
 }
 
 // Looks for a row that this one contradicts. Returns it with the column where they differ.
-pub fn Index.conflict_with(self, row: [Cell], rows: ProofOnly<Rows<Cell>>) -> (RowId, Size)? {
+pub inline fn Index.conflict_with(
+  self,
+  row: [Cell],
+  rows: ProofOnly<Rows<Cell>>,
+) -> (RowId, Size)? {
   proved require @describes(rows), @rule.fits(row.size)
   claim if result is some((id, column)) {
     rows.get(id) is some(other)

@@ -55,7 +55,7 @@ pub fn RowKeys.id_of(self, key: [Cell]) -> RowId? {
   @ids.key_at(try @keys.position(key))
 }
 
-pub fn RowKeys.new_id(edit self) -> RowId {
+pub inline fn RowKeys.new_id(edit self) -> RowId {
   claim result.number == @last_number and @last_number > old @last_number
   claim @key_of(result) is none and every id: RowId { @key_of(id) == (old self).key_of(id) }
 

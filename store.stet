@@ -240,7 +240,7 @@ pub fn Store.put_back(edit self, id: RowId, row: List<Cell>) fails RawConflict |
 
 // Adds a row that contradicts no fact, under its `old_id` or else a new one, and returns that id.
 // If the same row is there already, it just returns that row's id.
-fn Store.add_if_absent(edit self, row: List<Cell>, old_id: RowId?) -> RowId {
+inline fn Store.add_if_absent(edit self, row: List<Cell>, old_id: RowId?) -> RowId {
   proved require row.size == @width, @allows(row)
   proved require if old_id is some(id) { not @whole.has(id) and id.number <= @last_number() }
   claim @whole.get(result) == row

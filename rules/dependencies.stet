@@ -136,7 +136,7 @@ pub fn overlap(a: [Bool], b: [Bool]) -> Bool {
   false
 }
 
-pub fn has_one_of(set: [Bool], columns: [Size]) -> Bool {
+pub inline fn has_one_of(set: [Bool], columns: [Size]) -> Bool {
   proved require are_within(columns, set.size)
   claim never panics
   claim result == any column in columns { set[column] }
@@ -145,7 +145,7 @@ pub fn has_one_of(set: [Bool], columns: [Size]) -> Bool {
 }
 
 // Says whether this has any column of a set, on either side.
-pub fn Dependency.touches(self, set: [Bool]) -> Bool {
+pub inline fn Dependency.touches(self, set: [Bool]) -> Bool {
   proved require @fits(set.size)
   claim never panics
   claim result != @avoids(set)
