@@ -18,7 +18,6 @@ None.
 12. A call with several unknown or repeated columns is refused for the first of them, ahead of any other failure. The given cells come before the new ones, and a column is repeated where it comes for the second time.
 
 ## Other rules
-- A table's columns and rules are fixed when it's made.
 - A rule with no determining columns keeps its determined ones the same in every row. A rule that's repeated or says nothing, such as a column determining itself, is accepted.
 - If either of two rules could store a column that determines nothing, the one that's declared later does, so that's the one whose `change` is quick.
 - Blanking goes by the rules as they were declared. So a rule that the others imply can blank a cell that they wouldn't, by reaching past a given or new column.
