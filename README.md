@@ -241,7 +241,7 @@ Every call ends, and doesn't panic, unless `insert` has given out all 2^63 - 1 i
 | deptable.stet | The public calls and their claims. This is the only module that users import. |
 | rules/ | Columns and rules without any rows: their names (schema), what they imply (dependencies) and which facts to store (cover). |
 | store.stet | Reading, inserting and removing rows. It keeps their keys in row_keys.stet, and their facts in facts.stet. |
-| cells.stet, conflicts.stet | Helpers for one row's cells, and the form that a conflict has before it's given names. |
+| row_cells.stet, conflicts.stet | Helpers for one row's cells, and the form that a conflict has before it's given names. |
 | edits/change/ | `change`. |
 | edits/revise/ | `correct`, `reassign` and `reassign_row`, which the code calls *revisions*. request.stet says what one asks for, and revise.stet carries it out. |
 | edits/moves.stet | How all four of those edits bring the indexes up to date. |

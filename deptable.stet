@@ -2,9 +2,9 @@
 
 pub module
 
-import ./cells { Gaps, known_columns }
 import ./conflicts { RawConflict, cover_refuses_no_more }
 import ./edits/revise/request { Revision, filled_blank_has_support, keeping_all_overwrites }
+import ./row_cells { Gaps, known_columns }
 import ./row_keys { out_of_ids }
 import ./row_terms { admits, agreement, are_matches, cell_has_support, is_completion, matches }
 import ./rules/cover {

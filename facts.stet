@@ -1,7 +1,7 @@
 // The facts that a table knows, with an index for each of its rules.
 
-import ./cells { cells_at, known_cells_at }
 import ./conflicts { RawConflict }
+import ./row_cells { cells_at, known_cells_at }
 import ./row_keys { RowId }
 import ./row_terms {
   Rows, admits, agree, comes_to_contradict, contradicts, differ_within, grows_to, is_completion,

@@ -1,6 +1,6 @@
 // The ids of a table's rows, and the few cells that are stored for each row.
 
-import ./cells { overwritten }
+import ./row_cells { overwritten }
 import ./row_terms { overwrite }
 
 // Refers to a row for as long as it's in its table. A table never gives one id to two rows, but

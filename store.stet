@@ -3,14 +3,14 @@
 // Only a row's key is stored for it: the cells of a minimal set of columns that determine the rest.
 // Its other cells are stored once for each fact, and are looked up when the row is read.
 
-import ./cells {
-  Gaps, cells_at, has_cells, known_cells_at, known_columns, overwritten, without_gaps,
-}
 import ./conflicts { RawConflict, cover_refuses_no_more }
 import ./edits/moves { Moves, moves_keep_rules }
 import ./edits/revise/draft_conflicts { Summary, Witnesses, is_declared }
 import ./edits/revise/request { Revision, draft_is_unique }
 import ./facts { Fact, FactSet, Index, all_admit, fill, heeds, heeds_all, unreached_index_holds }
+import ./row_cells {
+  Gaps, cells_at, has_cells, known_cells_at, known_columns, overwritten, without_gaps,
+}
 import ./row_keys { Duplicate, RowId, RowKeys }
 import ./row_terms {
   Rows, admits, agree, agreement, are_columns_of, are_matches, differ_within, grows_to,

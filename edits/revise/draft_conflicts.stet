@@ -3,8 +3,8 @@
 // This goes by the declared rules, since a gap can cut the chain through which the store's rules
 // imply one. There may be many of those, so a Summary first rules out all that can't be broken.
 
-import ../../cells { cells_at, known_cells_at }
 import ../../conflicts { RawConflict }
+import ../../row_cells { cells_at, known_cells_at }
 import ../../row_keys { RowId }
 import ../../row_terms { is_projection, partials_contradict, project }
 import ../../rules/cover { declares, merged }

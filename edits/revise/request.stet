@@ -1,8 +1,8 @@
 // What a call of `correct` or `reassign` asks for, and which cells it blanks. Columns are known by
 // their positions.
 
-import ../../cells { known_columns }
 import ../../conflicts { RawConflict }
+import ../../row_cells { known_columns }
 import ../../row_keys { RowId }
 import ../../row_terms {
   Rows, agree, grows_to, is_overwritten, matches, partials_contradict, shares,
