@@ -5,7 +5,7 @@
 
 import ./conflicts { RawConflict, cover_refuses_no_more }
 import ./edits/moves { Moves, moves_keep_rules }
-import ./edits/revise/draft_conflicts { Summary, Witnesses, is_declared }
+import ./edits/revise/draft_conflicts { Summary, Witnesses, conflict_is_declared, is_declared }
 import ./edits/revise/request { Revision, draft_is_unique }
 import ./facts { Fact, FactSet, Index, all_admit, fill, heeds, heeds_all, unreached_index_holds }
 import ./row_cells {

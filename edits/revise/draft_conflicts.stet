@@ -154,3 +154,14 @@ pub spec fn Witnesses.shows_conflict(self, conflict: RawConflict, draft: [Cell?]
 pub spec fn is_declared(rule: Dependency, rules: [Dependency], width: Int) -> Bool {
   rule.fits(width) and every column in rule.determined { declares(rules, rule.determining, column) }
 }
+
+// So a conflict under such rules is one under the declared rules.
+pub proof fn conflict_is_declared(
+  conflict: RawConflict,
+  at_risk: [Dependency],
+  rules: [Dependency],
+  width: Int,
+) {
+  require conflict.is_under(at_risk), every rule in at_risk { is_declared(rule, rules, width) }
+  claim conflict.is_under(rules)
+}

@@ -1,5 +1,5 @@
-// What a call of `correct` or `reassign` asks for, and which cells it blanks. Columns are known by
-// their positions.
+// What a call of `correct`, `reassign` or `reassign_row` asks for, and which cells it blanks.
+// Columns are known by their positions.
 
 import ../../conflicts { RawConflict }
 import ../../row_cells { known_columns }

@@ -273,6 +273,9 @@ fn Store.compare_drafts(self, rules: [Dependency], revision: Revision<Cell>, gui
 
     draft = @draft(@get(id) else panic("a picked row is there"), revision, guide)
     conflict = witnesses.add(id, draft) else continue
+
+    // A program that adds the package needs this step (test/importer.sh).
+    proof conflict_is_declared(conflict, rules, revision.rules, @width)
     prove revision.drafts_contradict(
       @whole,
       @whole[id],
