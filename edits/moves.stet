@@ -42,6 +42,7 @@ pub fn Moves.new(
   claim result.are_for(indexes) and result.reach == reach and identical(result.rows, rows)
   claim result.before.is_empty() and result.after.is_empty()
 
+  // Rows that an index describes keep its rule.
   prove every index in indexes { obey(rows, index.rule) } by { described_rows_obey(index, rows) }
   Moves {
     by_index: indexes.map(index => empty_move<Cell>(index.rule, reach)),
@@ -107,9 +108,7 @@ pub fn Moves.check_against_added(self, edited: [Cell]) fails RawConflict {
   claim if succeeds { @added_rows_admit(edited) }
   claim if fails RawConflict(conflict) { conflict.rules_out_row(@rules, @after, edited) }
 
-  for rule, planned in @by_index {
-    invariant every at in 0..rule { @by_index[at] is none or admits(@rules[at], @after, edited) }
-
+  for planned in @by_index {
     move = planned else continue
     if move.arriving.conflict_with(edited, @after) is some((row, column)) {
       fail RawConflict { determining: move.arriving.rule.determining, row, column }
@@ -449,10 +448,13 @@ pub proof fn moves_keep_rules<Cell: Key + Copy + Owned>(
   require every rule in moves.rules { unedited_rows_admit(rule, moves.rows, moves.after) }
   claim every at, rule in moves.rules { obey(edited, rule) } by {
     if moves.by_index[at] is some(move) {
+      // The edited rows keep the rule with each other, since one index describes them all.
       described_rows_obey(move.arriving, moves.after)
       replaced_rows_obey(moves.rows, edited, moves.before, moves.after, rule)
     } else {
       unreached_index_holds(indexes[at], moves.rows, edited, moves.reach)
+
+      // The index still describes the rows, so they still keep its rule.
       described_rows_obey(indexes[at], edited)
     }
   }

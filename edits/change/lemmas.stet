@@ -170,8 +170,4 @@ proof fn changed_keys_are_free<Cell: Key + Copy + Owned>(
 
   rows_have_own_keys(store)
   changed_keys_are_new(store.whole, changed, wanted, new, store.rules, store.key_columns)
-  prove every id, row in changed {
-    store.rows.overwritten_key(ids, project(new, store.key_columns), id)
-      == project(row, store.key_columns)
-  }
 }
